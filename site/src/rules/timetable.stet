@@ -1,0 +1,50 @@
+// Works out every run that the boat has to make, including those on which it's empty.
+import ./boat { Run }
+import ./days { Dates }
+
+// The run that brings a party, and the one that takes it away.
+pub fn rides(dates: Dates) -> (Run, Run) {
+  (Run { day: dates.arrive, way: :up }, Run { day: dates.leave, way: :down })
+}
+
+// The boat starts in town, and waits wherever it lands until it's next needed. If it's then at the
+// wrong end of the river, it makes an empty run at the last moment.
+pub fn plan(needed: [Run]) -> List<Run> {
+  claim every run in needed { result.has(run) }
+
+  // The boat only ever leaves from where it last arrived, and makes one run at a time.
+  claim if result.first() is some(first) { first.way.from == :town }
+  claim every i in 1..result.size { result[i].way.from == result[i - 1].way.to }
+  claim every i in 1..result.size { result[i - 1].half_day() < result[i].half_day() }
+
+  // It only runs empty to get to the start of a run that's needed.
+  claim every i in 0..result.size {
+    needed.has(result[i]) or (i + 1 < result.size and needed.has(result[i + 1]))
+  }
+
+  in_order = needed.sorted_by(run => run.half_day())
+  var runs = List<Run>()
+  for at, run in in_order {
+    invariant runs.last() == in_order[..at].last()
+    invariant every i in 1..runs.size { runs[i - 1].half_day() < runs[i].half_day() }
+
+    if runs.last() == run { continue }
+    moored_at = runs.last()?.way.to else :town
+    if moored_at != run.way.from { runs.push(run.fetching_run()) }
+    runs.push(run)
+  }
+
+  runs
+}
+
+// The timetable for parties that stay on these dates.
+pub fn serving(stays: [Dates]) -> List<Run> {
+  var needed = List<Run>()
+  for dates in stays {
+    (up, down) = rides(dates)
+    needed.push(up)
+    needed.push(down)
+  }
+
+  plan(needed)
+}
