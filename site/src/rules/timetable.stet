@@ -2,10 +2,8 @@
 import ./boat { Run }
 import ./days { Dates }
 
-// The run that brings a party, and the one that takes it away.
-pub fn rides(dates: Dates) -> (Run, Run) {
-  (Run { day: dates.arrive, way: :up }, Run { day: dates.leave, way: :down })
-}
+pub fn run_up(dates: Dates) -> Run { Run { day: dates.arrive, way: :up } }
+pub fn run_down(dates: Dates) -> Run { Run { day: dates.leave, way: :down } }
 
 // The boat starts in town, and waits wherever it lands until it's next needed. If it's then at the
 // wrong end of the river, it makes an empty run at the last moment.
@@ -38,13 +36,4 @@ pub fn plan(needed: [Run]) -> List<Run> {
 }
 
 // The timetable for parties that stay on these dates.
-pub fn serving(stays: [Dates]) -> List<Run> {
-  var needed = List<Run>()
-  for dates in stays {
-    (up, down) = rides(dates)
-    needed.push(up)
-    needed.push(down)
-  }
-
-  plan(needed)
-}
+pub fn serving(stays: [Dates]) -> List<Run> { plan(stays.map(run_up) + stays.map(run_down)) }

@@ -1,0 +1,41 @@
+// A small lodge for the tests of the rules.
+import ./boat { Boat, Hours, Seats }
+import ./days { Dates }
+import ./places { Cabin, CabinId, Id, Places, Stay }
+
+pub const today = 20_000
+
+// The dates that are this many days after today.
+pub fn dates(arrive: Int, leave: Int) -> Dates {
+  Dates { arrive: today + arrive, leave: today + leave }
+}
+
+pub fn stay(guests: Seats, cabin: CabinId, arrive: Int, leave: Int) -> Stay {
+  Stay { guests, cabin, dates: dates(arrive, leave) }
+}
+
+pub fn boat_of(seats: Seats) -> Boat {
+  Boat {
+    seats,
+    daylight: Hours { start: 360, end: 1080 },
+    down: Hours { start: 420, end: 660 },
+    up: Hours { start: 720, end: 1020 },
+  }
+}
+
+// The cabins are numbered from 1.
+pub fn cabins_of(beds: [Seats]) -> Map<CabinId, Cabin> {
+  var cabins = Map<CabinId, Cabin>()
+  for i, count in beds { cabins[i + 1] = Cabin { name: "Cabin {i + 1}", beds: count } }
+  cabins
+}
+
+// Cabins 1 and 2 sleep two, cabin 3 sleeps four, and the boat seats five.
+pub fn places_with(stays: [Stay]) -> Places {
+  var lodge = Places(boat_of(5), cabins_of([2, 2, 4]))
+  for i, each in stays {
+    lodge.reserve(i + 1, each) catch _ { panic("the stays have to fit") }
+  }
+
+  lodge
+}

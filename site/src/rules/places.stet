@@ -1,0 +1,142 @@
+// The cabins and the boat's seats, and who has them. A stay takes the same places whether it has
+// been accepted or is only on offer.
+import json { Json }
+import ./boat { Boat, Run, Seats }
+import ./days { Dates }
+import ./timetable { run_down, run_up }
+
+// A request's number, which its stay also goes by.
+pub type Id = Int where 1 <= it <= 1_000_000_000
+pub type CabinId = Int where 1 <= it <= 1_000_000_000
+pub type Name = Text where not it.is_blank()
+
+pub data Cabin { name: Name, beds: Seats }
+
+// A party has one cabin from its first night to its last, and a seat for each guest on both runs.
+pub data Stay { guests: Seats, cabin: CabinId, dates: Dates }
+
+pub fn Stay.rides(self, run: Run) -> Bool {
+  run.day == match run.way {
+    :up => @dates.arrive
+    :down => @dates.leave
+  }
+}
+
+pub type Shortage = too_few_beds | cabin_taken | no_seats(Run)
+
+// The stay that a change to the boat or the cabins would leave without its places.
+pub data Displaced { id: Id, shortage: Shortage }
+
+pub type Places {
+  pub readonly boat: Boat,
+  pub readonly cabins: Map<CabinId, Cabin>,
+  pub readonly stays: Map<Id, Stay>,
+  // The day when the boat or the cabins were last changed. What was over by then doesn't have to
+  // fit them, or last year's guests would stop the owner from buying a smaller boat.
+  pub readonly fitted_on: Int,
+}
+  // No cabin has two parties on the same night.
+  claim every id, stay in @stays {
+    every other_id, other in @stays { id == other_id or not clash(stay, other) }
+  }
+  // Every guest has a bed.
+  claim every _, stay in @stays { stay.dates.leave <= @fitted_on or has_beds(@cabins, stay) }
+  // Every guest has a seat on the way up, and on the way down.
+  claim every _, stay in @stays {
+    stay.dates.arrive < @fitted_on or aboard(@stays, run_up(stay.dates)) <= @boat.seats
+  }
+  claim every _, stay in @stays {
+    stay.dates.leave < @fitted_on or aboard(@stays, run_down(stay.dates)) <= @boat.seats
+  }
+
+pub Places is Json
+
+fn clash(a: Stay, b: Stay) -> Bool { a.cabin == b.cabin and a.dates.overlaps(b.dates) }
+
+fn has_beds(cabins: Map<CabinId, Cabin>, stay: Stay) -> Bool {
+  cabins.get(stay.cabin) is some(cabin) and stay.guests <= cabin.beds
+}
+
+fn aboard(stays: Map<Id, Stay>, run: Run) -> Int {
+  stays.values().sum(stay => if stay.rides(run) { stay.guests } else { 0 })
+}
+
+pub fn Places.new(boat: Boat, cabins: Map<CabinId, Cabin>) -> Places {
+  Places { boat, cabins, stays: Map(), fitted_on: 0 }
+}
+
+pub fn Places.seats_taken(self, run: Run) -> Int { aboard(@stays, run) }
+
+pub fn Places.is_free(self, cabin: CabinId, dates: Dates) -> Bool {
+  not @stays.any((_, stay) => stay.cabin == cabin and stay.dates.overlaps(dates))
+}
+
+// What stops this stay from being added, if anything does.
+pub fn Places.shortage(self, stay: Stay) -> Shortage? {
+  if not has_beds(@cabins, stay) { return :too_few_beds }
+  if not @is_free(stay.cabin, stay.dates) { return :cabin_taken }
+  if @seats_taken(run_up(stay.dates)) + stay.guests > @boat.seats {
+    return :no_seats(run_up(stay.dates))
+  }
+
+  if @seats_taken(run_down(stay.dates)) + stay.guests > @boat.seats {
+    return :no_seats(run_down(stay.dates))
+  }
+
+  none
+}
+
+pub fn Places.reserve(edit self, id: Id, stay: Stay) {
+  require not @stays.has(id)
+  claim succeeds == (old @shortage(stay) is none)
+  claim if fails { identical(self, old self) } else { @stays.get(id) == stay }
+  claim every other: Id { other == id or @stays.get(other) == (old @stays).get(other) }
+
+  if @shortage(stay) is some(shortage) { fail shortage }
+  @stays[id] = stay
+}
+
+pub fn Places.release(edit self, id: Id) {
+  claim not @stays.has(id)
+  claim every other: Id { other == id or @stays.get(other) == (old @stays).get(other) }
+
+  _ = @stays.swap_remove(id)
+}
+
+// Changes the boat and the cabins, unless a stay that isn't over would no longer fit.
+pub fn Places.refit(edit self, boat: Boat, cabins: Map<CabinId, Cabin>, today: Int) {
+  claim identical(@stays, old @stays)
+  claim if fails { identical(self, old self) } else { @boat == boat and @fitted_on == today }
+
+  for id, stay in @stays {
+    (up, down) = (run_up(stay.dates), run_down(stay.dates))
+    if down.day > today and not has_beds(cabins, stay) {
+      fail Displaced { id, shortage: :too_few_beds }
+    }
+
+    if up.day >= today and @seats_taken(up) > boat.seats {
+      fail Displaced { id, shortage: :no_seats(up) }
+    }
+
+    if down.day >= today and @seats_taken(down) > boat.seats {
+      fail Displaced { id, shortage: :no_seats(down) }
+    }
+  }
+
+  @boat = boat
+  @cabins = cabins
+  @fitted_on = today
+}
+
+pub fn Places.timetable(self) -> List<Run> {
+  // The boat is there for every party, both ways.
+  claim every _, stay in @stays {
+    result.has(run_up(stay.dates)) and result.has(run_down(stay.dates))
+  }
+
+  // It's never overloaded, and only leaves from where it last arrived.
+  claim every run in result { run.day < @fitted_on or @seats_taken(run) <= @boat.seats }
+  claim every i in 1..result.size { result[i].way.from == result[i - 1].way.to }
+
+  timetable.serving(@stays.values().map(stay => stay.dates))
+}
