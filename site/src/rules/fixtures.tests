@@ -1,7 +1,10 @@
 // A small lodge for the tests of the rules.
 import ./boat { Boat, Hours, Seats }
+import ./book { Book }
 import ./days { Dates }
 import ./places { Cabin, CabinId, Id, Places, Stay }
+import ./request { Party, Request }
+import ./terms { Terms }
 
 pub const today = 20_000
 
@@ -38,4 +41,35 @@ pub fn places_with(stays: [Stay]) -> Places {
   }
 
   lodge
+}
+
+// A guest pays 100 a night, a run costs 250, the shortest stay is two nights, and an offer is held
+// for three days.
+pub fn empty_book() -> Book {
+  terms = Terms {
+    lodge: "Test Lodge",
+    town: "Tefé",
+    currency: :usd,
+    nightly_rate: 100,
+    run_cost: 250,
+    shortest_stay: 2,
+    hold_days: 3,
+  }
+
+  Book(terms, boat_of(5), cabins_of([2, 2, 4]))
+}
+
+pub fn asking(guests: Seats, arrive: Int, leave: Int, name: Str = "Ana") -> Request {
+  Request { party: Party { name }, guests, wanted: dates(arrive, leave), received: today }
+}
+
+// The stays are all accepted, and numbered from 1.
+pub fn book_with(stays: [Stay]) -> Book {
+  var book = empty_book()
+  for each in stays {
+    id = book.add(asking(each.guests, each.dates.arrive - today, each.dates.leave - today))
+    book.decide(id, :accept(each.cabin), today - 30) catch _ { panic("the stays have to fit") }
+  }
+
+  book
 }

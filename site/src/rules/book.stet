@@ -1,0 +1,138 @@
+// The owner's book: every request, her verdict on it, and the places that it holds.
+import json { Json }
+import ./boat { Boat, Seats }
+import ./days { Dates, Day }
+import ./places { Cabin, CabinId, Id, Places, Stay }
+import ./request { Entry, Party, Request, Status }
+import ./terms { Terms }
+
+pub type Book {
+  pub terms: Terms,
+  pub readonly places: Places,
+  pub readonly entries: Map<Id, Entry>,
+  next_id: Id,
+}
+  // A party has a stay just when it's accepted or has an offer, and that stay is for all of them.
+  claim every id, entry in @entries { entry.status.holds_places() == @places.stays.has(id) }
+  claim every id, stay in @places.stays { @entries.get(id)?.request.guests == stay.guests }
+  claim every id, _ in @entries { id < @next_id }
+
+pub Book is Json
+
+pub type Verdict =
+  | accept(CabinId)
+  | offer(CabinId, Dates)
+  | decline
+  | offer_taken
+  | offer_refused
+  | cancel
+  | reopen
+
+pub type Refusal =
+  // The request has been decided or removed since, perhaps in another tab.
+  | out_of_date
+  // The day's boat is already settled, so no stay that starts today or earlier can change.
+  | too_late
+
+pub fn Book.new(terms: Terms, boat: Boat, cabins: Map<CabinId, Cabin>) -> Book {
+  Book { terms, places: Places(boat, cabins), entries: Map(), next_id: 1 }
+}
+
+pub fn Book.add(edit self, request: Request) -> Id {
+  claim not (old @entries).has(result) and @entries.get(result) == Entry { request }
+  claim identical(@places, old @places)
+
+  id = @next_id
+  @next_id += 1
+  @entries[id] = Entry { request }
+  id
+}
+
+pub fn Book.decide(edit self, id: Id, verdict: Verdict, today: Day) {
+  claim if fails { identical(self, old self) }
+
+  // A verdict never touches another party's places.
+  claim every other: Id {
+    other == id or @places.stays.get(other) == (old @places).stays.get(other)
+  }
+
+  // A party is accepted for the dates that it asked for, or else for those that it was offered.
+  claim if succeeds and verdict is :accept(_) {
+    @places.stays.get(id)?.dates == @entries.get(id)?.request.wanted
+  }
+
+  claim if succeeds and verdict is :offer(_, dates) { @places.stays.get(id)?.dates == dates }
+
+  // A party only loses its places if it turns down its offer, or its stay is canceled.
+  claim if (old @places).stays.has(id) and verdict is not :offer_refused | :cancel {
+    identical(@places, old @places)
+  }
+
+  // An offer can't be taken once it has expired.
+  claim if succeeds and verdict is :offer_taken {
+    (old @entries).get(id)?.status is some(:offered(_, until)) and today <= until
+  }
+
+  entry = @entries.get(id) else fail Refusal.out_of_date
+  (guests, wanted) = (entry.request.guests, entry.request.wanted)
+  status: Status = match (verdict, entry.status) {
+    (:accept(cabin), :waiting | :lapsed(_)) => {
+      reserve(edit @places, id, Stay { guests, cabin, dates: wanted }, today)
+      :accepted(@terms.price(guests, wanted))
+    }
+    (:offer(cabin, dates), :waiting | :lapsed(_)) => {
+      reserve(edit @places, id, Stay { guests, cabin, dates }, today)
+      :offered(@terms.price(guests, dates), @terms.last_day_to_answer(dates, today))
+    }
+    (:decline, :waiting | :lapsed(_)) => :declined
+    (:offer_taken, :offered(price, until)) if today <= until => :accepted(price)
+    (:offer_refused, :offered(_, _)) => {
+      @places.release(id)
+      :waiting
+    }
+    (:cancel, :accepted(_)) => {
+      dates = @places.stays[id].dates
+      if dates.arrive <= today { fail Refusal.too_late }
+      @places.release(id)
+      :canceled(dates)
+    }
+    (:reopen, :declined | :canceled(_)) => :waiting
+    else => fail Refusal.out_of_date
+  }
+
+  @entries[id] = Entry { request: copy entry.request, status }
+}
+
+fn reserve(edit places: Places, id: Id, stay: Stay, today: Day) {
+  if stay.dates.arrive <= today { fail Refusal.too_late }
+  places.reserve(id, stay)
+}
+
+// Lets go of the offers that have expired.
+pub fn Book.expire_offers(edit self, today: Day) {
+  // An offer keeps its places through its last day, and no longer. An accepted party keeps its own.
+  claim every id, entry in old @entries {
+    if entry.status is :offered(_, until) and until < today {
+      not @places.stays.has(id) and @entries.get(id)?.status == :lapsed(until)
+    } else {
+      @places.stays.get(id) == (old @places).stays.get(id) and @entries.get(id) == entry
+    }
+  }
+
+  for id, entry in copy @entries {
+    if entry.status is :offered(_, until) and until < today {
+      @places.release(id)
+      @entries[id] = Entry { request: entry.request, status: :lapsed(until) }
+    }
+  }
+}
+
+// The requests that wait for a verdict, with the oldest first.
+pub fn Book.queue(self) -> List<Id> {
+  var open = List<(Day, Id)>()
+  for id, entry in @entries {
+    if entry.status.is_open() { open.push((entry.request.received, id)) }
+  }
+
+  open.sorted().map(((_, id)) => id)
+}

@@ -1,0 +1,114 @@
+import ./fixtures { asking, book_with, dates, empty_book, stay, today }
+import ./places { Shortage }
+
+test "an accepted party gets its places at the day's rate" {
+  var book = empty_book()
+  id = book.add(asking(2, 5, 8))
+  book.decide(id, :accept(2), today)
+  book.terms.nightly_rate = 999
+  expect book.entries[id].status == :accepted(600)
+  expect book.places.stays[id] == stay(2, 2, 5, 8)
+  expect book.queue().is_empty()
+  expect book.decide(id, :accept(1), today) fails Refusal.out_of_date
+}
+
+test "a stay can't be booked or canceled once its first day has come" {
+  var book = book_with([stay(2, 1, 1, 4)])
+  id = book.add(asking(2, 1, 4))
+  expect book.decide(id, :accept(2), today + 1) fails Refusal.too_late
+  expect book.decide(1, :cancel, today + 1) fails Refusal.too_late
+  book.decide(id, :accept(2), today)
+  book.decide(1, :cancel, today)
+  expect book.places.stays.keys() == [id]
+}
+
+test "an offer holds its places through its last day, and then goes back in the queue" {
+  var book = empty_book()
+  (first, second) = (book.add(asking(4, 9, 12)), book.add(asking(4, 10, 13)))
+  book.decide(first, :offer(3, dates(10, 13)), today)
+  expect book.entries[first].status == :offered(1200, today + 3)
+
+  book.expire_offers(today + 3)
+  expect book.decide(second, :accept(3), today + 3) fails Shortage.cabin_taken
+  expect book.decide(first, :offer_taken, today + 4) fails Refusal.out_of_date
+
+  book.expire_offers(today + 4)
+  expect book.queue() == [first, second]
+  book.decide(second, :accept(3), today + 4)
+}
+
+test "an offer for the day after tomorrow expires tomorrow" {
+  var book = empty_book()
+  id = book.add(asking(2, 9, 12))
+  book.decide(id, :offer(1, dates(2, 4)), today)
+  expect book.entries[id].status == :offered(400, today + 1)
+}
+
+test "an offer that's taken keeps its dates and its price" {
+  var book = empty_book()
+  id = book.add(asking(2, 9, 12))
+  book.decide(id, :offer(1, dates(10, 12)), today)
+  book.terms.nightly_rate = 999
+  book.decide(id, :offer_taken, today + 3)
+  book.expire_offers(today + 9)
+  expect book.entries[id].status == :accepted(400)
+  expect book.places.stays[id].dates == dates(10, 12)
+}
+
+test "the queue has the oldest request first" {
+  var book = empty_book()
+  newer = book.add(asking(1, 2, 3))
+  older = book.add(Request { ..asking(1, 8, 9), received: today - 1 })
+  expect book.queue() == [older, newer]
+}
+
+type Small = Int where 0 <= it <= 3
+
+type Step =
+  | ask(guests: Small, arrive: Small, nights: Small)
+  | accept(id: Small, cabin: Small)
+  | offer(id: Small, cabin: Small, arrive: Small)
+  | take_offer(id: Small)
+  | refuse_offer(id: Small)
+  | cancel(id: Small)
+
+fn take_step(edit book: Book, step: Step, day: Int) {
+  (index, verdict) = match step {
+    :ask(guests, arrive, nights) => {
+      _ = book.add(asking(guests + 1, day + arrive, day + arrive + nights + 1))
+      return
+    }
+    :accept(id, cabin) => (id, Verdict.accept(cabin + 1))
+    :offer(id, cabin, arrive) =>
+      (id, Verdict.offer(cabin + 1, dates(day + arrive, day + arrive + 2)))
+    :take_offer(id) => (id, Verdict.offer_taken)
+    :refuse_offer(id) => (id, Verdict.offer_refused)
+    :cancel(id) => (id, Verdict.cancel)
+  }
+
+  // The steps act on the latest few requests, so that they often meet.
+  book.decide(max(1, book.entries.size - index), verdict, today + day) catch _ {}
+}
+
+// Each run up to this day, with how many were aboard.
+fn history(book: Book, day: Int) -> List<(Int, Int)> {
+  made = book.places.timetable().filter(run => run.day <= today + day)
+  made.map(run => (run.half_day(), book.places.seats_taken(run)))
+}
+
+test "nothing changes a run once its day has begun" (days: List<List<Step>>) {
+  var book = book_with([stay(2, 1, 1, 4), stay(1, 2, 2, 7)])
+  for day, steps in days {
+    until_yesterday = history(book, day - 1)
+    book.expire_offers(today + day)
+    expect history(book, day - 1) == until_yesterday
+
+    until_today = history(book, day)
+    for step in steps {
+      take_step(edit book, step, day)
+      expect history(book, day) == until_today
+    }
+  }
+
+  expect json.try_decode<Book>(json.encode(book)) == book
+}

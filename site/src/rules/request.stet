@@ -1,0 +1,41 @@
+// What a party asks for, and what has come of it.
+import json { Json }
+import ./boat { Seats }
+import ./days { Dates, Day }
+import ./places { Name }
+
+pub table Language | label: Str {
+  english          | "English"
+  portuguese       | "Português"
+  spanish          | "Español"
+}
+
+// Who is asking. None of this affects their places, so it can be corrected at any time.
+pub data Party {
+  name: Name,
+  email: Text = "",
+  language: Language = :english,
+  companions: List<Text> = [],
+  note: Text = "",
+}
+
+pub data Request { party: Party, guests: Seats, wanted: Dates, received: Day }
+
+// A price is fixed when it's quoted, so a later change of rates doesn't alter it.
+pub type Price = Int where 0 <= it <= 1_000_000_000_000
+
+pub type Status =
+  | waiting
+  | offered(price: Price, until: Day)  // The offer expires at the end of that day.
+  | lapsed(until: Day)
+  | accepted(price: Price)
+  | declined
+  | canceled(Dates)
+
+// Whether the request is in the queue, for the owner to decide.
+pub fn Status.is_open(self) -> Bool { self is :waiting | :lapsed(_) }
+
+pub fn Status.holds_places(self) -> Bool { self is :offered(_, _) | :accepted(_) }
+
+pub data Entry { request: Request, status: Status = :waiting, is_reply_sent: Bool = false }
+pub Entry is Json
