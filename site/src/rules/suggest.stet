@@ -1,0 +1,60 @@
+// Looks near the dates that a party asked for, to find some that suit the lodge better.
+import ./book { Book }
+import ./days { Dates }
+import ./quote { Quote, quote }
+
+pub const days_either_way = 7
+const most_suggestions = 3
+
+// The cheapest for the boat come first.
+pub fn suggestions(book: Book, asked: Quote, today: Int) -> List<Quote> {
+  var bookable = List<Quote>()
+  for dates in nearby(asked.dates, book.terms.shortest_stay) {
+    found = quote(book, asked.guests, dates, today)
+    if found.obstacle is none { bookable.push(found) }
+  }
+
+  var better = bookable.filter(found => found.shares_a_trip() and improves(found, asked))
+
+  // If the party can't come as it asked, any dates are better than none.
+  if better.is_empty() and asked.obstacle is not none { better = bookable }
+  shortlist(better, asked.dates)
+}
+
+// The stay may move by up to a week, and gain or lose a night.
+fn nearby(asked: Dates, shortest_stay: Int) -> List<Dates> {
+  var found = List<Dates>()
+  for shift in -days_either_way..=days_either_way {
+    for nights in asked.nights() - 1..=asked.nights() + 1 {
+      if nights < min(shortest_stay, asked.nights()) { continue }
+      dates = Dates.between(asked.arrive + shift, asked.arrive + shift + nights) else continue
+      if dates != asked { found.push(dates) }
+    }
+  }
+
+  found
+}
+
+// It's only worth troubling a guest to save a run or a night, and never to earn less.
+fn improves(found: Quote, asked: Quote) -> Bool {
+  if asked.obstacle is not none { return true }
+  waste(found) < waste(asked) and found.margin() >= asked.margin()
+}
+
+fn waste(found: Quote) -> (Int, Int) { (found.extra_runs(), found.fewest_stranded()) }
+
+// How much the party's plans would change. A night more or less counts for more than a day's move.
+fn upheaval(asked: Dates, dates: Dates) -> Int {
+  moved = (dates.arrive - asked.arrive).abs() + (dates.leave - asked.leave).abs()
+  moved + 2 * (dates.nights() - asked.nights()).abs()
+}
+
+// The nearest dates always get a place, since the guest is likeliest to agree to those.
+fn shortlist(found: [Quote], asked: Dates) -> List<Quote> {
+  var best =
+    found.sorted_by(it => (it.extra_runs(), upheaval(asked, it.dates), it.fewest_stranded()))
+  nearest = copy best.min_by(it => upheaval(asked, it.dates)) else return []
+  best.truncate(most_suggestions)
+  if not best.has(nearest) { best[best.size - 1] = nearest }
+  best
+}
