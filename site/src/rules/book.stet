@@ -8,6 +8,7 @@ import ./terms { Terms }
 
 pub type Book {
   pub terms: Terms,
+  pub is_sample: Bool = false,  // Whether its guests are the made-up ones of a first visit.
   pub readonly places: Places,
   pub readonly entries: Map<Id, Entry>,
   next_id: Id,

@@ -1,0 +1,40 @@
+// The page's state: today's date, and the book as this browser has saved it.
+import locale
+import storage
+import ./rules/book { Book }
+import ./rules/days { Day, day_of }
+import ./sample
+import ./words
+
+pub var today = read_the_date()
+
+live saved = storage.slot("book", sample.empty_lodge())
+
+// What's saved may still have an offer that has expired since.
+pub live book = as_of(@saved.value, @today)
+pub live queue = @book.queue()
+
+fn read_the_date() -> Day {
+  date = locale.local_date(Clock.now()) else panic("this device's clock has no date")
+  day_of(date) else panic("this device's clock is set to another century")
+}
+
+fn as_of(take later: Book, day: Day) -> Book {
+  later.expire_offers(day)
+  later
+}
+
+task follow_the_date {
+  loop {
+    await sleep(20s)
+    @today = read_the_date()
+  }
+}
+
+task open_on_the_sample {
+  if @saved.found is none and not @saved.is_unreadable { @saved.set(sample.busy_lodge(@today)) }
+}
+
+pub fn money(amount: Int) -> Text { words.money(amount, @book.terms.currency) }
+
+pub fn signed_money(amount: Int) -> Text { words.signed_money(amount, @book.terms.currency) }

@@ -1,0 +1,56 @@
+// The requests that wait for a verdict, beside the one that's open.
+import ../desk
+import ../rules/places { Id }
+import ../rules/quote { Obstacle, Quote, quote }
+import ../rules/request { Entry }
+import ../words
+
+pub view Queue(open: Id?) {
+  <section class="queue" aria-label="Queue">
+    <h2>"Waiting for you"</h2>
+    if desk.queue.is_empty() { <p class="muted">"No requests are waiting."</p> }
+    <ul>
+      for id in desk.queue {
+        entry = desk.book.entries.get(id) else continue
+        <Row id={id} entry={entry} is_open={id == open}/>
+      }
+    </ul>
+  </section>
+}
+
+view Row(id: Id, entry: Entry, is_open: Bool) {
+  live asked = quote(desk.book, entry.request.guests, entry.request.wanted, desk.today)
+
+  <li>
+    <a href="/requests/{id}" aria-current={if is_open { "true" }}>
+      <strong>{entry.request.party.name}</strong>
+      <Margin quote={@asked}/>
+      <small>"{words.guests(@asked.guests)} · {words.span(@asked.dates, desk.today)}"</small>
+      <small class="runs">
+        if entry.status is :lapsed(_) {
+          "offer expired"
+        } else if @asked.obstacle is none {
+          {words.extra_runs(@asked.extra_runs())}
+        }
+      </small>
+    </a>
+  </li>
+}
+
+// What a stay would earn or lose, or why it can't be had.
+pub view Margin(quote: Quote) {
+  if quote.obstacle is some(obstacle) {
+    <span class="badge">{label(obstacle)}</span>
+  } else {
+    <span class="badge" class.danger={quote.margin() < 0} class.success={quote.margin() >= 0}>
+      {desk.signed_money(quote.margin())}
+    </span>
+  }
+}
+
+table label(obstacle: Obstacle) -> Str {
+  :too_late        => "Too late"
+  :party_too_large => "Too many"
+  :no_cabin_free   => "No cabin"
+  :no_seats(_)     => "No seats"
+}
