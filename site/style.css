@@ -7,6 +7,10 @@
   --font-heading: "Iowan Old Style", "Palatino Linotype", Palatino, Georgia, "Liberation Serif", serif;
   --paper: light-dark(#f7f3ea, #141a17);
   --canopy: light-dark(#143d2f, #0d241c);
+  --leaf-wash: light-dark(#e9f4ec, #1b3329);
+  --ember: light-dark(#d9571c, #f58a4f);
+  --ember-text: light-dark(#b23f0c, #f9a273);
+  --bottom-bar: 0px;
 }
 
 body { background: var(--paper) }

@@ -2,7 +2,8 @@
 import calls { CallError }
 import icons { Icon }
 import ./desk
-import ./screens/queue { Queue }
+import ./rules/places { Id }
+import ./screens/requests { Requests }
 
 view Frame(children: view()) {
   <div class="shell">
@@ -15,7 +16,12 @@ view Frame(children: view()) {
 
 view Home() at "/" in Frame {
   <title>"Room and a Boat Seat"</title>
-  <main class="flow"><Queue open={none}/></main>
+  <Requests chosen={none}/>
+}
+
+view OneRequest(id: Id) at "/requests/{id}" in Frame {
+  <title>"Request {id} · Room and a Boat Seat"</title>
+  <Requests chosen={id}/>
 }
 
 view NotFound(error: CallError) at else in Frame {

@@ -1,6 +1,6 @@
 // The owner's book: every request, her verdict on it, and the places that it holds.
 import json { Json }
-import ./boat { Boat, Seats }
+import ./boat { Boat, Run }
 import ./days { Dates, Day }
 import ./places { Cabin, CabinId, Id, Places, Stay }
 import ./request { Entry, Party, Request, Status }
@@ -137,3 +137,19 @@ pub fn Book.queue(self) -> List<Id> {
 
   open.sorted().map(((_, id)) => id)
 }
+
+// The parties that have seats on a run, in the order that they asked.
+pub fn Book.riders(self, run: Run) -> List<Id> {
+  claim every id: Id {
+    result.has(id) == (@places.stays.get(id) is some(stay) and stay.rides(run))
+  }
+
+  var found = List<Id>()
+  for id, stay in @places.stays {
+    if stay.rides(run) { found.push(id) }
+  }
+
+  found.sorted()
+}
+
+pub fn Book.name_of(self, id: Id) -> Text { @entries[id].request.party.name }

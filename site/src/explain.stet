@@ -1,0 +1,58 @@
+// Puts the rules' findings into sentences for the owner.
+import ./rules/boat { Run }
+import ./rules/book { Book }
+import ./rules/days { Dates }
+import ./rules/quote { Obstacle, Quote, RunChange }
+import ./words
+
+// This gives "Fri 5 Mar, up".
+pub fn run_name(run: Run) -> Text { "{words.day_name(run.day)}, {run.way.name}" }
+
+pub fn run_change(book: Book, change: RunChange) -> Text {
+  match change.effect {
+    :shared => "with {words.listed(book.riders(change.run).map(id => book.name_of(id)))}"
+    :filled => "on a run that was empty"
+    :added => "just for them"
+    :added_empty => "empty"
+    :dropped => "empty run saved"
+  }
+}
+
+pub fn obstacle(book: Book, found: Quote, reason: Obstacle) -> Text {
+  match reason {
+    :too_late => "It's too late for these dates. Tomorrow's boat is the first that can be booked."
+    :party_too_large =>
+      "No one cabin and boat can take {found.guests}. Split them into two requests."
+    :no_cabin_free => "No cabin for {found.guests} is free on all of these nights."
+    :no_seats(run) => {
+      left = max(0, book.places.boat.seats - book.places.seats_taken(run))
+      seats = if left == 0 { "is full" } else { "has only {left.with_noun("seat", "seats")} left" }
+      "The boat {run.way.name} on {words.day_name(run.day)} {seats}."
+    }
+  }
+}
+
+// The sum that decides whether a stay is worth having.
+pub fn sum(book: Book, found: Quote) -> Text {
+  price = words.money(found.price, book.terms.currency)
+  if found.extra_runs() == 0 { return "They pay {price}, and need no extra runs." }
+  cost = words.money(found.extra_runs() * found.run_cost, book.terms.currency)
+  "They pay {price}, and {words.extra_runs(found.extra_runs())} cost {cost}."
+}
+
+// This gives "2 days later, 1 night more".
+pub fn change_of_plan(asked: Dates, dates: Dates) -> Text {
+  (shift, stretch) = (dates.arrive - asked.arrive, dates.nights() - asked.nights())
+  var parts = List<Text>()
+  if shift != 0 {
+    parts.push(
+      "{shift.abs().with_noun("day", "days")} {if shift < 0 { "earlier" } else { "later" }}"
+    )
+  }
+
+  if stretch != 0 {
+    parts.push("{words.nights(stretch.abs())} {if stretch < 0 { "less" } else { "more" }}")
+  }
+
+  parts.join(", ")
+}

@@ -1,0 +1,46 @@
+// The main screen: the queue, and beside it the request that's open.
+import icons { Icon }
+import ../desk
+import ../rules/places { Id }
+import ../rules/request { Entry }
+import ../words
+import ./queue { Queue }
+import ./weigh { Weigh }
+
+// With nothing chosen, a wide screen opens the oldest request, and a phone shows just the queue.
+pub view Requests(chosen: Id?) {
+  live open = chosen else desk.queue.first()
+
+  <main class="requests" class.has-choice={chosen is not none}>
+    <div class="side"><Queue open={@open}/></div>
+    <article class="sheet">
+      <a class="back" href="/"><Icon name={icons.arrow_left}/>"All requests"</a>
+      if @open is some(id) and desk.book.entries.get(id) is some(entry) {
+        <Details key={id} id={id} entry={entry}/>
+      } else if chosen is none {
+        <div class="empty">
+          <Icon name={icons.sunset}/>
+          <h1>"The river is quiet"</h1>
+          <p>"When someone writes to ask for a stay, add their request here."</p>
+        </div>
+      } else {
+        <div class="empty"><h1>"That request isn't in the book"</h1></div>
+      }
+    </article>
+  </main>
+}
+
+view Details(id: Id, entry: Entry) {
+  live request = entry.request
+
+  <header>
+    <hgroup>
+      <h1>{@request.party.name}</h1>
+      <p>"{words.guests(@request.guests)} · wrote on {words.day_name(@request.received)}"</p>
+    </hgroup>
+    if not @request.party.note.is_blank() { <p class="note">{@request.party.note}</p> }
+  </header>
+  if entry.status.is_open() {
+    <Weigh key={@request.wanted} id={id} request={@request}/>
+  }
+}

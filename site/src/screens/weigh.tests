@@ -1,0 +1,61 @@
+import test_tabs { css, open_tab }
+
+with test_tabs
+
+test "the oldest request opens with its cabins, its extra runs and its loss" {
+  tab = open_tab("/")
+  expect tab.texts(css("h1")) == ["Nora Bell"]
+  expect tab.texts(css(".findings h2")) == ["2 cabins free", "4 extra runs", "0 unsellable nights"]
+  expect tab.texts(css(".free-cabins button")) == ["Tucano 4 beds", "Samaúma 5 beds"]
+  expect tab.texts(css(".extra-runs li")) == [
+    "Fri 5 Mar, down empty −$260",
+    "Fri 5 Mar, up just for them −$260",
+    "Mon 8 Mar, down just for them −$260",
+    "Tue 9 Mar, up empty −$260",
+  ]
+  expect tab.texts(css(".outcome"))
+    == ["You'd lose $380 They pay $660, and 4 extra runs cost $1,040."]
+}
+
+test "a suggestion shows whose boat they'd share" {
+  tab = open_tab("/")
+  expect tab.texts(css(".option")) == [
+    "As asked 5–8 Mar −$380 4 extra runs",
+    "2 days later 7–10 Mar +$660 no extra runs",
+    "2 days earlier, 1 night more 3–7 Mar +$880 no extra runs",
+    "1 day earlier 4–7 Mar +$140 2 extra runs",
+  ]
+  tab.click(css(".option", showing: "7–10 Mar"))
+  expect tab.texts(css(".extra-runs li")) == [
+    "Sun 7 Mar, up with Yuki Tanaka $0",
+    "Wed 10 Mar, down with June Hartley and Yuki Tanaka $0",
+  ]
+  expect tab.texts(css(".outcome")) == ["You'd keep $660 They pay $660, and need no extra runs."]
+}
+
+test "the unsellable nights depend on the cabin" {
+  tab = open_tab("/")
+  tab.click("Samaúma 5 beds")
+  expect tab.texts(css(".stranded h2")) == ["0 unsellable nights"]
+  tab.click("Later →")
+  expect tab.texts(css(".free-cabins [aria-pressed=true]")) == ["Tucano 4 beds"]
+  tab.click("Samaúma 5 beds")
+  expect tab.texts(css(".stranded"))
+    == ["1 unsellable night Tue 9 Mar would be left in a gap shorter than your 2-night minimum."]
+}
+
+test "the dates can be nudged, but not down to no nights" {
+  tab = open_tab("/")
+  tab.click("+ Night")
+  tab.click("← Earlier")
+  expect tab.texts(css(".nudges p")) == ["Thu 4 Mar to Mon 8 Mar, 4 nights"]
+  for _ in 0..3 { tab.click("− Night") }
+  expect tab.is_disabled("− Night")
+}
+
+test "a request that can't be met says why" {
+  tab = open_tab("/requests/12")
+  expect tab.texts(css(".outcome span")) == ["The boat up on Wed 10 Mar has only 1 seat left."]
+  tab.visit("/requests/99")
+  expect tab.is_visible("That request isn't in the book")
+}
