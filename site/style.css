@@ -10,6 +10,11 @@
   --leaf-wash: light-dark(#e9f4ec, #1b3329);
   --ember: light-dark(#d9571c, #f58a4f);
   --ember-text: light-dark(#b23f0c, #f9a273);
+  --leaf: light-dark(#2c7358, #2f7a5c);
+  --river: light-dark(#dcebea, #172c30);
+  --wake: light-dark(#1f5f6b, #7cc4cf);
+  --straw: light-dark(#fbefc9, #43391a);
+  --straw-edge: light-dark(#a9821b, #c9a646);
   --bottom-bar: 0px;
 }
 

@@ -1,6 +1,7 @@
 // The frame round every screen, and each screen's address.
 import calls { CallError }
 import icons { Icon }
+import widgets/tooltips
 import ./desk
 import ./rules/places { Id }
 import ./screens/requests { Requests }
@@ -11,6 +12,7 @@ view Frame(children: view()) {
       <a class="brand" href="/"><Icon name={icons.tree_palm}/>{desk.book.terms.lodge}</a>
     </header>
     children()
+    <tooltips.Tooltips/>
   </div>
 }
 

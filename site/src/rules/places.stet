@@ -128,6 +128,8 @@ pub fn Places.refit(edit self, boat: Boat, cabins: Map<CabinId, Cabin>, today: I
   @fitted_on = today
 }
 
+pub fn Places.booked_dates(self) -> List<Dates> { @stays.values().map(stay => stay.dates) }
+
 pub fn Places.timetable(self) -> List<Run> {
   // The boat is there for every party, both ways.
   claim every _, stay in @stays {
@@ -138,5 +140,5 @@ pub fn Places.timetable(self) -> List<Run> {
   claim every run in result { run.day < @fitted_on or @seats_taken(run) <= @boat.seats }
   claim every i in 1..result.size { result[i].way.from == result[i - 1].way.to }
 
-  timetable.serving(@stays.values().map(stay => stay.dates))
+  timetable.serving(@booked_dates())
 }

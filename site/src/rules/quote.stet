@@ -48,7 +48,7 @@ pub fn quote(book: Book, guests: Seats, dates: Dates, today: Int) -> Quote {
     dates,
     obstacle: obstacle(book, guests, dates, cabins, today),
     cabins,
-    changes: run_changes(book.places.stays.values().map(stay => stay.dates), dates),
+    changes: run_changes(book.places.booked_dates(), dates),
     price: book.terms.price(guests, dates),
     run_cost: book.terms.run_cost,
   }

@@ -9,7 +9,7 @@ li + li { border-top: 1px dotted var(--border) }
 .cost { font-variant-numeric: tabular-nums; white-space: nowrap }
 .caution { margin-top: .25rem; color: var(--ember-text) }
 .choices { display: flex; flex-wrap: wrap; gap: .375rem }
-.choices button { max-width: 100%; white-space: normal }
+.choices button { max-width: 100%; border: 1px solid var(--border); background: none; white-space: normal }
 .choices [aria-pressed=true] { border-color: var(--primary); background: var(--leaf-wash); box-shadow: 0 0 0 1px var(--primary) }
 
 @container (width < 42rem) {

@@ -7,6 +7,7 @@
   align-content: start;
   height: auto;
   padding: .5rem .75rem;
+  border: 1px solid var(--border);
   background: var(--card);
   font-weight: 400;
   text-align: start;

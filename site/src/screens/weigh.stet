@@ -1,4 +1,5 @@
 // Lets the owner weigh a request: as it was asked, on the suggested dates, or on any others.
+import ../chart_layout { Period }
 import ../desk
 import ../explain
 import ../rules/days { Dates }
@@ -7,6 +8,7 @@ import ../rules/quote { Quote, quote }
 import ../rules/request { Request }
 import ../rules/suggest
 import ../words
+import ./chart { Chart, Proposal }
 import ./findings { Findings }
 import ./queue { Margin }
 
@@ -18,6 +20,9 @@ pub view Weigh(id: Id, request: Request) {
   live suggestions = suggest.suggestions(desk.book, @asked, desk.today)
   live shown = quote(desk.book, request.guests, @dates, desk.today)
   live cabin = @shown.cabins.first_where(it => it.id == @preferred_cabin) else @shown.cabins.first()
+
+  // The chart takes in all the options, so that it keeps still while she compares them.
+  live period = Period.around([request.wanted, @dates] + @suggestions.map(it => it.dates), 16)
 
   // The best cabin depends on the dates, so an earlier choice isn't kept.
   fn show(other: Dates) { (@dates, @preferred_cabin) = (other, none) }
@@ -31,6 +36,10 @@ pub view Weigh(id: Id, request: Request) {
     if @suggestions.is_empty() { <p class="no-better">"No nearby dates would do better."</p> }
   </div>
   <Nudges dates={@dates} on.change={show(value)}/>
+  <Chart
+    period={@period}
+    proposal={Proposal { name: request.party.name, quote: @shown, cabin: @cabin }}
+  />
   <Findings quote={@shown} cabin={@cabin} on.choose_cabin={@preferred_cabin = value}/>
   <footer class="verdict">
     <Outcome quote={@shown}/>
