@@ -1,6 +1,8 @@
 // The frame round every screen, and each screen's address.
 import calls { CallError }
 import icons { Icon }
+import widgets/dialog
+import widgets/toasts
 import widgets/tooltips
 import ./desk
 import ./rules/places { Id }
@@ -12,6 +14,8 @@ view Frame(children: view()) {
       <a class="brand" href="/"><Icon name={icons.tree_palm}/>{desk.book.terms.lodge}</a>
     </header>
     children()
+    <dialog.ConfirmDialog/>
+    <toasts.ToastList/>
     <tooltips.Tooltips/>
   </div>
 }

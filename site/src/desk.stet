@@ -1,8 +1,10 @@
 // The page's state: today's date, and the book as this browser has saved it.
 import locale
 import storage
-import ./rules/book { Book }
+import widgets/toasts
+import ./rules/book { Book, Verdict }
 import ./rules/days { Day, day_of }
+import ./rules/places { Id }
 import ./sample
 import ./words
 
@@ -33,6 +35,23 @@ task follow_the_date {
 
 task open_on_the_sample {
   if @saved.found is none and not @saved.is_unreadable { @saved.set(sample.busy_lodge(@today)) }
+}
+
+// Every change goes through here. It's made to the newest saved book and by the clock as it is now,
+// since the screen may be out of date.
+pub fn change<R: Owned, E>(make_change: pure fn(edit Book, Day) -> R fails E) -> R fails E {
+  day = read_the_date()
+  @today = day
+  @saved.change((edit latest) => {
+    latest.expire_offers(day)
+    make_change(edit latest, day)
+  })
+}
+
+pub fn decide(id: Id, verdict: Verdict) {
+  change((edit latest, day) => latest.decide(id, verdict, day)) catch _ {
+    toasts.show("That can't be done any more. The page now shows how things stand.", kind: :error)
+  }
 }
 
 pub fn money(amount: Int) -> Text { words.money(amount, @book.terms.currency) }

@@ -65,6 +65,9 @@ pub fn Places.new(boat: Boat, cabins: Map<CabinId, Cabin>) -> Places {
   Places { boat, cabins, stays: Map(), fitted_on: 0 }
 }
 
+// A past stay may have been in a cabin that has since been removed.
+pub fn Places.cabin_name(self, id: CabinId) -> Text { @cabins.get(id)?.name else "a former cabin" }
+
 pub fn Places.seats_taken(self, run: Run) -> Int { aboard(@stays, run) }
 
 pub fn Places.is_free(self, cabin: CabinId, dates: Dates) -> Bool {

@@ -36,3 +36,4 @@ hgroup p { margin: 0; color: var(--muted-foreground); font-size: .875rem }
   .has-choice .side, .requests:not(.has-choice) .sheet { display: none }
   .back { display: flex }
 }
+.sheet:focus { outline: none }

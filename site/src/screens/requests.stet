@@ -5,6 +5,7 @@ import ../rules/places { Id }
 import ../rules/request { Entry }
 import ../words
 import ./queue { Queue }
+import ./standing { Standing }
 import ./weigh { Weigh }
 
 // With nothing chosen, a wide screen opens the oldest request, and a phone shows just the queue.
@@ -13,7 +14,7 @@ pub view Requests(chosen: Id?) {
 
   <main class="requests" class.has-choice={chosen is not none}>
     <div class="side"><Queue open={@open}/></div>
-    <article class="sheet">
+    <article class="sheet" tabindex="-1">
       <a class="back" href="/"><Icon name={icons.arrow_left}/>"All requests"</a>
       if @open is some(id) and desk.book.entries.get(id) is some(entry) {
         <Details key={id} id={id} entry={entry}/>
@@ -40,7 +41,14 @@ view Details(id: Id, entry: Entry) {
     </hgroup>
     if not @request.party.note.is_blank() { <p class="note">{@request.party.note}</p> }
   </header>
+  if entry.status is :lapsed(until) {
+    <p class="alert warning">
+      "Your offer expired after {words.day_name(until)}, and its places are free again."
+    </p>
+  }
   if entry.status.is_open() {
     <Weigh key={@request.wanted} id={id} request={@request}/>
+  } else {
+    <Standing id={id} entry={entry}/>
   }
 }

@@ -1,7 +1,9 @@
 // Lets the owner weigh a request: as it was asked, on the suggested dates, or on any others.
+import router
 import ../chart_layout { Period }
 import ../desk
 import ../explain
+import ../rules/book { Verdict }
 import ../rules/days { Dates }
 import ../rules/places { CabinId, Id }
 import ../rules/quote { Quote, quote }
@@ -10,6 +12,7 @@ import ../rules/suggest
 import ../words
 import ./chart { Chart, Proposal }
 import ./findings { Findings }
+import ./once { OnceButton }
 import ./queue { Margin }
 
 pub view Weigh(id: Id, request: Request) {
@@ -27,6 +30,17 @@ pub view Weigh(id: Id, request: Request) {
   // The best cabin depends on the dates, so an earlier choice isn't kept.
   fn show(other: Dates) { (@dates, @preferred_cabin) = (other, none) }
 
+  // The request stays on the screen as it leaves the queue, so that she can send her reply.
+  fn decide(verdict: Verdict) {
+    router.replace("/requests/{id}")
+    desk.decide(id, verdict)
+  }
+
+  fn give_places() {
+    free = @cabin else return
+    decide(if @dates == request.wanted { :accept(free.id) } else { :offer(free.id, @dates) })
+  }
+
   <div class="options" role="group" aria-label="Dates">
     <Option title="As asked" quote={@asked} shown={@dates} on.choose={show(value)}/>
     for found in @suggestions key (found.dates.arrive, found.dates.leave) {
@@ -43,6 +57,10 @@ pub view Weigh(id: Id, request: Request) {
   <Findings quote={@shown} cabin={@cabin} on.choose_cabin={@preferred_cabin = value}/>
   <footer class="verdict">
     <Outcome quote={@shown}/>
+    <OnceButton on.press={decide(:decline)}>"Decline"</OnceButton>
+    <OnceButton class="primary" disabled={@shown.obstacle is not none} on.press={give_places()}>
+      if @dates == request.wanted { "Accept" } else { "Offer {words.span(@dates, desk.today)}" }
+    </OnceButton>
   </footer>
 }
 

@@ -1,0 +1,84 @@
+// A request that has had its verdict: how it stands, and what can still be done about it.
+import icons { Icon }
+import widgets/dialog
+import ../chart_layout { Period }
+import ../desk
+import ../rules/places { Id, Stay }
+import ../rules/request { Entry, Status }
+import ../words
+import ./chart { Chart }
+import ./once { OnceButton }
+
+pub view Standing(id: Id, entry: Entry) {
+  live stay = desk.book.places.stays.get(id)
+
+  <section
+    class="standing"
+    class.held={entry.status is :offered(_, _)}
+    class.closed={@stay is none}
+  >
+    <div role="status">
+      <h2>{headline(entry.status)}</h2>
+      <p>{summary(entry, @stay)}</p>
+    </div>
+    <Actions id={id} entry={entry} stay={@stay}/>
+    if desk.queue.first() is some(next) {
+      <a class="button" href="/requests/{next}">"Next request" <Icon name={icons.arrow_right}/></a>
+    }
+  </section>
+  if @stay is some(booked) {
+    <Chart period={Period.around([booked.dates], 16)} highlighted={id}/>
+  }
+}
+
+fn headline(status: Status) -> Text {
+  match status {
+    :offered(_, until) => "On offer until the end of {words.day_name(until)}"
+    :accepted(_) => "Accepted"
+    :declined => "Declined"
+    :canceled(_) => "Canceled"
+    :waiting | :lapsed(_) => "Waiting"
+  }
+}
+
+fn summary(entry: Entry, stay: Stay?) -> Text {
+  asked = words.span(entry.request.wanted, desk.today)
+  match (entry.status, stay) {
+    (:accepted(price), some(booked)) => describe(booked, price)
+    (:offered(price, _), some(held)) => "{describe(held, price)} They had asked for {asked}."
+    (:canceled(dates), _) => "They were to stay {words.span(dates, desk.today)}."
+    else => "They had asked for {asked}."
+  }
+}
+
+fn describe(stay: Stay, price: Int) -> Text {
+  cabin = desk.book.places.cabin_name(stay.cabin)
+  "{words.span(stay.dates, desk.today)} in {cabin}, for {desk.money(price)}."
+}
+
+view Actions(id: Id, entry: Entry, stay: Stay?) {
+  match entry.status {
+    :offered(_, _) => {
+      <OnceButton on.press={desk.decide(id, :offer_taken)}>"They said yes"</OnceButton>
+      <OnceButton on.press={desk.decide(id, :offer_refused)}>"They said no"</OnceButton>
+    }
+    :accepted(_) => if stay is some(booked) and desk.today < booked.dates.arrive {
+      <OnceButton on.press={ask_to_cancel(id, entry.request.party.name)}>"Cancel stay"</OnceButton>
+    }
+    else => <OnceButton on.press={desk.decide(id, :reopen)}>"Back to the queue"</OnceButton>
+  }
+}
+
+action ask_to_cancel(id: Id, name: Text) {
+  skip if running
+
+  is_sure = await dialog.confirm(
+    "Cancel {name}'s stay?",
+    detail: "Their cabin and their seats will be free for others.",
+    accept: "Yes, cancel it",
+    decline: "Keep it",
+    is_destructive: true,
+  )
+
+  if is_sure { desk.decide(id, :cancel) }
+}

@@ -1,0 +1,83 @@
+import test_tabs { BrowserTab, css, open_tab, wait }
+
+with test_tabs
+
+fn standing(tab: BrowserTab) -> Text { tab.texts(css(".standing [role=status]")).join("") }
+
+fn queue(tab: BrowserTab) -> List<Text> { tab.texts(css(".queue strong")) }
+
+test "an accepted party gets the chosen cabin, leaves the queue and is remembered" {
+  tab = open_tab("/")
+  tab.click("Samaúma 5 beds")
+  tab.click("Accept")
+  tab.reload()
+  expect standing(tab) == "Accepted 5–8 Mar in Samaúma, for $660."
+  expect queue(tab) == ["Camila Souza", "Rosa Quispe", "Ingrid Haugen", "Piet de Vries"]
+  tab.click("Next request")
+  expect tab.texts(css("h1")) == ["Camila Souza"]
+}
+
+test "a double click gives one verdict" {
+  tab = open_tab("/")
+  tab.double_click("Decline")
+  expect standing(tab) == "Declined They had asked for 5–8 Mar."
+  expect queue(tab).size == 4
+  tab.double_click("Back to the queue")
+  expect queue(tab).size == 5
+}
+
+test "a request that can't be met can't be accepted" {
+  tab = open_tab("/requests/12")
+  expect tab.is_disabled("Accept")
+}
+
+test "an offer becomes a stay if they say yes, and frees its places if they say no" {
+  tab = open_tab("/")
+  tab.click(css(".option", showing: "7–10 Mar"))
+  tab.click("Offer 7–10 Mar")
+  expect standing(tab)
+    == "On offer until the end of Thu 4 Mar 7–10 Mar in Boto, for $660. They had asked for 5–8 Mar."
+  tab.click("They said no")
+  expect queue(tab).size == 5 and tab.texts(css(".lane .held")) == ["Luc Dubois 2"]
+
+  tab.visit("/requests/9")
+  tab.click("They said yes")
+  expect standing(tab) == "Accepted 14–19 Mar in Arara, for $1,100."
+}
+
+test "an offer expires at midnight while the page is open" {
+  tab = open_tab("/requests/9")
+  wait(62h + 58m)
+  expect tab.is_visible("They said yes")
+  wait(3m)
+  expect tab.is_visible("Your offer expired after Wed 3 Mar, and its places are free again.")
+  expect queue(tab).has("Luc Dubois") and tab.count(css(".lane .held")) == 0
+}
+
+test "a stay is only canceled after a second yes, and not once it has begun" {
+  tab = open_tab("/requests/5")
+  tab.click("Cancel stay")
+  tab.click("Keep it")
+  expect standing(tab) == "Accepted 7–10 Mar in Arara, for $660."
+  tab.click("Cancel stay")
+  tab.click("Yes, cancel it")
+  expect standing(tab) == "Canceled They were to stay 7–10 Mar."
+  tab.visit("/requests/1")
+  expect not tab.is_visible("Cancel stay")
+}
+
+test "a tab that's out of date can't give away a cabin that another has just filled" {
+  (first, second) = (open_tab("/requests/10"), open_tab("/requests/11"))
+  before = first.stored(:local, "book") else panic("the sample is saved")
+  second.click("Accept")
+  after = second.stored(:local, "book") else panic("the verdict is saved")
+
+  // Both parties would be put in Tucano. The first tab is kept from hearing that it's gone.
+  second.close()
+  first.store(:local, "book", before)
+  expect first.texts(css(".free-cabins [aria-pressed=true]")) == ["Tucano 4 beds"]
+  first.store(:local, "book", after, is_heard: false)
+  first.click("Accept")
+  expect first.has_text(css(".toast"), "That can't be done any more.")
+  expect queue(first).has("Nora Bell") and not queue(first).has("Camila Souza")
+}
