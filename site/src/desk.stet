@@ -48,10 +48,18 @@ pub fn change<R: Owned, E>(make_change: pure fn(edit Book, Day) -> R fails E) ->
   })
 }
 
-pub fn decide(id: Id, verdict: Verdict) {
-  change((edit latest, day) => latest.decide(id, verdict, day)) catch _ {
+// The page only offers what the rules allow, so a refusal means that it was out of date.
+pub fn attempt<E>(make_change: pure fn(edit Book, Day) fails E) -> ignorable Bool {
+  change(make_change) catch _ {
     toasts.show("That can't be done any more. The page now shows how things stand.", kind: :error)
+    return false
   }
+
+  true
+}
+
+pub fn decide(id: Id, verdict: Verdict) {
+  attempt((edit latest, day) => latest.decide(id, verdict, day))
 }
 
 pub fn money(amount: Int) -> Text { words.money(amount, @book.terms.currency) }

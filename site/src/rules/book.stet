@@ -49,6 +49,24 @@ pub fn Book.add(edit self, request: Request) -> Id {
   id
 }
 
+// Corrects a request. The dates and the party's size can only change while it's in the queue.
+pub fn Book.correct(edit self, id: Id, request: Request) {
+  claim identical(@places, old @places)
+
+  entry = @entries.get(id) else fail Refusal.out_of_date
+  asks_the_same = request.guests == entry.request.guests and request.wanted == entry.request.wanted
+  if not asks_the_same and not entry.status.is_open() { fail Refusal.out_of_date }
+  @entries[id] = Entry { ..entry, request }
+}
+
+// Forgets a request, unless it holds places.
+pub fn Book.remove(edit self, id: Id) {
+  claim identical(@places, old @places)
+
+  if @places.stays.has(id) { fail Refusal.out_of_date }
+  _ = @entries.swap_remove(id)
+}
+
 pub fn Book.decide(edit self, id: Id, verdict: Verdict, today: Day) {
   claim if fails { identical(self, old self) }
 

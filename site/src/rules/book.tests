@@ -55,6 +55,15 @@ test "an offer that's taken keeps its dates and its price" {
   expect book.places.stays[id].dates == dates(10, 12)
 }
 
+test "a party with places can be renamed, but not enlarged or removed" {
+  var book = book_with([stay(1, 1, 5, 8)])
+  expect book.correct(1, asking(2, 5, 8)) fails Refusal.out_of_date
+  expect book.correct(1, asking(1, 5, 9)) fails Refusal.out_of_date
+  expect book.remove(1) fails Refusal.out_of_date
+  book.correct(1, asking(1, 5, 8, name: "Bo"))
+  expect book.name_of(1) == "Bo" and book.entries[1].status == :accepted(300)
+}
+
 test "the queue has the oldest request first" {
   var book = empty_book()
   newer = book.add(asking(1, 2, 3))

@@ -37,3 +37,5 @@ hgroup p { margin: 0; color: var(--muted-foreground); font-size: .875rem }
   .back { display: flex }
 }
 .sheet:focus { outline: none }
+.edit { margin-left: auto }
+.add { border: 1px solid var(--border); background: var(--card) }

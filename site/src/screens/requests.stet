@@ -5,15 +5,22 @@ import ../rules/places { Id }
 import ../rules/request { Entry }
 import ../words
 import ./queue { Queue }
+import ./request_form { RequestForm }
 import ./standing { Standing }
 import ./weigh { Weigh }
 
 // With nothing chosen, a wide screen opens the oldest request, and a phone shows just the queue.
 pub view Requests(chosen: Id?) {
+  var is_adding = false
   live open = chosen else desk.queue.first()
 
   <main class="requests" class.has-choice={chosen is not none}>
-    <div class="side"><Queue open={@open}/></div>
+    <div class="side">
+      <button class="add" on.click={@is_adding = true}>
+        <Icon name={icons.plus}/>"New request"
+      </button>
+      <Queue open={@open}/>
+    </div>
     <article class="sheet" tabindex="-1">
       <a class="back" href="/"><Icon name={icons.arrow_left}/>"All requests"</a>
       if @open is some(id) and desk.book.entries.get(id) is some(entry) {
@@ -28,10 +35,14 @@ pub view Requests(chosen: Id?) {
         <div class="empty"><h1>"That request isn't in the book"</h1></div>
       }
     </article>
+    if @is_adding {
+      <RequestForm editing={none} on.close={@is_adding = false}/>
+    }
   </main>
 }
 
 view Details(id: Id, entry: Entry) {
+  var is_editing = false
   live request = entry.request
 
   <header>
@@ -40,7 +51,13 @@ view Details(id: Id, entry: Entry) {
       <p>"{words.guests(@request.guests)} · wrote on {words.day_name(@request.received)}"</p>
     </hgroup>
     if not @request.party.note.is_blank() { <p class="note">{@request.party.note}</p> }
+    <button class="ghost small edit" on.click={@is_editing = true}>
+      <Icon name={icons.pencil}/>"Edit"
+    </button>
   </header>
+  if @is_editing {
+    <RequestForm editing={(id, entry)} on.close={@is_editing = false}/>
+  }
   if entry.status is :lapsed(until) {
     <p class="alert warning">
       "Your offer expired after {words.day_name(until)}, and its places are free again."

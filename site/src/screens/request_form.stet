@@ -1,0 +1,167 @@
+// The dialog in which a request is entered or corrected.
+import email { Email }
+import router
+import time
+import unicode
+import widgets/dialog
+import ../desk
+import ../rules/boat { Seats, max_seats }
+import ../rules/days { Dates, date_of, max_nights }
+import ../rules/places { Id, Name }
+import ../rules/request { Entry, Language, Party, Request }
+
+// What has been typed so far.
+data Typed {
+  name: Text = "",
+  email: Text = "",
+  language: Language = :english,
+  guests: Int? = 2,
+  arrive: time.Date? = none,
+  leave: time.Date? = none,
+  companions: Text = "",
+  note: Text = "",
+}
+
+data Mistake { advice: Text }
+
+fn Typed.of(request: Request) -> Typed {
+  party = request.party
+  Typed {
+    name: party.name,
+    email: party.email,
+    language: party.language,
+    guests: request.guests,
+    arrive: date_of(request.wanted.arrive),
+    leave: date_of(request.wanted.leave),
+    companions: party.companions.join("\n"),
+    note: party.note,
+  }
+}
+
+fn Typed.party(self) -> Party {
+  name = Name.of(unicode.trim(@name)) else fail Mistake { advice: "Give the guest's name." }
+  address = unicode.trim(@email)
+  if not address.is_empty() and Email.read(address) is none {
+    fail Mistake { advice: "That doesn't look like an email address." }
+  }
+
+  lines = @companions.lines().map(line => Text(unicode.trim(line)))
+  companions = lines.filter(line => not line.is_empty())
+  Party { name, email: address, language: @language, companions, note: unicode.trim(@note) }
+}
+
+fn Typed.dates(self) -> Dates {
+  (some(arrive), some(leave)) = (@arrive, @leave) else fail Mistake { advice: "Give both dates." }
+  if leave <= arrive {
+    fail Mistake { advice: "They have to leave after the day that they arrive." }
+  }
+
+  Dates.between(arrive.day_number(), leave.day_number()) else fail Mistake {
+    advice: "Check the months and years. A stay can last {max_nights} nights at most.",
+  }
+}
+
+fn Typed.request(self, received: Int) -> Request {
+  party = @party()
+  guests = Seats.of(@guests else 0)
+    else fail Mistake { advice: "Give a number of guests from 1 to {max_seats}." }
+  if party.companions.size >= guests {
+    fail Mistake { advice: "That's {party.companions.size + 1} names for a party of {guests}." }
+  }
+
+  Request { party, guests, wanted: @dates(), received }
+}
+
+pub view RequestForm(editing: (Id, Entry)?, on.close) {
+  var typed = if editing is some((_, entry)) { Typed.of(entry.request) } else { Typed {} }
+  var advice: Text? = none
+
+  live title = if editing is none { "New request" } else { "Edit request" }
+  live is_decided = editing is some((_, entry)) and not entry.status.is_open()
+
+  fn save() {
+    received = if editing is some((_, entry)) { entry.request.received } else { desk.today }
+    request = @typed.request(received) catch mistake {
+      @advice = mistake.advice
+      return
+    }
+
+    if editing is some((id, _)) {
+      if desk.attempt((edit book, _) => book.correct(id, request)) { on.close() }
+    } else {
+      added = desk.change((edit book, _) => book.add(request))
+      on.close()
+      router.push("/requests/{added}")
+    }
+  }
+
+  // A stray click outside an AlertDialog doesn't throw away what has been typed.
+  <dialog.AlertDialog aria-label={@title} on.close={on.close()}>
+    <form on.submit={save()} on.input={@advice = none} novalidate>
+      <h2>{@title}</h2>
+      <Fields typed={edit @typed} is_decided={@is_decided}/>
+      if @advice is some(text) { <p class="alert danger" role="alert">{text}</p> }
+      <footer>
+        if editing is some((id, entry)) and not entry.status.holds_places() {
+          <button type="button" class="ghost delete" on.click={ask_to_delete(id)}>"Delete"</button>
+        }
+        <button type="button" on.click={on.close()}>"Cancel"</button>
+        <button class="primary">
+          if editing is none { "Add to the queue" } else { "Save" }
+        </button>
+      </footer>
+    </form>
+  </dialog.AlertDialog>
+}
+
+view Fields(edit typed: Typed, is_decided: Bool) {
+  <div class="fields">
+    <label class="double">
+      "Name" <input value={edit @typed.name} autofocus autocomplete="off"/>
+    </label>
+    <label>
+      "Guests" <input inputmode="numeric" value={edit @typed.guests} disabled={is_decided}/>
+    </label>
+    <label class="half">
+      "Arrive" <input type="date" value={edit @typed.arrive} disabled={is_decided}/>
+    </label>
+    <label class="half">
+      "Leave" <input type="date" value={edit @typed.leave} disabled={is_decided}/>
+    </label>
+    if is_decided {
+      <small class="whole muted">
+        "The dates and the number of guests can only change while it's in the queue."
+      </small>
+    }
+    <label class="double">
+      "Email" <input inputmode="email" value={edit @typed.email} autocomplete="off"/>
+    </label>
+    <label>
+      "Reply in"
+      <select value={edit @typed.language}>
+        for language in Language.all { <option value={language.name}>{language.label}</option> }
+      </select>
+    </label>
+    <label class="half">
+      "Others in the party"
+      <textarea value={edit @typed.companions} placeholder="One name to a line"></textarea>
+    </label>
+    <label class="half">"Note" <textarea value={edit @typed.note}></textarea></label>
+  </div>
+}
+
+action ask_to_delete(id: Id) {
+  skip if running
+
+  question = "Delete {desk.book.name_of(id)}'s request?"
+  if not await dialog.confirm(
+    question,
+    accept: "Yes, delete it",
+    decline: "Keep it",
+    is_destructive: true,
+  ) {
+    return
+  }
+
+  if desk.attempt((edit book, _) => book.remove(id)) { router.replace("/") }
+}

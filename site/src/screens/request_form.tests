@@ -1,0 +1,72 @@
+import test_tabs { BrowserTab, css, open_tab }
+
+with test_tabs
+
+fn start_request(tab: BrowserTab) {
+  tab.click("New request")
+  tab.type("Name", "  Omar Haddad ")
+  tab.type("Arrive", "2027-03-19")
+  tab.type("Leave", "2027-03-22")
+}
+
+fn advice(tab: BrowserTab) -> Text {
+  tab.click("Add to the queue")
+  tab.texts(css("dialog .alert")).join("")
+}
+
+test "a new request joins the end of the queue, once, and opens" {
+  tab = open_tab("/")
+  start_request(tab)
+  tab.double_click("Add to the queue")
+  expect tab.texts(css("h1")) == ["Omar Haddad"]
+  expect tab.texts(css(".queue li"))[5..] == ["Omar Haddad +$140 2 guests · 19–22 Mar 2 extra runs"]
+}
+
+test "each mistake is explained, and nothing is added" {
+  tab = open_tab("/")
+  tab.click("New request")
+  expect advice(tab) == "Give the guest's name."
+  tab.type("Name", "Omar")
+  expect advice(tab) == "Give both dates."
+  tab.type("Arrive", "2027-03-19")
+  tab.type("Leave", "2027-03-19")
+  expect advice(tab) == "They have to leave after the day that they arrive."
+  tab.type("Leave", "2028-03-22")
+  expect advice(tab) == "Check the months and years. A stay can last 90 nights at most."
+  tab.type("Others in the party", "Lina\n\nSami")
+  expect advice(tab) == "That's 3 names for a party of 2."
+  tab.type("Guests", "0")
+  expect advice(tab) == "Give a number of guests from 1 to 99."
+  tab.type("Email", "omar")
+  expect advice(tab) == "That doesn't look like an email address."
+  tab.click("Cancel")
+  expect tab.count(css(".queue li")) == 5
+}
+
+test "a corrected request is weighed afresh" {
+  tab = open_tab("/")
+  tab.click("Later →")
+  tab.click("Edit")
+  tab.type("Arrive", "2027-03-03")
+  tab.type("Leave", "2027-03-07")
+  tab.click("Save")
+  expect tab.texts(css(".option[aria-pressed=true]")) == ["As asked 3–7 Mar +$880 no extra runs"]
+}
+
+test "an accepted party can be renamed, but its dates are fixed" {
+  tab = open_tab("/requests/5")
+  tab.click("Edit")
+  expect tab.is_disabled("Arrive") and tab.is_disabled("Guests") and not tab.is_visible("Delete")
+  tab.type("Name", "Yuki Sato")
+  tab.click("Save")
+  expect tab.texts(css(".bar.highlighted")) == ["Yuki Sato 2"]
+}
+
+test "a request can be deleted" {
+  tab = open_tab("/")
+  tab.click("Edit")
+  tab.click("Delete")
+  tab.click("Yes, delete it")
+  expect tab.texts(css("h1")) == ["Camila Souza"]
+  expect tab.count(css("dialog")) == 0
+}
