@@ -1,23 +1,53 @@
 // The frame round every screen, and each screen's address.
 import calls { CallError }
 import icons { Icon }
+import router
 import widgets/dialog
 import widgets/toasts
 import widgets/tooltips
 import ./desk
 import ./rules/places { Id }
+import ./screens/reply { Replies }
 import ./screens/requests { Requests }
 
 view Frame(children: view()) {
+  live section = router.segments().first() else ""
+
   <div class="shell">
     <header>
       <a class="brand" href="/"><Icon name={icons.tree_palm}/>{desk.book.terms.lodge}</a>
+      <nav>
+        <Link
+          to="/"
+          icon={icons.inbox}
+          count={desk.queue.size}
+          is_current={@section is "" | "requests"}
+        >
+          "Requests"
+        </Link>
+        <Link
+          to="/replies"
+          icon={icons.mail}
+          count={desk.unsent_replies.size}
+          is_current={@section == "replies"}
+        >
+          "Replies"
+        </Link>
+      </nav>
     </header>
     children()
     <dialog.ConfirmDialog/>
     <toasts.ToastList/>
     <tooltips.Tooltips/>
   </div>
+}
+
+view Link(to: Href, icon: icons.Drawing, is_current: Bool, count: Int = 0, children: view()) {
+  <a href={to} aria-current={if is_current { "page" }}>
+    <Icon name={icon}/>
+    children()
+    if count > 0 { <span class="count">" {count}"</span> }
+  </a>
 }
 
 view Home() at "/" in Frame {
@@ -28,6 +58,11 @@ view Home() at "/" in Frame {
 view OneRequest(id: Id) at "/requests/{id}" in Frame {
   <title>"Request {id} · Room and a Boat Seat"</title>
   <Requests chosen={id}/>
+}
+
+view RepliesScreen() at "/replies" in Frame {
+  <title>"Replies · Room and a Boat Seat"</title>
+  <Replies/>
 }
 
 view NotFound(error: CallError) at else in Frame {

@@ -15,6 +15,7 @@ live saved = storage.slot("book", sample.empty_lodge())
 // What's saved may still have an offer that has expired since.
 pub live book = as_of(@saved.value, @today)
 pub live queue = @book.queue()
+pub live unsent_replies = @book.unsent_replies()
 
 fn read_the_date() -> Day {
   date = locale.local_date(Clock.now()) else panic("this device's clock has no date")

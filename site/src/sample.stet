@@ -99,7 +99,9 @@ pub fn busy_lodge(today: Day) -> Book {
   {
     for sketch in sketches {
       id = book.add(sketch.request(today))
-      if sketch.cabin is some(cabin) { book.decide(id, :accept(cabin), today - 20) }
+      cabin = sketch.cabin else continue
+      book.decide(id, :accept(cabin), today - 20)
+      book.mark_reply_sent(id, copy book.entries[id].status)
     }
 
     // Luc Dubois has been offered the Whitfields' dates.

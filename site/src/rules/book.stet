@@ -156,6 +156,26 @@ pub fn Book.queue(self) -> List<Id> {
   open.sorted().map(((_, id)) => id)
 }
 
+// The requests whose verdict hasn't been passed on yet.
+pub fn Book.unsent_replies(self) -> List<Id> {
+  var due = List<Id>()
+  for id, entry in @entries {
+    if not entry.status.is_open() and not entry.is_reply_sent { due.push(id) }
+  }
+
+  due.sorted()
+}
+
+// `about` is the status that the reply told of. If there's been another verdict since, that one's
+// reply still has to go.
+pub fn Book.mark_reply_sent(edit self, id: Id, about: Status) {
+  claim identical(@places, old @places)
+
+  edit entry = @entries.get(id) else fail Refusal.out_of_date
+  if entry.status != about { fail Refusal.out_of_date }
+  entry.is_reply_sent = true
+}
+
 // The parties that have seats on a run, in the order that they asked.
 pub fn Book.riders(self, run: Run) -> List<Id> {
   claim every id: Id {

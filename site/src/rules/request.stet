@@ -4,10 +4,10 @@ import ./boat { Seats }
 import ./days { Dates, Day }
 import ./places { Name }
 
-pub table Language | label: Str {
-  english          | "English"
-  portuguese       | "Português"
-  spanish          | "Español"
+pub table Language | label: Str  | code: Literal {
+  english          | "English"   | "en"
+  portuguese       | "Português" | "pt"
+  spanish          | "Español"   | "es"
 }
 
 // Who is asking. None of this affects their places, so it can be corrected at any time.

@@ -8,6 +8,7 @@ import ../rules/request { Entry, Status }
 import ../words
 import ./chart { Chart }
 import ./once { OnceButton }
+import ./reply { Reply }
 
 pub view Standing(id: Id, entry: Entry) {
   live stay = desk.book.places.stays.get(id)
@@ -26,6 +27,7 @@ pub view Standing(id: Id, entry: Entry) {
       <a class="button" href="/requests/{next}">"Next request" <Icon name={icons.arrow_right}/></a>
     }
   </section>
+  <Reply id={id} entry={entry}/>
   if @stay is some(booked) {
     <Chart period={Period.around([booked.dates], 16)} highlighted={id}/>
   }

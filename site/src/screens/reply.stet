@@ -1,0 +1,72 @@
+// The replies to send. The page can't send mail, so she copies each one or opens it in her mail
+// app.
+import icons { Icon }
+import widgets/toasts
+import ../desk
+import ../letters/letter { Letter, reply_to }
+import ../rules/places { Id }
+import ../rules/request { Entry, Status }
+import ./once { OnceButton }
+
+pub view Replies() {
+  <main class="flow replies">
+    <hgroup>
+      <h1>"Replies to send"</h1>
+      <p>"Each verdict writes its own. Send it from your mail or your phone, and tick it off."</p>
+    </hgroup>
+    if desk.unsent_replies.is_empty() {
+      <div class="empty">
+        <Icon name={icons.mail_check}/><p>"Everyone with a verdict has been told."</p>
+      </div>
+    }
+    for id in desk.unsent_replies {
+      entry = desk.book.entries.get(id) else continue
+      <Reply id={id} entry={entry}/>
+    }
+  </main>
+}
+
+pub view Reply(id: Id, entry: Entry) {
+  reply = reply_to(desk.book, id) else return
+  party = entry.request.party
+
+  <article class="reply">
+    <header>
+      <h2>"To " <a href="/requests/{id}">{party.name}</a> " " <small>{party.email}</small></h2>
+      <button class="small" on.click={copy_to_clipboard(reply)}>
+        <Icon name={icons.copy_icon}/>"Copy"
+      </button>
+      if not party.email.is_empty() {
+        <a
+          class="button small"
+          href="mailto:{party.email}?subject={reply.subject}&body={reply.body}"
+        >
+          <Icon name={icons.send}/>
+          "Open in mail"
+        </a>
+      }
+      if entry.is_reply_sent {
+        <span class="badge success">"Sent"</span>
+      } else {
+        <OnceButton class="primary small" on.press={mark_sent(id, entry.status)}>
+          "Mark as sent"
+        </OnceButton>
+      }
+    </header>
+    <p class="letter" lang={party.language.code}>{reply.body}</p>
+  </article>
+}
+
+fn mark_sent(id: Id, about: Status) {
+  desk.attempt((edit book, _) => book.mark_reply_sent(id, about))
+}
+
+action copy_to_clipboard(reply: Letter) {
+  skip if running
+
+  if await Clipboard.write(reply.body) {
+    toasts.show("The reply is copied.", kind: :success)
+  } else {
+    toasts.show("This browser wouldn't copy it. Select the text instead.", kind: :error)
+  }
+}
