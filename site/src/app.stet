@@ -14,7 +14,7 @@ view Frame(children: view()) {
   live section = router.segments().first() else ""
 
   <div class="shell">
-    <header>
+    <header class="dark">
       <a class="brand" href="/"><Icon name={icons.tree_palm}/>{desk.book.terms.lodge}</a>
       <nav>
         <Link

@@ -6,7 +6,6 @@ import ../desk
 import ../letters/letter { Letter, reply_to }
 import ../rules/places { Id }
 import ../rules/request { Entry, Status }
-import ./once { OnceButton }
 
 pub view Replies() {
   <main class="flow replies">
@@ -48,9 +47,7 @@ pub view Reply(id: Id, entry: Entry) {
       if entry.is_reply_sent {
         <span class="badge success">"Sent"</span>
       } else {
-        <OnceButton class="primary small" on.press={mark_sent(id, entry.status)}>
-          "Mark as sent"
-        </OnceButton>
+        <button class="primary small" on.click={mark_sent(id, entry.status)}>"Mark as sent"</button>
       }
     </header>
     <p class="letter" lang={party.language.code}>{reply.body}</p>

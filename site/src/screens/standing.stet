@@ -7,7 +7,6 @@ import ../rules/places { Id, Stay }
 import ../rules/request { Entry, Status }
 import ../words
 import ./chart { Chart }
-import ./once { OnceButton }
 import ./reply { Reply }
 
 pub view Standing(id: Id, entry: Entry) {
@@ -61,13 +60,13 @@ fn describe(stay: Stay, price: Int) -> Text {
 view Actions(id: Id, entry: Entry, stay: Stay?) {
   match entry.status {
     :offered(_, _) => {
-      <OnceButton on.press={desk.decide(id, :offer_taken)}>"They said yes"</OnceButton>
-      <OnceButton on.press={desk.decide(id, :offer_refused)}>"They said no"</OnceButton>
+      <button on.click={desk.decide(id, :offer_taken)}>"They said yes"</button>
+      <button on.click={desk.decide(id, :offer_refused)}>"They said no"</button>
     }
     :accepted(_) => if stay is some(booked) and desk.today < booked.dates.arrive {
-      <OnceButton on.press={ask_to_cancel(id, entry.request.party.name)}>"Cancel stay"</OnceButton>
+      <button on.click={ask_to_cancel(id, entry.request.party.name)}>"Cancel stay"</button>
     }
-    else => <OnceButton on.press={desk.decide(id, :reopen)}>"Back to the queue"</OnceButton>
+    else => <button on.click={desk.decide(id, :reopen)}>"Back to the queue"</button>
   }
 }
 

@@ -12,7 +12,6 @@ import ../rules/suggest
 import ../words
 import ./chart { Chart, Proposal }
 import ./findings { Findings }
-import ./once { OnceButton }
 import ./queue { Margin }
 
 pub view Weigh(id: Id, request: Request) {
@@ -57,10 +56,10 @@ pub view Weigh(id: Id, request: Request) {
   <Findings quote={@shown} cabin={@cabin} on.choose_cabin={@preferred_cabin = value}/>
   <footer class="verdict">
     <Outcome quote={@shown}/>
-    <OnceButton on.press={decide(:decline)}>"Decline"</OnceButton>
-    <OnceButton class="primary" disabled={@shown.obstacle is not none} on.press={give_places()}>
+    <button on.click={decide(:decline)}>"Decline"</button>
+    <button class="primary" disabled={@shown.obstacle is not none} on.click={give_places()}>
       if @dates == request.wanted { "Accept" } else { "Offer {words.span(@dates, desk.today)}" }
-    </OnceButton>
+    </button>
   </footer>
 }
 
