@@ -7,6 +7,7 @@ import widgets/toasts
 import widgets/tooltips
 import ./desk
 import ./rules/places { Id }
+import ./screens/boat_runs { BoatRuns }
 import ./screens/reply { Replies }
 import ./screens/requests { Requests }
 
@@ -25,6 +26,7 @@ view Frame(children: view()) {
         >
           "Requests"
         </Link>
+        <Link to="/boat" icon={icons.ship} is_current={@section == "boat"}>"Boat"</Link>
         <Link
           to="/replies"
           icon={icons.mail}
@@ -58,6 +60,11 @@ view Home() at "/" in Frame {
 view OneRequest(id: Id) at "/requests/{id}" in Frame {
   <title>"Request {id} · Room and a Boat Seat"</title>
   <Requests chosen={id}/>
+}
+
+view BoatScreen() at "/boat" in Frame {
+  <title>"Boat timetable · Room and a Boat Seat"</title>
+  <BoatRuns/>
 }
 
 view RepliesScreen() at "/replies" in Frame {

@@ -8,6 +8,10 @@ import ./words
 // This gives "Fri 5 Mar, up".
 pub fn run_name(run: Run) -> Text { "{words.day_name(run.day)}, {run.way.name}" }
 
+pub fn route(book: Book, run: Run) -> Text {
+  if run.way == :down { "Down to {book.terms.town}" } else { "Up to the lodge" }
+}
+
 pub fn run_change(book: Book, change: RunChange) -> Text {
   match change.effect {
     :shared => "with {words.listed(book.riders(change.run).map(id => book.name_of(id)))}"

@@ -1,6 +1,6 @@
 // How the page writes days, times and money.
 import time
-import ./rules/boat { Minute }
+import ./rules/boat { Hours, Minute }
 import ./rules/days { Dates, date_of }
 import ./rules/terms { Currency }
 
@@ -29,6 +29,8 @@ pub fn span(dates: Dates, today: Int) -> Text {
 }
 
 pub fn clock(minute: Minute) -> Text { "{(minute / 60).zero_pad(2)}:{(minute % 60).zero_pad(2)}" }
+
+pub fn hours(between: Hours) -> Text { "{clock(between.start)}–{clock(between.end)}" }
 
 pub fn money(amount: Int, currency: Currency) -> Text {
   "{if amount < 0 { "−" } else { "" }}{currency.symbol}{amount.abs().with_commas()}"

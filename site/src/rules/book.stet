@@ -176,6 +176,16 @@ pub fn Book.mark_reply_sent(edit self, id: Id, about: Status) {
   entry.is_reply_sent = true
 }
 
+// The dates of the stays that don't depend on an offer.
+pub fn Book.accepted_dates(self) -> List<Dates> {
+  var accepted = List<Dates>()
+  for id, stay in @places.stays {
+    if @entries[id].status is :accepted(_) { accepted.push(stay.dates) }
+  }
+
+  accepted
+}
+
 // The parties that have seats on a run, in the order that they asked.
 pub fn Book.riders(self, run: Run) -> List<Id> {
   claim every id: Id {

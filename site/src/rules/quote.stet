@@ -68,12 +68,7 @@ pub fn Quote.fewest_stranded(self) -> Int { @cabins.first()?.stranded_nights.siz
 
 // A quote counts on the offers that are out. This is what the party would need without them.
 pub fn extra_runs_if_offers_lapse(book: Book, dates: Dates) -> Int {
-  var accepted = List<Dates>()
-  for id, stay in book.places.stays {
-    if book.entries[id].status is :accepted(_) { accepted.push(stay.dates) }
-  }
-
-  run_changes(accepted, dates).sum(change => change.effect.extra_runs)
+  run_changes(book.accepted_dates(), dates).sum(change => change.effect.extra_runs)
 }
 
 // The best cabin strands the fewest nights, and then leaves the larger cabins for larger parties.

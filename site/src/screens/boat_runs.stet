@@ -1,0 +1,126 @@
+// The boat's timetable, from today on.
+import fields
+import icons { Icon }
+import extra/data_table { column }
+import ../desk
+import ../explain
+import ../manifest { Sailing }
+import ../words
+import ./passenger_list { PassengerList }
+
+data Row { half_day: Int, day: Text, route: Text, hours: Text, parties: Text }
+Row is fields.Fields
+
+// A timetable only makes sense in order of time, so it can't be sorted.
+const columns = [
+  column("day", "Day", sortable: false),
+  column("route", "Run", sortable: false),
+  column("hours", "Hours", sortable: false),
+  column("seats", "Seats", has_data: false),
+  column("parties", "Parties", sortable: false, cell_class: "wrap"),
+  column("list", "Passengers", has_data: false),
+]
+
+live sailings = manifest.sailings(desk.book, desk.today)
+
+fn sailing_at(half_day: Int) -> Sailing? {
+  @sailings.first_where(sailing => sailing.run.half_day() == half_day)
+}
+
+fn row_for(sailing: Sailing) -> Row {
+  (book, run) = (desk.book, sailing.run)
+  Row {
+    half_day: run.half_day(),
+    day: words.day_name(run.day),
+    route: explain.route(book, run),
+    hours: words.hours(book.places.boat.hours(run.way)),
+    parties: words.listed(book.riders(run).map(id => book.name_of(id))),
+  }
+}
+
+pub view BoatRuns() {
+  var open: Int? = none
+
+  live table =
+    data_table.table(@sailings.map(row_for), row => "{row.half_day}", columns, is_paged: false)
+
+  <main class="flow">
+    <header>
+      <hgroup><h1>"Boat timetable"</h1><p>{whereabouts()}</p></hgroup>
+      <button on.click={Window.print()}><Icon name={icons.printer}/>"Print"</button>
+    </header>
+    <Totals/>
+    <data_table.Table
+      table={@table}
+      label="Runs"
+      empty="The boat has no runs ahead. Accept a request, and they'll appear here."
+    >
+      view cell(row, field) {
+        sailing = sailing_at(row.half_day) else return
+        match field {
+          "seats" => <Seats sailing={sailing}/>
+          "parties" => <Parties sailing={sailing} names={row.parties}/>
+          "list" => if not sailing.passengers.is_empty() {
+            <button
+              class="small"
+              aria-label="Passengers on {explain.run_name(sailing.run)}"
+              on.click={@open = row.half_day}
+            >
+              "List"
+            </button>
+          }
+          else => "{@table.cell_text(row, field)}"
+        }
+      }
+    </data_table.Table>
+    if @open is some(half_day) and sailing_at(half_day) is some(sailing) {
+      <PassengerList sailing={sailing} on.close={@open = none}/>
+    }
+  </main>
+}
+
+// The boat is wherever its next run starts. Its last run always takes someone down to town.
+fn whereabouts() -> Text {
+  is_at_lodge = @sailings.first()?.run.way == :down
+  "The boat starts today {if is_at_lodge { "at the lodge" } else { "in {desk.book.terms.town}" }}."
+}
+
+view Totals() {
+  <dl class="stats">
+    <div><dt>"Runs ahead"</dt><dd>"{@sailings.size}"</dd></div>
+    <div><dt>"Empty runs"</dt><dd>"{@sailings.count(it => it.passengers.is_empty())}"</dd></div>
+    <div>
+      <dt>"Seats taken"</dt>
+      <dd>
+        "{@sailings.sum(it => it.passengers.size)} of {@sailings.size * desk.book.places.boat.seats}"
+      </dd>
+    </div>
+    <div><dt>"Cost"</dt><dd>{desk.money(@sailings.size * desk.book.terms.run_cost)}</dd></div>
+  </dl>
+}
+
+view Seats(sailing: Sailing) {
+  live seats = desk.book.places.boat.seats
+
+  <span class="seats">
+    <span class="hull {sailing.run.way.name}" aria-hidden="true">
+      for seat in 0..@seats {
+        passenger = sailing.passengers.get(seat)
+        <i class.taken={passenger is not none} class.held={passenger?.is_on_offer == true}></i>
+      }
+    </span>
+    " {sailing.passengers.size} of {@seats}"
+  </span>
+}
+
+view Parties(sailing: Sailing, names: Str) {
+  if sailing.passengers.is_empty() {
+    <span class="unladen">"Empty, to fetch the next party"</span>
+  }
+  "{names} "
+  if sailing.is_tentative {
+    <span class="badge warning">"only if an offer is taken"</span>
+  } else if sailing.seats_on_offer() > 0 {
+    <span class="badge warning">"{sailing.seats_on_offer()} on offer"</span>
+  }
+}

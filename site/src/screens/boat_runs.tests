@@ -1,0 +1,67 @@
+import test_tabs { css, open_tab, wait }
+
+with test_tabs
+
+test "the timetable has every run ahead, with its hours and its load" {
+  tab = open_tab("/boat")
+  expect tab.texts(css("hgroup p")) == ["The boat starts today at the lodge."]
+  expect tab.texts(css("tbody tr")) == [
+    "Wed 3 Mar Down to Tefé 07:00–11:00 6 of 8 Maja Lindqvist and Rui Ferreira List",
+    "Wed 3 Mar Up to the lodge 12:00–17:00 5 of 8 Ada Okafor and June Hartley List",
+    "Sun 7 Mar Down to Tefé 07:00–11:00 2 of 8 Ada Okafor List",
+    "Sun 7 Mar Up to the lodge 12:00–17:00 2 of 8 Yuki Tanaka List",
+    "Wed 10 Mar Down to Tefé 07:00–11:00 5 of 8 June Hartley and Yuki Tanaka List",
+    "Wed 10 Mar Up to the lodge 12:00–17:00 7 of 8 Jonas Weber and Giulia Rossi List",
+    "Sun 14 Mar Down to Tefé 07:00–11:00 7 of 8 Jonas Weber and Giulia Rossi List",
+    "Sun 14 Mar Up to the lodge 12:00–17:00 6 of 8 Grace Whitfield and Luc Dubois 2 on offer List",
+    "Fri 19 Mar Down to Tefé 07:00–11:00 6 of 8 Grace Whitfield and Luc Dubois 2 on offer List",
+  ]
+  expect tab.texts(css(".stats dd")) == ["9", "0", "46 of 72", "$2,340"]
+}
+
+test "accepting a party on the wrong days adds the runs that were quoted" {
+  tab = open_tab("/")
+  tab.click("Accept")
+  tab.click("Boat")
+  expect tab.texts(css(".stats dd")) == ["13", "2", "50 of 104", "$3,380"]
+  expect tab.texts(css("tbody tr", showing: "Empty")) == [
+    "Fri 5 Mar Down to Tefé 07:00–11:00 0 of 8 Empty, to fetch the next party",
+    "Tue 9 Mar Up to the lodge 12:00–17:00 0 of 8 Empty, to fetch the next party",
+  ]
+}
+
+test "runs that hang on an offer say so" {
+  tab = open_tab("/")
+  tab.click(css(".option", showing: "4–7 Mar"))
+  tab.click("Offer 4–7 Mar")
+  tab.click("Boat")
+  expect tab.count(css("tbody tr", showing: "only if an offer is taken")) == 2
+}
+
+test "a passenger list has a line for each seat, even for a guest who wasn't named" {
+  tab = open_tab("/requests/4")
+  tab.click("Edit")
+  tab.type("Others in the party", "Tom Reed")
+  tab.click("Save")
+  tab.click("Boat")
+  tab.click("Passengers on Wed 3 Mar, up")
+  expect tab.texts(css("dialog tbody tr")) == [
+    "1 Ada Okafor Boto Femi is allergic to shellfish.",
+    "2 Femi Okafor Boto",
+    "3 June Hartley Jaçanã Birders, with three tripods.",
+    "4 Tom Reed Jaçanã",
+    "5 Guest of June Hartley Jaçanã",
+  ]
+}
+
+test "today's runs are listed until the day is over" {
+  tab = open_tab("/boat")
+  tab.close()
+  wait(18 * 24h)
+  later = open_tab("/boat")
+  expect later.texts(css("tbody tr"))
+    == ["Fri 19 Mar Down to Tefé 07:00–11:00 4 of 8 Grace Whitfield List"]
+  wait(24h)
+  expect later.has_text(css("main"), "The boat has no runs ahead.")
+  expect later.is_visible("The boat starts today in Tefé.")
+}
