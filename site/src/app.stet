@@ -8,6 +8,7 @@ import widgets/tooltips
 import ./desk
 import ./rules/places { Id }
 import ./screens/boat_runs { BoatRuns }
+import ./screens/calendar { Calendar }
 import ./screens/reply { Replies }
 import ./screens/requests { Requests }
 
@@ -25,6 +26,9 @@ view Frame(children: view()) {
           is_current={@section is "" | "requests"}
         >
           "Requests"
+        </Link>
+        <Link to="/calendar" icon={icons.calendar_days} is_current={@section == "calendar"}>
+          "Calendar"
         </Link>
         <Link to="/boat" icon={icons.ship} is_current={@section == "boat"}>"Boat"</Link>
         <Link
@@ -60,6 +64,11 @@ view Home() at "/" in Frame {
 view OneRequest(id: Id) at "/requests/{id}" in Frame {
   <title>"Request {id} · Room and a Boat Seat"</title>
   <Requests chosen={id}/>
+}
+
+view CalendarScreen() at "/calendar" in Frame {
+  <title>"Calendar · Room and a Boat Seat"</title>
+  <Calendar/>
 }
 
 view BoatScreen() at "/boat" in Frame {
