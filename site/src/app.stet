@@ -9,6 +9,7 @@ import ./desk
 import ./rules/places { Id }
 import ./screens/boat_runs { BoatRuns }
 import ./screens/calendar { Calendar }
+import ./screens/lodge { Lodge }
 import ./screens/reply { Replies }
 import ./screens/requests { Requests }
 
@@ -39,6 +40,7 @@ view Frame(children: view()) {
         >
           "Replies"
         </Link>
+        <Link to="/lodge" icon={icons.settings_2} is_current={@section == "lodge"}>"Lodge"</Link>
       </nav>
     </header>
     children()
@@ -79,6 +81,11 @@ view BoatScreen() at "/boat" in Frame {
 view RepliesScreen() at "/replies" in Frame {
   <title>"Replies · Room and a Boat Seat"</title>
   <Replies/>
+}
+
+view LodgeScreen() at "/lodge" in Frame {
+  <title>"Lodge · Room and a Boat Seat"</title>
+  <Lodge/>
 }
 
 view NotFound(error: CallError) at else in Frame {

@@ -2,6 +2,7 @@
 import ./rules/boat { Run }
 import ./rules/book { Book }
 import ./rules/days { Dates }
+import ./rules/places { Displaced }
 import ./rules/quote { Obstacle, Quote, RunChange }
 import ./words
 
@@ -33,6 +34,16 @@ pub fn obstacle(book: Book, found: Quote, reason: Obstacle) -> Text {
       seats = if left == 0 { "is full" } else { "has only {left.with_noun("seat", "seats")} left" }
       "The boat {run.way.name} on {words.day_name(run.day)} {seats}."
     }
+  }
+}
+
+pub fn displaced(book: Book, found: Displaced) -> Text {
+  stay = book.places.stays[found.id]
+  if found.shortage is :no_seats(run) {
+    "The boat {run.way.name} on {words.day_name(run.day)} already has {book.places.seats_taken(run)} seats taken."
+  } else {
+    cabin = book.places.cabin_name(stay.cabin)
+    "{book.name_of(found.id)} needs {stay.guests.with_noun("bed", "beds")} in {cabin} until {words.day_name(stay.dates.leave)}."
   }
 }
 

@@ -146,6 +146,18 @@ pub fn Book.expire_offers(edit self, today: Day) {
   }
 }
 
+// Changes the boat and the cabins. If the boat's hours change, those who have yet to ride it have
+// to be told again.
+pub fn Book.refit(edit self, boat: Boat, cabins: Map<CabinId, Cabin>, today: Day) {
+  claim identical(@places.stays, (old @places).stays)
+
+  has_new_hours = boat.up != @places.boat.up or boat.down != @places.boat.down
+  @places.refit(boat, cabins, today)
+  for id, stay in @places.stays {
+    if has_new_hours and today <= stay.dates.leave { @entries[id].is_reply_sent = false }
+  }
+}
+
 // The requests that wait for a verdict, with the oldest first.
 pub fn Book.queue(self) -> List<Id> {
   var open = List<(Day, Id)>()

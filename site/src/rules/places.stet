@@ -68,6 +68,11 @@ pub fn Places.new(boat: Boat, cabins: Map<CabinId, Cabin>) -> Places {
 // A past stay may have been in a cabin that has since been removed.
 pub fn Places.cabin_name(self, id: CabinId) -> Text { @cabins.get(id)?.name else "a former cabin" }
 
+// A new cabin mustn't take the number of a former one, or it would inherit its stays.
+pub fn Places.unused_cabin_id(self) -> Int {
+  max(@cabins.keys().max() else 0, @stays.values().map(stay => stay.cabin).max() else 0) + 1
+}
+
 pub fn Places.seats_taken(self, run: Run) -> Int { aboard(@stays, run) }
 
 pub fn Places.is_free(self, cabin: CabinId, dates: Dates) -> Bool {

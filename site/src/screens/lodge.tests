@@ -1,0 +1,64 @@
+import test_tabs { BrowserTab, css, open_tab }
+
+with test_tabs
+
+// Tries to save one changed field, and then puts it back.
+fn advice_on(tab: BrowserTab, field: Str, typed: Str) -> Text {
+  tab.type(field, typed)
+  tab.click("Save")
+  advice = tab.texts(css("form .alert")).join("")
+  tab.click("Discard changes")
+  advice
+}
+
+test "new prices change the queue's sums, but not what a guest was quoted" {
+  tab = open_tab("/lodge")
+  tab.type("A night, per guest", "200")
+  tab.type("Cost of one run", "100")
+  tab.type("Currency", "Brazilian reais")
+  tab.click("Save")
+  expect tab.is_disabled("Save")
+  tab.click("Requests 5")
+  expect tab.texts(css(".outcome strong")) == ["You'd keep R$800"]
+  tab.visit("/requests/9")
+  expect tab.has_text(css(".letter"), "1,100.")
+}
+
+test "settings that would break a rule are refused, with the reason" {
+  tab = open_tab("/lodge")
+  before = tab.stored(:local, "book")
+  expect advice_on(tab, "Reaches the lodge", "18:01")
+    == "The boat would reach the lodge after dark."
+  expect advice_on(tab, "First light", "07:30")
+    == "The boat would leave the lodge before first light."
+  expect advice_on(tab, "Leaves town", "10:30")
+    == "The boat can't leave town before it has got there."
+  expect advice_on(tab, "Reaches town", "06:30") == "The run down has to end after it starts."
+  expect advice_on(tab, "Seats for guests", "6")
+    == "The boat up on Wed 10 Mar already has 7 seats taken."
+  expect advice_on(tab, "Beds in cabin 5", "4")
+    == "Jonas Weber needs 5 beds in Samaúma until Sun 14 Mar."
+  expect advice_on(tab, "Name of cabin 2", "arara") == "Two cabins are called arara."
+  expect advice_on(tab, "Days to answer", "")
+    == "The number of days to answer has to be from 1 to 30."
+  tab.click("Remove cabin 3")
+  expect advice_on(tab, "Town", "Manaus") == "June Hartley needs 3 beds in Jaçanã until Wed 10 Mar."
+  expect tab.stored(:local, "book") == before
+}
+
+test "a new cabin can be given to the next party" {
+  tab = open_tab("/lodge")
+  tab.click("Add a cabin")
+  tab.type("Name of cabin 6", "Onça")
+  tab.click("Save")
+  tab.click("Requests 5")
+  expect tab.texts(css(".free-cabins [aria-pressed=true]")) == ["Onça 2 beds"]
+}
+
+test "new hours mean a new reply to everyone who has yet to ride" {
+  tab = open_tab("/lodge")
+  tab.type("Leaves town", "12:30")
+  tab.click("Save")
+  tab.click("Replies 9")
+  expect tab.count(css(".letter"), showing: "leaves Tefé at 12:30") == 8
+}
