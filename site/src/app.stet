@@ -3,6 +3,7 @@ import calls { CallError }
 import icons { Icon }
 import router
 import widgets/dialog
+import widgets/shortcuts { Command }
 import widgets/toasts
 import widgets/tooltips
 import ./desk
@@ -13,10 +14,22 @@ import ./screens/lodge { Lodge }
 import ./screens/reply { Replies }
 import ./screens/requests { Requests }
 
+type Step = undo | redo
+
+const commands = [
+  Command { id: Step.undo, label: "Undo", keys: "mod+z" },
+  Command { id: Step.redo, label: "Redo", keys: "mod+shift+z" },
+]
+
+fn Step.run(self) {
+  if self == :undo { desk.undo_last() } else { desk.redo_last() }
+}
+
 view Frame(children: view()) {
+  var keys = shortcuts.Listener()
   live section = router.segments().first() else ""
 
-  <div class="shell">
+  <div class="shell" on.keydown={if @keys.press(event, commands) is some(step) { step.run() }}>
     <header class="dark">
       <a class="brand" href="/"><Icon name={icons.tree_palm}/>{desk.book.terms.lodge}</a>
       <nav>
@@ -42,6 +55,20 @@ view Frame(children: view()) {
         </Link>
         <Link to="/lodge" icon={icons.settings_2} is_current={@section == "lodge"}>"Lodge"</Link>
       </nav>
+      <div class="row">
+        <button class="ghost" disabled={not desk.can_undo} on.click={desk.undo_last()}>
+          <Icon name={icons.undo_2}/>"Undo"
+        </button>
+        <button
+          class="ghost icon"
+          aria-label="Redo"
+          data-tip="Redo"
+          disabled={not desk.can_redo}
+          on.click={desk.redo_last()}
+        >
+          <Icon name={icons.redo_2}/>
+        </button>
+      </div>
     </header>
     children()
     <dialog.ConfirmDialog/>

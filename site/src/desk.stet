@@ -1,6 +1,7 @@
 // The page's state: today's date, and the book as this browser has saved it.
 import locale
 import storage
+import extra/undo
 import widgets/toasts
 import ./rules/book { Book, Verdict }
 import ./rules/days { Day, day_of }
@@ -10,10 +11,15 @@ import ./words
 
 pub var today = read_the_date()
 
-live saved = storage.slot("book", sample.empty_lodge())
+var history = undo.History<Book>.new(max_steps: 50)
+
+// If the history outlasted another tab's change, Undo would erase that change.
+live saved = storage.slot("book", sample.empty_lodge(), on.outside_change: @history.clear())
 
 // What's saved may still have an offer that has expired since.
 pub live book = as_of(@saved.value, @today)
+pub live can_undo = @history.can_undo()
+pub live can_redo = @history.can_redo()
 pub live queue = @book.queue()
 pub live unsent_replies = @book.unsent_replies()
 
@@ -27,10 +33,20 @@ fn as_of(take later: Book, day: Day) -> Book {
   later
 }
 
+// Yesterday's verdicts can't be undone, since the boat may have sailed on them.
+fn catch_up() {
+  @saved.read_again()
+  day = read_the_date()
+  if day != @today {
+    @today = day
+    @history.clear()
+  }
+}
+
 task follow_the_date {
   loop {
     await sleep(20s)
-    @today = read_the_date()
+    catch_up()
   }
 }
 
@@ -41,12 +57,27 @@ task open_on_the_sample {
 // Every change goes through here. It's made to the newest saved book and by the clock as it is now,
 // since the screen may be out of date.
 pub fn change<R: Owned, E>(make_change: pure fn(edit Book, Day) -> R fails E) -> R fails E {
-  day = read_the_date()
-  @today = day
-  @saved.change((edit latest) => {
+  catch_up()
+  (before, day) = (copy @book, @today)
+  outcome = @saved.change((edit latest) => {
     latest.expire_offers(day)
     make_change(edit latest, day)
   })
+
+  if @book != before { @history.record(before) }
+  outcome
+}
+
+pub fn undo_last() {
+  catch_up()
+  var restored = copy @book
+  if @history.undo(edit restored) { @saved.set(restored) }
+}
+
+pub fn redo_last() {
+  catch_up()
+  var restored = copy @book
+  if @history.redo(edit restored) { @saved.set(restored) }
 }
 
 // The page only offers what the rules allow, so a refusal means that it was out of date.
