@@ -8,6 +8,7 @@ import widgets/toasts
 import widgets/tooltips
 import ./desk
 import ./rules/places { Id }
+import ./screens/backup { UnreadableNotice }
 import ./screens/boat_runs { BoatRuns }
 import ./screens/calendar { Calendar }
 import ./screens/lodge { Lodge }
@@ -70,6 +71,7 @@ view Frame(children: view()) {
         </button>
       </div>
     </header>
+    <UnreadableNotice/>
     children()
     <dialog.ConfirmDialog/>
     <toasts.ToastList/>

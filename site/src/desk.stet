@@ -9,15 +9,18 @@ import ./rules/places { Id }
 import ./sample
 import ./words
 
+const storage_key = "book"
+
 pub var today = read_the_date()
 
 var history = undo.History<Book>.new(max_steps: 50)
 
 // If the history outlasted another tab's change, Undo would erase that change.
-live saved = storage.slot("book", sample.empty_lodge(), on.outside_change: @history.clear())
+live saved = storage.slot(storage_key, sample.empty_lodge(), on.outside_change: @history.clear())
 
 // What's saved may still have an offer that has expired since.
 pub live book = as_of(@saved.value, @today)
+pub live is_unreadable = @saved.is_unreadable
 pub live can_undo = @history.can_undo()
 pub live can_redo = @history.can_redo()
 pub live queue = @book.queue()
@@ -93,6 +96,8 @@ pub fn attempt<E>(make_change: pure fn(edit Book, Day) fails E) -> ignorable Boo
 pub fn decide(id: Id, verdict: Verdict) {
   attempt((edit latest, day) => latest.decide(id, verdict, day))
 }
+
+pub fn saved_text() -> Text { Storage.get(:local, storage_key) else "" }
 
 pub fn money(amount: Int) -> Text { words.money(amount, @book.terms.currency) }
 

@@ -5,6 +5,7 @@ import widgets/toasts
 import ../desk
 import ../rules/terms { Currency }
 import ../settings { Settings, TypedCabin, TypedHours }
+import ./backup { Backup }
 
 pub view Lodge() {
   live saved = Settings.of(desk.book)
@@ -13,6 +14,7 @@ pub view Lodge() {
     <h1>"Your lodge"</h1>
     // The form starts afresh whenever the saved settings change.
     <SettingsForm key={@saved} saved={@saved}/>
+    <Backup/>
   </main>
 }
 

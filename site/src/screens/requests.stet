@@ -4,6 +4,7 @@ import ../desk
 import ../rules/places { Id }
 import ../rules/request { Entry }
 import ../words
+import ./backup { SampleNotice }
 import ./queue { Queue }
 import ./request_form { RequestForm }
 import ./standing { Standing }
@@ -20,6 +21,7 @@ pub view Requests(chosen: Id?) {
         <Icon name={icons.plus}/>"New request"
       </button>
       <Queue open={@open}/>
+      <SampleNotice/>
     </div>
     <article class="sheet" tabindex="-1">
       <a class="back" href="/"><Icon name={icons.arrow_left}/>"All requests"</a>

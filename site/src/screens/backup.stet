@@ -1,0 +1,111 @@
+// The book lives only in this browser, so she can download a copy, restore one or start again.
+import browser
+import icons { Icon }
+import json
+import router
+import uploads
+import widgets/dialog
+import widgets/toasts
+import ../desk
+import ../rules/book { Book }
+import ../rules/days { date_of }
+import ../sample
+
+pub view Backup() {
+  <section class="backup">
+    <h2>"Your book"</h2>
+    <p class="muted">
+      "It's kept in this browser and nowhere else, so download a copy now and then."
+    </p>
+    <div class="row">
+      <button on.click={download()}><Icon name={icons.download}/>"Download a copy"</button>
+      <uploads.FileButton
+        accept=".json"
+        multiple={false}
+        on.files={if value.first() is some(file) { restore(file) }}
+      >
+        <Icon name={icons.upload}/>"Restore a copy"
+      </uploads.FileButton>
+      <button on.click={clear_guests()}>"Clear all guests"</button>
+      <button on.click={load_sample()}>"Load the sample"</button>
+    </div>
+  </section>
+}
+
+pub view SampleNotice() {
+  if not desk.book.is_sample { return }
+  <aside class="sample">
+    <p>
+      <strong>"Every guest comes by boat."</strong>
+      " A party on the wrong day can cost more in extra runs than it pays. Try other dates, and watch the river."
+    </p>
+    <p>"These guests are made up."</p>
+    <button class="small" on.click={clear_guests()}>"Start my own book"</button>
+  </aside>
+}
+
+pub view UnreadableNotice() {
+  if not desk.is_unreadable { return }
+  <p class="alert danger" role="alert">
+    <span>
+      "The book that's saved in this browser is damaged, so this is an empty one. "
+      <button class="link" on.click={download_damaged()}>"Download the damaged book"</button>
+      " before you change anything, or restore a copy under Lodge."
+    </span>
+  </p>
+}
+
+fn download() {
+  Files.download(File([json.encode(desk.book)], "lodge-book-{date_of(desk.today)}.json"))
+}
+
+fn download_damaged() {
+  Files.download(File([desk.saved_text()], "lodge-book-damaged.json"))
+}
+
+action restore(file: File) {
+  skip if running
+
+  // Reading a Book checks it against every rule, so a file that breaks one is refused here.
+  text = (await Files.read_text(file)) else ""
+  restored = json.try_decode<Book>(text) else {
+    toasts.show("That file isn't a sound copy of a book. Nothing was changed.", kind: :error)
+    return
+  }
+
+  question = "Replace your book with this copy of {restored.terms.lodge}?"
+  if await ask(question, "The copy has {restored.entries.size.with_noun("request", "requests")}.") {
+    desk.attempt((edit book, _) => book = copy restored)
+  }
+}
+
+action clear_guests() {
+  skip if running
+
+  if await ask(
+    "Start with no guests?",
+    "Every request and stay goes. The prices, the boat and the cabins are kept.",
+  ) {
+    desk.attempt((edit book, _) => book = Book(book.terms, book.places.boat, book.places.cabins))
+    router.push("/lodge")
+  }
+}
+
+action load_sample() {
+  skip if running
+
+  if await ask("Replace your book with the sample?", "Your guests and your settings both go.") {
+    desk.attempt((edit book, today) => book = sample.busy_lodge(today))
+    router.push("/")
+  }
+}
+
+fn ask(question: Str, detail: Str) -> Bool {
+  await dialog.confirm(
+    question,
+    detail: detail,
+    accept: "Yes, replace it",
+    decline: "Keep my book",
+    is_destructive: true,
+  )
+}
