@@ -22,6 +22,8 @@ pub Book is Json
 
 pub type Verdict =
   | accept(CabinId)
+  // This records a party that's at the lodge, as some will be on the day that the book is begun.
+  | already_here(CabinId)
   | offer(CabinId, Dates)
   | decline
   | offer_taken
@@ -76,7 +78,7 @@ pub fn Book.decide(edit self, id: Id, verdict: Verdict, today: Day) {
   }
 
   // A party is accepted for the dates that it asked for, or else for those that it was offered.
-  claim if succeeds and verdict is :accept(_) {
+  claim if succeeds and verdict is :accept(_) | :already_here(_) {
     @places.stays.get(id)?.dates == @entries.get(id)?.request.wanted
   }
 
@@ -97,6 +99,10 @@ pub fn Book.decide(edit self, id: Id, verdict: Verdict, today: Day) {
   status: Status = match (verdict, entry.status) {
     (:accept(cabin), :waiting | :lapsed(_)) => {
       reserve(edit @places, id, Stay { guests, cabin, dates: wanted }, today)
+      :accepted(@terms.price(guests, wanted))
+    }
+    (:already_here(cabin), :waiting | :lapsed(_)) if wanted.has_night(today) => {
+      @places.reserve(id, Stay { guests, cabin, dates: wanted })
       :accepted(@terms.price(guests, wanted))
     }
     (:offer(cabin, dates), :waiting | :lapsed(_)) => {
@@ -125,6 +131,17 @@ pub fn Book.decide(edit self, id: Id, verdict: Verdict, today: Day) {
 fn reserve(edit places: Places, id: Id, stay: Stay, today: Day) {
   if stay.dates.arrive <= today { fail Refusal.too_late }
   places.reserve(id, stay)
+}
+
+// A party can only be moved before it arrives, so that it sleeps in one cabin throughout.
+pub fn Book.move(edit self, id: Id, cabin: CabinId, today: Day) {
+  claim if succeeds {
+    @places.stays.get(id) is some(stay) and today < stay.dates.arrive
+  }
+
+  stay = @places.stays.get(id) else fail Refusal.out_of_date
+  if stay.dates.arrive <= today { fail Refusal.too_late }
+  @places.move(id, cabin)
 }
 
 // Lets go of the offers that have expired.

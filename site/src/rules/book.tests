@@ -64,6 +64,24 @@ test "a party with places can be renamed, but not enlarged or removed" {
   expect book.name_of(1) == "Bo" and book.entries[1].status == :accepted(300)
 }
 
+test "a party can be moved to a free cabin until it arrives" {
+  var book = book_with([stay(2, 1, 1, 4), stay(2, 2, 3, 6)])
+  expect book.move(1, 2, today) fails Shortage.cabin_taken
+  expect book.move(1, 3, today + 1) fails Refusal.too_late
+  book.move(1, 3, today)
+  expect book.places.stays[1] == stay(2, 3, 1, 4)
+}
+
+test "a party that's already here can be recorded, if it has its places" {
+  var book = book_with([stay(4, 3, -1, 4)])
+  (here, to_come) = (book.add(asking(2, -2, 4)), book.add(asking(1, 1, 3)))
+  expect book.decide(here, :already_here(1), today) fails Shortage.no_seats(_)
+  expect book.decide(to_come, :already_here(1), today) fails Refusal.out_of_date
+  book.correct(here, asking(2, -2, 3))
+  book.decide(here, :already_here(1), today)
+  expect book.places.stays[here] == stay(2, 1, -2, 3)
+}
+
 test "the queue has the oldest request first" {
   var book = empty_book()
   newer = book.add(asking(1, 2, 3))
@@ -105,6 +123,7 @@ fn history(book: Book, day: Int) -> List<(Int, Int)> {
   made.map(run => (run.half_day(), book.places.seats_taken(run)))
 }
 
+// Recording a party that's already here is left out, since its whole point is to add a past run.
 test "nothing changes a run once its day has begun" (days: List<List<Step>>) {
   var book = book_with([stay(2, 1, 1, 4), stay(1, 2, 2, 7)])
   for day, steps in days {

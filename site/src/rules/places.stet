@@ -111,6 +111,19 @@ pub fn Places.release(edit self, id: Id) {
   _ = @stays.swap_remove(id)
 }
 
+// Gives a stay another cabin, for all of its nights.
+pub fn Places.move(edit self, id: Id, cabin: CabinId) {
+  require @stays.has(id)
+  claim if fails { identical(self, old self) }
+  claim if succeeds { @stays.get(id) == Stay { ..(old @stays)[id], cabin } }
+  claim every other: Id { other == id or @stays.get(other) == (old @stays).get(other) }
+
+  moved = Stay { ..@stays[id], cabin }
+  if not has_beds(@cabins, moved) { fail Shortage.too_few_beds }
+  if not @is_free(cabin, moved.dates) { fail Shortage.cabin_taken }
+  @stays[id] = moved
+}
+
 // Changes the boat and the cabins, unless a stay that isn't over would no longer fit.
 pub fn Places.refit(edit self, boat: Boat, cabins: Map<CabinId, Cabin>, today: Int) {
   claim identical(@stays, old @stays)

@@ -72,7 +72,7 @@ pub fn extra_runs_if_offers_lapse(book: Book, dates: Dates) -> Int {
 }
 
 // The best cabin strands the fewest nights, and then leaves the larger cabins for larger parties.
-fn free_cabins(book: Book, guests: Seats, dates: Dates, today: Int) -> List<FreeCabin> {
+pub fn free_cabins(book: Book, guests: Seats, dates: Dates, today: Int) -> List<FreeCabin> {
   claim every found in result {
     book.places.is_free(found.id, dates)
       and book.places.cabins.get(found.id) is some(cabin)

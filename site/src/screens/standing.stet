@@ -3,7 +3,8 @@ import icons { Icon }
 import widgets/dialog
 import ../chart_layout { Period }
 import ../desk
-import ../rules/places { Id, Stay }
+import ../rules/places { CabinId, Id, Stay }
+import ../rules/quote { free_cabins }
 import ../rules/request { Entry, Status }
 import ../words
 import ./chart { Chart }
@@ -27,6 +28,9 @@ pub view Standing(id: Id, entry: Entry) {
     }
   </section>
   <Reply id={id} entry={entry}/>
+  if @stay is some(booked) and desk.today < booked.dates.arrive {
+    <OtherCabins id={id} stay={booked}/>
+  }
   if @stay is some(booked) {
     <Chart period={Period.around([booked.dates], 16)} highlighted={id}/>
   }
@@ -68,6 +72,25 @@ view Actions(id: Id, entry: Entry, stay: Stay?) {
     }
     else => <button on.click={desk.decide(id, :reopen)}>"Back to the queue"</button>
   }
+}
+
+// Moving a party can close a gap, or make room for another. Its reply doesn't name its cabin.
+view OtherCabins(id: Id, stay: Stay) {
+  live free = free_cabins(desk.book, stay.guests, stay.dates, desk.today)
+
+  if @free.is_empty() { return }
+  <div class="row other-cabins">
+    <span class="muted">"Also free on these nights:"</span>
+    for cabin in @free {
+      <button class="small" on.click={move(id, cabin.id)}>
+        "Move to {desk.book.places.cabin_name(cabin.id)}"
+      </button>
+    }
+  </div>
+}
+
+fn move(id: Id, cabin: CabinId) {
+  desk.attempt((edit book, today) => book.move(id, cabin, today))
 }
 
 action ask_to_cancel(id: Id, name: Text) {

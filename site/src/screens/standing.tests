@@ -66,6 +66,30 @@ test "a stay is only canceled after a second yes, and not once it has begun" {
   expect not tab.is_visible("Cancel stay")
 }
 
+test "moving a party makes room for another, and needs no new reply" {
+  tab = open_tab("/requests/4")
+  expect tab.texts(css(".other-cabins button")) == ["Move to Tucano", "Move to Samaúma"]
+  tab.click("Move to Samaúma")
+  expect standing(tab) == "Accepted 3–10 Mar in Samaúma, for $2,310." and tab.is_visible("Sent")
+  tab.visit("/requests/11")
+  expect tab.texts(css(".free-cabins button")) == ["Tucano 4 beds", "Jaçanã 3 beds"]
+  tab.visit("/requests/1")
+  expect tab.count(css(".other-cabins")) == 0
+}
+
+test "guests who are already at the lodge can be entered, so that they get a boat home" {
+  tab = open_tab("/")
+  expect not tab.is_visible("They're already here")
+  tab.click("Edit")
+  tab.type("Arrive", "2027-02-27")
+  tab.type("Leave", "2027-03-03")
+  tab.click("Save")
+  expect tab.is_disabled("Accept")
+  tab.click("They're already here")
+  expect standing(tab) == "Accepted 27 Feb – 3 Mar in Boto, for $880."
+  expect tab.name_of(css(".load.down", text: "8")) == "Wed 3 Mar, down: 8 of 8 seats"
+}
+
 test "a tab that's out of date can't give away a cabin that another has just filled" {
   (first, second) = (open_tab("/requests/10"), open_tab("/requests/11"))
   before = first.stored(:local, "book") else panic("the sample is saved")

@@ -5,7 +5,7 @@ import ../desk
 import ../explain
 import ../rules/book { Verdict }
 import ../rules/days { Dates }
-import ../rules/places { CabinId, Id }
+import ../rules/places { CabinId, Id, Stay }
 import ../rules/quote { Quote, quote }
 import ../rules/request { Request }
 import ../rules/suggest
@@ -56,11 +56,19 @@ pub view Weigh(id: Id, request: Request) {
   <Findings quote={@shown} cabin={@cabin} on.choose_cabin={@preferred_cabin = value}/>
   <footer class="verdict">
     <Outcome quote={@shown}/>
+    if @dates == request.wanted and @cabin is some(free) and can_be_here(request, free.id) {
+      <button on.click={decide(:already_here(free.id))}>"They're already here"</button>
+    }
     <button on.click={decide(:decline)}>"Decline"</button>
     <button class="primary" disabled={@shown.obstacle is not none} on.click={give_places()}>
       if @dates == request.wanted { "Accept" } else { "Offer {words.span(@dates, desk.today)}" }
     </button>
   </footer>
+}
+
+fn can_be_here(request: Request, cabin: CabinId) -> Bool {
+  stay = Stay { guests: request.guests, cabin, dates: request.wanted }
+  stay.dates.has_night(desk.today) and desk.book.places.shortage(stay) is none
 }
 
 view Option(title: Str, quote: Quote, shown: Dates, on.choose: Dates) {
