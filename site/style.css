@@ -19,3 +19,13 @@
 }
 
 body { background: var(--paper) }
+
+/* A table takes the color of whatever it lies on. */
+main.flow { --background: var(--paper) }
+main.flow > section { border-color: var(--border) }
+main.flow > section > h2 { font: 700 1.25rem var(--font-heading) }
+
+/* On a phone the navigation is along the bottom, and bars that stick have to stay above it. */
+@media (width < 48rem) {
+  :root { --bottom-bar: 3.5rem }
+}

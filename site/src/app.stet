@@ -1,5 +1,4 @@
 // The frame round every screen, and each screen's address.
-import calls { CallError }
 import icons { Icon }
 import router
 import widgets/dialog
@@ -117,7 +116,7 @@ view LodgeScreen() at "/lodge" in Frame {
   <Lodge/>
 }
 
-view NotFound(error: CallError) at else in Frame {
+view NotFound() at else in Frame {
   <title>"Not found"</title>
   <main class="flow narrow">
     <h1>"There's nothing on this stretch of the river"</h1>

@@ -13,3 +13,27 @@ test "the queue shows what each request would earn or lose" {
     "Piet de Vries +$280 4 guests · 15–18 Mar 4 extra runs",
   ]
 }
+
+test "every screen fits a phone, with the verdict in reach and the request in view" {
+  tab = open_tab("/")
+  tab.resize(390, 800)
+  for address in ["/", "/requests/9", "/calendar", "/boat", "/replies", "/lodge", "/requests/10"] {
+    tab.visit(address)
+    expect not tab.overflows_horizontally(css("html"))
+  }
+
+  expect not tab.bounding_box("Accept").overlaps(tab.bounding_box(css("nav")))
+  bar = tab.bounding_box(css(".lane .proposed"))
+  expect 90.0 < bar.x and bar.x + bar.width < 390.0
+}
+
+test "an unknown address leads back to the queue" {
+  tab = open_tab("/upriver")
+  tab.click("Back to the requests")
+  expect tab.is_visible("Waiting for you")
+}
+
+test "random use never breaks the page" {
+  set_time_limit(120s)
+  open_tab("/").run_random_steps(80)
+}

@@ -2,15 +2,18 @@
 import ./rules/boat { Landing, Run }
 import ./rules/days { Dates }
 
+const least_days = 16
+
 // The days that the chart shows.
 pub data Period { first: Int, days: Int }
 
-// The shortest period that has all these dates in it, with a day to spare at each end.
-pub fn Period.around(stays: [Dates], least_days: Int) -> Period {
+// The shortest period that has all these dates in it, with a day to spare at each end. If it has
+// to be widened, that's not into the past.
+pub fn Period.around(stays: [Dates], today: Int) -> Period {
   first = (stays.map(dates => dates.arrive).min() else panic("there are dates to show")) - 1
   last = (stays.map(dates => dates.leave).max() else panic("there are dates to show")) + 1
   spare = max(0, least_days - (last - first + 1))
-  Period { first: first - spare / 2, days: last - first + 1 + spare }
+  Period { first: max(first - spare / 2, min(first, today)), days: last - first + 1 + spare }
 }
 
 pub fn Period.end(self) -> Int { @first + @days }

@@ -2,9 +2,10 @@ const ten_days = Period { first: 20_000, days: 10 }
 
 test "a period is widened evenly, and never cuts off its dates" {
   short = Dates { arrive: 20_000, leave: 20_003 }
-  expect Period.around([short], 10) == Period { first: 19_997, days: 10 }
+  expect Period.around([short], 19_000) == Period { first: 19_994, days: 16 }
+  expect Period.around([short], 19_998) == Period { first: 19_998, days: 16 }
   long = Dates { arrive: 20_002, leave: 20_020 }
-  expect Period.around([long, short], 10) == Period { first: 19_999, days: 23 }
+  expect Period.around([long, short], 20_005) == Period { first: 19_999, days: 23 }
 }
 
 test "a stay is cut off at the edges" {

@@ -48,8 +48,8 @@ fn catch_up() {
 
 task follow_the_date {
   loop {
-    await sleep(20s)
-    catch_up()
+    await sleep(1m)
+    if read_the_date() != @today { catch_up() }
   }
 }
 

@@ -35,6 +35,7 @@ pub view Backup() {
 pub view SampleNotice() {
   if not desk.book.is_sample { return }
   <aside class="sample">
+    <img src="/river.svg" alt=""/>
     <p>
       <strong>"Every guest comes by boat."</strong>
       " A party on the wrong day can cost more in extra runs than it pays. Try other dates, and watch the river."

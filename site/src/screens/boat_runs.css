@@ -1,4 +1,5 @@
-.seats { display: inline-flex; gap: .625rem; align-items: center; font-variant-numeric: tabular-nums }
+.seats { display: inline-flex; gap: .625rem; align-items: center; font-variant-numeric: tabular-nums; vertical-align: middle }
+.badge { margin-inline: .25rem 0 }
 
 /* The seats are drawn in a hull, whose bow points the way that the boat is going. */
 .hull { display: grid; grid-auto-flow: column; grid-template-rows: 1fr 1fr; gap: 2px; max-width: 12rem; padding: 3px 14px 3px 5px; border: 1.5px solid var(--wake); border-radius: 4px 18px 18px 4px / 4px 50% 50% 4px; background: var(--river) }

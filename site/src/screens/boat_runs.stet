@@ -13,12 +13,12 @@ Row is fields.Fields
 
 // A timetable only makes sense in order of time, so it can't be sorted.
 const columns = [
-  column("day", "Day", sortable: false),
-  column("route", "Run", sortable: false),
-  column("hours", "Hours", sortable: false),
-  column("seats", "Seats", has_data: false),
+  column("day", "Day", sortable: false, width: 130),
+  column("route", "Run", sortable: false, width: 170, cell_class: "wrap"),
+  column("hours", "Hours", sortable: false, width: 130),
+  column("seats", "Seats", width: 180, has_data: false),
   column("parties", "Parties", sortable: false, cell_class: "wrap"),
-  column("list", "Passengers", has_data: false),
+  column("list", "Passengers", width: 110, has_data: false),
 ]
 
 live sailings = manifest.sailings(desk.book, desk.today)

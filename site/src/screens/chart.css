@@ -1,11 +1,11 @@
-.chart { margin: 0; font-size: .8125rem }
+.chart { margin-inline: 0; font-size: .8125rem }
 .scroller { overflow-x: auto; border: 1px solid var(--border); border-radius: var(--radius); background: var(--card) }
 
 .rows {
   --label-width: 6.25rem;
   display: grid;
   grid-template-columns: var(--label-width) 1fr;
-  min-width: calc(var(--label-width) + var(--days) * 2.25rem);
+  min-width: calc(var(--label-width) + var(--days) * var(--least-day-width));
 }
 
 .label {
@@ -67,6 +67,11 @@ figcaption span { display: flex; gap: .375rem; align-items: center }
 figcaption i, figcaption .bar, figcaption .gap { position: static; width: 1.125rem; height: .625rem; padding: 0; border-radius: .1875rem }
 figcaption .line { height: 0; border-top: 2px solid var(--wake); border-radius: 0 }
 figcaption .unladen { border-top-style: dotted }
+
+@media (width < 40rem) {
+  .rows { --label-width: 5.25rem }
+  .label { padding-left: .375rem; font-size: .75rem }
+}
 
 @media (prefers-reduced-motion: no-preference) {
   .proposed { transition: left .2s, width .2s }

@@ -8,13 +8,37 @@ import ../rules/quote { FreeCabin, Quote }
 import ../words
 import ./river { River }
 
+const least_day_width = 32  // This is in pixels.
+
 // A stay that's drawn as if it had been accepted.
 pub data Proposal { name: Text, quote: Quote, cabin: FreeCabin? }
 
 pub view Chart(period: Period, proposal: Proposal? = none, highlighted: Id? = none) {
+  live arrival = if highlighted is some(id) {
+    desk.book.places.stays.get(id)?.dates.arrive
+  } else {
+    proposal?.quote.dates.arrive
+  }
+
+  // On a narrow screen the chart scrolls, and is kept on the stay that it's about.
+  task follow_the_stay {
+    restart on period, @arrival
+
+    await next_draw()
+    if @arrival is some(day) {
+      Window.scroll("chart", (day - period.first - 1) * least_day_width, 0)
+    }
+  }
+
   <figure class="chart">
-    <div class="scroller" tabindex="0" role="group" aria-label="Cabins and boat runs by day">
-      <div class="rows" style.--days={period.days}>
+    <div
+      id="chart"
+      class="scroller"
+      tabindex="0"
+      role="group"
+      aria-label="Cabins and boat runs by day"
+    >
+      <div class="rows" style.--days={period.days} style.--least-day-width="{least_day_width}px">
         <Days period={period}/>
         for id, cabin in desk.book.places.cabins key id {
           <CabinRow

@@ -15,11 +15,11 @@ test "the chart has each party in its cabin, and the request in the one it would
 
 test "the river shows who'd be aboard each run, and which runs are new or empty" {
   tab = open_tab("/")
-  expect tab.texts(css(".load")).join(" ") == "6 6 5 2 2 2 2 5 7 7 6"
+  expect tab.texts(css(".load")).join(" ") == "6 5 2 2 2 2 5 7 7 6"
   expect (tab.count(css(".run.new")), tab.count(css(".run.unladen"))) == (4, 2)
 
   tab.click(css(".option", showing: "7–10 Mar"))
-  expect tab.texts(css(".load")).join(" ") == "6 6 5 2 4 7 7 7 6"
+  expect tab.texts(css(".load")).join(" ") == "6 5 2 4 7 7 7 6"
   expect tab.name_of(css(".load.theirs.up")) == "Sun 7 Mar, up: 4 of 8 seats"
   expect tab.count(css(".run.new, .run.unladen")) == 0
 }
@@ -34,8 +34,8 @@ test "an overloaded run and a stranded night are marked" {
 test "a stay and its runs are drawn under their own days" {
   tab = open_tab("/")
   days = tab.bounding_boxes(css(".days > span"))
-  expect tab.texts(css(".days > span"))[6] == "Fri 5"
-  (arrival, departure) = (days[6], days[9])
+  expect tab.texts(css(".days > span"))[4] == "Fri 5"
+  (arrival, departure) = (days[4], days[7])
   bar = tab.bounding_box(css(".lane .proposed"))
   expect arrival.x < bar.x < arrival.x + arrival.width
   expect departure.x < bar.x + bar.width < departure.x + departure.width

@@ -1,5 +1,5 @@
 .findings { display: grid; grid-template-columns: 1fr 1.6fr 1fr; gap: 1.5rem; font-size: .875rem }
-h2 { display: flex; gap: .5rem; align-items: center; margin: 0 0 .5rem; font-size: 1.125rem }
+h2 { display: flex; gap: .5rem; align-items: center; margin: 0 0 .5rem; font: 700 1.1875rem/1.3 var(--font-heading) }
 .costly h2 { color: var(--ember-text) }
 p { margin: 0; color: var(--muted-foreground) }
 small { color: var(--muted-foreground); font-size: inherit; font-weight: 400 }

@@ -13,6 +13,7 @@ form { max-width: none }
 }
 
 .panels .cabins { grid-template-columns: minmax(0, 1fr) 4rem auto; gap: .5rem }
+.panels section > * { margin: 0 }
 .panels h2, .whole { grid-column: 1 / -1 }
 .panels h2 { margin: 0; font: 700 1.125rem var(--font-heading) }
 .panels p { margin: 0; color: var(--muted-foreground); font-size: .8125rem }

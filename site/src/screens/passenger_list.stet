@@ -12,9 +12,9 @@ data Row { seat: Int, name: Text, cabin: Text, note: Text }
 Row is fields.Fields
 
 const columns = [
-  column("seat", "Seat", sortable: false),
+  column("seat", "Seat", sortable: false, width: 56),
   column("name", "Name", sortable: false, cell_class: "wrap"),
-  column("cabin", "Cabin", sortable: false),
+  column("cabin", "Cabin", sortable: false, width: 100),
   column("note", "Note", sortable: false, cell_class: "wrap"),
 ]
 

@@ -29,7 +29,7 @@ pub view Requests(chosen: Id?) {
         <Details key={id} id={id} entry={entry}/>
       } else if chosen is none {
         <div class="empty">
-          <Icon name={icons.sunset}/>
+          <img src="/river.svg" alt=""/>
           <h1>"The river is quiet"</h1>
           <p>"When someone writes to ask for a stay, add their request here."</p>
         </div>

@@ -32,7 +32,7 @@ pub view Standing(id: Id, entry: Entry) {
     <OtherCabins id={id} stay={booked}/>
   }
   if @stay is some(booked) {
-    <Chart period={Period.around([booked.dates], 16)} highlighted={id}/>
+    <Chart period={Period.around([booked.dates], desk.today)} highlighted={id}/>
   }
 }
 

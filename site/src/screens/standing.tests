@@ -46,8 +46,9 @@ test "an offer becomes a stay if they say yes, and frees its places if they say 
 }
 
 test "an offer expires at midnight while the page is open" {
-  tab = open_tab("/requests/9")
+  open_tab("/").close()
   wait(62h + 58m)
+  tab = open_tab("/requests/9")
   expect tab.is_visible("They said yes")
   wait(3m)
   expect tab.is_visible("Your offer expired after Wed 3 Mar, and its places are free again.")

@@ -47,4 +47,10 @@
   .options { grid-template-columns: repeat(2, minmax(0, 1fr)) }
   .option { padding-inline: .5rem }
   .option strong { font-size: .9375rem }
+  .option small { font-size: .75rem }
+  .verdict { gap: .375rem; padding-block: .375rem }
+  .verdict button { flex: 1 }
+  .outcome { flex-basis: 100% }
+  .outcome strong { font-size: 1.0625rem }
+  .outcome span { font-size: .8125rem }
 }

@@ -24,7 +24,8 @@ pub view Weigh(id: Id, request: Request) {
   live cabin = @shown.cabins.first_where(it => it.id == @preferred_cabin) else @shown.cabins.first()
 
   // The chart takes in all the options, so that it keeps still while she compares them.
-  live period = Period.around([request.wanted, @dates] + @suggestions.map(it => it.dates), 16)
+  live period =
+    Period.around([request.wanted, @dates] + @suggestions.map(it => it.dates), desk.today)
 
   // The best cabin depends on the dates, so an earlier choice isn't kept.
   fn show(other: Dates) { (@dates, @preferred_cabin) = (other, none) }
