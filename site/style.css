@@ -20,8 +20,7 @@
 
 body { background: var(--paper) }
 
-/* A table takes the color of whatever it lies on. */
-main.flow { --background: var(--paper) }
+.framed { --row-background: var(--card); margin-inline: 0; padding-inline: 1rem; border: 1px solid var(--border); border-radius: var(--radius); background: var(--card) }
 main.flow > section { border-color: var(--border) }
 main.flow > section > h2 { font: 700 1.25rem var(--font-heading) }
 

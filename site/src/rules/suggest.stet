@@ -8,16 +8,12 @@ const most_suggestions = 3
 
 // The cheapest for the boat come first.
 pub fn suggestions(book: Book, asked: Quote, today: Int) -> List<Quote> {
-  var bookable = List<Quote>()
+  var better = List<Quote>()
   for dates in nearby(asked.dates, book.terms.shortest_stay) {
     found = quote(book, asked.guests, dates, today)
-    if found.obstacle is none { bookable.push(found) }
+    if found.obstacle is none and improves(found, asked) { better.push(found) }
   }
 
-  var better = bookable.filter(found => found.shares_a_trip() and improves(found, asked))
-
-  // If the party can't come as it asked, any dates are better than none.
-  if better.is_empty() and asked.obstacle is not none { better = bookable }
   shortlist(better, asked.dates)
 }
 
@@ -35,7 +31,8 @@ fn nearby(asked: Dates, shortest_stay: Int) -> List<Dates> {
   found
 }
 
-// It's only worth troubling a guest to save a run or a night, and never to earn less.
+// It's only worth troubling a guest to save a run or a night, and never to earn less. But if
+// the party can't come as it asked, any dates are better than none.
 fn improves(found: Quote, asked: Quote) -> Bool {
   if asked.obstacle is not none { return true }
   waste(found) < waste(asked) and found.margin() >= asked.margin()
@@ -49,10 +46,18 @@ fn upheaval(asked: Dates, dates: Dates) -> Int {
   moved + 2 * (dates.nights() - asked.nights()).abs()
 }
 
+fn rank(found: Quote, asked: Dates) -> (Int, Bool, Int, Int) {
+  (
+    found.extra_runs(),
+    not found.shares_a_trip(),
+    upheaval(asked, found.dates),
+    found.fewest_stranded(),
+  )
+}
+
 // The nearest dates always get a place, since the guest is likeliest to agree to those.
 fn shortlist(found: [Quote], asked: Dates) -> List<Quote> {
-  var best =
-    found.sorted_by(it => (it.extra_runs(), upheaval(asked, it.dates), it.fewest_stranded()))
+  var best = found.sorted_by(it => rank(it, asked))
   nearest = copy best.min_by(it => upheaval(asked, it.dates)) else return []
   best.truncate(most_suggestions)
   if not best.has(nearest) { best[best.size - 1] = nearest }

@@ -18,6 +18,12 @@ test "nothing is suggested if the dates are already the best, or there's no boat
   expect suggested(book_with([stay(2, 1, 17, 20)]), 2, 10, 13) == ["17 to 20: 0"]
 }
 
+test "a party can ride the other half of a trip to town" {
+  // The boat is full on its way up on day 10, and on its way down on day 15.
+  book = book_with([stay(4, 3, 10, 15), stay(1, 1, 10, 15)])
+  expect suggested(book, 2, 11, 14)[..2] == ["7 to 10: 2", "15 to 18: 2"]
+}
+
 test "a shorter stay isn't suggested if it loses more than it saves" {
   var book = book_with([stay(2, 1, 10, 13)])
   expect suggested(book, 2, 10, 14) == ["10 to 13: 0"]

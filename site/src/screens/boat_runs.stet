@@ -52,6 +52,7 @@ pub view BoatRuns() {
     <Totals/>
     <data_table.Table
       table={@table}
+      class="framed"
       label="Runs"
       empty="The boat has no runs ahead. Accept a request, and they'll appear here."
     >

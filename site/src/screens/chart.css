@@ -1,4 +1,4 @@
-.chart { margin-inline: 0; font-size: .8125rem }
+.chart { margin: 0; font-size: .8125rem }
 .scroller { overflow-x: auto; border: 1px solid var(--border); border-radius: var(--radius); background: var(--card) }
 
 .rows {

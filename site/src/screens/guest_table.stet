@@ -64,7 +64,7 @@ pub view GuestTable() {
   live rows = desk.book.entries.map(row_for)
   live table = data_table.table(@rows, row => "{row.id}", columns, default_sort: "-arrive")
 
-  <DataTable table={@table} label="Guests" empty="Nobody has asked to stay yet.">
+  <DataTable table={@table} class="framed" label="Guests" empty="Nobody has asked to stay yet.">
     view cell(row, field) {
       match field {
         "name" => <a class="row-link" href="/requests/{row.id}">{row.name}</a>

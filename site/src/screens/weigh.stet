@@ -47,7 +47,15 @@ pub view Weigh(id: Id, request: Request) {
       title = explain.change_of_plan(request.wanted, found.dates)
       <Option title={title} quote={found} shown={@dates} on.choose={show(value)}/>
     }
-    if @suggestions.is_empty() { <p class="no-better">"No nearby dates would do better."</p> }
+    if @suggestions.is_empty() {
+      <p class="no-better">
+        if @asked.obstacle is none {
+          "There's no better boat to share within a week."
+        } else {
+          "No dates within a week have room for them."
+        }
+      </p>
+    }
   </div>
   <Nudges dates={@dates} on.change={show(value)}/>
   <Chart

@@ -33,6 +33,12 @@ test "a suggestion shows whose boat they'd share" {
   expect tab.texts(css(".outcome")) == ["You'd keep $660 They pay $660, and need no extra runs."]
 }
 
+test "a request that already shares both boats has no suggestions" {
+  tab = open_tab("/requests/11")
+  expect tab.texts(css(".options > *"))
+    == ["As asked 3–7 Mar +$1,320 no extra runs", "There's no better boat to share within a week."]
+}
+
 test "the unsellable nights depend on the cabin" {
   tab = open_tab("/")
   tab.click("Samaúma 5 beds")
