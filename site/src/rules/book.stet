@@ -37,7 +37,7 @@ pub type Refusal =
   // The day's boat is already settled, so no stay that starts today or earlier can change.
   | too_late
 
-pub fn Book.new(terms: Terms, boat: Boat, cabins: Map<CabinId, Cabin>) -> Book {
+pub fn Book.new(take terms: Terms, boat: Boat, take cabins: Map<CabinId, Cabin>) -> Book {
   Book { terms, places: Places(boat, cabins), entries: Map(), next_id: 1 }
 }
 

@@ -36,15 +36,18 @@ pub type Places {
   pub readonly fitted_on: Int,
 }
   // No cabin has two parties on the same night.
+  // allow(slow-guard): four busy years come to 1,400 stays, which load in under a second.
   claim every id, stay in @stays {
     every other_id, other in @stays { id == other_id or not clash(stay, other) }
   }
   // Every guest has a bed.
   claim every _, stay in @stays { stay.dates.leave <= @fitted_on or has_beds(@cabins, stay) }
   // Every guest has a seat on the way up, and on the way down.
+  // allow(slow-guard): as above.
   claim every _, stay in @stays {
     stay.dates.arrive < @fitted_on or aboard(@stays, run_up(stay.dates)) <= @boat.seats
   }
+  // allow(slow-guard): as above.
   claim every _, stay in @stays {
     stay.dates.leave < @fitted_on or aboard(@stays, run_down(stay.dates)) <= @boat.seats
   }
@@ -61,7 +64,7 @@ fn aboard(stays: Map<Id, Stay>, run: Run) -> Int {
   stays.values().sum(stay => if stay.rides(run) { stay.guests } else { 0 })
 }
 
-pub fn Places.new(boat: Boat, cabins: Map<CabinId, Cabin>) -> Places {
+pub fn Places.new(boat: Boat, take cabins: Map<CabinId, Cabin>) -> Places {
   Places { boat, cabins, stays: Map(), fitted_on: 0 }
 }
 

@@ -54,7 +54,7 @@ pub view Chart(period: Period, proposal: Proposal? = none, highlighted: Id? = no
           <div class="lane"><Proposed proposal={proposed} period={period}/></div>
         }
         <div class="label banks"><span>"Lodge"</span><span>{desk.book.terms.town}</span></div>
-        <River period={period} quote={proposal?.quote}/>
+        <River period={period} quote={copy proposal?.quote}/>
       </div>
     </div>
     <Legend has_proposal={proposal is not none}/>

@@ -58,7 +58,7 @@ view Details(id: Id, entry: Entry) {
     </button>
   </header>
   if @is_editing {
-    <RequestForm editing={(id, entry)} on.close={@is_editing = false}/>
+    <RequestForm editing={(id, copy entry)} on.close={@is_editing = false}/>
   }
   if entry.status is :lapsed(until) {
     <p class="alert warning">
