@@ -77,6 +77,14 @@ pub fn Book.decide(edit self, id: Id, verdict: Verdict, today: Day) {
     other == id or @places.stays.get(other) == (old @places).stays.get(other)
   }
 
+  // A request in the queue can always be accepted, if it's in time and its places are free.
+  claim if verdict is :accept(cabin)
+      and (old @entries).get(id) is some(was)
+      and was.status.is_open() {
+    stay = Stay { guests: was.request.guests, cabin, dates: was.request.wanted }
+    succeeds == (today < stay.dates.arrive and (old @places).shortage(stay) is none)
+  }
+
   // A party is accepted for the dates that it asked for, or else for those that it was offered.
   claim if succeeds and verdict is :accept(_) | :already_here(_) {
     @places.stays.get(id)?.dates == @entries.get(id)?.request.wanted

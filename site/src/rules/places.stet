@@ -163,6 +163,7 @@ pub fn Places.timetable(self) -> List<Run> {
   // It's never overloaded, and only leaves from where it last arrived.
   claim every run in result { run.day < @fitted_on or @seats_taken(run) <= @boat.seats }
   claim every i in 1..result.size { result[i].way.from == result[i - 1].way.to }
+  claim every i in 1..result.size { result[i - 1].half_day() < result[i].half_day() }
 
   timetable.serving(@booked_dates())
 }

@@ -1,0 +1,39 @@
+// The harms that must never happen, worded from the guests' side. These hold for every Book, and
+// don't use the helpers that the rules themselves rely on, so a slip in one of those shows up here.
+import ./boat { Run }
+import ./book { Book }
+import ./places { Id }
+
+pub proof fn nobody_finds_strangers_in_their_cabin(book: Book, one: Id, other: Id, night: Int) {
+  claim if one != other
+      and book.places.stays.get(one) is some(a)
+      and book.places.stays.get(other) is some(b)
+      and a.dates.arrive <= night < a.dates.leave
+      and b.dates.arrive <= night < b.dates.leave {
+    a.cabin != b.cabin
+  }
+}
+
+pub proof fn nobody_is_left_on_the_bank(book: Book, id: Id) {
+  claim if book.entries.get(id) is some(entry) and entry.status is :accepted(_) | :offered(_, _) {
+    book.places.stays.get(id) is some(stay)
+      and stay.guests == entry.request.guests
+      and book.places.timetable().has(Run { day: stay.dates.arrive, way: :up })
+      and book.places.timetable().has(Run { day: stay.dates.leave, way: :down })
+  }
+}
+
+pub proof fn nobody_sleeps_on_the_floor(book: Book, id: Id) {
+  claim if book.places.stays.get(id) is some(stay) and book.places.fitted_on < stay.dates.leave {
+    book.places.cabins.get(stay.cabin) is some(cabin) and stay.guests <= cabin.beds
+  }
+}
+
+pub proof fn the_boat_is_never_overloaded(book: Book, day: Int) {
+  require day >= book.places.fitted_on
+
+  spec stays = book.places.stays.values()
+  claim stays.sum(it => if it.dates.arrive == day { it.guests } else { 0 })
+    <= book.places.boat.seats
+  claim stays.sum(it => if it.dates.leave == day { it.guests } else { 0 }) <= book.places.boat.seats
+}
