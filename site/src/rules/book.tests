@@ -82,6 +82,13 @@ test "a party that's already here can be recorded, if it has its places" {
   expect book.places.stays[here] == stay(2, 1, -2, 3)
 }
 
+test "sending the reply to an earlier verdict doesn't tick off the latest" {
+  var book = book_with([stay(2, 1, 5, 8)])
+  book.decide(1, :cancel, today)
+  expect book.mark_reply_sent(1, :accepted(600)) fails Refusal.out_of_date
+  expect book.unsent_replies() == [1]
+}
+
 test "the queue has the oldest request first" {
   var book = empty_book()
   newer = book.add(asking(1, 2, 3))

@@ -38,6 +38,12 @@ test "the boat and the cabins can't shrink under a party until its stay is over"
   expect lodge.boat.seats == 1 and lodge.cabins.size == 1
 }
 
+test "a new cabin doesn't inherit a former one's stays" {
+  var lodge = places_with([stay(4, 3, 1, 4)])
+  lodge.refit(boat_of(5), cabins_of([2, 2]), today + 9)
+  expect lodge.unused_cabin_id() == 4 and lodge.cabin_name(3) == "a former cabin"
+}
+
 test "saved places that break a rule can't be read" {
   saved = json.encode(places_with([stay(2, 1, 1, 4), stay(2, 2, 1, 4)]))
   expect json.try_decode<Places>(saved) is not none

@@ -24,6 +24,11 @@ test "a party can ride the other half of a trip to town" {
   expect suggested(book, 2, 11, 14)[..2] == ["7 to 10: 2", "15 to 18: 2"]
 }
 
+test "the nearest better dates are listed, even behind three cheaper ones" {
+  book = book_with([stay(1, 1, 4, 7), stay(1, 1, 7, 10), stay(1, 1, 10, 17), stay(1, 1, 17, 20)])
+  expect suggested(book, 2, 11, 14) == ["7 to 10: 0", "17 to 20: 0", "10 to 13: 2"]
+}
+
 test "a shorter stay isn't suggested if it loses more than it saves" {
   var book = book_with([stay(2, 1, 10, 13)])
   expect suggested(book, 2, 10, 14) == ["10 to 13: 0"]

@@ -65,3 +65,14 @@ test "today's runs are listed until the day is over" {
   expect later.has_text(css("main"), "The boat has no runs ahead.")
   expect later.is_visible("The boat starts today in Tefé.")
 }
+
+test "seats that are only on offer are marked, in the hull and on the list" {
+  tab = open_tab("/boat")
+  expect (tab.count(css(".hull i")), tab.count(css(".hull .taken"))) == (72, 46)
+  expect tab.count(css(".hull .held")) == 4
+  tab.click("Passengers on Sun 14 Mar, up")
+  expect tab.texts(css("dialog hgroup"))
+    == ["Sun 14 Mar: Up to the lodge Três Botos Lodge · 12:00–17:00"]
+  expect tab.texts(css("dialog tbody tr"))[3..]
+    == ["4 Ed Cole Tucano", "5 Luc Dubois (on offer) Arara", "6 Anne Dubois (on offer) Arara"]
+}

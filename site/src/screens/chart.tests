@@ -42,3 +42,18 @@ test "a stay and its runs are drawn under their own days" {
   up = tab.bounding_box(css(".load.theirs.up"))
   expect arrival.x < up.x and up.x + up.width < arrival.x + arrival.width
 }
+
+test "the boat's line is unbroken, from the lodge to the town and back" {
+  tab = open_tab("/")
+  runs = tab.count(css("line.run"))
+  expect runs == 12 and tab.count(css("line.moored")) == 13
+  for i in 1..=runs {
+    (before, after) = (css(".river line:nth-child({i})"), css(".river line:nth-child({i + 1})"))
+    run = css(".river line:nth-child({runs + 1 + i})")
+    expect tab.attribute(run, "y1") == (if i % 2 == 1 { "14" } else { "86" })
+    for (start, end) in [("x1", "x2"), ("y1", "y2")] {
+      expect tab.attribute(before, end) == tab.attribute(run, start)
+      expect tab.attribute(run, end) == tab.attribute(after, start)
+    }
+  }
+}

@@ -65,3 +65,20 @@ test "a request that can't be met says why" {
   tab.visit("/requests/99")
   expect tab.is_visible("That request isn't in the book")
 }
+
+test "a quote that counts on an open offer says so" {
+  tab = open_tab("/requests/8")
+  tab.click("Cancel stay")
+  tab.click("Yes, cancel it")
+  tab.click("Back to the queue")
+  expect tab.texts(css(".extra-runs h2")) == ["0 extra runs"]
+  expect tab.texts(css(".caution")) == ["If the open offers fall through, it's 2 extra runs."]
+}
+
+test "an offer holds the cabin that she chose" {
+  tab = open_tab("/")
+  tab.click(css(".option", showing: "7–10 Mar"))
+  tab.click("Samaúma 5 beds")
+  tab.click("Offer 7–10 Mar")
+  expect tab.texts(css("[data-cabin='5'] .held")) == ["Nora Bell 2"]
+}
