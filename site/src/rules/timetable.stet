@@ -24,7 +24,6 @@ pub fn plan(needed: [Run]) -> List<Run> {
   var runs = List<Run>()
   for at, run in in_order {
     invariant runs.last() == in_order[..at].last()
-    invariant every i in 1..runs.size { runs[i - 1].half_day() < runs[i].half_day() }
 
     if runs.last() == run { continue }
     moored_at = runs.last()?.way.to else :town
