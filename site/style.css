@@ -18,7 +18,9 @@
   --bottom-bar: 0px;
 }
 
-body { background: var(--paper) }
+@media screen {
+  body { background: var(--paper) }
+}
 
 .framed { --row-background: var(--card); margin-inline: 0; padding-inline: 1rem; border: 1px solid var(--border); border-radius: var(--radius); background: var(--card) }
 main.flow > section { border-color: var(--border) }

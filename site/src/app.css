@@ -5,7 +5,12 @@
   nav a[aria-current] :global(svg) { color: #f0c75e }
 }
 
-.brand { color: inherit }
+@media print {
+  .shell > header { display: none }
+}
+
+.brand { min-width: 0; color: inherit }
+.brand span { overflow: hidden; text-overflow: ellipsis; white-space: nowrap }
 .count { min-width: 1.25rem; padding-inline: .3125rem; border-radius: 1rem; background: #f0c75e; color: #143d2f; font-size: .75rem; font-weight: 700; line-height: 1.25rem; text-align: center }
 
 @media (width < 48rem) {

@@ -31,7 +31,9 @@ view Frame(children: view()) {
 
   <div class="shell" on.keydown={if @keys.press(event, commands) is some(step) { step.run() }}>
     <header class="dark">
-      <a class="brand" href="/"><Icon name={icons.tree_palm}/>{desk.book.terms.lodge}</a>
+      <a class="brand" href="/">
+        <Icon name={icons.tree_palm}/><span>{desk.book.terms.lodge}</span>
+      </a>
       <nav>
         <Link
           to="/"

@@ -12,6 +12,6 @@ li + li { border-top: 1px dotted var(--border) }
 .choices button { max-width: 100%; border: 1px solid var(--border); background: none; white-space: normal }
 .choices [aria-pressed=true] { border-color: var(--primary); background: var(--leaf-wash); box-shadow: 0 0 0 1px var(--primary) }
 
-@container (width < 42rem) {
+@container (width < 38rem) {
   .findings { grid-template-columns: minmax(0, 1fr); gap: 1rem }
 }

@@ -43,7 +43,7 @@
 .loss { color: var(--ember-text) }
 .gain { color: var(--primary-text) }
 
-@container (width < 42rem) {
+@container (width < 38rem) {
   .options { grid-template-columns: repeat(2, minmax(0, 1fr)) }
   .option { padding-inline: .5rem }
   .option strong { font-size: .9375rem }
