@@ -17,6 +17,13 @@ pub type Book {
   claim every id, entry in @entries { entry.status.holds_places() == @places.stays.has(id) }
   claim every id, stay in @places.stays { @entries.get(id)?.request.guests == stay.guests }
   claim every id, _ in @entries { id < @next_id }
+  // Nothing but a verdict or an expiry alters a party's standing, or takes its stay away.
+  claim every method except [decide, expire_offers] {
+    every id, stay in (old @places).stays {
+      @places.stays.get(id)?.dates == stay.dates
+        and @entries.get(id)?.status == (old @entries).get(id)?.status
+    }
+  }
 
 pub Book is Json
 
@@ -72,7 +79,11 @@ pub fn Book.remove(edit self, id: Id) {
 pub fn Book.decide(edit self, id: Id, verdict: Verdict, today: Day) {
   claim if fails { identical(self, old self) }
 
-  // A verdict never touches another party's places.
+  // A verdict never touches another party's standing or places.
+  claim every other: Id {
+    other == id or @entries.get(other) == (old @entries).get(other)
+  }
+
   claim every other: Id {
     other == id or @places.stays.get(other) == (old @places).stays.get(other)
   }
@@ -95,6 +106,11 @@ pub fn Book.decide(edit self, id: Id, verdict: Verdict, today: Day) {
   // A party only loses its places if it turns down its offer, or its stay is canceled.
   claim if (old @places).stays.has(id) and verdict is not :offer_refused | :cancel {
     identical(@places, old @places)
+  }
+
+  // Only the guest's answer ends an offer early.
+  claim if succeeds and (old @entries).get(id)?.status is some(:offered(_, _)) {
+    verdict is :offer_taken | :offer_refused
   }
 
   // An offer can't be taken once it has expired.
