@@ -17,6 +17,12 @@ pub type Book {
   claim every id, entry in @entries { entry.status.holds_places() == @places.stays.has(id) }
   claim every id, stay in @places.stays { @entries.get(id)?.request.guests == stay.guests }
   claim every id, _ in @entries { id < @next_id }
+  // An offer expires before its party would set out, so the day's boat never waits on an answer.
+  claim every id, entry in @entries {
+    if entry.status is :offered(_, until) {
+      @places.stays.get(id) is some(stay) and until < stay.dates.arrive
+    }
+  }
   // Nothing but a verdict or an expiry alters a party's standing, or takes its stay away.
   claim every method except [decide, expire_offers] {
     every id, stay in (old @places).stays {
@@ -113,9 +119,25 @@ pub fn Book.decide(edit self, id: Id, verdict: Verdict, today: Day) {
     verdict is :offer_taken | :offer_refused
   }
 
+  // The guest has the lodge's number of days to answer, or else until the eve of the stay.
+  claim if succeeds and verdict is :offer(_, dates) {
+    @entries.get(id)?.status is some(:offered(_, until))
+      and today <= until
+      and until == min(today + @terms.hold_days, dates.arrive - 1)
+  }
+
   // An offer can't be taken once it has expired.
   claim if succeeds and verdict is :offer_taken {
     (old @entries).get(id)?.status is some(:offered(_, until)) and today <= until
+  }
+
+  // Until then it can be taken on any day, at the price that was offered, or turned down.
+  claim if (old @entries).get(id)?.status is some(:offered(price, until)) and today <= until {
+    match verdict {
+      :offer_taken => succeeds and @entries.get(id)?.status == :accepted(price)
+      :offer_refused => succeeds and @entries.get(id)?.status == :waiting
+      else => fails
+    }
   }
 
   entry = @entries.get(id) else fail Refusal.out_of_date

@@ -44,6 +44,15 @@ test "an offer for the day after tomorrow expires tomorrow" {
   expect book.entries[id].status == :offered(400, today + 1)
 }
 
+test "an offer for tomorrow can be taken today, and no later" {
+  var book = empty_book()
+  id = book.add(asking(2, 9, 12))
+  book.decide(id, :offer(1, dates(1, 4)), today)
+  expect book.decide(id, :offer_taken, today + 1) fails Refusal.out_of_date
+  book.decide(id, :offer_taken, today)
+  expect book.entries[id].status == :accepted(600)
+}
+
 test "an offer that's taken keeps its dates and its price" {
   var book = empty_book()
   id = book.add(asking(2, 9, 12))

@@ -33,7 +33,7 @@ pub fn Terms.price(self, guests: Seats, dates: Dates) -> Price {
   guests * dates.nights() * @nightly_rate
 }
 
-// An offer expires before its party would set out, so the day's boat never waits on an answer.
+// The time to answer is cut short if the party would have to set out first.
 pub fn Terms.last_day_to_answer(self, dates: Dates, today: Int) -> Int {
   min(today + @hold_days, dates.arrive - 1)
 }

@@ -44,6 +44,24 @@ test "a copy that puts two parties in one cabin is refused" {
   expect tab.stored(:local, "book") == saved
 }
 
+test "a copy is refused if an offer in it lasts until its party sets out" {
+  tab = open_tab("/lodge")
+  saved = tab.stored(:local, "book") else ""
+
+  // Luc Dubois has until 3 March, which is day 20,880, to answer an offer of 14 to 19 March.
+  for last_day in [20_893, 20_891] {
+    restore_from(tab, saved.replace("[1100,20880]", "[1100,{last_day}]"))
+    expect tab.has_text(css(".toast"), "That file isn't a sound copy of a book.")
+    expect tab.stored(:local, "book") == saved
+    tab.reload()
+  }
+
+  restore_from(tab, saved.replace("[1100,20880]", "[1100,20890]"))
+  tab.click("Yes, replace it")
+  tab.visit("/requests/9")
+  expect tab.is_visible("On offer until the end of Sat 13 Mar")
+}
+
 test "a damaged book isn't overwritten by the sample, and can be downloaded" {
   tab = open_blank_tab()
   tab.store(:local, "book", "half a bo")
