@@ -7,7 +7,7 @@ import widgets/toasts
 import widgets/tooltips
 import ./desk
 import ./rules/places { Id }
-import ./screens/backup { UnreadableNotice }
+import ./screens/backup { SetAsideNotice, UnreadableNotice }
 import ./screens/boat_runs { BoatRuns }
 import ./screens/calendar { Calendar }
 import ./screens/lodge { Lodge }
@@ -73,6 +73,7 @@ view Frame(children: view()) {
       </div>
     </header>
     <UnreadableNotice/>
+    <SetAsideNotice/>
     children()
     <dialog.ConfirmDialog/>
     <toasts.ToastList/>

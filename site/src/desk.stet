@@ -11,6 +11,12 @@ import ./words
 
 const storage_key = "book"
 
+// The saved book has guests without a bed or a seat. That may only be because this device's date
+// is wrong, so it isn't saved over unless the owner replaces it.
+pub data SetAside {}
+
+pub const set_aside_advice = "Nothing can be saved while your book is set aside."
+
 pub var today = read_the_date()
 
 var history = undo.History<Book>.new(max_steps: 50)
@@ -18,9 +24,12 @@ var history = undo.History<Book>.new(max_steps: 50)
 // If the history outlasted another tab's change, Undo would erase that change.
 live saved = storage.slot(storage_key, sample.empty_lodge(), on.outside_change: @history.clear())
 
-// What's saved may still have an offer that has expired since.
-pub live book = as_of(@saved.value, @today)
+// What's saved may still have an offer that has expired since, or have no room for its guests.
+live opened = @saved.value.as_of(@today)
+
+pub live book = @opened else sample.empty_lodge()
 pub live is_unreadable = @saved.is_unreadable
+pub live is_set_aside = @opened is none
 pub live can_undo = @history.can_undo()
 pub live can_redo = @history.can_redo()
 pub live queue = @book.queue()
@@ -29,11 +38,6 @@ pub live unsent_replies = @book.unsent_replies()
 fn read_the_date() -> Day {
   date = locale.local_date(Clock.now()) else panic("this device's clock has no date")
   day_of(date) else panic("this device's clock is set to another century")
-}
-
-fn as_of(take later: Book, day: Day) -> Book {
-  later.expire_offers(day)
-  later
 }
 
 // Yesterday's verdicts can't be undone, since the boat may have sailed on them.
@@ -59,16 +63,26 @@ task open_on_the_sample {
 
 // Every change goes through here. It's made to the newest saved book and by the clock as it is now,
 // since the screen may be out of date.
-pub fn change<R: Owned, E>(make_change: pure fn(edit Book, Day) -> R fails E) -> R fails E {
+pub fn change<R: Owned, E>(make_change: pure fn(edit Book, Day) -> R fails E) -> R
+    fails E | SetAside {
   catch_up()
   (before, day) = (copy @book, @today)
   outcome = @saved.change((edit latest) => {
-    latest.expire_offers(day)
+    latest.open_on(day) catch _ { fail SetAside {} }
     make_change(edit latest, day)
   })
 
   if @book != before { @history.record(before) }
   outcome
+}
+
+// Puts another book in this one's place. Returns false if that one has no room for its guests.
+pub fn replace_book(make_book: fn(Book, Day) -> Book) -> ignorable Bool {
+  catch_up()
+  replacement = make_book(@book, @today).as_of(@today) else return false
+  if replacement != @book { @history.record(copy @book) }
+  @saved.set(replacement)
+  true
 }
 
 pub fn undo_last() {

@@ -24,7 +24,7 @@ pub type Book {
     }
   }
   // Nothing but a verdict or an expiry alters a party's standing, or takes its stay away.
-  claim every method except [decide, expire_offers] {
+  claim every method except [decide, expire_offers, open_on] {
     every id, stay in (old @places).stays {
       @places.stays.get(id)?.dates == stay.dates
         and @entries.get(id)?.status == (old @entries).get(id)?.status
@@ -201,6 +201,8 @@ pub fn Book.expire_offers(edit self, today: Day) {
     }
   }
 
+  claim every id, _ in @entries { (old @entries).has(id) }
+
   for id, entry in copy @entries {
     if entry.status is :offered(_, until) and until < today {
       @places.release(id)
@@ -209,10 +211,46 @@ pub fn Book.expire_offers(edit self, today: Day) {
   }
 }
 
+// Brings a saved book to today, and fails if a guest has no bed or seat from then on. A Book only
+// promises those from `fitted_on`, which a wrong clock or an edited copy can put in the future.
+pub fn Book.open_on(edit self, today: Day) {
+  claim if succeeds { @is_ready_for(today) }
+  claim if (old @places).fitted_on <= today { succeeds }
+  claim @places.boat == (old @places).boat and @places.cabins == (old @places).cabins
+
+  // The only stays that go are those of expired offers.
+  claim every id, entry in old @entries {
+    (entry.status is :offered(_, until) and until < today)
+      or (@places.stays.get(id) == (old @places).stays.get(id) and @entries.get(id) == entry)
+  }
+
+  @expire_offers(today)
+  if today < @places.fitted_on { @places.refit(copy @places.boat, copy @places.cabins, today) }
+}
+
+pub fn Book.as_of(take self, today: Day) -> Book? {
+  claim if result is some(book) { book.is_ready_for(today) }
+
+  @open_on(today) catch _ { return none }
+  self
+}
+
+// Beds and seats are promised from this day on, and no expired offer still holds any.
+pub spec fn Book.is_ready_for(self, today: Int) -> Bool {
+  @places.fitted_on <= today
+    and (every _, entry in @entries {
+      if entry.status is :offered(_, until) { today <= until }
+    })
+}
+
 // Changes the boat and the cabins. If the boat's hours change, those who have yet to ride it have
 // to be told again.
 pub fn Book.refit(edit self, boat: Boat, cabins: Map<CabinId, Cabin>, today: Day) {
   claim identical(@places.stays, (old @places).stays)
+  claim if fails { identical(self, old self) }
+  claim if succeeds {
+    @places.boat == boat and @places.cabins == cabins and @places.fitted_on == today
+  }
 
   has_new_hours = boat.up != @places.boat.up or boat.down != @places.boat.down
   @places.refit(boat, cabins, today)

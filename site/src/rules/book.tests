@@ -1,4 +1,4 @@
-import ./fixtures { asking, book_with, dates, empty_book, stay, today }
+import ./fixtures { asking, boat_of, book_with, cabins_of, dates, empty_book, stay, today }
 import ./places { Shortage }
 
 test "an accepted party gets its places at the day's rate" {
@@ -89,6 +89,21 @@ test "a party that's already here can be recorded, if it has its places" {
   book.correct(here, asking(2, -2, 3))
   book.decide(here, :already_here(1), today)
   expect book.places.stays[here] == stay(2, 1, -2, 3)
+}
+
+test "a book that was fitted to a smaller boat only opens on days when everyone has a seat" {
+  var book = book_with([stay(4, 3, 1, 4)])
+  book.refit(boat_of(3), cabins_of([2, 2, 4]), today + 9)
+  expect book.as_of(today + 4) is none
+  expect book.as_of(today + 5)?.places.fitted_on == today + 5
+  expect book.as_of(today + 10) == book
+}
+
+test "a book that has lost a cabin only opens once its last guests have left it" {
+  var book = book_with([stay(4, 3, 1, 4)])
+  book.refit(boat_of(5), cabins_of([2, 2]), today + 9)
+  expect book.as_of(today + 3) is none
+  expect book.as_of(today + 4)?.places.stays == book.places.stays
 }
 
 test "sending the reply to an earlier verdict doesn't tick off the latest" {

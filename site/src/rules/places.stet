@@ -130,7 +130,13 @@ pub fn Places.move(edit self, id: Id, cabin: CabinId) {
 // Changes the boat and the cabins, unless a stay that isn't over would no longer fit.
 pub fn Places.refit(edit self, boat: Boat, cabins: Map<CabinId, Cabin>, today: Int) {
   claim identical(@stays, old @stays)
-  claim if fails { identical(self, old self) } else { @boat == boat and @fitted_on == today }
+  claim if fails { identical(self, old self) }
+  claim if succeeds { @boat == boat and @cabins == cabins and @fitted_on == today }
+  claim succeeds == every _, stay in @stays {
+    (stay.dates.leave <= today or has_beds(cabins, stay))
+      and (stay.dates.arrive < today or aboard(@stays, run_up(stay.dates)) <= boat.seats)
+      and (stay.dates.leave < today or aboard(@stays, run_down(stay.dates)) <= boat.seats)
+  }
 
   for id, stay in @stays {
     (up, down) = (run_up(stay.dates), run_down(stay.dates))

@@ -2,6 +2,7 @@
 // don't use the helpers that the rules themselves rely on, so a slip in one of those shows up here.
 import ./boat { Run }
 import ./book { Book }
+import ./days { Day }
 import ./places { Id }
 
 pub proof fn nobody_finds_strangers_in_their_cabin(book: Book, one: Id, other: Id, night: Int) {
@@ -36,4 +37,22 @@ pub proof fn the_boat_is_never_overloaded(book: Book, day: Int) {
   claim stays.sum(it => if it.dates.arrive == day { it.guests } else { 0 })
     <= book.places.boat.seats
   claim stays.sum(it => if it.dates.leave == day { it.guests } else { 0 }) <= book.places.boat.seats
+}
+
+// Those two start from a day that the book names. But whatever was saved, the book that's opened
+// has room from today on.
+pub proof fn there_is_room_from_today(saved: Book, today: Day, id: Id, day: Int) {
+  claim if saved.as_of(today) is some(book)
+      and book.places.stays.get(id) is some(stay)
+      and today < stay.dates.leave {
+    book.places.cabins.get(stay.cabin) is some(cabin) and stay.guests <= cabin.beds
+  }
+
+  claim if saved.as_of(today) is some(book) and today <= day {
+    (stays, seats) = (book.places.stays.values(), book.places.boat.seats)
+    stays.sum(it => if it.dates.arrive == day { it.guests } else { 0 }) <= seats
+      and stays.sum(it => if it.dates.leave == day { it.guests } else { 0 }) <= seats
+  }
+
+  if saved.as_of(today) is some(book) and today <= day { the_boat_is_never_overloaded(book, day) }
 }

@@ -45,6 +45,18 @@ pub view SampleNotice() {
   </aside>
 }
 
+pub view SetAsideNotice() {
+  if not desk.is_set_aside { return }
+  <p class="alert danger" role="alert">
+    <span>
+      "The book that's saved in this browser has guests without a bed or a seat, so it's set aside. "
+      "If today isn't {date_of(desk.today)}, correct this device's date. Otherwise "
+      <button class="link" on.click={download_damaged()}>"download that book"</button>
+      ", and then restore a sound copy under Lodge."
+    </span>
+  </p>
+}
+
 pub view UnreadableNotice() {
   if not desk.is_unreadable { return }
   <p class="alert danger" role="alert">
@@ -67,17 +79,21 @@ fn download_damaged() {
 action restore(file: File) {
   skip if running
 
-  // Reading a Book checks it against every rule, so a file that breaks one is refused here.
+  // Reading a Book checks it against its claims, and as_of sees that they apply from today on.
   text = (await Files.read_text(file)) else ""
-  restored = json.try_decode<Book>(text) else {
-    toasts.show("That file isn't a sound copy of a book. Nothing was changed.", kind: :error)
+  restored = json.try_decode<Book>(text)?.as_of(desk.today) else {
+    refuse_copy()
     return
   }
 
   question = "Replace your book with this copy of {restored.terms.lodge}?"
   if await ask(question, "The copy has {restored.entries.size.with_noun("request", "requests")}.") {
-    desk.attempt((edit book, _) => book = copy restored)
+    if not desk.replace_book((_, _) => copy restored) { refuse_copy() }
   }
+}
+
+fn refuse_copy() {
+  toasts.show("That file isn't a sound copy of a book. Nothing was changed.", kind: :error)
 }
 
 action clear_guests() {
@@ -87,7 +103,7 @@ action clear_guests() {
     "Start with no guests?",
     "Every request and stay goes. The prices, the boat and the cabins are kept.",
   ) {
-    desk.attempt((edit book, _) => book = Book(book.terms, book.places.boat, book.places.cabins))
+    desk.replace_book((book, _) => Book(book.terms, book.places.boat, book.places.cabins))
     router.push("/lodge")
   }
 }
@@ -96,7 +112,7 @@ action load_sample() {
   skip if running
 
   if await ask("Replace your book with the sample?", "Your guests and your settings both go.") {
-    desk.attempt((edit book, today) => book = sample.busy_lodge(today))
+    desk.replace_book((_, today) => sample.busy_lodge(today))
     router.push("/")
   }
 }

@@ -1,4 +1,4 @@
-import test_tabs { BrowserTab, css, open_blank_tab, open_tab }
+import test_tabs { BrowserTab, css, open_blank_tab, open_tab, wait }
 
 with test_tabs
 
@@ -60,6 +60,79 @@ test "a copy is refused if an offer in it lasts until its party sets out" {
   tab.click("Yes, replace it")
   tab.visit("/requests/9")
   expect tab.is_visible("On offer until the end of Sat 13 Mar")
+}
+
+// The book, as it would be if its settings had been saved in 2052.
+fn fitted_in_the_future(saved: Str) -> Text { saved.replace(`"fitted_on":0`, `"fitted_on":30000`) }
+
+test "a copy can't put off the rules for seats and beds to a later day" {
+  tab = open_tab("/lodge")
+  saved = tab.stored(:local, "book") else ""
+  for (sound, too_small) in [(`"seats":8`, `"seats":3`), (`"beds":5`, `"beds":4`)] {
+    restore_from(tab, fitted_in_the_future(saved).replace(sound, too_small))
+    expect tab.has_text(css(".toast"), "That file isn't a sound copy of a book.")
+    expect tab.stored(:local, "book") == saved
+    tab.reload()
+  }
+}
+
+test "a copy from a device whose date was ahead is restored if everyone has room" {
+  tab = open_tab("/lodge")
+  saved = tab.stored(:local, "book") else ""
+  restore_from(tab, fitted_in_the_future(saved).replace(`"seats":8`, `"seats":7`))
+  tab.click("Yes, replace it")
+  expect tab.value("Seats for guests") == "7"
+  expect (tab.stored(:local, "book") else "").contains(`"fitted_on":20878`)
+}
+
+test "a saved book without enough seats is set aside, and kept until she replaces it" {
+  tab = open_tab("/boat")
+  sound = tab.stored(:local, "book") else ""
+  overfull = fitted_in_the_future(sound).replace(`"seats":8`, `"seats":3`)
+  tab.store(:local, "book", overfull)
+  tab.reload()
+  expect tab.has_text(css("main"), "The boat has no runs ahead.")
+  expect tab.has_text(css(".alert"), "If today isn't 2027-03-01, correct this device's date.")
+  tab.click("download that book")
+  expect tab.downloads()[0].text() == overfull
+
+  tab.visit("/")
+  tab.click("New request")
+  tab.type("Name", "Omar")
+  tab.type("Arrive", "2027-03-19")
+  tab.type("Leave", "2027-03-22")
+  tab.click("Add to the queue")
+  expect tab.texts(css("dialog .alert")) == ["Nothing can be saved while your book is set aside."]
+  tab.click("Cancel")
+
+  tab.click("Lodge")
+  tab.type("Town", "Manaus")
+  tab.click("Save")
+  expect tab.texts(css("form .alert")) == ["Nothing can be saved while your book is set aside."]
+  tab.click("Discard changes")
+  expect tab.stored(:local, "book") == overfull
+
+  restore_from(tab, sound)
+  tab.click("Yes, replace it")
+  expect tab.is_visible("Requests 5") and not tab.is_visible("download that book")
+}
+
+test "a book that's only set aside because the date is behind comes back when it's right" {
+  tab = open_tab("/")
+  saved = tab.stored(:local, "book") else ""
+
+  // The last runs with seven guests are on 14 March, and the boat lost a seat on the day after.
+  smaller = saved.replace(`"fitted_on":0`, `"fitted_on":20892`).replace(`"seats":8`, `"seats":6`)
+  tab.close()
+  wait(13 * 24h + 14h)
+  later = open_blank_tab()
+  later.store(:local, "book", smaller)
+  later.visit("/boat")
+  expect later.is_visible("download that book")
+  wait(2h)
+  expect not later.is_visible("download that book")
+  expect later.texts(css("tbody tr"))
+    == ["Fri 19 Mar Down to Tefé 07:00–11:00 4 of 6 Grace Whitfield List"]
 }
 
 test "a damaged book isn't overwritten by the sample, and can be downloaded" {

@@ -4,7 +4,7 @@ import router
 import widgets/toasts
 import ../desk
 import ../rules/terms { Currency }
-import ../settings { Settings, TypedCabin, TypedHours }
+import ../settings { Mistake, Settings, TypedCabin, TypedHours }
 import ./backup { Backup }
 
 pub view Lodge() {
@@ -30,8 +30,12 @@ view SettingsForm(saved: Settings) {
 
   fn save() {
     settings = copy @typed
-    desk.change((edit book, today) => settings.apply(edit book, today)) catch mistake {
-      @advice = mistake.advice
+    desk.change((edit book, today) => settings.apply(edit book, today)) catch problem {
+      @advice = match problem {
+        Mistake(mistake) => mistake.advice
+        desk.SetAside(_) => desk.set_aside_advice
+      }
+
       return
     }
 

@@ -89,7 +89,11 @@ pub view RequestForm(editing: (Id, Entry)?, on.close) {
     if editing is some((id, _)) {
       if desk.attempt((edit book, _) => book.correct(id, request)) { on.close() }
     } else {
-      added = desk.change((edit book, _) => book.add(request))
+      added = desk.change((edit book, _) => book.add(request)) catch _ {
+        @advice = desk.set_aside_advice
+        return
+      }
+
       on.close()
       router.push("/requests/{added}")
     }
