@@ -6,13 +6,31 @@ import widgets/shortcuts { Command }
 import widgets/toasts
 import widgets/tooltips
 import ./desk
+import ./rules/book { Book }
 import ./rules/places { Id }
+import ./sample
 import ./screens/backup { SetAsideNotice, UnreadableNotice }
 import ./screens/boat_runs { BoatRuns }
 import ./screens/calendar { Calendar }
 import ./screens/lodge { Lodge }
 import ./screens/reply { Replies }
 import ./screens/requests { Requests }
+
+// The day was read from the clock, and not from the screen, and the book has been brought to it.
+spec fn is_up_to_date(book: Book, day: Int) -> Bool {
+  book.is_ready_for(day) and (any desk.read_the_date returned told { told == day })
+}
+
+// These are the changes that depend on the date. Only the sample's verdicts have made-up days.
+claim before Book.move(book, _, _, day) { is_up_to_date(book, day) }
+claim before Book.refit(book, _, _, day) { is_up_to_date(book, day) }
+claim before Book.decide(book, _, _, day) { sample.begin called or is_up_to_date(book, day) }
+
+// No screen's change can make an offer expire early.
+claim never uses Book.expire_offers except [desk.change, Book.as_of]
+
+// The book is only replaced after the owner has said yes.
+claim before desk.replace_book(_) { dialog.confirm returned true }
 
 type Step = undo | redo
 

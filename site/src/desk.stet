@@ -40,14 +40,17 @@ fn read_the_date() -> Day {
   day_of(date) else panic("this device's clock is set to another century")
 }
 
-// Yesterday's verdicts can't be undone, since the boat may have sailed on them.
-fn catch_up() {
+// Returns today's date. Yesterday's verdicts can't be undone, since the boat may have sailed on
+// them.
+fn catch_up() -> ignorable Day {
   @saved.read_again()
   day = read_the_date()
   if day != @today {
     @today = day
     @history.clear()
   }
+
+  day
 }
 
 task follow_the_date {
@@ -65,8 +68,8 @@ task open_on_the_sample {
 // since the screen may be out of date.
 pub fn change<R: Owned, E>(make_change: pure fn(edit Book, Day) -> R fails E) -> R
     fails E | SetAside {
-  catch_up()
-  (before, day) = (copy @book, @today)
+  day = catch_up()
+  before = copy @book
   outcome = @saved.change((edit latest) => {
     latest.open_on(day) catch _ { fail SetAside {} }
     make_change(edit latest, day)
@@ -78,8 +81,8 @@ pub fn change<R: Owned, E>(make_change: pure fn(edit Book, Day) -> R fails E) ->
 
 // Puts another book in this one's place. Returns false if that one has no room for its guests.
 pub fn replace_book(make_book: fn(Book, Day) -> Book) -> ignorable Bool {
-  catch_up()
-  replacement = make_book(@book, @today).as_of(@today) else return false
+  day = catch_up()
+  replacement = make_book(@book, day).as_of(day) else return false
   if replacement != @book { @history.record(copy @book) }
   @saved.set(replacement)
   true

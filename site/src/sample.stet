@@ -93,9 +93,14 @@ const sketches: List<Sketch> = [
   Sketch { people: "Piet de Vries, Saar de Vries, Bram, Fien", days: (14, 17) },
 ]
 
-pub fn busy_lodge(today: Day) -> Book {
+fn begin() -> Book {
   var book = empty_lodge()
   book.is_sample = true
+  book
+}
+
+pub fn busy_lodge(today: Day) -> Book {
+  var book = begin()
   {
     for sketch in sketches {
       id = book.add(sketch.request(today))

@@ -142,6 +142,11 @@ test "a damaged book isn't overwritten by the sample, and can be downloaded" {
   tab.click("Download the damaged book")
   expect tab.downloads()[0].text() == "half a bo"
   expect tab.stored(:local, "book") == "half a bo"
+
+  tab.click("Lodge")
+  tab.click("Load the sample")
+  tab.click("Yes, replace it")
+  expect tab.is_visible("Requests 5") and tab.stored(:local, "book.unread") == "half a bo"
 }
 
 test "she's told if a verdict couldn't be saved" {

@@ -1,4 +1,4 @@
-import test_tabs { BrowserTab, css, open_tab }
+import test_tabs { BrowserTab, css, open_tab, wait }
 
 with test_tabs
 
@@ -44,6 +44,27 @@ test "settings that would break a rule are refused, with the reason" {
   tab.click("Remove cabin 3")
   expect advice_on(tab, "Town", "Manaus") == "June Hartley needs 3 beds in Jaçanã until Wed 10 Mar."
   expect tab.stored(:local, "book") == before
+}
+
+test "a cabin can't shrink under tonight's guests, or the boat under today's passengers" {
+  open_tab("/").close()
+  wait(12 * 24h)
+  tab = open_tab("/lodge")
+  expect advice_on(tab, "Beds in cabin 5", "4")
+    == "Jonas Weber needs 5 beds in Samaúma until Sun 14 Mar."
+
+  wait(24h)
+  expect advice_on(tab, "Seats for guests", "6")
+    == "The boat down on Sun 14 Mar already has 7 seats taken."
+  tab.type("Beds in cabin 5", "4")
+  tab.click("Save")
+  expect tab.is_disabled("Save")
+
+  wait(24h)
+  tab.type("Seats for guests", "6")
+  tab.click("Save")
+  tab.reload()
+  expect (tab.value("Beds in cabin 5"), tab.value("Seats for guests")) == ("4", "6")
 }
 
 test "a new cabin can be given to the next party" {
