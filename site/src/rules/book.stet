@@ -2,6 +2,7 @@
 import json { Json }
 import ./boat { Boat, Run }
 import ./days { Dates, Day }
+import ./past { same_arrivals }
 import ./places { Cabin, CabinId, Id, Places, Stay }
 import ./request { Entry, Party, Request, Status }
 import ./terms { Terms }
@@ -29,6 +30,10 @@ pub type Book {
       @places.stays.get(id)?.dates == stay.dates
         and @entries.get(id)?.status == (old @entries).get(id)?.status
     }
+  }
+  // The methods that may touch a stay each claim to leave the past alone.
+  claim every method except [decide, move, expire_offers, open_on] {
+    identical(@places.stays, (old @places).stays)
   }
 
 pub Book is Json
@@ -94,6 +99,17 @@ pub fn Book.decide(edit self, id: Id, verdict: Verdict, today: Day) {
     other == id or @places.stays.get(other) == (old @places).stays.get(other)
   }
 
+  // It's too late to change who has come by today, except to record a party that's already here.
+  claim if verdict is :already_here(_) and @entries.get(id) is some(entry) {
+    same_arrivals(old @places, @places, entry.request.wanted.arrive - 1)
+  } else {
+    same_arrivals(old @places, @places, today)
+  }
+
+  claim if succeeds and verdict is :already_here(_) {
+    @places.stays.get(id) is some(stay) and stay.dates.arrive <= today < stay.dates.leave
+  }
+
   // A request in the queue can always be accepted, if it's in time and its places are free.
   claim if verdict is :accept(cabin)
       and (old @entries).get(id) is some(was)
@@ -157,7 +173,7 @@ pub fn Book.decide(edit self, id: Id, verdict: Verdict, today: Day) {
     }
     (:decline, :waiting | :lapsed(_)) => :declined
     (:offer_taken, :offered(price, until)) if today <= until => :accepted(price)
-    (:offer_refused, :offered(_, _)) => {
+    (:offer_refused, :offered(_, until)) if today <= until => {
       @places.release(id)
       :waiting
     }
@@ -185,6 +201,8 @@ pub fn Book.move(edit self, id: Id, cabin: CabinId, today: Day) {
     @places.stays.get(id) is some(stay) and today < stay.dates.arrive
   }
 
+  claim same_arrivals(old @places, @places, today)
+
   stay = @places.stays.get(id) else fail Refusal.out_of_date
   if stay.dates.arrive <= today { fail Refusal.too_late }
   @places.move(id, cabin)
@@ -202,6 +220,11 @@ pub fn Book.expire_offers(edit self, today: Day) {
   }
 
   claim every id, _ in @entries { (old @entries).has(id) }
+
+  // An offer that was open on some day was for a later one, so its end leaves that day as it was.
+  claim every day: Int {
+    if old @is_ready_for(day) { same_arrivals(old @places, @places, day) }
+  }
 
   for id, entry in copy @entries {
     if entry.status is :offered(_, until) and until < today {
@@ -222,6 +245,10 @@ pub fn Book.open_on(edit self, today: Day) {
   claim every id, entry in old @entries {
     (entry.status is :offered(_, until) and until < today)
       or (@places.stays.get(id) == (old @places).stays.get(id) and @entries.get(id) == entry)
+  }
+
+  claim every day: Int {
+    if old @is_ready_for(day) { same_arrivals(old @places, @places, day) }
   }
 
   @expire_offers(today)

@@ -31,6 +31,7 @@ test "an offer holds its places through its last day, and then goes back in the 
   book.expire_offers(today + 3)
   expect book.decide(second, :accept(3), today + 3) fails Shortage.cabin_taken
   expect book.decide(first, :offer_taken, today + 4) fails Refusal.out_of_date
+  expect book.decide(first, :offer_refused, today + 4) fails Refusal.out_of_date
 
   book.expire_offers(today + 4)
   expect book.queue() == [first, second]
@@ -129,6 +130,13 @@ type Step =
   | take_offer(id: Small)
   | refuse_offer(id: Small)
   | cancel(id: Small)
+  | reopen(id: Small)
+  | move(id: Small, cabin: Small)
+  | refit(seats: Small, beds: Small)
+  | already_here(guests: Small, cabin: Small, days_ago: Small, nights_left: Small)
+
+// The steps act on the latest few requests, so that they often meet.
+fn latest(book: Book, index: Small) -> Id { max(1, book.entries.size - index) }
 
 fn take_step(edit book: Book, step: Step, day: Int) {
   (index, verdict) = match step {
@@ -142,32 +150,89 @@ fn take_step(edit book: Book, step: Step, day: Int) {
     :take_offer(id) => (id, Verdict.offer_taken)
     :refuse_offer(id) => (id, Verdict.offer_refused)
     :cancel(id) => (id, Verdict.cancel)
+    :reopen(id) => (id, Verdict.reopen)
+    :move(id, cabin) => {
+      book.move(latest(book, id), cabin + 1, today + day) catch _ {}
+      return
+    }
+    :refit(seats, beds) => {
+      book.refit(boat_of(2 * seats + 1), cabins_of([2, beds + 1, 4]), today + day) catch _ {}
+      return
+    }
+    :already_here(guests, cabin, days_ago, nights_left) => {
+      _ = book.add(asking(guests + 1, day - days_ago, day + nights_left + 1))
+      (0, Verdict.already_here(cabin + 1))
+    }
   }
 
-  // The steps act on the latest few requests, so that they often meet.
-  book.decide(max(1, book.entries.size - index), verdict, today + day) catch _ {}
+  book.decide(latest(book, index), verdict, today + day) catch _ {}
 }
 
-// Each run up to this day, with how many were aboard.
-fn history(book: Book, day: Int) -> List<(Int, Int)> {
+// Each run up to this day, with the parties aboard and their cabins.
+fn history(book: Book, day: Int) -> List<(Run, List<(Id, Stay)>)> {
   made = book.places.timetable().filter(run => run.day <= today + day)
-  made.map(run => (run.half_day(), book.places.seats_taken(run)))
+  made.map(run => (run, book.riders(run).map(id => (id, book.places.stays[id]))))
 }
 
-// Recording a party that's already here is left out, since its whole point is to add a past run.
 test "nothing changes a run once its day has begun" (days: List<List<Step>>) {
   var book = book_with([stay(2, 1, 1, 4), stay(1, 2, 2, 7)])
   for day, steps in days {
     until_yesterday = history(book, day - 1)
-    book.expire_offers(today + day)
+    book.open_on(today + day)
     expect history(book, day - 1) == until_yesterday
 
-    until_today = history(book, day)
     for step in steps {
+      // Recording a party that's already here adds its run up, so the runs since then may change.
+      settled = if step is :already_here(_, _, days_ago, _) { day - days_ago - 1 } else { day }
+      (until_settled, until_today) = (history(book, settled), history(book, day))
       take_step(edit book, step, day)
-      expect history(book, day) == until_today
+      expect history(book, settled) == until_settled
+
+      // Even then, everyone keeps the rides that they've had.
+      now = history(book, day)
+      for (run, parties) in until_today {
+        expect parties.all(party => now.any(made => made.0 == run and made.1.has(party)))
+      }
     }
   }
 
   expect json.try_decode<Book>(json.encode(book)) == book
+}
+
+// The boatman makes each day's runs as the timetable has them on that morning, and remembers where
+// he left the boat. Any party that was already here was recorded on the first day.
+test "the real boat can make every run, and brings everyone home" (days: List<List<Step>>) {
+  var book = book_with([stay(2, 1, 1, 4), stay(1, 2, 2, 7)])
+  for step in days.first() else [] { take_step(edit book, step, 0) }
+
+  var is_in_town = book.places.stays.all((_, stay) => stay.dates.arrive > today)
+  var at_the_lodge =
+    book.places.stays.keys().filter(id => book.places.stays[id].dates.arrive <= today)
+  for day in 1..days.size + 9 {
+    book.open_on(today + day)
+    for run in book.places.timetable().filter(run => run.day == today + day) {
+      expect is_in_town == (run.way == :up)
+      is_in_town = not is_in_town
+      aboard = book.riders(run)
+      expect aboard.sum(id => book.entries[id].request.guests) <= book.places.boat.seats
+      for id in aboard {
+        expect book.entries[id].status is :accepted(_)
+        expect at_the_lodge.has(id) == (run.way == :down)
+        if run.way == :up { at_the_lodge.push(id) } else { at_the_lodge.retain(it => it != id) }
+      }
+    }
+
+    for step in days.get(day) else [] {
+      if step is not :already_here(_, _, _, _) { take_step(edit book, step, day) }
+    }
+  }
+
+  expect at_the_lodge.is_empty() and is_in_town
+}
+
+test "a party that's already here is given its run up, and the boat is then at the lodge" {
+  var book = book_with([stay(2, 1, -6, -3), stay(2, 1, 2, 5)])
+  book.decide(book.add(asking(2, -1, 2)), :already_here(2), today)
+  expect book.places.timetable().map(run => "{run.way.name} {run.day - today}")
+    == ["up -6", "down -3", "up -1", "down 2", "up 2", "down 5"]
 }

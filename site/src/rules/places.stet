@@ -160,6 +160,11 @@ pub fn Places.refit(edit self, boat: Boat, cabins: Map<CabinId, Cabin>, today: I
 
 pub fn Places.booked_dates(self) -> List<Dates> { @stays.values().map(stay => stay.dates) }
 
+// The runs that have guests aboard.
+pub spec fn Places.needed_runs(self) -> [Run] {
+  @booked_dates().map(run_up) + @booked_dates().map(run_down)
+}
+
 pub fn Places.timetable(self) -> List<Run> {
   // The boat is there for every party, both ways.
   claim every _, stay in @stays {
@@ -170,6 +175,7 @@ pub fn Places.timetable(self) -> List<Run> {
   claim every run in result { run.day < @fitted_on or @seats_taken(run) <= @boat.seats }
   claim every i in 1..result.size { result[i].way.from == result[i - 1].way.to }
   claim every i in 1..result.size { result[i - 1].half_day() < result[i].half_day() }
+  claim timetable.is_plan(result, @needed_runs())
 
   timetable.serving(@booked_dates())
 }

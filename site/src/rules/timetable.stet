@@ -20,6 +20,8 @@ pub fn plan(needed: [Run]) -> List<Run> {
     needed.has(result[i]) or (i + 1 < result.size and needed.has(result[i + 1]))
   }
 
+  claim is_plan(result, needed)
+
   in_order = needed.sorted_by(run => run.half_day())
   var runs = List<Run>()
   for at, run in in_order {
@@ -32,6 +34,23 @@ pub fn plan(needed: [Run]) -> List<Run> {
   }
 
   runs
+}
+
+// All that it takes to fix a plan: the runs go up and down in turn, and each is needed, or else is
+// the half day before one that is.
+pub spec fn is_plan(runs: [Run], needed: [Run]) -> Bool {
+  (every run in needed { runs.has(run) })
+    and (runs.is_empty() or runs[0].way == :up)
+    and (every i in 1..runs.size { runs[i].way != runs[i - 1].way })
+    and (every j in 0..runs.size {
+      every i in 0..j { runs[i].half_day() < runs[j].half_day() }
+    })
+    and (every i in 0..runs.size {
+      needed.has(runs[i])
+        or (i + 1 < runs.size
+          and needed.has(runs[i + 1])
+          and runs[i + 1].half_day() == runs[i].half_day() + 1)
+    })
 }
 
 // The timetable for parties that stay on these dates.
