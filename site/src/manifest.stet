@@ -11,13 +11,32 @@ pub data Passenger { party: Id, name: Text?, cabin: Text, note: Text, is_on_offe
 pub data Sailing { run: Run, passengers: List<Passenger>, is_tentative: Bool }
 
 pub fn sailings(book: Book, today: Int) -> List<Sailing> {
+  // These are just the timetable's runs from today on, and none has more passengers than seats.
+  claim result.map(sailing => sailing.run)
+    == book.places.timetable().filter(run => run.day >= today)
+  claim every sailing in result {
+    sailing.passengers.size == book.places.seats_taken(sailing.run)
+  }
+
+  claim if book.is_ready_for(today) {
+    every sailing in result { sailing.passengers.size <= book.places.boat.seats }
+  }
+
   certain = Set.of(timetable.serving(book.accepted_dates()))
   ahead = book.places.timetable().filter(run => run.day >= today)
   ahead.map(run => Sailing {
     run,
-    passengers: book.riders(run).flat_map(id => passengers(book, id)),
+    passengers: aboard(book, run),
     is_tentative: not certain.has(run),
   })
+}
+
+fn aboard(book: Book, run: Run) -> List<Passenger> {
+  claim result.size == book.places.seats_taken(run)
+
+  var found = List<Passenger>()
+  for id in book.riders(run) { found.append(passengers(book, id)) }
+  found
 }
 
 fn passengers(book: Book, id: Id) -> List<Passenger> {

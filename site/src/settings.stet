@@ -50,8 +50,10 @@ pub fn Settings.of(book: Book) -> Settings {
   }
 }
 
-// This changes everything or nothing.
 pub fn Settings.apply(self, edit book: Book, today: Day) {
+  // This changes everything or nothing.
+  claim if fails { identical(book, old book) } else { book.places.fitted_on == today }
+
   (terms, boat, cabins) = (@terms(), @boat(), @checked_cabins())
   book.refit(boat, cabins, today) catch found { mistake(explain.displaced(book, found)) }
   book.terms = terms

@@ -118,6 +118,22 @@ pub fn Book.decide(edit self, id: Id, verdict: Verdict, today: Day) {
     succeeds == (today < stay.dates.arrive and (old @places).shortage(stay) is none)
   }
 
+  // It can be offered other dates on the same conditions.
+  claim if verdict is :offer(cabin, dates)
+      and (old @entries).get(id) is some(was)
+      and was.status.is_open() {
+    stay = Stay { guests: was.request.guests, cabin, dates }
+    succeeds == (today < dates.arrive and (old @places).shortage(stay) is none)
+  }
+
+  // It gets the cabin that the owner chose, and the price is each guest's nights at today's rate.
+  claim if succeeds and verdict is :accept(cabin) | :already_here(cabin) | :offer(cabin, _) {
+    @places.stays.get(id) is some(stay)
+      and stay.cabin == cabin
+      and @entries.get(id)?.status is some(:accepted(price) | :offered(price, _))
+      and price == stay.guests * (stay.dates.leave - stay.dates.arrive) * @terms.nightly_rate
+  }
+
   // A party is accepted for the dates that it asked for, or else for those that it was offered.
   claim if succeeds and verdict is :accept(_) | :already_here(_) {
     @places.stays.get(id)?.dates == @entries.get(id)?.request.wanted
@@ -198,7 +214,12 @@ fn reserve(edit places: Places, id: Id, stay: Stay, today: Day) {
 // A party can only be moved before it arrives, so that it sleeps in one cabin throughout.
 pub fn Book.move(edit self, id: Id, cabin: CabinId, today: Day) {
   claim if succeeds {
-    @places.stays.get(id) is some(stay) and today < stay.dates.arrive
+    @places.stays.get(id) is some(stay) and today < stay.dates.arrive and stay.cabin == cabin
+  }
+
+  claim if fails { identical(self, old self) }
+  claim every other: Id {
+    other == id or @places.stays.get(other) == (old @places).stays.get(other)
   }
 
   claim same_arrivals(old @places, @places, today)
@@ -331,6 +352,8 @@ pub fn Book.riders(self, run: Run) -> List<Id> {
   claim every id: Id {
     result.has(id) == (@places.stays.get(id) is some(stay) and stay.rides(run))
   }
+
+  claim result.sum(id => @places.stays.get(id)?.guests else 0) == @places.seats_taken(run)
 
   var found = List<Id>()
   for id, stay in @places.stays {

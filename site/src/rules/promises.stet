@@ -3,7 +3,7 @@
 import ./boat { Run }
 import ./book { Book }
 import ./days { Day }
-import ./places { Id }
+import ./places { Id, Stay }
 
 pub proof fn nobody_finds_strangers_in_their_cabin(book: Book, one: Id, other: Id, night: Int) {
   claim if one != other
@@ -55,4 +55,21 @@ pub proof fn there_is_room_from_today(saved: Book, today: Day, id: Id, day: Int)
   }
 
   if saved.as_of(today) is some(book) and today <= day { the_boat_is_never_overloaded(book, day) }
+}
+
+// A lodge that refused everyone would keep all of those.
+pub proof fn nobody_is_turned_away_from_free_places(book: Book, asked: Stay) {
+  spec (stays, seats) = (book.places.stays.values(), book.places.boat.seats)
+  spec (arrive, leave) = (asked.dates.arrive, asked.dates.leave)
+  claim if book.places.cabins.get(asked.cabin) is some(cabin)
+      and asked.guests <= cabin.beds
+      and stays.all(
+        it => it.cabin != asked.cabin or it.dates.leave <= arrive or leave <= it.dates.arrive
+      )
+      and stays.sum(it => if it.dates.arrive == arrive { it.guests } else { 0 }) + asked.guests
+        <= seats
+      and stays.sum(it => if it.dates.leave == leave { it.guests } else { 0 }) + asked.guests
+        <= seats {
+    book.places.shortage(asked) is none
+  }
 }

@@ -42,6 +42,13 @@ pub fn quote(book: Book, guests: Seats, dates: Dates, today: Int) -> Quote {
       })
   }
 
+  // If it could be booked into any cabin, there's no obstacle, and that cabin is listed.
+  claim every id, _ in book.places.cabins {
+    if today < dates.arrive and book.places.shortage(Stay { guests, cabin: id, dates }) is none {
+      result.obstacle is none and (any cabin in result.cabins { cabin.id == id })
+    }
+  }
+
   cabins = free_cabins(book, guests, dates, today)
   Quote {
     guests,
@@ -77,6 +84,12 @@ pub fn free_cabins(book: Book, guests: Seats, dates: Dates, today: Int) -> List<
     book.places.is_free(found.id, dates)
       and book.places.cabins.get(found.id) is some(cabin)
       and guests <= cabin.beds
+  }
+
+  claim every id, cabin in book.places.cabins {
+    if guests <= cabin.beds and book.places.is_free(id, dates) {
+      any found in result { found.id == id }
+    }
   }
 
   var free = List<FreeCabin>()
