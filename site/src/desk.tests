@@ -101,6 +101,15 @@ test "yesterday's screen can't undo a verdict that today's boat depends on" {
   expect tab.is_visible("Accepted") and tab.is_disabled("Undo")
 }
 
+test "yesterday's screen can't redo a verdict that would change today's boat" {
+  tab = open_on_the_eve(3, "/requests/11")
+  tab.click("Accept")
+  tab.click("Undo")
+  wait(40s)
+  tab.click("Redo")
+  expect tab.is_visible("Requests 5") and tab.is_disabled("Redo")
+}
+
 test "an offer can be taken in its last minute" {
   tab = open_on_the_eve(4, "/requests/9")
   tab.click("They said yes")

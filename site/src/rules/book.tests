@@ -1,3 +1,4 @@
+import ./boat { Hours }
 import ./fixtures { asking, boat_of, book_with, cabins_of, dates, empty_book, stay, today }
 import ./places { Shortage }
 
@@ -105,6 +106,21 @@ test "a book that has lost a cabin only opens once its last guests have left it"
   book.refit(boat_of(5), cabins_of([2, 2]), today + 9)
   expect book.as_of(today + 3) is none
   expect book.as_of(today + 4)?.places.stays == book.places.stays
+}
+
+test "new hours on either run call for a new reply to those who ride today or later" {
+  var book = book_with([stay(1, 1, -3, -1), stay(1, 2, -3, 0), stay(1, 3, 2, 5)])
+  for id in 1..=3 { book.mark_reply_sent(id, copy book.entries[id].status) }
+  book.refit(boat_of(6), cabins_of([2, 2, 4]), today)
+  expect book.unsent_replies().is_empty()
+
+  earlier_down = Boat { ..boat_of(6), down: Hours { start: 400, end: 660 } }
+  later_up = Boat { ..boat_of(6), up: Hours { start: 720, end: 1040 } }
+  for boat in [earlier_down, later_up] {
+    var changed = copy book
+    changed.refit(boat, cabins_of([2, 2, 4]), today)
+    expect changed.unsent_replies() == [2, 3]
+  }
 }
 
 test "sending the reply to an earlier verdict doesn't tick off the latest" {

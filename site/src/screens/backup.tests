@@ -20,6 +20,31 @@ test "starting her own book leaves every screen empty, even after a reload" {
   expect tab.texts(css(".stats dd:first-of-type")) == ["0 of 140", "$0", "$0", "$0"]
 }
 
+test "clearing the guests keeps her own prices, boat and cabins" {
+  tab = open_tab("/lodge")
+  typed = [("Cost of one run", "300"), ("Seats for guests", "12"), ("Beds in cabin 1", "3")]
+  for (field, value) in typed { tab.type(field, value) }
+  tab.click("Save")
+  tab.click("Clear all guests")
+  tab.click("Yes, replace it")
+  tab.reload()
+  expect tab.is_visible("Requests")
+  for (field, value) in typed { expect tab.value(field) == value }
+}
+
+test "a restored offer holds through its last day" {
+  first = open_tab("/")
+  saved = first.stored(:local, "book") else ""
+  first.close()
+  wait(48h)
+  tab = open_tab("/lodge")
+  restore_from(tab, saved.replace("Luc Dubois", "Luc Martin"))
+  tab.click("Yes, replace it")
+  tab.visit("/requests/9")
+  expect tab.texts(css("h1")) == ["Luc Martin"]
+  expect tab.is_visible("On offer until the end of Wed 3 Mar")
+}
+
 test "a downloaded copy can be restored in another browser, and that can be undone" {
   tab = open_tab("/")
   tab.click("Accept")

@@ -76,6 +76,20 @@ test "a new cabin can be given to the next party" {
   expect tab.texts(css(".free-cabins [aria-pressed=true]")) == ["Onça 2 beds"]
 }
 
+test "a new cabin doesn't take over the past stays of one that was removed" {
+  open_tab("/").close()
+  wait(13 * 24h)
+  tab = open_tab("/lodge")
+  tab.click("Remove cabin 5")
+  tab.click("Save")
+  tab.click("Add a cabin")
+  tab.type("Name of cabin 5", "Onça")
+  tab.click("Save")
+  expect tab.is_disabled("Save")
+  tab.visit("/requests/6")
+  expect tab.is_visible("10–14 Mar in a former cabin, for $2,200.")
+}
+
 test "new hours mean a new reply to everyone who has yet to ride" {
   tab = open_tab("/lodge")
   tab.type("Leaves town", "12:30")
