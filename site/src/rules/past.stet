@@ -3,7 +3,7 @@
 // no difference to any run up to that day, even an empty one.
 import ./boat { Run }
 import ./places { Id, Places }
-import ./timetable { is_plan, run_down, run_up }
+import ./timetable { is_plan }
 
 // The parties that have come by the end of this day are the same, with the same cabins and dates.
 pub spec fn same_arrivals(a: Places, b: Places, day: Int) -> Bool {
@@ -18,6 +18,7 @@ pub proof fn same_arrivals_make_the_same_runs(a: Places, b: Places, day: Int, ru
   require same_arrivals(a, b, day) and run.day <= day
   claim a.timetable().has(run) == b.timetable().has(run)
 
+  // Neither timetable has a run that the other lacks.
   keeps_run(a, b, day, run)
   keeps_run(b, a, day, run)
 }
@@ -27,7 +28,7 @@ proof fn keeps_run(a: Places, b: Places, day: Int, run: Run) {
   claim if a.timetable().has(run) { b.timetable().has(run) }
 
   keeps_needs(a, b, day)
-  keeps_needs(b, a, day)
+  keeps_needs(b, a, day)  // So both have guests on the same runs.
   if a.timetable().find(run) is some(at) {
     plans_agree(a.timetable(), b.timetable(), a.needed_runs(), b.needed_runs(), day, at)
   }

@@ -53,8 +53,6 @@ pub proof fn there_is_room_from_today(saved: Book, today: Day, id: Id, day: Int)
     stays.sum(it => if it.dates.arrive == day { it.guests } else { 0 }) <= seats
       and stays.sum(it => if it.dates.leave == day { it.guests } else { 0 }) <= seats
   }
-
-  if saved.as_of(today) is some(book) and today <= day { the_boat_is_never_overloaded(book, day) }
 }
 
 // A lodge that refused everyone would keep all of those.
