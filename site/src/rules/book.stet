@@ -276,8 +276,16 @@ pub fn Book.open_on(edit self, today: Day) {
   if today < @places.fitted_on { @places.refit(copy @places.boat, copy @places.cabins, today) }
 }
 
+// The same, for a book that's only to be shown or isn't saved yet.
 pub fn Book.as_of(take self, today: Day) -> Book? {
   claim if result is some(book) { book.is_ready_for(today) }
+  claim if (old @places).fitted_on <= today { result is not none }
+  claim if result is some(book) {
+    every id, entry in old @entries {
+      (entry.status is :offered(_, until) and until < today)
+        or book.places.stays.get(id) == (old @places).stays.get(id)
+    }
+  }
 
   @open_on(today) catch _ { return none }
   self
