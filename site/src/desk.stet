@@ -5,8 +5,10 @@ import extra/undo
 import widgets/toasts
 import ./rules/book { Book, Verdict }
 import ./rules/days { Day, day_of }
-import ./rules/places { Id }
+import ./rules/places { CabinId, Id }
+import ./rules/request { Request, Status }
 import ./sample
+import ./settings { Settings }
 import ./words
 
 const storage_key = "book"
@@ -65,9 +67,8 @@ task open_on_the_sample {
 }
 
 // Every change goes through here. It's made to the newest saved book and by the clock as it is now,
-// since the screen may be out of date.
-pub fn change<R: Owned, E>(make_change: pure fn(edit Book, Day) -> R fails E) -> R
-    fails E | SetAside {
+// since the screen may be out of date. It's private, since a closure could assign a whole book.
+fn change<R: Owned, E>(make_change: pure fn(edit Book, Day) -> R fails E) -> R fails E | SetAside {
   day = catch_up()
   before = copy @book
   outcome = @saved.change((edit latest) => {
@@ -101,7 +102,7 @@ pub fn redo_last() {
 }
 
 // The page only offers what the rules allow, so a refusal means that it was out of date.
-pub fn attempt<E>(make_change: pure fn(edit Book, Day) fails E) -> ignorable Bool {
+fn attempt<E>(make_change: pure fn(edit Book, Day) fails E) -> ignorable Bool {
   change(make_change) catch _ {
     toasts.show("That can't be done any more. The page now shows how things stand.", kind: :error)
     return false
@@ -112,6 +113,24 @@ pub fn attempt<E>(make_change: pure fn(edit Book, Day) fails E) -> ignorable Boo
 
 pub fn decide(id: Id, verdict: Verdict) {
   attempt((edit latest, day) => latest.decide(id, verdict, day))
+}
+
+pub fn move(id: Id, cabin: CabinId) { attempt((edit latest, day) => latest.move(id, cabin, day)) }
+
+pub fn mark_reply_sent(id: Id, about: Status) {
+  attempt((edit latest, _) => latest.mark_reply_sent(id, about))
+}
+
+pub fn add(request: Request) -> Id { change((edit latest, _) => latest.add(request)) }
+
+pub fn correct(id: Id, request: Request) -> Bool {
+  attempt((edit latest, _) => latest.correct(id, request))
+}
+
+pub fn remove(id: Id) -> Bool { attempt((edit latest, _) => latest.remove(id)) }
+
+pub fn save_settings(typed: Settings) {
+  change((edit latest, day) => typed.apply(edit latest, day))
 }
 
 pub fn saved_text() -> Text { Storage.get(:local, storage_key) else "" }

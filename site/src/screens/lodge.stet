@@ -29,8 +29,7 @@ view SettingsForm(saved: Settings) {
   }
 
   fn save() {
-    settings = copy @typed
-    desk.change((edit book, today) => settings.apply(edit book, today)) catch problem {
+    desk.save_settings(@typed) catch problem {
       @advice = match problem {
         Mistake(mistake) => mistake.advice
         desk.SetAside(_) => desk.set_aside_advice

@@ -47,15 +47,13 @@ pub view Reply(id: Id, entry: Entry) {
       if entry.is_reply_sent {
         <span class="badge success">"Sent"</span>
       } else {
-        <button class="primary small" on.click={mark_sent(id, entry.status)}>"Mark as sent"</button>
+        <button class="primary small" on.click={desk.mark_reply_sent(id, entry.status)}>
+          "Mark as sent"
+        </button>
       }
     </header>
     <p class="letter" lang={party.language.code}>{reply.body}</p>
   </article>
-}
-
-fn mark_sent(id: Id, about: Status) {
-  desk.attempt((edit book, _) => book.mark_reply_sent(id, about))
 }
 
 action copy_to_clipboard(reply: Letter) {

@@ -87,9 +87,9 @@ pub view RequestForm(editing: (Id, Entry)?, on.close) {
     }
 
     if editing is some((id, _)) {
-      if desk.attempt((edit book, _) => book.correct(id, request)) { on.close() }
+      if desk.correct(id, request) { on.close() }
     } else {
-      added = desk.change((edit book, _) => book.add(request)) catch _ {
+      added = desk.add(request) catch _ {
         @advice = desk.set_aside_advice
         return
       }
@@ -167,5 +167,5 @@ action ask_to_delete(id: Id) {
     return
   }
 
-  if desk.attempt((edit book, _) => book.remove(id)) { router.replace("/") }
+  if desk.remove(id) { router.replace("/") }
 }

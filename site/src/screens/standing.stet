@@ -82,15 +82,11 @@ view OtherCabins(id: Id, stay: Stay) {
   <div class="row other-cabins">
     <span class="muted">"Also free on these nights:"</span>
     for cabin in @free {
-      <button class="small" on.click={move(id, cabin.id)}>
+      <button class="small" on.click={desk.move(id, cabin.id)}>
         "Move to {desk.book.places.cabin_name(cabin.id)}"
       </button>
     }
   </div>
-}
-
-fn move(id: Id, cabin: CabinId) {
-  desk.attempt((edit book, today) => book.move(id, cabin, today))
 }
 
 action ask_to_cancel(id: Id, name: Text) {
