@@ -21,7 +21,25 @@ test "new prices change the queue's sums, but not what a guest was quoted" {
   tab.click("Requests 5")
   expect tab.texts(css(".outcome strong")) == ["You'd keep R$800"]
   tab.visit("/requests/9")
-  expect tab.has_text(css(".letter"), "1,100.")
+  expect tab.has_text(css(".letter"), "come to $1,100.")
+  tab.click("They said yes")
+  expect tab.is_visible("14–19 Mar in Arara, for $1,100.")
+  expect tab.has_text(css(".letter"), "come to $1,100.")
+}
+
+test "prices in two currencies are never added together" {
+  tab = open_tab("/lodge")
+  tab.type("A night, per guest", "600")
+  tab.type("Cost of one run", "1000")
+  tab.type("Currency", "Brazilian reais")
+  tab.click("Save")
+  tab.visit("/requests/11")
+  tab.click("Accept")
+  tab.visit("/calendar")
+  expect tab.texts(css(".stats dd:first-of-type"))[1..]
+    == ["R$7,200 and $10,450", "R$9,000", "−R$1,800 and $10,450"]
+  expect tab.texts(css("tbody tr", showing: "Camila"))[0].ends_with(" R$7,200")
+  expect tab.texts(css("tbody tr", showing: "Okafor"))[0].ends_with(" $880")
 }
 
 test "settings that would break a rule are refused, with the reason" {
