@@ -95,7 +95,7 @@ const sketches: List<Sketch> = [
 
 fn begin() -> Book {
   var book = empty_lodge()
-  book.is_sample = true
+  book.mark_as_sample()
   book
 }
 

@@ -5,11 +5,11 @@ import ./days { Dates, Day }
 import ./past { same_arrivals }
 import ./places { Cabin, CabinId, Id, Places, Stay }
 import ./request { Entry, Party, Request, Status }
-import ./terms { Terms }
+import ./terms { Currency, Terms }
 
 pub type Book {
-  pub terms: Terms,
-  pub is_sample: Bool = false,  // Whether its guests are the made-up ones of a first visit.
+  pub readonly terms: Terms,
+  pub readonly is_sample: Bool = false,  // Whether its guests are a first visit's made-up ones.
   pub readonly places: Places,
   pub readonly entries: Map<Id, Entry>,
   next_id: Id,
@@ -29,6 +29,12 @@ pub type Book {
     every id, stay in (old @places).stays {
       @places.stays.get(id)?.dates == stay.dates
         and @entries.get(id)?.status == (old @entries).get(id)?.status
+    }
+  }
+  // For as long as a party has its places, it pays in the currency that it was quoted in.
+  claim every method {
+    every id, _ in (old @places).stays {
+      not @places.stays.has(id) or @currency_of(id) == old @currency_of(id)
     }
   }
   // The methods that may touch a stay each claim to leave the past alone.
@@ -58,6 +64,8 @@ pub type Refusal =
 pub fn Book.new(take terms: Terms, boat: Boat, take cabins: Map<CabinId, Cabin>) -> Book {
   Book { terms, places: Places(boat, cabins), entries: Map(), next_id: 1 }
 }
+
+pub fn Book.mark_as_sample(edit self) { @is_sample = true }
 
 pub fn Book.add(edit self, request: Request) -> Id {
   claim not (old @entries).has(result) and @entries.get(result) == Entry { request }
@@ -132,6 +140,7 @@ pub fn Book.decide(edit self, id: Id, verdict: Verdict, today: Day) {
       and stay.cabin == cabin
       and @entries.get(id)?.status is some(:accepted(price) | :offered(price, _))
       and price == stay.guests * (stay.dates.leave - stay.dates.arrive) * @terms.nightly_rate
+      and @currency_of(id) == @terms.currency
   }
 
   // A party is accepted for the dates that it asked for, or else for those that it was offered.
@@ -314,6 +323,15 @@ pub fn Book.refit(edit self, boat: Boat, cabins: Map<CabinId, Cabin>, today: Day
     if has_new_hours and today <= stay.dates.leave { @entries[id].is_reply_sent = false }
   }
 }
+
+pub fn Book.set_terms(edit self, terms: Terms) {
+  claim @terms == terms and identical(@places, old @places)
+
+  @terms = terms
+}
+
+// The currency of a party's price.
+pub fn Book.currency_of(self, id: Id) -> Currency { @terms.currency }
 
 // The requests that wait for a verdict, with the oldest first.
 pub fn Book.queue(self) -> List<Id> {

@@ -1,4 +1,5 @@
 import ./fixtures { book_with, dates, stay, today }
+import ./terms { Terms }
 
 test "a night between two stays is unsellable, but two nights aren't" {
   book = book_with([stay(2, 1, 9, 11), stay(2, 1, 3, 5), stay(2, 1, 6, 7)])
@@ -14,7 +15,7 @@ test "a stay can strand a night on each side" {
 
 test "a stay isn't blamed for nights that were unsellable already" {
   var book = book_with([stay(2, 1, 1, 3), stay(2, 1, 5, 7)])
-  book.terms.shortest_stay = 3
+  book.set_terms(Terms { ..book.terms, shortest_stay: 3 })
   expect nights_stranded_by(book, 1, dates(3, 4), today).is_empty()
 }
 
