@@ -137,4 +137,7 @@ pub fn saved_text() -> Text { Storage.get(:local, storage_key) else "" }
 
 pub fn money(amount: Int) -> Text { words.money(amount, @book.terms.currency) }
 
+// A party's price stays in the currency that it was quoted in.
+pub fn price_for(id: Id, price: Int) -> Text { words.money(price, @book.currency_of(id)) }
+
 pub fn signed_money(amount: Int) -> Text { words.signed_money(amount, @book.terms.currency) }

@@ -1,7 +1,7 @@
 // Writes the reply that a verdict calls for.
 import ../rules/book { Book }
 import ../rules/days { Dates }
-import ../rules/places { Id, Stay }
+import ../rules/places { Id }
 import ../rules/request { Language }
 import ../words
 import ./wording { Sentence, day_and_month, say }
@@ -20,13 +20,13 @@ pub fn reply_to(book: Book, id: Id) -> Letter? {
     :accepted(price) => {
       stay = book.places.stays[id]
       [say(:confirmed(from_to(stay.dates, language)), language)]
-        + details(book, stay, price, language)
+        + details(book, id, price, language)
     }
     :offered(price, until) => {
       stay = book.places.stays[id]
       opening = say(:offered(asked, from_to(stay.dates, language)), language)
       deadline = say(:held_until(day_and_month(until, language)), language)
-      [opening] + details(book, stay, price, language) + [deadline]
+      [opening] + details(book, id, price, language) + [deadline]
     }
   }
 
@@ -42,9 +42,9 @@ fn from_to(dates: Dates, language: Language) -> Text {
   wording.from_to(dates.arrive, dates.leave, language)
 }
 
-fn details(book: Book, stay: Stay, price: Int, language: Language) -> List<Text> {
-  (boat, town) = (book.places.boat, book.terms.town)
-  total = wording.amount(book.terms.currency.symbol, price, language)
+fn details(book: Book, id: Id, price: Int, language: Language) -> List<Text> {
+  (stay, boat, town) = (book.places.stays[id], book.places.boat, book.terms.town)
+  total = wording.amount(book.currency_of(id).symbol, price, language)
   (first, last) =
     (day_and_month(stay.dates.arrive, language), day_and_month(stay.dates.leave, language))
   up = Sentence.boat_up(town, first, words.clock(boat.up.start), words.clock(boat.up.end))

@@ -212,7 +212,8 @@ pub fn Book.decide(edit self, id: Id, verdict: Verdict, today: Day) {
     else => fail Refusal.out_of_date
   }
 
-  @entries[id] = Entry { request: copy entry.request, status }
+  quoted_in = if verdict is :offer_taken { entry.quoted_in } else { none }
+  @entries[id] = Entry { request: copy entry.request, status, quoted_in }
 }
 
 fn reserve(edit places: Places, id: Id, stay: Stay, today: Day) {
@@ -259,7 +260,7 @@ pub fn Book.expire_offers(edit self, today: Day) {
   for id, entry in copy @entries {
     if entry.status is :offered(_, until) and until < today {
       @places.release(id)
-      @entries[id] = Entry { request: entry.request, status: :lapsed(until) }
+      @entries[id] = Entry { request: entry.request, status: :lapsed(until), quoted_in: none }
     }
   }
 }
@@ -327,11 +328,28 @@ pub fn Book.refit(edit self, boat: Boat, cabins: Map<CabinId, Cabin>, today: Day
 pub fn Book.set_terms(edit self, terms: Terms) {
   claim @terms == terms and identical(@places, old @places)
 
+  if terms.currency != @terms.currency {
+    for id, _ in @places.stays {
+      invariant every other, _ in @places.stays {
+        @entries.get(other)?.quoted_in
+          == if _rest.has(other) {
+            (old @entries).get(other)?.quoted_in
+          } else {
+            some(old @currency_of(other))
+          }
+      }
+
+      @entries[id].quoted_in = @entries[id].quoted_in else @terms.currency
+    }
+  }
+
   @terms = terms
 }
 
 // The currency of a party's price.
-pub fn Book.currency_of(self, id: Id) -> Currency { @terms.currency }
+pub fn Book.currency_of(self, id: Id) -> Currency {
+  @entries.get(id)?.quoted_in else @terms.currency
+}
 
 // The requests that wait for a verdict, with the oldest first.
 pub fn Book.queue(self) -> List<Id> {

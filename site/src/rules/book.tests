@@ -252,3 +252,14 @@ test "a party that's already here is given its run up, and the boat is then at t
   expect book.places.timetable().map(run => "{run.way.name} {run.day - today}")
     == ["up -6", "down -3", "up -1", "down 2", "up 2", "down 5"]
 }
+
+test "a price keeps its currency through later changes, until the party is quoted afresh" {
+  var book = book_with([stay(2, 1, 5, 8)])
+  for currency in [Currency.brl, Currency.eur] { book.set_terms(Terms { ..book.terms, currency }) }
+  expect json.try_decode<Book>(json.encode(book))?.currency_of(1) == :usd
+  for verdict in [Verdict.cancel, Verdict.reopen, Verdict.accept(1)] {
+    book.decide(1, verdict, today)
+  }
+
+  expect book.currency_of(1) == :eur
+}

@@ -3,6 +3,7 @@ import json { Json }
 import ./boat { Seats }
 import ./days { Dates, Day }
 import ./places { Name }
+import ./terms { Currency }
 
 pub table Language | label: Str  | code: Literal {
   english          | "English"   | "en"
@@ -37,5 +38,12 @@ pub fn Status.is_open(self) -> Bool { self is :waiting | :lapsed(_) }
 
 pub fn Status.holds_places(self) -> Bool { self is :offered(_, _) | :accepted(_) }
 
-pub data Entry { request: Request, status: Status = :waiting, is_reply_sent: Bool = false }
+pub data Entry {
+  request: Request,
+  status: Status = :waiting,
+  is_reply_sent: Bool = false,
+  // The currency of its price. It's only recorded once the lodge has changed to another.
+  quoted_in: Currency? = none,
+}
+
 pub Entry is Json

@@ -1,4 +1,4 @@
-// The lodge's prices and habits. They can change freely, since no stay's places depend on them.
+// The lodge's prices and habits. No stay's places depend on them.
 import json { Json }
 import ./boat { Seats }
 import ./days { Dates }

@@ -2,7 +2,7 @@
 import ../chart_layout { Period }
 import ../desk
 import ../rules/days { date_of }
-import ../rules/tally { tally }
+import ../rules/tally { Tally, tally }
 import ../words
 import ./chart { Chart }
 import ./guest_table { GuestTable }
@@ -40,7 +40,9 @@ view Totals(period: Period) {
       <dd>"{@total.nights_unsellable} unsellable"</dd>
     </div>
     <div>
-      <dt>"Guests pay"</dt><dd>{desk.money(@total.takings)}</dd><dd>"not counting offers"</dd>
+      <dt>"Guests pay"</dt>
+      <dd>{with_other_takings(@total.takings, @total)}</dd>
+      <dd>"not counting offers"</dd>
     </div>
     <div>
       <dt>"The boat costs"</dt>
@@ -49,8 +51,14 @@ view Totals(period: Period) {
     </div>
     <div>
       <dt>"You keep"</dt>
-      <dd>{desk.money(@total.takings - @total.runs * desk.book.terms.run_cost)}</dd>
+      <dd>{with_other_takings(@total.takings - @total.runs * desk.book.terms.run_cost, @total)}</dd>
       <dd>"before other costs"</dd>
     </div>
   </dl>
+}
+
+// This gives "R$7,200 and $450".
+fn with_other_takings(amount: Int, total: Tally) -> Text {
+  others = total.other_takings.map((currency, sum) => words.money(sum, currency))
+  words.listed([desk.money(amount)] + others)
 }

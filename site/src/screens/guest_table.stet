@@ -70,7 +70,7 @@ pub view GuestTable() {
         "name" => <a class="row-link" href="/requests/{row.id}">{row.name}</a>
         "arrive" => "{locale.date(row.arrive)}"
         "leave" => "{locale.date(row.leave)}"
-        "price" => if row.price is some(price) { {desk.money(price)} }
+        "price" => if row.price is some(price) { {desk.price_for(row.id, price)} }
         else => "{@table.cell_text(row, field)}"
       }
     }

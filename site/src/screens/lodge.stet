@@ -78,7 +78,7 @@ view Prices(edit typed: Settings) {
     </label>
     <label>"Days to answer" <input inputmode="numeric" value={edit @typed.hold_days}/></label>
     <p class="whole">
-      "A run is one way, full or empty. Prices that you've already quoted keep their figures, even in a new currency."
+      "A run is one way, full or empty. Prices that you've already quoted keep their figures and their currency."
     </p>
   </section>
 }

@@ -20,7 +20,7 @@ pub view Standing(id: Id, entry: Entry) {
   >
     <div role="status">
       <h2>{headline(entry.status)}</h2>
-      <p>{summary(entry, @stay)}</p>
+      <p>{summary(id, entry, @stay)}</p>
     </div>
     <Actions id={id} entry={entry} stay={@stay}/>
     if desk.queue.first() is some(next) {
@@ -46,19 +46,19 @@ fn headline(status: Status) -> Text {
   }
 }
 
-fn summary(entry: Entry, stay: Stay?) -> Text {
+fn summary(id: Id, entry: Entry, stay: Stay?) -> Text {
   asked = words.span(entry.request.wanted, desk.today)
   match (entry.status, stay) {
-    (:accepted(price), some(booked)) => describe(booked, price)
-    (:offered(price, _), some(held)) => "{describe(held, price)} They had asked for {asked}."
+    (:accepted(price), some(booked)) => describe(id, booked, price)
+    (:offered(price, _), some(held)) => "{describe(id, held, price)} They had asked for {asked}."
     (:canceled(dates), _) => "They were to stay {words.span(dates, desk.today)}."
     else => "They had asked for {asked}."
   }
 }
 
-fn describe(stay: Stay, price: Int) -> Text {
+fn describe(id: Id, stay: Stay, price: Int) -> Text {
   cabin = desk.book.places.cabin_name(stay.cabin)
-  "{words.span(stay.dates, desk.today)} in {cabin}, for {desk.money(price)}."
+  "{words.span(stay.dates, desk.today)} in {cabin}, for {desk.price_for(id, price)}."
 }
 
 view Actions(id: Id, entry: Entry, stay: Stay?) {
