@@ -115,3 +115,11 @@ test "new hours mean a new reply to everyone who has yet to ride" {
   tab.click("Replies 9")
   expect tab.count(css(".letter"), showing: "leaves Tefé at 12:30") == 8
 }
+
+test "a new town means a new reply to everyone who has yet to ride" {
+  tab = open_tab("/lodge")
+  tab.type("Town", "Manaus")
+  tab.click("Save")
+  tab.visit("/replies")
+  expect tab.count(css(".letter"), showing: "Manaus") == 9
+}
