@@ -1,3 +1,4 @@
+import ./letters/letter { reply_to }
 import ./sample
 
 const march_1 = 20_878
@@ -11,4 +12,32 @@ test "settings that are shown and saved again are the same, to the minute" (
   var other = sample.empty_lodge()
   Settings.of(book).apply(edit other, march_1)
   expect (other.terms, other.places.boat, other.places.cabins) == (book.terms, boat, cabins)
+}
+
+type DaysLater = Int where 0 <= it <= 20
+
+// Each part of the settings is either new or left as it was. The lodge's name is only a signature.
+test "a reply is sent again just when new settings change it, and its party has yet to ride" (
+  terms: Terms,
+  town: Name?,
+  boat: Boat?,
+  days_later: DaysLater,
+) {
+  today = march_1 + days_later
+  var before = sample.busy_lodge(march_1)
+  before.mark_reply_sent(9, copy before.entries[9].status)
+  before.open_on(today)
+
+  wanted = Book(
+    Terms { ..terms, lodge: before.terms.lodge, town: town else before.terms.town },
+    Boat { ..(boat else before.places.boat), seats: 8 },
+    before.places.cabins,
+  )
+
+  var after = copy before
+  Settings.of(wanted).apply(edit after, today)
+  for id, stay in after.places.stays {
+    is_news = today <= stay.dates.leave and reply_to(after, id) != reply_to(before, id)
+    expect after.unsent_replies().has(id) == is_news
+  }
 }
