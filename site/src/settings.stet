@@ -56,7 +56,7 @@ pub fn Settings.apply(self, edit book: Book, today: Day) {
 
   (terms, boat, cabins) = (@terms(), @boat(), @checked_cabins())
   book.refit(boat, cabins, today) catch found { mistake(explain.displaced(book, found)) }
-  book.set_terms(terms)
+  book.set_terms(terms, today)
 }
 
 fn mistake(advice: Str) -> never { fail Mistake { advice } }

@@ -320,12 +320,11 @@ pub fn Book.refit(edit self, boat: Boat, cabins: Map<CabinId, Cabin>, today: Day
 
   has_new_hours = boat.up != @places.boat.up or boat.down != @places.boat.down
   @places.refit(boat, cabins, today)
-  for id, stay in @places.stays {
-    if has_new_hours and today <= stay.dates.leave { @entries[id].is_reply_sent = false }
-  }
+  if has_new_hours { @tell_riders_again(today) }
 }
 
-pub fn Book.set_terms(edit self, terms: Terms) {
+// They have to be told again if the boat leaves from another town, too.
+pub fn Book.set_terms(edit self, terms: Terms, today: Day) {
   claim @terms == terms and identical(@places, old @places)
 
   if terms.currency != @terms.currency {
@@ -343,7 +342,15 @@ pub fn Book.set_terms(edit self, terms: Terms) {
     }
   }
 
+  has_new_town = terms.town != @terms.town
   @terms = terms
+  if has_new_town { @tell_riders_again(today) }
+}
+
+fn Book.tell_riders_again(edit self, today: Day) {
+  for id, stay in @places.stays {
+    if today <= stay.dates.leave { @entries[id].is_reply_sent = false }
+  }
 }
 
 // The currency of a party's price.

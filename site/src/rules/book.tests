@@ -6,7 +6,7 @@ test "an accepted party gets its places at the day's rate" {
   var book = empty_book()
   id = book.add(asking(2, 5, 8))
   book.decide(id, :accept(2), today)
-  book.set_terms(Terms { ..book.terms, nightly_rate: 999 })
+  book.set_terms(Terms { ..book.terms, nightly_rate: 999 }, today)
   expect book.entries[id].status == :accepted(600)
   expect book.places.stays[id] == stay(2, 2, 5, 8)
   expect book.queue().is_empty()
@@ -59,7 +59,7 @@ test "an offer that's taken keeps its dates and its price" {
   var book = empty_book()
   id = book.add(asking(2, 9, 12))
   book.decide(id, :offer(1, dates(10, 12)), today)
-  book.set_terms(Terms { ..book.terms, nightly_rate: 999 })
+  book.set_terms(Terms { ..book.terms, nightly_rate: 999 }, today)
   book.decide(id, :offer_taken, today + 3)
   book.expire_offers(today + 9)
   expect book.entries[id].status == :accepted(400)
@@ -255,7 +255,10 @@ test "a party that's already here is given its run up, and the boat is then at t
 
 test "a price keeps its currency through later changes, until the party is quoted afresh" {
   var book = book_with([stay(2, 1, 5, 8)])
-  for currency in [Currency.brl, Currency.eur] { book.set_terms(Terms { ..book.terms, currency }) }
+  for currency in [Currency.brl, Currency.eur] {
+    book.set_terms(Terms { ..book.terms, currency }, today)
+  }
+
   expect json.try_decode<Book>(json.encode(book))?.currency_of(1) == :usd
   for verdict in [Verdict.cancel, Verdict.reopen, Verdict.accept(1)] {
     book.decide(1, verdict, today)

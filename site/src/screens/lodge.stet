@@ -92,7 +92,9 @@ view TheBoat(edit typed: Settings) {
     <Times hours={edit @typed.daylight} start="First light" end="Last light"/>
     <Times hours={edit @typed.down} start="Leaves the lodge" end="Reaches town"/>
     <Times hours={edit @typed.up} start="Leaves town" end="Reaches the lodge"/>
-    <p class="whole">"If the runs' times change, everyone who has yet to ride gets a new reply."</p>
+    <p class="whole">
+      "If the town or the runs' times change, everyone who has yet to ride gets a new reply."
+    </p>
   </section>
 }
 
