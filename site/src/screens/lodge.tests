@@ -1,4 +1,4 @@
-import test_tabs { BrowserTab, css, open_tab, wait }
+import test_tabs { BrowserTab, css, open_blank_tab, open_tab, wait }
 
 with test_tabs
 
@@ -122,4 +122,27 @@ test "a new town means a new reply to everyone who has yet to ride" {
   tab.click("Save")
   tab.visit("/replies")
   expect tab.count(css(".letter"), showing: "Manaus") == 9
+}
+
+// On Wednesday 3 March the boat goes down from 07:00 to 11:00, and up from 12:00 to 17:00.
+test "new hours can't have the boat leave town while it's still on its way there" {
+  open_tab("/").close()
+  wait(48h)
+  tab = open_tab("/lodge")
+  tab.type("Reaches town", "09:30")
+  expect advice_on(tab, "Leaves town", "10:00")
+    == "Today's run down is at 07:00–11:00, and it's too late to move it to those hours. Save them once the old hours and the new are both over."
+}
+
+test "today's run can't be moved to a time that has passed, by the owner's own clock" {
+  open_tab("/").close()
+  wait(48h + 6h + 45m)
+  tab = open_blank_tab()
+  tab.set_time_zone("America/Manaus")  // It's 11:45 there.
+  tab.visit("/lodge")
+  expect advice_on(tab, "Leaves town", "11:45").starts_with("Today's run up is at 12:00–17:00,")
+  tab.type("Leaves town", "11:46")
+  tab.click("Save")
+  tab.click("Boat")
+  expect tab.count(css("tbody tr", showing: "Wed 3 Mar Up to the lodge 11:46–17:00")) == 1
 }
