@@ -23,7 +23,11 @@ spec fn is_up_to_date(book: Book, day: Int) -> Bool {
 
 // These are the changes that depend on the date. Only the sample's verdicts have made-up days.
 claim before Book.move(book, _, _, day) { is_up_to_date(book, day) }
-claim before Book.refit(book, _, _, day) { is_up_to_date(book, day) }
+
+claim before Book.refit(book, _, _, day, now) {
+  is_up_to_date(book, day) and (any desk.read_the_time returned told { told == now })
+}
+
 claim before Book.set_terms(book, _, day) { is_up_to_date(book, day) }
 claim before Book.decide(book, _, _, day) { sample.begin called or is_up_to_date(book, day) }
 

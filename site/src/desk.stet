@@ -3,6 +3,7 @@ import locale
 import storage
 import extra/undo
 import widgets/toasts
+import ./rules/boat { Minute, minutes_a_day }
 import ./rules/book { Book, Verdict }
 import ./rules/days { Day, day_of }
 import ./rules/places { CabinId, Id }
@@ -40,6 +41,12 @@ pub live unsent_replies = @book.unsent_replies()
 fn read_the_date() -> Day {
   date = locale.local_date(Clock.now()) else panic("this device's clock has no date")
   day_of(date) else panic("this device's clock is set to another century")
+}
+
+pub fn read_the_time() -> Minute {
+  now = Clock.now()
+  offset = locale.utc_offset(now) else panic("this device's clock has no time zone")
+  (now + offset).ms().floor_div(1m.ms()).floor_mod(minutes_a_day)
 }
 
 // Returns today's date. Yesterday's verdicts can't be undone, since the boat may have sailed on
@@ -130,7 +137,8 @@ pub fn correct(id: Id, request: Request) -> Bool {
 pub fn remove(id: Id) -> Bool { attempt((edit latest, _) => latest.remove(id)) }
 
 pub fn save_settings(typed: Settings) {
-  change((edit latest, day) => typed.apply(edit latest, day))
+  now = read_the_time()
+  change((edit latest, day) => typed.apply(edit latest, day, now))
 }
 
 pub fn saved_text() -> Text { Storage.get(:local, storage_key) else "" }

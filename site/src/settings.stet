@@ -50,12 +50,12 @@ pub fn Settings.of(book: Book) -> Settings {
   }
 }
 
-pub fn Settings.apply(self, edit book: Book, today: Day) {
+pub fn Settings.apply(self, edit book: Book, today: Day, now: Minute) {
   // This changes everything or nothing.
   claim if fails { identical(book, old book) } else { book.places.fitted_on == today }
 
   (terms, boat, cabins) = (@terms(), @boat(), @checked_cabins())
-  book.refit(boat, cabins, today) catch found { mistake(explain.displaced(book, found)) }
+  book.refit(boat, cabins, today, now) catch found { mistake(explain.displaced(book, found)) }
   book.set_terms(terms, today)
 }
 

@@ -1,6 +1,6 @@
 // The owner's book: every request, her verdict on it, and the places that it holds.
 import json { Json }
-import ./boat { Boat, Run }
+import ./boat { Boat, Minute, Run }
 import ./days { Dates, Day }
 import ./past { same_arrivals }
 import ./places { Cabin, CabinId, Id, Places, Stay }
@@ -311,11 +311,29 @@ pub spec fn Book.is_ready_for(self, today: Int) -> Bool {
 
 // Changes the boat and the cabins. If the boat's hours change, those who have yet to ride it have
 // to be told again.
-pub fn Book.refit(edit self, boat: Boat, cabins: Map<CabinId, Cabin>, today: Day) {
+pub fn Book.refit(edit self, boat: Boat, cabins: Map<CabinId, Cabin>, today: Day, now: Minute) {
   claim identical(@places.stays, (old @places).stays)
   claim if fails { identical(self, old self) }
   claim if succeeds {
     @places.boat == boat and @places.cabins == cabins and @places.fitted_on == today
+  }
+
+  // New hours don't change which of today's runs have left or landed, or the one that's under way.
+  claim every run in (old @places).timetable() {
+    (was, hours) = ((old @places).boat.hours(run.way), @places.boat.hours(run.way))
+    if run.day == today {
+      (hours.start <= now) == (was.start <= now)
+        and (hours.end <= now) == (was.end <= now)
+        and (hours == was or not (was.start <= now < was.end))
+    }
+  }
+
+  // So a boat that's on the river now has really landed before it next sets out.
+  claim every run in (old @places).timetable() {
+    was = (old @places).boat.hours(run.way)
+    if run == Run { day: today, way: :down } and was.start <= now < was.end {
+      was.end <= @places.boat.up.start
+    }
   }
 
   has_new_hours = boat.up != @places.boat.up or boat.down != @places.boat.down

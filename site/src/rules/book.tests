@@ -2,6 +2,8 @@ import ./boat { Hours }
 import ./fixtures { asking, boat_of, book_with, cabins_of, dates, empty_book, stay, today }
 import ./places { Shortage }
 
+const midnight = 0
+
 test "an accepted party gets its places at the day's rate" {
   var book = empty_book()
   id = book.add(asking(2, 5, 8))
@@ -95,7 +97,7 @@ test "a party that's already here can be recorded, if it has its places" {
 
 test "a book that was fitted to a smaller boat only opens on days when everyone has a seat" {
   var book = book_with([stay(4, 3, 1, 4)])
-  book.refit(boat_of(3), cabins_of([2, 2, 4]), today + 9)
+  book.refit(boat_of(3), cabins_of([2, 2, 4]), today + 9, midnight)
   expect book.as_of(today + 4) is none
   expect book.as_of(today + 5)?.places.fitted_on == today + 5
   expect book.as_of(today + 10) == book
@@ -103,7 +105,7 @@ test "a book that was fitted to a smaller boat only opens on days when everyone 
 
 test "a book that has lost a cabin only opens once its last guests have left it" {
   var book = book_with([stay(4, 3, 1, 4)])
-  book.refit(boat_of(5), cabins_of([2, 2]), today + 9)
+  book.refit(boat_of(5), cabins_of([2, 2]), today + 9, midnight)
   expect book.as_of(today + 3) is none
   expect book.as_of(today + 4)?.places.stays == book.places.stays
 }
@@ -111,14 +113,14 @@ test "a book that has lost a cabin only opens once its last guests have left it"
 test "new hours on either run call for a new reply to those who ride today or later" {
   var book = book_with([stay(1, 1, -3, -1), stay(1, 2, -3, 0), stay(1, 3, 2, 5)])
   for id in 1..=3 { book.mark_reply_sent(id, copy book.entries[id].status) }
-  book.refit(boat_of(6), cabins_of([2, 2, 4]), today)
+  book.refit(boat_of(6), cabins_of([2, 2, 4]), today, midnight)
   expect book.unsent_replies().is_empty()
 
   earlier_down = Boat { ..boat_of(6), down: Hours { start: 400, end: 660 } }
   later_up = Boat { ..boat_of(6), up: Hours { start: 720, end: 1040 } }
   for boat in [earlier_down, later_up] {
     var changed = copy book
-    changed.refit(boat, cabins_of([2, 2, 4]), today)
+    changed.refit(boat, cabins_of([2, 2, 4]), today, midnight)
     expect changed.unsent_replies() == [2, 3]
   }
 }
@@ -172,7 +174,12 @@ fn take_step(edit book: Book, step: Step, day: Int) {
       return
     }
     :refit(seats, beds) => {
-      book.refit(boat_of(2 * seats + 1), cabins_of([2, beds + 1, 4]), today + day) catch _ {}
+      book.refit(
+        boat_of(2 * seats + 1),
+        cabins_of([2, beds + 1, 4]),
+        today + day,
+        midnight,
+      ) catch _ {}
       return
     }
     :already_here(guests, cabin, days_ago, nights_left) => {
