@@ -47,6 +47,12 @@ pub fn displaced(book: Book, found: Displaced) -> Text {
   }
 }
 
+pub fn too_late_to_retime(book: Book, run: Run) -> Text {
+  hours = words.hours(book.places.boat.hours(run.way))
+  "Today's run {run.way.name} is at {hours}, and it's too late to move it to those hours."
+    + " Save them once the old hours and the new are both over."
+}
+
 // The sum that decides whether a stay is worth having.
 pub fn sum(book: Book, found: Quote) -> Text {
   price = words.money(found.price, book.terms.currency)

@@ -3,9 +3,9 @@ import time { TimeOfDay }
 import unicode
 import ./explain
 import ./rules/boat { BadHours, Boat, Hours, Minute, Seats, max_seats }
-import ./rules/book { Book }
+import ./rules/book { Book, TooLateToRetime }
 import ./rules/days { Day }
-import ./rules/places { Cabin, CabinId, Name }
+import ./rules/places { Cabin, CabinId, Displaced, Name }
 import ./rules/terms { Amount, Currency, DayCount, Terms }
 
 pub data Mistake { advice: Text }
@@ -55,7 +55,13 @@ pub fn Settings.apply(self, edit book: Book, today: Day, now: Minute) {
   claim if fails { identical(book, old book) } else { book.places.fitted_on == today }
 
   (terms, boat, cabins) = (@terms(), @boat(), @checked_cabins())
-  book.refit(boat, cabins, today, now) catch found { mistake(explain.displaced(book, found)) }
+  book.refit(boat, cabins, today, now) catch problem {
+    mistake(match problem {
+      Displaced(found) => explain.displaced(book, found)
+      TooLateToRetime(found) => explain.too_late_to_retime(book, found.run)
+    })
+  }
+
   book.set_terms(terms, today)
 }
 

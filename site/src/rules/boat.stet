@@ -18,6 +18,12 @@ pub table Way | from: Landing | to: Landing {
 // Two times on the same day, in minutes after midnight.
 pub data Hours { start: Minute, end: Minute } where start < end
 
+// Whether a run that's made today can still be given other hours. That's if it has yet to leave by
+// both, or has landed by both.
+pub fn Hours.can_change_to(self, other: Hours, now: Minute) -> Bool {
+  self == other or now < min(@start, other.start) or max(@end, other.end) <= now
+}
+
 pub data Boat { seats: Seats, daylight: Hours, down: Hours, up: Hours }
   where daylight.start <= down.start and down.end <= up.start and up.end <= daylight.end
 

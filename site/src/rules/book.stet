@@ -61,6 +61,9 @@ pub type Refusal =
   // The day's boat is already settled, so no stay that starts today or earlier can change.
   | too_late
 
+// Today's run that it's too late to give the new hours.
+pub data TooLateToRetime { run: Run }
+
 pub fn Book.new(take terms: Terms, boat: Boat, take cabins: Map<CabinId, Cabin>) -> Book {
   Book { terms, places: Places(boat, cabins), entries: Map(), next_id: 1 }
 }
@@ -334,6 +337,11 @@ pub fn Book.refit(edit self, boat: Boat, cabins: Map<CabinId, Cabin>, today: Day
     if run == Run { day: today, way: :down } and was.start <= now < was.end {
       was.end <= @places.boat.up.start
     }
+  }
+
+  for run in @places.timetable() {
+    (was, hours) = (@places.boat.hours(run.way), boat.hours(run.way))
+    if run.day == today and not was.can_change_to(hours, now) { fail TooLateToRetime { run } }
   }
 
   has_new_hours = boat.up != @places.boat.up or boat.down != @places.boat.down

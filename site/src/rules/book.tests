@@ -125,6 +125,19 @@ test "new hours on either run call for a new reply to those who ride today or la
   }
 }
 
+test "the hours can change before today's run, after it, or on a day with none" {
+  book = book_with([stay(1, 1, -3, 0)])
+  later_down = Boat { ..boat_of(5), down: Hours { start: 450, end: 700 } }
+  for now in [419, 420, 659, 699, 700] {
+    var changed = copy book
+    changed.refit(later_down, book.places.cabins, today, now) catch _ {}
+    expect (changed.places.boat == later_down) == (now is 419 | 700)
+    changed = copy book
+    expect changed.refit(boat_of(6), book.places.cabins, today, now) succeeds
+    expect changed.refit(later_down, book.places.cabins, today + 1, now) succeeds
+  }
+}
+
 test "sending the reply to an earlier verdict doesn't tick off the latest" {
   var book = book_with([stay(2, 1, 5, 8)])
   book.decide(1, :cancel, today)

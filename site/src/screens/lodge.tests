@@ -144,5 +144,5 @@ test "today's run can't be moved to a time that has passed, by the owner's own c
   tab.type("Leaves town", "11:46")
   tab.click("Save")
   tab.click("Boat")
-  expect tab.count(css("tbody tr", showing: "Wed 3 Mar Up to the lodge 11:46–17:00")) == 1
+  expect tab.texts(css("tbody tr"))[1].starts_with("Wed 3 Mar Up to the lodge 11:46–17:00")
 }
