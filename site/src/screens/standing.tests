@@ -91,6 +91,38 @@ test "guests who are already at the lodge can be entered, so that they get a boa
   expect tab.name_of(css(".load.down", text: "8")) == "Wed 3 Mar, down: 8 of 8 seats"
 }
 
+fn record_as_here(arrive: Str, leave: Str) -> BrowserTab {
+  tab = open_tab("/requests/10")
+  tab.click("Edit")
+  tab.type("Arrive", arrive)
+  tab.type("Leave", leave)
+  tab.click("Save")
+  tab.click("They're already here")
+  tab
+}
+
+// The boat takes the last party down on the morning of 19 March, and stays in town.
+test "a party that's here isn't promised tomorrow's boat once it's too late to fetch it" {
+  open_tab("/").close()
+  wait(18 * 24h + 3h)
+  tab = record_as_here("2027-03-17", "2027-03-20")
+  expect queue(tab).has("Nora Bell")
+  expect tab.has_text(css(".toast"), "The boat is in town, and can't be back for tomorrow morning.")
+}
+
+test "that party can be recorded while the boat can still come up for it" {
+  open_tab("/").close()
+  wait(18 * 24h + 2h + 59m)
+  expect standing(record_as_here("2027-03-17", "2027-03-20")).starts_with("Accepted 17–20 Mar")
+}
+
+// It's 09:00, and the boat is at the lodge.
+test "a party isn't put on today's boat from town once it's too late to send it there" {
+  tab = record_as_here("2027-03-01", "2027-03-03")
+  expect queue(tab).has("Nora Bell")
+  expect tab.has_text(css(".toast"), "The boat is at the lodge, and it's too late to send it")
+}
+
 test "a tab that's out of date can't give away a cabin that another has just filled" {
   (first, second) = (open_tab("/requests/10"), open_tab("/requests/11"))
   before = first.stored(:local, "book") else panic("the sample is saved")
