@@ -47,7 +47,7 @@ pub Book is Json
 pub type Verdict =
   | accept(CabinId)
   // This records a party that's at the lodge, as some will be on the day that the book is begun.
-  | already_here(CabinId)
+  | already_here(CabinId, now: Minute)
   | offer(CabinId, Dates)
   | decline
   | offer_taken
@@ -111,13 +111,13 @@ pub fn Book.decide(edit self, id: Id, verdict: Verdict, today: Day) {
   }
 
   // It's too late to change who has come by today, except to record a party that's already here.
-  claim if verdict is :already_here(_) and @entries.get(id) is some(entry) {
+  claim if verdict is :already_here(_, _) and @entries.get(id) is some(entry) {
     same_arrivals(old @places, @places, entry.request.wanted.arrive - 1)
   } else {
     same_arrivals(old @places, @places, today)
   }
 
-  claim if succeeds and verdict is :already_here(_) {
+  claim if succeeds and verdict is :already_here(_, _) {
     @places.stays.get(id) is some(stay) and stay.dates.arrive <= today < stay.dates.leave
   }
 
@@ -138,7 +138,7 @@ pub fn Book.decide(edit self, id: Id, verdict: Verdict, today: Day) {
   }
 
   // It gets the cabin that the owner chose, and the price is each guest's nights at today's rate.
-  claim if succeeds and verdict is :accept(cabin) | :already_here(cabin) | :offer(cabin, _) {
+  claim if succeeds and verdict is :accept(cabin) | :already_here(cabin, _) | :offer(cabin, _) {
     @places.stays.get(id) is some(stay)
       and stay.cabin == cabin
       and @entries.get(id)?.status is some(:accepted(price) | :offered(price, _))
@@ -147,7 +147,7 @@ pub fn Book.decide(edit self, id: Id, verdict: Verdict, today: Day) {
   }
 
   // A party is accepted for the dates that it asked for, or else for those that it was offered.
-  claim if succeeds and verdict is :accept(_) | :already_here(_) {
+  claim if succeeds and verdict is :accept(_) | :already_here(_, _) {
     @places.stays.get(id)?.dates == @entries.get(id)?.request.wanted
   }
 
@@ -191,7 +191,7 @@ pub fn Book.decide(edit self, id: Id, verdict: Verdict, today: Day) {
       reserve(edit @places, id, Stay { guests, cabin, dates: wanted }, today)
       :accepted(@terms.price(guests, wanted))
     }
-    (:already_here(cabin), :waiting | :lapsed(_)) if wanted.has_night(today) => {
+    (:already_here(cabin, _), :waiting | :lapsed(_)) if wanted.has_night(today) => {
       @places.reserve(id, Stay { guests, cabin, dates: wanted })
       :accepted(@terms.price(guests, wanted))
     }

@@ -88,10 +88,10 @@ test "a party can be moved to a free cabin until it arrives" {
 test "a party that's already here can be recorded, if it has its places" {
   var book = book_with([stay(4, 3, -1, 4)])
   (here, to_come) = (book.add(asking(2, -2, 4)), book.add(asking(1, 1, 3)))
-  expect book.decide(here, :already_here(1), today) fails Shortage.no_seats(_)
-  expect book.decide(to_come, :already_here(1), today) fails Refusal.out_of_date
+  expect book.decide(here, :already_here(1, midnight), today) fails Shortage.no_seats(_)
+  expect book.decide(to_come, :already_here(1, midnight), today) fails Refusal.out_of_date
   book.correct(here, asking(2, -2, 3))
-  book.decide(here, :already_here(1), today)
+  book.decide(here, :already_here(1, midnight), today)
   expect book.places.stays[here] == stay(2, 1, -2, 3)
 }
 
@@ -197,7 +197,7 @@ fn take_step(edit book: Book, step: Step, day: Int) {
     }
     :already_here(guests, cabin, days_ago, nights_left) => {
       _ = book.add(asking(guests + 1, day - days_ago, day + nights_left + 1))
-      (0, Verdict.already_here(cabin + 1))
+      (0, Verdict.already_here(cabin + 1, midnight))
     }
   }
 
@@ -268,7 +268,7 @@ test "the real boat can make every run, and brings everyone home" (days: List<Li
 
 test "a party that's already here is given its run up, and the boat is then at the lodge" {
   var book = book_with([stay(2, 1, -6, -3), stay(2, 1, 2, 5)])
-  book.decide(book.add(asking(2, -1, 2)), :already_here(2), today)
+  book.decide(book.add(asking(2, -1, 2)), :already_here(2, midnight), today)
   expect book.places.timetable().map(run => "{run.way.name} {run.day - today}")
     == ["up -6", "down -3", "up -1", "down 2", "up 2", "down 5"]
 }
@@ -285,4 +285,38 @@ test "a price keeps its currency through later changes, until the party is quote
   }
 
   expect book.currency_of(1) == :eur
+}
+
+type Hour = Int where 0 <= it < 24
+
+test "whenever a party is recorded as here, the boat's next run starts from where it is" (
+  others: List<(Small, Small)>,
+  days_ago: Small,
+  nights_left: Small,
+  hour: Hour,
+) {
+  // Each of these has a cabin to itself, and some have left already.
+  var book = book_with([])
+  for i, (arrive, nights) in others[..min(others.size, 2)] {
+    id = book.add(asking(1, arrive - 3, arrive - 2 + nights))
+    book.decide(id, :accept(i + 1), today - 9)
+  }
+
+  now = 60 * hour
+  moored_at = book.places.timetable().last_where(run => has_left(run, now))?.way.to else :town
+  id = book.add(asking(1, -days_ago, nights_left + 1))
+  book.decide(id, :already_here(3, now), today) catch _ {
+    // A party that came before today and stays two more nights leaves the boat time to move.
+    expect days_ago == 0 or nights_left == 0
+    return
+  }
+
+  runs = book.places.timetable()
+  next = runs.find_where(run => not has_left(run, now)) else panic("they have yet to go down")
+  came_last = next > 0 and runs[next - 1] == Run { day: today - days_ago, way: :up }
+  expect runs[next].way.from == if came_last { :lodge } else { moored_at }
+}
+
+fn has_left(run: Run, now: Minute) -> Bool {
+  (run.day, boat_of(5).hours(run.way).start) <= (today, now)
 }
