@@ -3,8 +3,9 @@ import locale
 import storage
 import extra/undo
 import widgets/toasts
+import ./explain
 import ./rules/boat { Minute, minutes_a_day }
-import ./rules/book { Book, Verdict }
+import ./rules/book { BoatElsewhere, Book, Verdict }
 import ./rules/days { Day, day_of }
 import ./rules/places { CabinId, Id }
 import ./rules/request { Request, Status }
@@ -111,15 +112,25 @@ pub fn redo_last() {
 // The page only offers what the rules allow, so a refusal means that it was out of date.
 fn attempt<E>(make_change: pure fn(edit Book, Day) fails E) -> ignorable Bool {
   change(make_change) catch _ {
-    toasts.show("That can't be done any more. The page now shows how things stand.", kind: :error)
+    say_out_of_date()
     return false
   }
 
   true
 }
 
+fn say_out_of_date() {
+  toasts.show("That can't be done any more. The page now shows how things stand.", kind: :error)
+}
+
 pub fn decide(id: Id, verdict: Verdict) {
-  attempt((edit latest, day) => latest.decide(id, verdict, day))
+  change((edit latest, day) => latest.decide(id, verdict, day)) catch refusal {
+    match refusal {
+      BoatElsewhere(boat) =>
+        toasts.show(explain.boat_elsewhere(boat.landing), kind: :error, duration: 15s)
+      else => say_out_of_date()
+    }
+  }
 }
 
 pub fn move(id: Id, cabin: CabinId) { attempt((edit latest, day) => latest.move(id, cabin, day)) }

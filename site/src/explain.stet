@@ -1,5 +1,5 @@
 // Puts the rules' findings into sentences for the owner.
-import ./rules/boat { Run }
+import ./rules/boat { Landing, Run }
 import ./rules/book { Book }
 import ./rules/days { Dates }
 import ./rules/places { Displaced }
@@ -51,6 +51,11 @@ pub fn too_late_to_retime(book: Book, run: Run) -> Text {
   hours = words.hours(book.places.boat.hours(run.way))
   "Today's run {run.way.name} is at {hours}, and it's too late to move it to those hours."
     + " Save them once the old hours and the new are both over."
+}
+
+pub table boat_elsewhere(landing: Landing) -> Str {
+  :town  => "The boat is in town, and can't be back for tomorrow morning. Have them leave a day later."
+  :lodge => "The boat is at the lodge, and it's too late to send it for them. If it has gone anyway, record them once it has left town."
 }
 
 // The sum that decides whether a stay is worth having.

@@ -56,6 +56,10 @@ pub fn Run.half_day(self) -> Int {
   2 * @day + (if @way == :up { 1 } else { 0 })
 }
 
+pub fn Boat.has_left(self, run: Run, today: Int, now: Minute) -> Bool {
+  run.day < today or (run.day == today and @hours(run.way).start <= now)
+}
+
 // The last chance to bring the boat to where this run starts.
 pub fn Run.fetching_run(self) -> Run {
   match @way {

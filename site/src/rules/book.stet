@@ -1,11 +1,12 @@
 // The owner's book: every request, her verdict on it, and the places that it holds.
 import json { Json }
-import ./boat { Boat, Minute, Run }
+import ./boat { Boat, Landing, Minute, Run }
 import ./days { Dates, Day }
 import ./past { same_arrivals }
 import ./places { Cabin, CabinId, Id, Places, Stay }
 import ./request { Entry, Party, Request, Status }
 import ./terms { Currency, Terms }
+import ./timetable
 
 pub type Book {
   pub readonly terms: Terms,
@@ -60,6 +61,10 @@ pub type Refusal =
   | out_of_date
   // The day's boat is already settled, so no stay that starts today or earlier can change.
   | too_late
+
+// The boat is at this landing, and the run that would take it to the other should have left
+// already.
+pub data BoatElsewhere { landing: Landing }
 
 // Today's run that it's too late to give the new hours.
 pub data TooLateToRetime { run: Run }
@@ -191,7 +196,8 @@ pub fn Book.decide(edit self, id: Id, verdict: Verdict, today: Day) {
       reserve(edit @places, id, Stay { guests, cabin, dates: wanted }, today)
       :accepted(@terms.price(guests, wanted))
     }
-    (:already_here(cabin, _), :waiting | :lapsed(_)) if wanted.has_night(today) => {
+    (:already_here(cabin, now), :waiting | :lapsed(_)) if wanted.has_night(today) => {
+      check_where_the_boat_is(@places, wanted, today, now)
       @places.reserve(id, Stay { guests, cabin, dates: wanted })
       :accepted(@terms.price(guests, wanted))
     }
@@ -222,6 +228,18 @@ pub fn Book.decide(edit self, id: Id, verdict: Verdict, today: Day) {
 fn reserve(edit places: Places, id: Id, stay: Stay, today: Day) {
   if stay.dates.arrive <= today { fail Refusal.too_late }
   places.reserve(id, stay)
+}
+
+// A party that's here must have brought the boat to the lodge. Apart from that, recording it can't
+// alter where the runs that have left by now put the boat, since nobody made the new ones.
+fn check_where_the_boat_is(places: Places, dates: Dates, today: Day, now: Minute) {
+  landing =
+    places.timetable().last_where(run => places.boat.has_left(run, today, now))?.way.to else :town
+  planned = timetable.serving(places.booked_dates() + [dates])
+  latest = planned.last_where(run => places.boat.has_left(run, today, now)) else return
+  if latest != timetable.run_up(dates) and latest.way.to != landing {
+    fail BoatElsewhere { landing }
+  }
 }
 
 // A party can only be moved before it arrives, so that it sleeps in one cabin throughout.

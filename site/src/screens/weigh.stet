@@ -66,7 +66,9 @@ pub view Weigh(id: Id, request: Request) {
   <footer class="verdict">
     <Outcome quote={@shown}/>
     if @dates == request.wanted and @cabin is some(free) and can_be_here(request, free.id) {
-      <button on.click={decide(:already_here(free.id, desk.read_the_time()))}>"They're already here"</button>
+      <button on.click={decide(:already_here(free.id, desk.read_the_time()))}>
+        "They're already here"
+      </button>
     }
     <button on.click={decide(:decline)}>"Decline"</button>
     <button class="primary" disabled={@shown.obstacle is not none} on.click={give_places()}>
