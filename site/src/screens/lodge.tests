@@ -146,3 +146,12 @@ test "today's run can't be moved to a time that has passed, by the owner's own c
   tab.click("Boat")
   expect tab.texts(css("tbody tr"))[1].starts_with("Wed 3 Mar Up to the lodge 11:46–17:00")
 }
+
+test "a form that's out of date doesn't erase the settings that another tab has saved" {
+  tab = open_tab("/lodge")
+  newer = (tab.stored(:local, "book") else "").replace(`"seats":8`, `"seats":7`)
+  tab.type("Cost of one run", "300")
+  tab.store(:local, "book", newer, is_heard: false)
+  tab.click("Save")
+  expect tab.stored(:local, "book") == newer
+}

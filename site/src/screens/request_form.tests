@@ -70,3 +70,18 @@ test "a request can be deleted" {
   expect tab.texts(css("h1")) == ["Camila Souza"]
   expect tab.count(css("dialog")) == 0
 }
+
+test "a form that was open doesn't erase what another tab has saved, unless she says so" {
+  (first, second) = (open_tab("/requests/3"), open_tab("/requests/3"))
+  first.click("Edit")
+  second.click("Edit")
+  second.type("Note", "Ada's insulin has to be kept cold.")
+  second.click("Save")
+  first.type("Name", "Ada Obi")
+  first.click("Save")
+  expect second.texts(css(".note")) == ["Ada's insulin has to be kept cold."]
+  expect first.has_text(css("dialog .alert"), "This has changed since you began")
+
+  first.click("Save")
+  expect second.texts(css("h1")) == ["Ada Obi"] and first.count(css("dialog")) == 0
+}
