@@ -141,15 +141,15 @@ pub fn mark_reply_sent(id: Id, about: Status) {
 
 pub fn add(request: Request) -> Id { change((edit latest, _) => latest.add(request)) }
 
-pub fn correct(id: Id, request: Request) -> Bool {
-  attempt((edit latest, _) => latest.correct(id, request))
+pub fn correct(id: Id, began_as: Request, request: Request) -> Bool {
+  attempt((edit latest, _) => latest.correct(id, began_as, request))
 }
 
 pub fn remove(id: Id) -> Bool { attempt((edit latest, _) => latest.remove(id)) }
 
-pub fn save_settings(typed: Settings) {
+pub fn save_settings(began_as: Settings, typed: Settings) {
   now = read_the_time()
-  change((edit latest, day) => typed.apply(edit latest, day, now))
+  change((edit latest, day) => typed.apply(began_as, edit latest, day, now))
 }
 
 pub fn saved_text() -> Text { Storage.get(:local, storage_key) else "" }

@@ -50,9 +50,12 @@ pub fn Settings.of(book: Book) -> Settings {
   }
 }
 
-pub fn Settings.apply(self, edit book: Book, today: Day, now: Minute) {
+pub fn Settings.apply(self, began_as: Settings, edit book: Book, today: Day, now: Minute) {
   // This changes everything or nothing.
   claim if fails { identical(book, old book) } else { book.places.fitted_on == today }
+
+  // It only replaces what the owner has seen.
+  claim if succeeds { Settings.of(old book) == began_as }
 
   (terms, boat, cabins) = (@terms(), @boat(), @checked_cabins())
   book.refit(boat, cabins, today, now) catch problem {

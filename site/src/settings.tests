@@ -12,7 +12,7 @@ test "settings that are shown and saved again are the same, to the minute" (
   cabins = sample.empty_lodge().places.cabins
   book = Book(Terms { ..terms, lodge: "Lodge", town: "Town" }, boat, cabins)
   var other = sample.empty_lodge()
-  Settings.of(book).apply(edit other, march_1, last_minute)
+  Settings.of(book).apply(Settings.of(other), edit other, march_1, last_minute)
   expect (other.terms, other.places.boat, other.places.cabins) == (book.terms, boat, cabins)
 }
 
@@ -37,7 +37,7 @@ test "a reply is sent again just when new settings change it, and its party has 
   )
 
   var after = copy before
-  Settings.of(wanted).apply(edit after, today, last_minute)
+  Settings.of(wanted).apply(Settings.of(before), edit after, today, last_minute)
   for id, stay in after.places.stays {
     is_news = today <= stay.dates.leave and reply_to(after, id) != reply_to(before, id)
     expect after.unsent_replies().has(id) == is_news

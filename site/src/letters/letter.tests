@@ -39,7 +39,7 @@ test "every language gives the same figures in the same order" {
     var book = sample.busy_lodge(march_1)
     var request = copy book.entries[9].request
     request.party.language = language
-    book.correct(9, request)
+    book.correct(9, copy book.entries[9].request, request)
     digits = body(book, 9).bytes.filter(byte => byte.is_digit())
     expect digits.utf8_lossy() == "1520202714192027251100141200170019070011003"
   }

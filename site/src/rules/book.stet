@@ -86,8 +86,19 @@ pub fn Book.add(edit self, request: Request) -> Id {
 }
 
 // Corrects a request. The dates and the party's size can only change while it's in the queue.
-pub fn Book.correct(edit self, id: Id, request: Request) {
+pub fn Book.correct(edit self, id: Id, began_as: Request, request: Request) {
   claim identical(@places, old @places)
+  claim if fails { identical(self, old self) }
+  claim every other: Id {
+    other == id or @entries.get(other) == (old @entries).get(other)
+  }
+
+  // It only replaces what the owner has seen.
+  claim if succeeds {
+    (old @entries).get(id) is some(was)
+      and was.request == began_as
+      and @entries.get(id) == Entry { ..was, request }
+  }
 
   entry = @entries.get(id) else fail Refusal.out_of_date
   asks_the_same = request.guests == entry.request.guests and request.wanted == entry.request.wanted

@@ -70,10 +70,10 @@ test "an offer that's taken keeps its dates and its price" {
 
 test "a party with places can be renamed, but not enlarged or removed" {
   var book = book_with([stay(1, 1, 5, 8)])
-  expect book.correct(1, asking(2, 5, 8)) fails Refusal.out_of_date
-  expect book.correct(1, asking(1, 5, 9)) fails Refusal.out_of_date
+  expect book.correct(1, asking(1, 5, 8), asking(2, 5, 8)) fails Refusal.out_of_date
+  expect book.correct(1, asking(1, 5, 8), asking(1, 5, 9)) fails Refusal.out_of_date
   expect book.remove(1) fails Refusal.out_of_date
-  book.correct(1, asking(1, 5, 8, name: "Bo"))
+  book.correct(1, asking(1, 5, 8), asking(1, 5, 8, name: "Bo"))
   expect book.name_of(1) == "Bo" and book.entries[1].status == :accepted(300)
 }
 
@@ -90,7 +90,7 @@ test "a party that's already here can be recorded, if it has its places" {
   (here, to_come) = (book.add(asking(2, -2, 4)), book.add(asking(1, 1, 3)))
   expect book.decide(here, :already_here(1, midnight), today) fails Shortage.no_seats(_)
   expect book.decide(to_come, :already_here(1, midnight), today) fails Refusal.out_of_date
-  book.correct(here, asking(2, -2, 3))
+  book.correct(here, asking(2, -2, 4), asking(2, -2, 3))
   book.decide(here, :already_here(1, midnight), today)
   expect book.places.stays[here] == stay(2, 1, -2, 3)
 }

@@ -29,7 +29,7 @@ view SettingsForm(saved: Settings) {
   }
 
   fn save() {
-    desk.save_settings(@typed) catch problem {
+    desk.save_settings(saved, @typed) catch problem {
       @advice = match problem {
         Mistake(mistake) => mistake.advice
         desk.SetAside(_) => desk.set_aside_advice

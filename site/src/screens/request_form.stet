@@ -74,6 +74,7 @@ fn Typed.request(self, received: Int) -> Request {
 
 pub view RequestForm(editing: (Id, Entry)?, on.close) {
   var typed = if editing is some((_, entry)) { Typed.of(entry.request) } else { Typed {} }
+  var began_as = editing.map(((_, entry)) => copy entry.request)
   var advice: Text? = none
 
   live title = if editing is none { "New request" } else { "Edit request" }
@@ -86,8 +87,8 @@ pub view RequestForm(editing: (Id, Entry)?, on.close) {
       return
     }
 
-    if editing is some((id, _)) {
-      if desk.correct(id, request) { on.close() }
+    if editing is some((id, _)) and @began_as is some(began_as) {
+      if desk.correct(id, began_as, request) { on.close() }
     } else {
       added = desk.add(request) catch _ {
         @advice = desk.set_aside_advice
