@@ -20,6 +20,10 @@ const storage_key = "book"
 pub data SetAside {}
 
 pub const set_aside_advice = "Nothing can be saved while your book is set aside."
+pub const out_of_date_advice = "That can't be done any more. The page now shows how things stand."
+
+pub const overtaken_advice = "This has changed since you began, perhaps in another tab."
+  + " Save again if you want to replace that change."
 
 pub var today = read_the_date()
 
@@ -119,9 +123,7 @@ fn attempt<E>(make_change: pure fn(edit Book, Day) fails E) -> ignorable Bool {
   true
 }
 
-fn say_out_of_date() {
-  toasts.show("That can't be done any more. The page now shows how things stand.", kind: :error)
-}
+fn say_out_of_date() { toasts.show(out_of_date_advice, kind: :error) }
 
 pub fn decide(id: Id, verdict: Verdict) {
   change((edit latest, day) => latest.decide(id, verdict, day)) catch refusal {
@@ -141,8 +143,8 @@ pub fn mark_reply_sent(id: Id, about: Status) {
 
 pub fn add(request: Request) -> Id { change((edit latest, _) => latest.add(request)) }
 
-pub fn correct(id: Id, began_as: Request, request: Request) -> Bool {
-  attempt((edit latest, _) => latest.correct(id, began_as, request))
+pub fn correct(id: Id, began_as: Request, request: Request) {
+  change((edit latest, _) => latest.correct(id, began_as, request))
 }
 
 pub fn remove(id: Id) -> Bool { attempt((edit latest, _) => latest.remove(id)) }

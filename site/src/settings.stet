@@ -3,7 +3,7 @@ import time { TimeOfDay }
 import unicode
 import ./explain
 import ./rules/boat { BadHours, Boat, Hours, Minute, Seats, max_seats }
-import ./rules/book { Book, TooLateToRetime }
+import ./rules/book { Book, Overtaken, TooLateToRetime }
 import ./rules/days { Day }
 import ./rules/places { Cabin, CabinId, Displaced, Name }
 import ./rules/terms { Amount, Currency, DayCount, Terms }
@@ -58,6 +58,7 @@ pub fn Settings.apply(self, began_as: Settings, edit book: Book, today: Day, now
   claim if succeeds { Settings.of(old book) == began_as }
 
   (terms, boat, cabins) = (@terms(), @boat(), @checked_cabins())
+  if Settings.of(book) != began_as { fail Overtaken {} }
   book.refit(boat, cabins, today, now) catch problem {
     mistake(match problem {
       Displaced(found) => explain.displaced(book, found)

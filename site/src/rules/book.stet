@@ -62,6 +62,9 @@ pub type Refusal =
   // The day's boat is already settled, so no stay that starts today or earlier can change.
   | too_late
 
+// What a form began with has changed since, so saving it would erase that change.
+pub data Overtaken {}
+
 // The boat is at this landing, and the run that would take it to the other should have left
 // already.
 pub data BoatElsewhere { landing: Landing }
@@ -101,6 +104,7 @@ pub fn Book.correct(edit self, id: Id, began_as: Request, request: Request) {
   }
 
   entry = @entries.get(id) else fail Refusal.out_of_date
+  if entry.request != began_as { fail Overtaken {} }
   asks_the_same = request.guests == entry.request.guests and request.wanted == entry.request.wanted
   if not asks_the_same and not entry.status.is_open() { fail Refusal.out_of_date }
   @entries[id] = Entry { ..entry, request }

@@ -3,6 +3,7 @@ import icons { Icon }
 import router
 import widgets/toasts
 import ../desk
+import ../rules/book { Overtaken }
 import ../rules/terms { Currency }
 import ../settings { Mistake, Settings, TypedCabin, TypedHours }
 import ./backup { Backup }
@@ -32,6 +33,7 @@ view SettingsForm(saved: Settings) {
     desk.save_settings(saved, @typed) catch problem {
       @advice = match problem {
         Mistake(mistake) => mistake.advice
+        Overtaken(_) => desk.overtaken_advice
         desk.SetAside(_) => desk.set_aside_advice
       }
 

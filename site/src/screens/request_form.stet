@@ -6,6 +6,7 @@ import unicode
 import widgets/dialog
 import ../desk
 import ../rules/boat { Seats, max_seats }
+import ../rules/book { Overtaken, Refusal }
 import ../rules/days { Dates, date_of, max_nights }
 import ../rules/places { Id, Name }
 import ../rules/request { Entry, Language, Party, Request }
@@ -88,7 +89,18 @@ pub view RequestForm(editing: (Id, Entry)?, on.close) {
     }
 
     if editing is some((id, _)) and @began_as is some(began_as) {
-      if desk.correct(id, began_as, request) { on.close() }
+      desk.correct(id, began_as, request) catch problem {
+        @advice = match problem {
+          Overtaken(_) => desk.overtaken_advice
+          Refusal(_) => desk.out_of_date_advice
+          desk.SetAside(_) => desk.set_aside_advice
+        }
+
+        if problem is Overtaken(_) { @began_as = desk.book.entries[id].request }
+        return
+      }
+
+      on.close()
     } else {
       added = desk.add(request) catch _ {
         @advice = desk.set_aside_advice
