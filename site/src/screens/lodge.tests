@@ -155,3 +155,17 @@ test "a form that's out of date doesn't erase the settings that another tab has 
   tab.click("Save")
   expect tab.stored(:local, "book") == newer
 }
+
+test "settings that are being typed outlast another tab's, and only replace them on a second Save" {
+  (first, second) = (open_tab("/lodge"), open_tab("/lodge"))
+  first.type("Town", "Manaus")
+  second.type("Seats for guests", "12")
+  second.click("Save")
+  expect first.value("Town") == "Manaus"
+  first.click("Save")
+  expect first.has_text(css("form .alert"), "This has changed since you began")
+  expect second.value("Town") == "Tefé"
+  first.click("Save")
+  expect (second.value("Town"), second.value("Seats for guests")) == ("Manaus", "8")
+  expect first.is_disabled("Save") and second.is_disabled("Save")
+}

@@ -1,4 +1,4 @@
-import test_tabs { BrowserTab, css, open_tab }
+import test_tabs { BrowserTab, css, open_tab, wait }
 
 with test_tabs
 
@@ -84,4 +84,31 @@ test "a form that was open doesn't erase what another tab has saved, unless she 
 
   first.click("Save")
   expect second.texts(css("h1")) == ["Ada Obi"] and first.count(css("dialog")) == 0
+}
+
+test "a form stays on its request when an expired offer takes the head of the queue" {
+  open_tab("/").close()
+  wait(62h + 58m)
+  tab = open_tab("/")
+  tab.click("Edit")
+  tab.type("Note", "Nora has a nut allergy.")
+  wait(3m)
+  tab.click("Save")
+  tab.visit("/requests/10")
+  expect tab.texts(css(".note")) == ["Nora has a nut allergy."]
+}
+
+test "Escape asks before it throws away what has been typed" {
+  tab = open_tab("/")
+  tab.click("New request")
+  tab.press("escape")
+  expect tab.count(css("dialog")) == 0
+
+  start_request(tab)
+  tab.press("escape")
+  tab.click("Keep typing")
+  expect tab.value("Arrive") == "2027-03-19"
+  tab.press("escape")
+  tab.click("Yes, discard it")
+  expect tab.count(css("dialog")) == 0 and tab.count(css(".queue li")) == 5
 }
