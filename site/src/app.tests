@@ -1,5 +1,5 @@
 // The page's clock starts on Monday 1 March 2027, and a first visit opens on the sample lodge.
-import test_tabs { css, open_tab }
+import test_tabs { css, open_tab, wait }
 
 with test_tabs
 
@@ -31,6 +31,46 @@ test "an unknown address leads back to the queue" {
   tab = open_tab("/upriver")
   tab.click("Back to the requests")
   expect tab.is_visible("Waiting for you")
+}
+
+table Form     | address: Str | opener: Str?  | field: Str {
+  new_request  | "/"          | "New request" | "Note"
+  edit_request | "/"          | "Edit"        | "Note"
+  settings     | "/lodge"     | none          | "Town"
+}
+
+type Interruption = midnight | escape | back | reload | verdict | deletion | new_settings
+
+// The last three happen in another tab. Nora Bell's is the request that's open.
+test "whatever interrupts a form, what was typed stays or she's asked first" {
+  (form, interruption) = (each(Form.all), each(Interruption.all))
+  open_tab("/").close()
+  wait(62h + 50m)
+  (tab, other) = (open_tab("/replies"), open_tab("/"))
+  tab.click(css("nav a[href='{form.address}']"))
+  if form.opener is some(button) { tab.click(button) }
+  tab.type(form.field, "Something new")
+
+  match interruption {
+    :midnight => wait(15m)
+    :escape => tab.press("escape")
+    :back => tab.back()
+    :reload => tab.reload()
+    :verdict => other.click("Decline")
+    :deletion => for button in ["Edit", "Delete", "Yes, delete it"] { other.click(button) }
+    :new_settings => {
+      other.click("Lodge")
+      other.type("Seats for guests", "12")
+      other.click("Save")
+    }
+  }
+
+  if interruption is :back | :reload {
+    expect tab.browser_messages().size == 1
+  } else {
+    if tab.is_visible("Keep typing") { tab.click("Keep typing") }
+    expect tab.value(form.field) == "Something new"
+  }
 }
 
 test "random use never breaks the page" {
