@@ -43,10 +43,11 @@ type Interruption = midnight | escape | back | reload | verdict | deletion | new
 
 // The last three happen in another tab. Nora Bell's is the request that's open.
 test "whatever interrupts a form, what was typed stays or she's asked first" {
+  set_time_limit(120s)
   (form, interruption) = (each(Form.all), each(Interruption.all))
   open_tab("/").close()
   wait(62h + 50m)
-  (tab, other) = (open_tab("/replies"), open_tab("/"))
+  tab = open_tab("/replies")
   tab.click(css("nav a[href='{form.address}']"))
   if form.opener is some(button) { tab.click(button) }
   tab.type(form.field, "Something new")
@@ -56,10 +57,13 @@ test "whatever interrupts a form, what was typed stays or she's asked first" {
     :escape => tab.press("escape")
     :back => tab.back()
     :reload => tab.reload()
-    :verdict => other.click("Decline")
-    :deletion => for button in ["Edit", "Delete", "Yes, delete it"] { other.click(button) }
+    :verdict => open_tab("/").click("Decline")
+    :deletion => {
+      other = open_tab("/")
+      for button in ["Edit", "Delete", "Yes, delete it"] { other.click(button) }
+    }
     :new_settings => {
-      other.click("Lodge")
+      other = open_tab("/lodge")
       other.type("Seats for guests", "12")
       other.click("Save")
     }

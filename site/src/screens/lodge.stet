@@ -13,15 +13,24 @@ pub view Lodge() {
 
   <main class="flow lodge">
     <h1>"Your lodge"</h1>
-    // The form starts afresh whenever the saved settings change.
-    <SettingsForm key={@saved} saved={@saved}/>
+    <SettingsForm saved={@saved}/>
     <Backup/>
   </main>
 }
 
 view SettingsForm(saved: Settings) {
   var typed = saved
+  var began_as = saved
   var advice: Text? = none
+
+  fn start_from(settings: Settings) { (@typed, @began_as, @advice) = (settings, settings, none) }
+
+  // The form follows the saved settings, unless that would lose what has been typed.
+  task follow_the_book {
+    restart on saved
+
+    if @typed == @began_as or @typed == saved { start_from(saved) }
+  }
 
   task guard_unsaved_changes {
     run while @typed != saved
@@ -30,17 +39,18 @@ view SettingsForm(saved: Settings) {
   }
 
   fn save() {
-    desk.save_settings(saved, @typed) catch problem {
+    desk.save_settings(@began_as, @typed) catch problem {
       @advice = match problem {
         Mistake(mistake) => mistake.advice
         Overtaken(_) => desk.overtaken_advice
         desk.SetAside(_) => desk.set_aside_advice
       }
 
+      if problem is Overtaken(_) { @began_as = Settings.of(desk.book) }
       return
     }
 
-    @typed = Settings.of(desk.book)
+    start_from(Settings.of(desk.book))
     toasts.show("The settings are saved.", kind: :success)
   }
 
@@ -52,7 +62,7 @@ view SettingsForm(saved: Settings) {
     </div>
     <footer>
       if @advice is some(text) { <p class="alert danger" role="alert">{text}</p> }
-      <button type="button" disabled={@typed == saved} on.click={(@typed, @advice) = (saved, none)}>
+      <button type="button" disabled={@typed == saved} on.click={start_from(saved)}>
         "Discard changes"
       </button>
       <button class="primary" disabled={@typed == saved}>"Save"</button>

@@ -74,12 +74,35 @@ fn Typed.request(self, received: Int) -> Request {
 }
 
 pub view RequestForm(editing: (Id, Entry)?, on.close) {
-  var typed = if editing is some((_, entry)) { Typed.of(entry.request) } else { Typed {} }
+  live untouched = if editing is some((_, entry)) { Typed.of(entry.request) } else { Typed {} }
+
+  var typed = @untouched
   var began_as = editing.map(((_, entry)) => copy entry.request)
   var advice: Text? = none
 
   live title = if editing is none { "New request" } else { "Edit request" }
   live is_decided = editing is some((_, entry)) and not entry.status.is_open()
+
+  task guard_unsaved_changes {
+    run while @typed != @untouched
+
+    await router.ask_before_leaving("Leave without saving this request?")
+  }
+
+  action ask_to_close() {
+    skip if running
+
+    if @typed == @untouched or await is_sure_to_discard() { await on.close() }
+  }
+
+  action ask_to_delete(id: Id, name: Text) {
+    skip if running
+
+    if await is_sure_to_delete(name) and desk.remove(id) {
+      await on.close()
+      router.replace("/")
+    }
+  }
 
   fn save() {
     received = if editing is some((_, entry)) { entry.request.received } else { desk.today }
@@ -113,14 +136,20 @@ pub view RequestForm(editing: (Id, Entry)?, on.close) {
   }
 
   // A stray click outside an AlertDialog doesn't throw away what has been typed.
-  <dialog.AlertDialog aria-label={@title} on.close={on.close()}>
+  <dialog.AlertDialog aria-label={@title} on.close={ask_to_close()}>
     <form on.submit={save()} on.input={@advice = none} novalidate>
       <h2>{@title}</h2>
       <Fields typed={edit @typed} is_decided={@is_decided}/>
       if @advice is some(text) { <p class="alert danger" role="alert">{text}</p> }
       <footer>
         if editing is some((id, entry)) and not entry.status.holds_places() {
-          <button type="button" class="ghost delete" on.click={ask_to_delete(id)}>"Delete"</button>
+          <button
+            type="button"
+            class="ghost delete"
+            on.click={ask_to_delete(id, entry.request.party.name)}
+          >
+            "Delete"
+          </button>
         }
         <button type="button" on.click={on.close()}>"Cancel"</button>
         <button class="primary">
@@ -167,18 +196,20 @@ view Fields(edit typed: Typed, is_decided: Bool) {
   </div>
 }
 
-action ask_to_delete(id: Id) {
-  skip if running
+fn is_sure_to_discard() -> Bool {
+  await dialog.confirm(
+    "Discard what you've typed?",
+    accept: "Yes, discard it",
+    decline: "Keep typing",
+    is_destructive: true,
+  )
+}
 
-  question = "Delete {desk.book.name_of(id)}'s request?"
-  if not await dialog.confirm(
-    question,
+fn is_sure_to_delete(name: Str) -> Bool {
+  await dialog.confirm(
+    "Delete {name}'s request?",
     accept: "Yes, delete it",
     decline: "Keep it",
     is_destructive: true,
-  ) {
-    return
-  }
-
-  if desk.remove(id) { router.replace("/") }
+  )
 }

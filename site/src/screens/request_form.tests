@@ -63,7 +63,7 @@ test "an accepted party can be renamed, but its dates are fixed" {
 }
 
 test "a request can be deleted" {
-  tab = open_tab("/")
+  tab = open_tab(each("/", "/requests/10"))
   tab.click("Edit")
   tab.click("Delete")
   tab.click("Yes, delete it")
@@ -107,7 +107,8 @@ test "Escape asks before it throws away what has been typed" {
   start_request(tab)
   tab.press("escape")
   tab.click("Keep typing")
-  expect tab.value("Arrive") == "2027-03-19"
+  for _ in 0..4 { tab.press("escape") }
+  expect tab.is_visible("Add to the queue") and tab.value("Arrive") == "2027-03-19"
   tab.press("escape")
   tab.click("Yes, discard it")
   expect tab.count(css("dialog")) == 0 and tab.count(css(".queue li")) == 5

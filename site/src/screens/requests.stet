@@ -13,7 +13,18 @@ import ./weigh { Weigh }
 // With nothing chosen, a wide screen opens the oldest request, and a phone shows just the queue.
 pub view Requests(chosen: Id?) {
   var is_adding = false
+
+  // The form has its own copy, since the queue may move on while she types.
+  var editing: (Id, Entry)? = none
   live open = chosen else desk.queue.first()
+
+  fn close_the_form() { (@is_adding, @editing) = (false, none) }
+
+  task close_on_leaving {
+    restart on chosen
+
+    close_the_form()
+  }
 
   <main class="requests" class.has-choice={chosen is not none}>
     <div class="side">
@@ -26,7 +37,7 @@ pub view Requests(chosen: Id?) {
     <article class="sheet" tabindex="-1">
       <a class="back" href="/"><Icon name={icons.arrow_left}/>"All requests"</a>
       if @open is some(id) and desk.book.entries.get(id) is some(entry) {
-        <Details key={id} id={id} entry={entry}/>
+        <Details key={id} id={id} entry={entry} on.edit={@editing = (id, copy entry)}/>
       } else if chosen is none {
         <div class="empty">
           <img src="/river.svg" alt=""/>
@@ -37,14 +48,13 @@ pub view Requests(chosen: Id?) {
         <div class="empty"><h1>"That request isn't in the book"</h1></div>
       }
     </article>
-    if @is_adding {
-      <RequestForm editing={none} on.close={@is_adding = false}/>
+    if @is_adding or @editing is not none {
+      <RequestForm editing={@editing} on.close={close_the_form()}/>
     }
   </main>
 }
 
-view Details(id: Id, entry: Entry) {
-  var is_editing = false
+view Details(id: Id, entry: Entry, on.edit) {
   live request = entry.request
 
   <header>
@@ -53,13 +63,10 @@ view Details(id: Id, entry: Entry) {
       <p>"{words.guests(@request.guests)} · wrote on {words.day_name(@request.received)}"</p>
     </hgroup>
     if not @request.party.note.is_blank() { <p class="note">{@request.party.note}</p> }
-    <button class="ghost small edit" on.click={@is_editing = true}>
+    <button class="ghost small edit" on.click={on.edit()}>
       <Icon name={icons.pencil}/>"Edit"
     </button>
   </header>
-  if @is_editing {
-    <RequestForm editing={(id, copy entry)} on.close={@is_editing = false}/>
-  }
   if entry.status is :lapsed(until) {
     <p class="alert warning">
       "Your offer expired after {words.day_name(until)}, and its places are free again."
