@@ -160,6 +160,19 @@ test "a book that's only set aside because the date is behind comes back when it
     == ["Fri 19 Mar Down to Tefé 07:00–11:00 4 of 6 Grace Whitfield List"]
 }
 
+// Her own lodge, whose boat is too small for the guests that it has today.
+fn set_aside(saved: Str) -> Text {
+  fitted_in_the_future(saved).replace(`"seats":8`, `"seats":3`).replace("Três Botos", "Her Own")
+}
+
+test "clearing the guests of a book that's set aside keeps its settings" {
+  tab = open_tab("/lodge")
+  tab.store(:local, "book", set_aside(tab.stored(:local, "book") else ""))
+  tab.click("Clear all guests")
+  tab.click("Yes, replace it")
+  expect (tab.value("Name of the lodge"), tab.value("Seats for guests")) == ("Her Own Lodge", "3")
+}
+
 test "a damaged book isn't overwritten by the sample, and can be downloaded" {
   tab = open_blank_tab()
   tab.store(:local, "book", "half a bo")
