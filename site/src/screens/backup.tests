@@ -173,6 +173,33 @@ test "clearing the guests of a book that's set aside keeps its settings" {
   expect (tab.value("Name of the lodge"), tab.value("Seats for guests")) == ("Her Own Lodge", "3")
 }
 
+test "a downloaded copy is the book that's saved, even if that can't be shown" {
+  tab = open_tab("/lodge")
+  sound = tab.stored(:local, "book") else ""
+  saved = each(copy sound, set_aside(sound), "half a bo")
+  tab.store(:local, "book", saved)
+  tab.click("Download a copy")
+  expect tab.downloads()[0].text() == saved
+}
+
+test "however a book is replaced, Undo brings it back, even if it was set aside" {
+  tab = open_tab("/lodge")
+  sample = tab.stored(:local, "book") else ""
+  saved = each(sample.replace("Tefé", "Manaus"), set_aside(sample))
+  tab.store(:local, "book", saved)
+  match each("Clear all guests", "Load the sample", "Restore a copy") {
+    "Restore a copy" => restore_from(tab, sample)
+    button => tab.click(button)
+  }
+
+  tab.click("Yes, replace it")
+  replacement = tab.stored(:local, "book")
+  tab.click("Undo")
+  expect replacement != saved and tab.stored(:local, "book") == saved
+  tab.click("Redo")
+  expect tab.stored(:local, "book") == replacement
+}
+
 test "a damaged book isn't overwritten by the sample, and can be downloaded" {
   tab = open_blank_tab()
   tab.store(:local, "book", "half a bo")
