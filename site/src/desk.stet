@@ -35,7 +35,11 @@ live saved = storage.slot(storage_key, sample.empty_lodge(), on.outside_change: 
 // What's saved may still have an offer that has expired since, or have no room for its guests.
 live opened = @saved.value.as_of(@today)
 
+// While her book is set aside, the screens show an empty one. But it's hers that's copied or
+// replaced, and that Undo brings back.
 pub live book = @opened else sample.empty_lodge()
+pub live kept = @opened else @saved.value
+
 pub live is_unreadable = @saved.is_unreadable
 pub live is_set_aside = @opened is none
 pub live can_undo = @history.can_undo()
@@ -95,21 +99,21 @@ fn change<R: Owned, E>(make_change: pure fn(edit Book, Day) -> R fails E) -> R f
 // Puts another book in this one's place. Returns false if that one has no room for its guests.
 pub fn replace_book(make_book: fn(Book, Day) -> Book) -> ignorable Bool {
   day = catch_up()
-  replacement = make_book(@book, day).as_of(day) else return false
-  if replacement != @book { @history.record(copy @book) }
+  replacement = make_book(@kept, day).as_of(day) else return false
+  if replacement != @kept { @history.record(copy @kept) }
   @saved.set(replacement)
   true
 }
 
 pub fn undo_last() {
   catch_up()
-  var restored = copy @book
+  var restored = copy @kept
   if @history.undo(edit restored) { @saved.set(restored) }
 }
 
 pub fn redo_last() {
   catch_up()
-  var restored = copy @book
+  var restored = copy @kept
   if @history.redo(edit restored) { @saved.set(restored) }
 }
 

@@ -69,7 +69,8 @@ pub view UnreadableNotice() {
 }
 
 fn download() {
-  Files.download(File([json.encode(desk.book)], "lodge-book-{date_of(desk.today)}.json"))
+  if desk.is_unreadable { return download_damaged() }
+  Files.download(File([json.encode(desk.kept)], "lodge-book-{date_of(desk.today)}.json"))
 }
 
 fn download_damaged() {
