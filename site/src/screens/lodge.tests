@@ -169,3 +169,17 @@ test "settings that are being typed outlast another tab's, and only replace them
   expect (second.value("Town"), second.value("Seats for guests")) == ("Manaus", "8")
   expect first.is_disabled("Save") and second.is_disabled("Save")
 }
+
+test "the settings are only said to be saved if they were" {
+  tab = open_tab("/lodge")
+  is_full = each(false, true)
+  tab.set_storage_full(is_full)
+  for seats in ["12", "14"] {
+    tab.type("Seats for guests", seats)
+    tab.click("Save")
+    expect tab.is_visible("The settings are saved.") == not is_full
+    expect tab.has_text(css("body"), "couldn't be saved") == is_full
+    if is_full { tab.click("Dismiss") }
+    wait(10s)
+  }
+}
