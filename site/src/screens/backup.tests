@@ -220,3 +220,21 @@ test "she's told if a verdict couldn't be saved" {
   tab.click("Accept")
   expect tab.has_text(css("#notices"), "save")
 }
+
+test "she's told for as long as there's work that a reload would lose" {
+  tab = open_tab("/")
+  saved = tab.stored(:local, "book")
+  tab.set_storage_full(true)
+  for button in ["Accept", "Mark as sent", "Undo", "Redo", "Move to Samaúma"] {
+    tab.click(button)
+    expect tab.stored(:local, "book") == saved and tab.has_text(css("body"), "couldn't be saved")
+    if tab.is_visible("Dismiss") { tab.click("Dismiss") }
+    wait(1s)
+  }
+
+  tab.set_storage_full(false)
+  tab.click("Move to Tucano")
+  expect not tab.has_text(css("body"), "couldn't be saved")
+  tab.reload()
+  expect tab.is_visible("5–8 Mar in Tucano, for $660.") and tab.is_visible("Sent")
+}
