@@ -9,7 +9,7 @@ import ./desk
 import ./rules/book { Book }
 import ./rules/places { Id }
 import ./sample
-import ./screens/backup { SetAsideNotice, UnreadableNotice }
+import ./screens/backup { SetAsideNotice, UnreadableNotice, UnsavedNotice }
 import ./screens/boat_runs { BoatRuns }
 import ./screens/calendar { Calendar }
 import ./screens/lodge { Lodge }
@@ -97,6 +97,7 @@ view Frame(children: view()) {
     </header>
     <UnreadableNotice/>
     <SetAsideNotice/>
+    <UnsavedNotice/>
     children()
     <dialog.ConfirmDialog/>
     <toasts.ToastList/>

@@ -30,7 +30,7 @@ pub var today = read_the_date()
 var history = undo.History<Book>.new(max_steps: 50)
 
 // If the history outlasted another tab's change, Undo would erase that change.
-live saved = storage.slot(storage_key, sample.empty_lodge(), on.outside_change: @history.clear())
+live saved = storage.slot(storage_key, sample.empty_lodge(), shows_notice: false, on.outside_change: @history.clear())
 
 // What's saved may still have an offer that has expired since, or have no room for its guests.
 live opened = @saved.value.as_of(@today)
@@ -41,6 +41,7 @@ pub live book = @opened else sample.empty_lodge()
 pub live kept = @opened else @saved.value
 
 pub live is_unreadable = @saved.is_unreadable
+pub live has_failed_to_save = @saved.has_failed
 pub live is_set_aside = @opened is none
 pub live can_undo = @history.can_undo()
 pub live can_redo = @history.can_redo()

@@ -4,3 +4,6 @@
 .sample p { margin: 0 }
 .sample button { justify-self: start; background: var(--card) }
 .alert { margin: 1rem 1rem 0 }
+
+/* It has to be seen however far the page has scrolled, so it sticks below the bar. */
+.unsaved { position: sticky; top: 3.5rem; z-index: 4 }

@@ -68,6 +68,18 @@ pub view UnreadableNotice() {
   </p>
 }
 
+// This stays until a save works, since every change until then would be lost too.
+pub view UnsavedNotice() {
+  if not desk.has_failed_to_save { return }
+  <p class="alert danger unsaved" role="alert">
+    <span>
+      "Your changes couldn't be saved in this browser, so "
+      <button class="link" on.click={download()}>"download a copy"</button>
+      " before you close or reload this page."
+    </span>
+  </p>
+}
+
 fn download() {
   if desk.is_unreadable { return download_damaged() }
   Files.download(File([json.encode(desk.kept)], "lodge-book-{date_of(desk.today)}.json"))

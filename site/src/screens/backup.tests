@@ -218,7 +218,10 @@ test "she's told if a verdict couldn't be saved" {
   tab = open_tab("/")
   tab.set_storage_full(true)
   tab.click("Accept")
-  expect tab.has_text(css("#notices"), "save")
+  expect tab.has_text(css(".alert"), "couldn't be saved")
+  tab.click("download a copy")
+  expect tab.downloads()[0].text().contains(`"accepted":660`)
+  expect tab.downloads()[0].text() != tab.stored(:local, "book")
 }
 
 test "she's told for as long as there's work that a reload would lose" {
@@ -228,6 +231,8 @@ test "she's told for as long as there's work that a reload would lose" {
   for button in ["Accept", "Mark as sent", "Undo", "Redo", "Move to Samaúma"] {
     tab.click(button)
     expect tab.stored(:local, "book") == saved and tab.has_text(css("body"), "couldn't be saved")
+
+    // If the warning could be put away, it would have to come back.
     if tab.is_visible("Dismiss") { tab.click("Dismiss") }
     wait(1s)
   }
@@ -237,4 +242,14 @@ test "she's told for as long as there's work that a reload would lose" {
   expect not tab.has_text(css("body"), "couldn't be saved")
   tab.reload()
   expect tab.is_visible("5–8 Mar in Tucano, for $660.") and tab.is_visible("Sent")
+}
+
+test "that warning is in view on a phone, from the foot of a long form" {
+  tab = open_tab("/lodge")
+  tab.resize(390, 800)
+  tab.set_storage_full(true)
+  tab.type("Beds in cabin 5", "6")
+  tab.click("Save")
+  (warning, bar) = (tab.bounding_box(css(".unsaved")), tab.bounding_box(css(".shell > header")))
+  expect bar.y + bar.height <= warning.y < 100.0
 }

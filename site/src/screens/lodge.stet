@@ -51,7 +51,7 @@ view SettingsForm(saved: Settings) {
     }
 
     start_from(Settings.of(desk.book))
-    toasts.show("The settings are saved.", kind: :success)
+    if not desk.has_failed_to_save { toasts.show("The settings are saved.", kind: :success) }
   }
 
   <form on.submit={save()} on.input={@advice = none} novalidate>

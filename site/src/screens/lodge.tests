@@ -179,7 +179,6 @@ test "the settings are only said to be saved if they were" {
     tab.click("Save")
     expect tab.is_visible("The settings are saved.") == not is_full
     expect tab.has_text(css("body"), "couldn't be saved") == is_full
-    if tab.is_visible("Dismiss") { tab.click("Dismiss") }
     wait(10s)
   }
 }
