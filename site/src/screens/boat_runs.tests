@@ -76,3 +76,16 @@ test "seats that are only on offer are marked, in the hull and on the list" {
   expect tab.texts(css("dialog tbody tr"))[3..]
     == ["4 Ed Cole Tucano", "5 Luc Dubois (on offer) Arara", "6 Anne Dubois (on offer) Arara"]
 }
+
+test "a run in another year says so, in the timetable and on its passenger list" {
+  tab = open_tab("/")
+  tab.click("Edit")
+  tab.type("Arrive", "2028-03-22")
+  tab.type("Leave", "2028-03-25")
+  tab.click("Save")
+  tab.click("Accept")
+  tab.click("Boat")
+  expect tab.texts(css("tbody tr"))[9].starts_with("Wed 22 Mar 2028 Up to the lodge")
+  tab.click(css("tbody tr:last-child button"))
+  expect tab.texts(css("dialog h2")) == ["Sat 25 Mar 2028: Down to Tefé"]
+}
