@@ -37,13 +37,13 @@ pub fn obstacle(book: Book, found: Quote, reason: Obstacle) -> Text {
   }
 }
 
-pub fn displaced(book: Book, found: Displaced) -> Text {
+pub fn displaced(book: Book, found: Displaced, today: Int) -> Text {
   stay = book.places.stays[found.id]
   if found.shortage is :no_seats(run) {
-    "The boat {run.way.name} on {words.day_name(run.day)} already has {book.places.seats_taken(run)} seats taken."
+    "The boat {run.way.name} on {words.full_day_name(run.day, today)} already has {book.places.seats_taken(run)} seats taken."
   } else {
     cabin = book.places.cabin_name(stay.cabin)
-    "{book.name_of(found.id)} needs {stay.guests.with_noun("bed", "beds")} in {cabin} until {words.day_name(stay.dates.leave)}."
+    "{book.name_of(found.id)} needs {stay.guests.with_noun("bed", "beds")} in {cabin} until {words.full_day_name(stay.dates.leave, today)}."
   }
 }
 

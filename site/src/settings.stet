@@ -61,7 +61,7 @@ pub fn Settings.apply(self, began_as: Settings, edit book: Book, today: Day, now
   if Settings.of(book) != began_as { fail Overtaken {} }
   book.refit(boat, cabins, today, now) catch problem {
     mistake(match problem {
-      Displaced(found) => explain.displaced(book, found)
+      Displaced(found) => explain.displaced(book, found, today)
       TooLateToRetime(found) => explain.too_late_to_retime(book, found.run)
     })
   }

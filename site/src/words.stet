@@ -15,6 +15,9 @@ pub fn day_and_month(day: Int) -> Text { "{date_of(day).day} {month(day)}" }
 // This gives "Tue 2 Mar".
 pub fn day_name(day: Int) -> Text { "{weekday(day)} {day_and_month(day)}" }
 
+// The same, for a day that's shown with no other clue to its year.
+pub fn full_day_name(day: Int, today: Int) -> Text { day_name(day) }
+
 // This gives "2–6 Mar". The year is added if it isn't this one.
 pub fn span(dates: Dates, today: Int) -> Text {
   (first, last) = (date_of(dates.arrive), date_of(dates.leave))

@@ -9,3 +9,8 @@ expect clock(425) == "07:05"
 expect signed_money(-1250, :usd) == "−$1,250"
 expect signed_money(40, :brl) == "+R$40"
 expect listed(["Ana", "Bo", "Cy"]) == "Ana, Bo and Cy"
+
+test "no two days have the same full name" {
+  days = List.filled_by(30 * 365, later => march_1 - 365 + later)
+  expect Set.of(days.map(day => full_day_name(day, march_1))).size == days.size
+}

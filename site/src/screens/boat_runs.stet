@@ -31,7 +31,7 @@ fn row_for(sailing: Sailing) -> Row {
   (book, run) = (desk.book, sailing.run)
   Row {
     half_day: run.half_day(),
-    day: words.day_name(run.day),
+    day: words.full_day_name(run.day, desk.today),
     route: explain.route(book, run),
     hours: words.hours(book.places.boat.hours(run.way)),
     parties: words.listed(book.riders(run).map(id => book.name_of(id))),
