@@ -16,7 +16,7 @@ pub fn day_and_month(day: Int) -> Text { "{date_of(day).day} {month(day)}" }
 pub fn day_name(day: Int) -> Text { "{weekday(day)} {day_and_month(day)}" }
 
 // The same, for a day that's shown with no other clue to its year.
-pub fn full_day_name(day: Int, today: Int) -> Text { day_name(day) }
+pub fn full_day_name(day: Int, today: Int) -> Text { "{day_name(day)}{other_year(day, today)}" }
 
 // This gives "2–6 Mar". The year is added if it isn't this one.
 pub fn span(dates: Dates, today: Int) -> Text {
@@ -27,8 +27,12 @@ pub fn span(dates: Dates, today: Int) -> Text {
     "{day_and_month(dates.arrive)} – "
   }
 
-  year = if last.year == date_of(today).year { "" } else { " {last.year}" }
-  "{start}{day_and_month(dates.leave)}{year}"
+  "{start}{day_and_month(dates.leave)}{other_year(dates.leave, today)}"
+}
+
+fn other_year(day: Int, today: Int) -> Text {
+  year = date_of(day).year
+  if year == date_of(today).year { "" } else { " {year}" }
 }
 
 pub fn clock(minute: Minute) -> Text { "{(minute / 60).zero_pad(2)}:{(minute % 60).zero_pad(2)}" }

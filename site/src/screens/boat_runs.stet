@@ -13,7 +13,7 @@ Row is fields.Fields
 
 // A timetable only makes sense in order of time, so it can't be sorted.
 const columns = [
-  column("day", "Day", sortable: false, width: 130),
+  column("day", "Day", sortable: false, width: 150),
   column("route", "Run", sortable: false, width: 170, cell_class: "wrap"),
   column("hours", "Hours", sortable: false, width: 130),
   column("seats", "Seats", width: 180, has_data: false),

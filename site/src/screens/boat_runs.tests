@@ -86,6 +86,6 @@ test "a run in another year says so, in the timetable and on its passenger list"
   tab.click("Accept")
   tab.click("Boat")
   expect tab.texts(css("tbody tr"))[9].starts_with("Wed 22 Mar 2028 Up to the lodge")
-  tab.click(css("tbody tr:last-child button"))
+  tab.click("Passengers on Sat 25 Mar, down")
   expect tab.texts(css("dialog h2")) == ["Sat 25 Mar 2028: Down to Tefé"]
 }
