@@ -30,7 +30,12 @@ pub var today = read_the_date()
 var history = undo.History<Book>.new(max_steps: 50)
 
 // If the history outlasted another tab's change, Undo would erase that change.
-live saved = storage.slot(storage_key, sample.empty_lodge(), shows_notice: false, on.outside_change: @history.clear())
+live saved = storage.slot(
+  storage_key,
+  sample.empty_lodge(),
+  shows_notice: false,
+  on.outside_change: @history.clear(),
+)
 
 // What's saved may still have an offer that has expired since, or have no room for its guests.
 live opened = @saved.value.as_of(@today)

@@ -38,6 +38,10 @@ pub type Book {
       not @places.stays.has(id) or @currency_of(id) == old @currency_of(id)
     }
   }
+  // No request is forgotten, unless it's deleted.
+  claim every method except [remove] {
+    every id, _ in old @entries { @entries.has(id) }
+  }
   // The methods that may touch a stay each claim to leave the past alone.
   claim every method except [decide, move, expire_offers, open_on] {
     identical(@places.stays, (old @places).stays)
@@ -113,6 +117,11 @@ pub fn Book.correct(edit self, id: Id, began_as: Request, request: Request) {
 // Forgets a request, unless it holds places.
 pub fn Book.remove(edit self, id: Id) {
   claim identical(@places, old @places)
+  claim succeeds == not @places.stays.has(id)
+  claim if succeeds { not @entries.has(id) }
+  claim every other: Id {
+    other == id or @entries.get(other) == (old @entries).get(other)
+  }
 
   if @places.stays.has(id) { fail Refusal.out_of_date }
   _ = @entries.swap_remove(id)
@@ -120,6 +129,25 @@ pub fn Book.remove(edit self, id: Id) {
 
 pub fn Book.decide(edit self, id: Id, verdict: Verdict, today: Day) {
   claim if fails { identical(self, old self) }
+
+  // A verdict gives the standing that it names, leaves the request as it was, and isn't yet sent.
+  claim if succeeds {
+    @entries.get(id) is some(entry)
+      and entry.request == (old @entries).get(id)?.request
+      and not entry.is_reply_sent
+      and match verdict {
+        :accept(_) | :already_here(_, _) | :offer_taken => entry.status is :accepted(_)
+        :offer(_, _) => entry.status is :offered(_, _)
+        :decline => entry.status is :declined
+        :cancel => entry.status is :canceled(_)
+        :offer_refused | :reopen => entry.status is :waiting
+      }
+  }
+
+  // An accepted stay can be canceled until the day before it starts.
+  claim if verdict is :cancel and (old @entries).get(id)?.status is some(:accepted(_)) {
+    succeeds == ((old @places).stays.get(id) is some(stay) and today < stay.dates.arrive)
+  }
 
   // A verdict never touches another party's standing or places.
   claim every other: Id {
@@ -429,6 +457,10 @@ pub fn Book.queue(self) -> List<Id> {
 
 // The requests whose verdict hasn't been passed on yet.
 pub fn Book.unsent_replies(self) -> List<Id> {
+  claim every id, entry in @entries {
+    result.has(id) == (entry.status is not :waiting | :lapsed(_) and not entry.is_reply_sent)
+  }
+
   var due = List<Id>()
   for id, entry in @entries {
     if not entry.status.is_open() and not entry.is_reply_sent { due.push(id) }
@@ -441,6 +473,11 @@ pub fn Book.unsent_replies(self) -> List<Id> {
 // reply still has to go.
 pub fn Book.mark_reply_sent(edit self, id: Id, about: Status) {
   claim identical(@places, old @places)
+  claim succeeds == ((old @entries).get(id)?.status == about)
+  claim if succeeds { @entries.get(id)?.is_reply_sent == true }
+  claim every other: Id {
+    other == id or @entries.get(other) == (old @entries).get(other)
+  }
 
   edit entry = @entries.get(id) else fail Refusal.out_of_date
   if entry.status != about { fail Refusal.out_of_date }

@@ -34,7 +34,9 @@ pub view PassengerList(sailing: Sailing, on.close) {
 
   <dialog.Dialog class="passenger-list" aria-label="Passenger list" on.close={on.close()}>
     <hgroup>
-      <h2>"{words.full_day_name(sailing.run.day, desk.today)}: {explain.route(desk.book, sailing.run)}"</h2>
+      <h2>
+        "{words.full_day_name(sailing.run.day, desk.today)}: {explain.route(desk.book, sailing.run)}"
+      </h2>
       <p>"{desk.book.terms.lodge} · {words.hours(desk.book.places.boat.hours(sailing.run.way))}"</p>
     </hgroup>
     <data_table.Table table={@table} label="Passengers" cards={false}/>
