@@ -354,6 +354,7 @@ pub fn Book.open_on(edit self, today: Day) {
 pub fn Book.as_of(take self, today: Day) -> Book? {
   claim if result is some(book) { book.is_ready_for(today) }
   claim if (old @places).fitted_on <= today { result is not none }
+  claim if result is some(book) { every id, _ in old @entries { book.entries.has(id) } }
   claim if result is some(book) {
     every id, entry in old @entries {
       (entry.status is :offered(_, until) and until < today)
@@ -410,7 +411,7 @@ pub fn Book.refit(edit self, boat: Boat, cabins: Map<CabinId, Cabin>, today: Day
   if has_new_hours { @tell_riders_again(today) }
 }
 
-// They have to be told again if the boat leaves from another town, too.
+// Changes the names and prices. If the town changes, those who have yet to ride have to be told.
 pub fn Book.set_terms(edit self, terms: Terms, today: Day) {
   claim @terms == terms and identical(@places, old @places)
 
