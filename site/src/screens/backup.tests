@@ -253,3 +253,14 @@ test "that warning is in view on a phone, from the foot of a long form" {
   (warning, bar) = (tab.bounding_box(css(".unsaved")), tab.bounding_box(css(".shell > header")))
   expect bar.y + bar.height <= warning.y < 100.0
 }
+
+test "work that couldn't be saved over a damaged book is what that warning downloads" {
+  tab = open_blank_tab()
+  tab.store(:local, "book", "half a bo")
+  tab.visit("/lodge")
+  tab.set_storage_full(true)
+  tab.type("Town", "Manaus")
+  tab.click("Save")
+  tab.click("download a copy")
+  expect tab.downloads()[0].text().contains("Manaus")
+}
