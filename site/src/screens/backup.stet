@@ -81,7 +81,8 @@ pub view UnsavedNotice() {
 }
 
 fn download() {
-  if desk.is_unreadable { return download_damaged() }
+  // If a save has failed, her newest work is only in this page.
+  if desk.is_unreadable and not desk.has_failed_to_save { return download_damaged() }
   Files.download(File([json.encode(desk.kept)], "lodge-book-{date_of(desk.today)}.json"))
 }
 
