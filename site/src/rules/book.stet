@@ -354,7 +354,10 @@ pub fn Book.open_on(edit self, today: Day) {
 pub fn Book.as_of(take self, today: Day) -> Book? {
   claim if result is some(book) { book.is_ready_for(today) }
   claim if (old @places).fitted_on <= today { result is not none }
-  claim if result is some(book) { every id, _ in old @entries { book.entries.has(id) } }
+  claim if result is some(book) {
+    every id, _ in old @entries { book.entries.has(id) }
+  }
+
   claim if result is some(book) {
     every id, entry in old @entries {
       (entry.status is :offered(_, until) and until < today)
