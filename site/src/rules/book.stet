@@ -321,7 +321,16 @@ pub fn Book.expire_offers(edit self, today: Day) {
     if old @is_ready_for(day) { same_arrivals(old @places, @places, day) }
   }
 
-  for id, entry in copy @entries {
+  before = copy @entries
+  for id, entry in before {
+    invariant every other, was in old @entries {
+      if not _rest.has(other) and was.status is :offered(_, until) and until < today {
+        not @places.stays.has(other) and @entries.get(other)?.status == :lapsed(until)
+      } else {
+        @places.stays.get(other) == (old @places).stays.get(other) and @entries.get(other) == was
+      }
+    }
+
     if entry.status is :offered(_, until) and until < today {
       @places.release(id)
       @entries[id] = Entry { request: entry.request, status: :lapsed(until), quoted_in: none }
