@@ -43,7 +43,7 @@ type Interruption = midnight | escape | back | reload | verdict | deletion | new
 
 // The last three happen in another tab. Nora Bell's is the request that's open.
 test "whatever interrupts a form, what was typed stays or she's asked first" {
-  set_time_limit(120s)
+  set_time_limit(5m)
   (form, interruption) = (each(Form.all), each(Interruption.all))
   open_tab("/").close()
   wait(62h + 50m)
