@@ -56,12 +56,121 @@ test "today is the date where the owner is" {
   expect tab.texts(css(".days .today")) == ["Sun 28"]
 }
 
+// Opens the sample of 1 March on a later day of that month, this long after midnight.
+fn open_at(day_of_march: Int, time_of_day: Duration, address: Str) -> BrowserTab {
+  open_tab("/").close()
+  wait((day_of_march - 1) * 24h - 9h + time_of_day)
+  open_tab(address)
+}
+
+// On Wednesday 3 March the boat was to go down from 07:00 to 11:00, and up from 12:00 to 17:00.
+fn put_off_wednesdays_runs_at_6_30() -> BrowserTab {
+  tab = open_at(3, 6h + 30m, "/lodge")
+  tab.type("Leaves the lodge", "08:00")
+  tab.type("Reaches town", "12:30")
+  tab.type("Leaves town", "13:00")
+  tab.type("Reaches the lodge", "18:00")
+  tab.click("Save")
+  tab.click("Boat")
+  tab
+}
+
+fn has_hours(tab: BrowserTab, down: Str, up: Str) -> Bool {
+  rows = tab.texts(css("tbody tr"))
+  rows[0].starts_with("Wed 3 Mar Down to Tefé {down} ")
+    and rows[1].starts_with("Wed 3 Mar Up to the lodge {up} ")
+}
+
+test "Undo doesn't retime a run until the old hours and the new are both over" {
+  tab = put_off_wednesdays_runs_at_6_30()
+  before = tab.stored(:local, "book")
+  wait(2h + 30m)
+  if each(true, false) { tab.click("Undo") } else { tab.press("ctrl+z") }
+  expect has_hours(tab, "08:00–12:30", "13:00–18:00")
+  expect tab.has_text(
+    css(".toast"),
+    "That can't be undone now. Today's run down is at 08:00–12:30, and it's too late to move it to 07:00–11:00. Try again once the old hours and the new are both over.",
+  )
+  expect tab.stored(:local, "book") == before and tab.is_visible("Replies 9")
+  expect tab.is_disabled("Redo")
+
+  wait(8h + 59m)
+  tab.click("Undo")
+  expect tab.has_text(css(".toast"), "Today's run up is at 13:00–18:00, and it's too late")
+  expect tab.stored(:local, "book") == before
+
+  wait(1m)
+  tab.click("Undo")
+  expect has_hours(tab, "07:00–11:00", "12:00–17:00") and tab.is_visible("Replies 1")
+}
+
+test "Redo doesn't retime a run that has left, but can once the day's runs are over" {
+  tab = put_off_wednesdays_runs_at_6_30()
+  wait(15m)
+  tab.click("Undo")
+  expect has_hours(tab, "07:00–11:00", "12:00–17:00")
+
+  wait(45m)
+  tab.click("Redo")
+  expect has_hours(tab, "07:00–11:00", "12:00–17:00") and tab.is_disabled("Undo")
+  expect tab.has_text(
+    css(".toast"),
+    "That can't be redone now. Today's run down is at 07:00–11:00, and it's too late to move it to 08:00–12:30.",
+  )
+
+  wait(10h + 30m)
+  tab.click("Redo")
+  expect has_hours(tab, "08:00–12:30", "13:00–18:00")
+}
+
+// The boat takes the last party down on the morning of 19 March, and could come back up at noon.
+fn record_nora_as_here_at_11_30() -> BrowserTab {
+  tab = open_at(19, 11h + 30m, "/requests/10")
+  tab.click("Edit")
+  tab.type("Arrive", "2027-03-17")
+  tab.type("Leave", "2027-03-20")
+  tab.click("Save")
+  tab.click("They're already here")
+  tab
+}
+
+test "Redo doesn't record a party as here once it's too late to fetch the boat" {
+  tab = record_nora_as_here_at_11_30()
+  tab.click("Undo")
+  wait(1h)
+  tab.click("Redo")
+  expect tab.texts(css(".queue strong")).has("Nora Bell") and tab.is_enabled("Redo")
+  expect tab.has_text(css(".toast"), "That can't be redone now. The boat is in town,")
+  tab.click("Boat")
+  expect tab.texts(css("tbody tr"))
+    == ["Fri 19 Mar Down to Tefé 07:00–11:00 4 of 8 Grace Whitfield List"]
+}
+
+test "Redo records that party until the boat would have to leave, and Undo works even after" {
+  tab = record_nora_as_here_at_11_30()
+  tab.click("Undo")
+  wait(29m)
+  tab.click("Redo")
+  expect tab.is_visible("Accepted") and tab.is_visible("17–20 Mar in Arara, for $660.")
+  wait(31m)
+  tab.click("Undo")
+  expect tab.texts(css(".queue strong")).has("Nora Bell")
+}
+
+test "a verdict can be undone and redone while the boat is on the river" {
+  tab = open_at(3, 6h + 30m, "/requests/13")
+  tab.click("Accept")
+  wait(2h + 30m)
+  tab.click("Undo")
+  expect tab.texts(css(".queue strong")).has("Ingrid Haugen")
+  tab.click("Redo")
+  expect tab.is_visible("Accepted") and tab.count(css(".toast")) == 0
+}
+
 // Opens the sample of 1 March half a minute before a later day of that month begins. The page next
 // looks at the clock a minute later, so until then its screen is yesterday's.
 fn open_on_the_eve(day_of_march: Int, address: Str) -> BrowserTab {
-  open_tab("/").close()
-  wait((day_of_march - 1) * 24h - 9h - 30s)
-  open_tab(address)
+  open_at(day_of_march, -30s, address)
 }
 
 fn is_refused_after_midnight(tab: BrowserTab, button: Str) -> Bool {
