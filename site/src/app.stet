@@ -7,6 +7,7 @@ import widgets/toasts
 import widgets/tooltips
 import ./desk
 import ./rules/book { Book }
+import ./rules/history { Direction, History }
 import ./rules/places { Id }
 import ./sample
 import ./screens/backup { SetAsideNotice, UnreadableNotice, UnsavedNotice }
@@ -31,28 +32,30 @@ claim before Book.refit(book, _, _, day, now) {
 claim before Book.set_terms(book, _, day) { is_up_to_date(book, day) }
 claim before Book.decide(book, _, _, day) { sample.begin called or is_up_to_date(book, day) }
 
+// Undo and Redo go by the clock too, and only a step that replaces the whole book is let off.
+claim before History.step(_, _, _, day, now) {
+  (any desk.read_the_date returned told { told == day })
+    and (any desk.read_the_time returned told { told == now })
+}
+
+claim never uses History.record_replacement except [desk.replace_book]
+
 // No screen's change can make an offer expire early.
 claim never uses Book.expire_offers except [desk.change, Book.as_of]
 
 // The book is only replaced after the owner has said yes.
 claim before desk.replace_book(_) { dialog.confirm returned true }
 
-type Step = undo | redo
-
 const commands = [
-  Command { id: Step.undo, label: "Undo", keys: "mod+z" },
-  Command { id: Step.redo, label: "Redo", keys: "mod+shift+z" },
+  Command { id: Direction.undo, label: "Undo", keys: "mod+z" },
+  Command { id: Direction.redo, label: "Redo", keys: "mod+shift+z" },
 ]
-
-fn Step.run(self) {
-  if self == :undo { desk.undo_last() } else { desk.redo_last() }
-}
 
 view Frame(children: view()) {
   var keys = shortcuts.Listener()
   live section = router.segments().first() else ""
 
-  <div class="shell" on.keydown={if @keys.press(event, commands) is some(step) { step.run() }}>
+  <div class="shell" on.keydown={if @keys.press(event, commands) is some(step) { desk.step(step) }}>
     <header class="dark">
       <a class="brand" href="/">
         <Icon name={icons.tree_palm}/><span>{desk.book.terms.lodge}</span>
@@ -81,7 +84,7 @@ view Frame(children: view()) {
         <Link to="/lodge" icon={icons.settings_2} is_current={@section == "lodge"}>"Lodge"</Link>
       </nav>
       <div class="row">
-        <button class="ghost" disabled={not desk.can_undo} on.click={desk.undo_last()}>
+        <button class="ghost" disabled={not desk.can_undo} on.click={desk.step(:undo)}>
           <Icon name={icons.undo_2}/>"Undo"
         </button>
         <button
@@ -89,7 +92,7 @@ view Frame(children: view()) {
           aria-label="Redo"
           data-tip="Redo"
           disabled={not desk.can_redo}
-          on.click={desk.redo_last()}
+          on.click={desk.step(:redo)}
         >
           <Icon name={icons.redo_2}/>
         </button>

@@ -1,12 +1,12 @@
 // The page's state: today's date, and the book as this browser has saved it.
 import locale
 import storage
-import extra/undo
 import widgets/toasts
 import ./explain
 import ./rules/boat { Minute, minutes_a_day }
 import ./rules/book { BoatElsewhere, Book, Verdict }
 import ./rules/days { Day, day_of }
+import ./rules/history { Direction, History }
 import ./rules/places { CabinId, Id }
 import ./rules/request { Request, Status }
 import ./sample
@@ -27,14 +27,14 @@ pub const overtaken_advice = "This has changed since you began, perhaps in anoth
 
 pub var today = read_the_date()
 
-var history = undo.History<Book>.new(max_steps: 50)
+var history = History()
 
 // If the history outlasted another tab's change, Undo would erase that change.
 live saved = storage.slot(
   storage_key,
   sample.empty_lodge(),
   shows_notice: false,
-  on.outside_change: @history.clear(),
+  on.outside_change: @history = History(),
 )
 
 // What's saved may still have an offer that has expired since, or have no room for its guests.
@@ -71,7 +71,7 @@ fn catch_up() -> ignorable Day {
   day = read_the_date()
   if day != @today {
     @today = day
-    @history.clear()
+    @history = History()
   }
 
   day
@@ -98,7 +98,7 @@ fn change<R: Owned, E>(make_change: pure fn(edit Book, Day) -> R fails E) -> R f
     make_change(edit latest, day)
   })
 
-  if @book != before { @history.record(before) }
+  if @book != before { @history.record_change(before) }
   outcome
 }
 
@@ -106,21 +106,16 @@ fn change<R: Owned, E>(make_change: pure fn(edit Book, Day) -> R fails E) -> R f
 pub fn replace_book(make_book: fn(Book, Day) -> Book) -> ignorable Bool {
   day = catch_up()
   replacement = make_book(@kept, day).as_of(day) else return false
-  if replacement != @kept { @history.record(copy @kept) }
+  if replacement != @kept { @history.record_replacement(copy @kept) }
   @saved.set(replacement)
   true
 }
 
-pub fn undo_last() {
-  catch_up()
-  var restored = copy @kept
-  if @history.undo(edit restored) { @saved.set(restored) }
-}
-
-pub fn redo_last() {
-  catch_up()
-  var restored = copy @kept
-  if @history.redo(edit restored) { @saved.set(restored) }
+pub fn step(direction: Direction) {
+  now = read_the_time()
+  day = catch_up()
+  next = @history.step(direction, @kept, day, now) catch _ { return }
+  if next is some(restored) { @saved.set(restored) }
 }
 
 // The page only offers what the rules allow, so a refusal means that it was out of date.

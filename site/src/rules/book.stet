@@ -275,7 +275,7 @@ fn reserve(edit places: Places, id: Id, stay: Stay, today: Day) {
 
 // A party that's here must have brought the boat to the lodge. Apart from that, recording it can't
 // alter where the runs that have left by now put the boat, since nobody made the new ones.
-fn check_where_the_boat_is(places: Places, dates: Dates, today: Day, now: Minute) {
+pub fn check_where_the_boat_is(places: Places, dates: Dates, today: Day, now: Minute) {
   landing =
     places.timetable().last_where(run => places.boat.has_left(run, today, now))?.way.to else :town
   planned = timetable.serving(places.booked_dates() + [dates])
