@@ -4,7 +4,7 @@ import storage
 import widgets/toasts
 import ./explain
 import ./rules/boat { Minute, minutes_a_day }
-import ./rules/book { BoatElsewhere, Book, Verdict }
+import ./rules/book { BoatElsewhere, Book, TooLateToRetime, Verdict }
 import ./rules/days { Day, day_of }
 import ./rules/history { Direction, History }
 import ./rules/places { CabinId, Id }
@@ -114,7 +114,17 @@ pub fn replace_book(make_book: fn(Book, Day) -> Book) -> ignorable Bool {
 pub fn step(direction: Direction) {
   now = read_the_time()
   day = catch_up()
-  next = @history.step(direction, @kept, day, now) catch _ { return }
+  next = @history.step(direction, @kept, day, now) catch refusal {
+    reason = match refusal {
+      TooLateToRetime(late) => explain.too_late_to_step(@book, late)
+      BoatElsewhere(boat) => explain.boat_elsewhere(boat.landing)
+    }
+
+    done = if direction == :undo { "undone" } else { "redone" }
+    toasts.show("That can't be {done} now. {reason}", kind: :error, duration: 15s)
+    return
+  }
+
   if next is some(restored) { @saved.set(restored) }
 }
 

@@ -167,6 +167,31 @@ test "a verdict can be undone and redone while the boat is on the river" {
   expect tab.is_visible("Accepted") and tab.count(css(".toast")) == 0
 }
 
+test "a whole book comes and goes at any hour, but the step before it still has to wait" {
+  tab = put_off_wednesdays_runs_at_6_30()
+  hers = tab.stored(:local, "book")
+  tab.click("Lodge")
+  match each("Clear all guests", "Load the sample", "Restore a copy") {
+    "Restore a copy" => {
+      tab.add_file("copy.json", "application/json", json.encode(sample.busy_lodge(20_878)).bytes)
+      tab.click("Restore a copy")
+      tab.type("Restore a copy", "copy.json")
+    }
+    button => tab.click(button)
+  }
+
+  tab.click("Yes, replace it")
+  replacement = tab.stored(:local, "book")
+  wait(2h + 30m)
+  tab.click("Undo")
+  expect replacement != hers and tab.stored(:local, "book") == hers
+  tab.click("Undo")
+  expect tab.stored(:local, "book") == hers
+  expect tab.has_text(css(".toast"), "That can't be undone now.")
+  tab.click("Redo")
+  expect tab.stored(:local, "book") == replacement
+}
+
 // Opens the sample of 1 March half a minute before a later day of that month begins. The page next
 // looks at the clock a minute later, so until then its screen is yesterday's.
 fn open_on_the_eve(day_of_march: Int, address: Str) -> BrowserTab {

@@ -1,6 +1,6 @@
 // Puts the rules' findings into sentences for the owner.
 import ./rules/boat { Landing, Run }
-import ./rules/book { Book }
+import ./rules/book { Book, TooLateToRetime }
 import ./rules/days { Dates }
 import ./rules/places { Displaced }
 import ./rules/quote { Obstacle, Quote, RunChange }
@@ -48,9 +48,18 @@ pub fn displaced(book: Book, found: Displaced, today: Int) -> Text {
 }
 
 pub fn too_late_to_retime(book: Book, run: Run) -> Text {
+  too_late_to_move(book, run, "those hours", "Save them")
+}
+
+// Undo and Redo name the hours, since they aren't on the screen.
+pub fn too_late_to_step(book: Book, late: TooLateToRetime) -> Text {
+  too_late_to_move(book, late.run, words.hours(late.hours), "Try again")
+}
+
+fn too_late_to_move(book: Book, run: Run, new_hours: Str, advice: Str) -> Text {
   hours = words.hours(book.places.boat.hours(run.way))
-  "Today's run {run.way.name} is at {hours}, and it's too late to move it to those hours."
-    + " Save them once the old hours and the new are both over."
+  "Today's run {run.way.name} is at {hours}, and it's too late to move it to {new_hours}."
+    + " {advice} once the old hours and the new are both over."
 }
 
 pub table boat_elsewhere(landing: Landing) -> Str {

@@ -1,6 +1,6 @@
 // The owner's book: every request, her verdict on it, and the places that it holds.
 import json { Json }
-import ./boat { Boat, Landing, Minute, Run }
+import ./boat { Boat, Hours, Landing, Minute, Run }
 import ./days { Dates, Day }
 import ./past { same_arrivals }
 import ./places { Cabin, CabinId, Id, Places, Stay }
@@ -73,8 +73,8 @@ pub data Overtaken {}
 // already.
 pub data BoatElsewhere { landing: Landing }
 
-// Today's run that it's too late to give the new hours.
-pub data TooLateToRetime { run: Run }
+// Today's run that it's too late to give these hours.
+pub data TooLateToRetime { run: Run, hours: Hours }
 
 pub fn Book.new(take terms: Terms, boat: Boat, take cabins: Map<CabinId, Cabin>) -> Book {
   Book { terms, places: Places(boat, cabins), entries: Map(), next_id: 1 }
@@ -413,14 +413,17 @@ pub fn Book.refit(edit self, boat: Boat, cabins: Map<CabinId, Cabin>, today: Day
     }
   }
 
-  for run in @places.timetable() {
-    (was, hours) = (@places.boat.hours(run.way), boat.hours(run.way))
-    if run.day == today and not was.can_change_to(hours, now) { fail TooLateToRetime { run } }
-  }
-
+  check_new_hours(@places, boat, today, now)
   has_new_hours = boat.up != @places.boat.up or boat.down != @places.boat.down
   @places.refit(boat, cabins, today)
   if has_new_hours { @tell_riders_again(today) }
+}
+
+pub fn check_new_hours(places: Places, boat: Boat, today: Day, now: Minute) {
+  for run in places.timetable() {
+    (was, hours) = (places.boat.hours(run.way), boat.hours(run.way))
+    if run.day == today and not was.can_change_to(hours, now) { fail TooLateToRetime { run, hours } }
+  }
 }
 
 // Changes the names and prices. If the town changes, those who have yet to ride have to be told.

@@ -91,7 +91,8 @@ test "a step is refused just when it would be by hand, and is then still there" 
 
         made.truncate(done)
         made.push(Made { change, before: book, after })
-        (book, done) = (after, done + 1)
+        if made.size > 50 { made.remove(0) }  // Only that many steps are kept.
+        (book, done) = (after, made.size)
       }
       :step(direction) => {
         (at, then_done) = if direction == :undo { (done - 1, done - 1) } else { (done, done + 1) }
