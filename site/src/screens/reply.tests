@@ -1,4 +1,4 @@
-import test_tabs { css, open_tab }
+import test_tabs { BrowserTab, css, open_tab }
 
 with test_tabs
 
@@ -26,4 +26,101 @@ test "a later verdict calls for another reply" {
   expect tab.is_visible("Sent") and tab.is_visible("Replies")
   tab.click("They said yes")
   expect tab.has_text(css(".letter"), "We're delighted to confirm") and tab.is_visible("Replies 1")
+}
+
+fn cancel_stay(address: Str) -> BrowserTab {
+  tab = open_tab(address)
+  tab.click("Cancel stay")
+  tab.click("Yes, cancel it")
+  tab
+}
+
+fn replies() -> List<Text> {
+  tab = open_tab("/replies")
+  names = tab.texts(css(".reply h2 a"))
+  tab.close()
+  names
+}
+
+fn question(tab: BrowserTab) -> Text { tab.texts(css("dialog:not(:has(input))")).join("") }
+
+fn is_in_the_queue(tab: BrowserTab, name: Str) -> Bool { tab.texts(css(".queue strong")).has(name) }
+
+test "a request only goes back to the queue with its cancellation unsent if she says yes" {
+  tab = cancel_stay("/requests/6")
+  before = tab.stored(:local, "book")
+  tab.click("Back to the queue")
+  expect question(tab)
+    == "Put Jonas Weber back in the queue? Jonas Weber hasn't been told that their stay is canceled. The letter will be dropped. Keep the letter Yes, drop the letter"
+  tab.click("Keep the letter")
+  expect tab.is_visible("Canceled") and tab.stored(:local, "book") == before
+  expect replies() == ["Jonas Weber", "Luc Dubois"]
+
+  tab.click("Back to the queue")
+  tab.click("Yes, drop the letter")
+  expect is_in_the_queue(tab, "Jonas Weber") and replies() == ["Luc Dubois"]
+}
+
+test "once a cancellation has been sent, its request goes back with no question" {
+  tab = cancel_stay("/requests/6")
+  tab.click("Mark as sent")
+  tab.click("Back to the queue")
+  expect question(tab) == "" and is_in_the_queue(tab, "Jonas Weber")
+}
+
+test "Delete's question warns of a cancellation until it has been sent" {
+  tab = cancel_stay("/requests/7")
+  tab.click("Edit")
+  tab.click("Delete")
+  expect question(tab)
+    == "Delete Giulia Rossi's request? Giulia Rossi hasn't been told that their stay is canceled. The letter will be dropped. Keep it Yes, delete it"
+  tab.click("Keep it")
+  expect replies() == ["Giulia Rossi", "Luc Dubois"]
+
+  tab.click("Cancel")
+  for button in ["Mark as sent", "Edit", "Delete"] { tab.click(button) }
+  expect question(tab) == "Delete Giulia Rossi's request? Keep it Yes, delete it"
+}
+
+test "one yes deletes a request whose cancellation is unsent" {
+  tab = cancel_stay("/requests/7")
+  for button in ["Edit", "Delete", "Yes, delete it"] { tab.click(button) }
+  expect tab.count(css("dialog")) == 0 and replies() == ["Luc Dubois"]
+  tab.visit("/requests/7")
+  expect tab.is_visible("That request isn't in the book")
+}
+
+test "a declined request gets no warning, though its reply is unsent" {
+  tab = open_tab("/")
+  for button in ["Decline", "Edit", "Delete"] { tab.click(button) }
+  expect question(tab) == "Delete Nora Bell's request? Keep it Yes, delete it"
+  for button in ["Keep it", "Cancel", "Back to the queue"] { tab.click(button) }
+  expect question(tab) == "" and is_in_the_queue(tab, "Nora Bell")
+}
+
+// Returns the tab, with the cancellation sent, and the book as it was before that.
+fn cancel_and_tell_jonas() -> (BrowserTab, Text) {
+  tab = cancel_stay("/requests/6")
+  untold = tab.stored(:local, "book") else panic("the verdict is saved")
+  tab.click("Mark as sent")
+  (tab, untold)
+}
+
+test "she's warned even if the screen or the form has yet to hear that the letter is unsent" {
+  (tab, untold) = cancel_and_tell_jonas()
+  button = each("Back to the queue", "Delete")
+  if button == "Delete" { tab.click("Edit") }
+  tab.store(:local, "book", untold, is_heard: each(true, false))
+  tab.click(button)
+  expect question(tab).contains("Jonas Weber hasn't been told")
+}
+
+test "a yes to a question that had no warning doesn't drop a cancellation" {
+  (tab, untold) = cancel_and_tell_jonas()
+  tab.click("Edit")
+  tab.click("Delete")
+  tab.store(:local, "book", untold, is_heard: each(true, false))
+  tab.click("Yes, delete it")
+  expect tab.stored(:local, "book") == untold
+  expect tab.has_text(css(".toast"), "That can't be done any more.")
 }
