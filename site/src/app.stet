@@ -46,6 +46,13 @@ claim never uses Book.expire_offers except [desk.change, Book.as_of]
 // The book is only replaced after the owner has said yes.
 claim before desk.replace_book(_) { dialog.confirm returned true }
 
+// The rules are only told that she has agreed to drop a cancellation if she has said yes.
+claim before Book.remove(_, _, is_warned) { not is_warned or dialog.confirm returned true }
+
+claim before Book.decide(_, _, verdict, _) {
+  verdict != :reopen(true) or dialog.confirm returned true
+}
+
 const commands = [
   Command { id: Direction.undo, label: "Undo", keys: "mod+z" },
   Command { id: Direction.redo, label: "Redo", keys: "mod+shift+z" },

@@ -162,7 +162,9 @@ pub fn correct(id: Id, began_as: Request, request: Request) {
   change((edit latest, _) => latest.correct(id, began_as, request))
 }
 
-pub fn remove(id: Id) -> Bool { attempt((edit latest, _) => latest.remove(id)) }
+pub fn remove(id: Id, is_warned: Bool) -> Bool {
+  attempt((edit latest, _) => latest.remove(id, is_warned))
+}
 
 pub fn save_settings(began_as: Settings, typed: Settings) {
   now = read_the_time()

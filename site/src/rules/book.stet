@@ -42,12 +42,23 @@ pub type Book {
   claim every method except [remove] {
     every id, _ in old @entries { @entries.has(id) }
   }
+  // A cancellation waits to be sent. The other methods each claim when it can go.
+  claim every method except [decide, remove, mark_reply_sent] {
+    every id, entry in old @entries {
+      if is_untold(entry) { is_untold(@entries.get(id)) }
+    }
+  }
   // The methods that may touch a stay each claim to leave the past alone.
   claim every method except [decide, move, expire_offers, open_on] {
     identical(@places.stays, (old @places).stays)
   }
 
 pub Book is Json
+
+// The guest may still be counting on a stay that has been canceled.
+spec fn is_untold(entry: Entry?) -> Bool {
+  entry is some(it) and it.status is :canceled(_) and not it.is_reply_sent
+}
 
 pub type Verdict =
   | accept(CabinId)
@@ -58,7 +69,8 @@ pub type Verdict =
   | offer_taken
   | offer_refused
   | cancel
-  | reopen
+  // This says whether the owner has agreed to drop a cancellation that hasn't been sent.
+  | reopen(is_warned: Bool)
 
 pub type Refusal =
   // The request has been decided or removed since, perhaps in another tab.
@@ -114,11 +126,13 @@ pub fn Book.correct(edit self, id: Id, began_as: Request, request: Request) {
   @entries[id] = Entry { ..entry, request }
 }
 
-// Forgets a request, unless it holds places.
-pub fn Book.remove(edit self, id: Id) {
+// Forgets a request, unless it holds places, or has an unsent cancellation that the owner hasn't
+// agreed to drop.
+pub fn Book.remove(edit self, id: Id, is_warned: Bool) {
   claim identical(@places, old @places)
-  claim succeeds == not @places.stays.has(id)
-  claim if succeeds { not @entries.has(id) }
+  claim succeeds
+    == (not @places.stays.has(id) and (is_warned or not is_untold((old @entries).get(id))))
+  claim if fails { identical(self, old self) } else { not @entries.has(id) }
   claim every other: Id {
     other == id or @entries.get(other) == (old @entries).get(other)
   }
@@ -140,13 +154,20 @@ pub fn Book.decide(edit self, id: Id, verdict: Verdict, today: Day) {
         :offer(_, _) => entry.status is :offered(_, _)
         :decline => entry.status is :declined
         :cancel => entry.status is :canceled(_)
-        :offer_refused | :reopen => entry.status is :waiting
+        :offer_refused | :reopen(_) => entry.status is :waiting
       }
   }
 
   // An accepted stay can be canceled until the day before it starts.
   claim if verdict is :cancel and (old @entries).get(id)?.status is some(:accepted(_)) {
     succeeds == ((old @places).stays.get(id) is some(stay) and today < stay.dates.arrive)
+  }
+
+  // Only the owner's yes drops an unsent cancellation. No other return to the queue needs one.
+  claim if succeeds and is_untold((old @entries).get(id)) { verdict == :reopen(true) }
+  claim if verdict is :reopen(is_warned)
+      and (old @entries).get(id)?.status is some(:declined | :canceled(_)) {
+    succeeds == (is_warned or not is_untold((old @entries).get(id)))
   }
 
   // A verdict never touches another party's standing or places.
@@ -260,7 +281,7 @@ pub fn Book.decide(edit self, id: Id, verdict: Verdict, today: Day) {
       @places.release(id)
       :canceled(dates)
     }
-    (:reopen, :declined | :canceled(_)) => :waiting
+    (:reopen(_), :declined | :canceled(_)) => :waiting
     else => fail Refusal.out_of_date
   }
 
@@ -422,7 +443,9 @@ pub fn Book.refit(edit self, boat: Boat, cabins: Map<CabinId, Cabin>, today: Day
 pub fn check_new_hours(places: Places, boat: Boat, today: Day, now: Minute) {
   for run in places.timetable() {
     (was, hours) = (places.boat.hours(run.way), boat.hours(run.way))
-    if run.day == today and not was.can_change_to(hours, now) { fail TooLateToRetime { run, hours } }
+    if run.day == today and not was.can_change_to(hours, now) {
+      fail TooLateToRetime { run, hours }
+    }
   }
 }
 

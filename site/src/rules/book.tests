@@ -72,7 +72,7 @@ test "a party with places can be renamed, but not enlarged or removed" {
   var book = book_with([stay(1, 1, 5, 8)])
   expect book.correct(1, asking(1, 5, 8), asking(2, 5, 8)) fails Refusal.out_of_date
   expect book.correct(1, asking(1, 5, 8), asking(1, 5, 9)) fails Refusal.out_of_date
-  expect book.remove(1) fails Refusal.out_of_date
+  expect book.remove(1, true) fails Refusal.out_of_date
   book.correct(1, asking(1, 5, 8), asking(1, 5, 8, name: "Bo"))
   expect book.name_of(1) == "Bo" and book.entries[1].status == :accepted(300)
 }
@@ -181,7 +181,7 @@ fn take_step(edit book: Book, step: Step, day: Int) {
     :take_offer(id) => (id, Verdict.offer_taken)
     :refuse_offer(id) => (id, Verdict.offer_refused)
     :cancel(id) => (id, Verdict.cancel)
-    :reopen(id) => (id, Verdict.reopen)
+    :reopen(id) => (id, Verdict.reopen(true))
     :move(id, cabin) => {
       book.move(latest(book, id), cabin + 1, today + day) catch _ {}
       return
@@ -280,7 +280,7 @@ test "a price keeps its currency through later changes, until the party is quote
   }
 
   expect json.try_decode<Book>(json.encode(book))?.currency_of(1) == :usd
-  for verdict in [Verdict.cancel, Verdict.reopen, Verdict.accept(1)] {
+  for verdict in [Verdict.cancel, Verdict.reopen(true), Verdict.accept(1)] {
     book.decide(1, verdict, today)
   }
 

@@ -1,6 +1,5 @@
 import ./boat { Boat, Hours }
 import ./fixtures { asking, boat_of, book_with, stay, today }
-import ./places { CabinId, Id }
 
 type Small = Int where 0 <= it <= 2
 type HalfHour = Int where 11 <= it <= 37

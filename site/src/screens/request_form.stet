@@ -98,7 +98,7 @@ pub view RequestForm(editing: (Id, Entry)?, on.close) {
   action ask_to_delete(id: Id, name: Text) {
     skip if running
 
-    if await is_sure_to_delete(name) and desk.remove(id) {
+    if await is_sure_to_delete(name) and desk.remove(id, false) {
       await on.close()
       router.replace("/")
     }

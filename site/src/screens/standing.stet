@@ -70,7 +70,7 @@ view Actions(id: Id, entry: Entry, stay: Stay?) {
     :accepted(_) => if stay is some(booked) and desk.today < booked.dates.arrive {
       <button on.click={ask_to_cancel(id, entry.request.party.name)}>"Cancel stay"</button>
     }
-    else => <button on.click={desk.decide(id, :reopen)}>"Back to the queue"</button>
+    else => <button on.click={desk.decide(id, :reopen(false))}>"Back to the queue"</button>
   }
 }
 
