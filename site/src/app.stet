@@ -14,7 +14,7 @@ import ./screens/backup { SetAsideNotice, UnreadableNotice, UnsavedNotice }
 import ./screens/boat_runs { BoatRuns }
 import ./screens/calendar { Calendar }
 import ./screens/lodge { Lodge }
-import ./screens/reply { Replies }
+import ./screens/reply { Replies, is_sure_to_drop_letter }
 import ./screens/requests { Requests }
 
 // The day was read from the clock, and not from the screen, and the book has been brought to it.
@@ -46,11 +46,14 @@ claim never uses Book.expire_offers except [desk.change, Book.as_of]
 // The book is only replaced after the owner has said yes.
 claim before desk.replace_book(_) { dialog.confirm returned true }
 
-// The rules are only told that she has agreed to drop a cancellation if she has said yes.
-claim before Book.remove(_, _, is_warned) { not is_warned or dialog.confirm returned true }
+// The rules are only told that she has agreed to drop a cancellation if she has said yes to the
+// warning about that same request.
+claim before Book.remove(_, id, is_warned) {
+  not is_warned or is_sure_to_drop_letter(id) returned true
+}
 
-claim before Book.decide(_, _, verdict, _) {
-  verdict != :reopen(true) or dialog.confirm returned true
+claim before Book.decide(_, id, verdict, _) {
+  verdict != :reopen(is_warned: true) or is_sure_to_drop_letter(id) returned true
 }
 
 const commands = [

@@ -156,6 +156,12 @@ pub fn mark_reply_sent(id: Id, about: Status) {
   attempt((edit latest, _) => latest.mark_reply_sent(id, about))
 }
 
+// This goes by the newest saved book, since a screen or a form may be out of date.
+pub fn has_unsent_cancellation(id: Id) -> Bool {
+  catch_up()
+  @book.has_unsent_cancellation(id)
+}
+
 pub fn add(request: Request) -> Id { change((edit latest, _) => latest.add(request)) }
 
 pub fn correct(id: Id, began_as: Request, request: Request) {

@@ -138,6 +138,7 @@ pub fn Book.remove(edit self, id: Id, is_warned: Bool) {
   }
 
   if @places.stays.has(id) { fail Refusal.out_of_date }
+  if @has_unsent_cancellation(id) and not is_warned { fail Refusal.out_of_date }
   _ = @entries.swap_remove(id)
 }
 
@@ -281,7 +282,8 @@ pub fn Book.decide(edit self, id: Id, verdict: Verdict, today: Day) {
       @places.release(id)
       :canceled(dates)
     }
-    (:reopen(_), :declined | :canceled(_)) => :waiting
+    (:reopen(is_warned), :declined | :canceled(_))
+      if is_warned or not @has_unsent_cancellation(id) => :waiting
     else => fail Refusal.out_of_date
   }
 
@@ -506,6 +508,13 @@ pub fn Book.unsent_replies(self) -> List<Id> {
   }
 
   due.sorted()
+}
+
+pub fn Book.has_unsent_cancellation(self, id: Id) -> Bool {
+  claim result == is_untold(@entries.get(id))
+
+  entry = @entries.get(id) else return false
+  entry.status is :canceled(_) and not entry.is_reply_sent
 }
 
 // `about` is the status that the reply told of. If there's been another verdict since, that one's

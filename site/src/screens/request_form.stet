@@ -10,6 +10,7 @@ import ../rules/book { Overtaken, Refusal }
 import ../rules/days { Dates, date_of, max_nights }
 import ../rules/places { Id, Name }
 import ../rules/request { Entry, Language, Party, Request }
+import ./reply { is_sure_to_drop_letter }
 
 // What has been typed so far.
 data Typed {
@@ -98,7 +99,8 @@ pub view RequestForm(editing: (Id, Entry)?, on.close) {
   action ask_to_delete(id: Id, name: Text) {
     skip if running
 
-    if await is_sure_to_delete(name) and desk.remove(id, false) {
+    is_warned = desk.has_unsent_cancellation(id)
+    if await is_sure_to_delete(id, name, is_warned) and desk.remove(id, is_warned) {
       await on.close()
       router.replace("/")
     }
@@ -205,11 +207,11 @@ fn is_sure_to_discard() -> Bool {
   )
 }
 
-fn is_sure_to_delete(name: Str) -> Bool {
-  await dialog.confirm(
-    "Delete {name}'s request?",
-    accept: "Yes, delete it",
-    decline: "Keep it",
-    is_destructive: true,
-  )
+fn is_sure_to_delete(id: Id, name: Str, has_warning: Bool) -> Bool {
+  (question, accept, decline) = ("Delete {name}'s request?", "Yes, delete it", "Keep it")
+  if has_warning {
+    return await is_sure_to_drop_letter(id, question, accept, decline)
+  }
+
+  await dialog.confirm(question, accept: accept, decline: decline, is_destructive: true)
 }

@@ -8,7 +8,7 @@ import ../rules/quote { free_cabins }
 import ../rules/request { Entry, Status }
 import ../words
 import ./chart { Chart }
-import ./reply { Reply }
+import ./reply { Reply, is_sure_to_drop_letter }
 
 pub view Standing(id: Id, entry: Entry) {
   live stay = desk.book.places.stays.get(id)
@@ -70,7 +70,9 @@ view Actions(id: Id, entry: Entry, stay: Stay?) {
     :accepted(_) => if stay is some(booked) and desk.today < booked.dates.arrive {
       <button on.click={ask_to_cancel(id, entry.request.party.name)}>"Cancel stay"</button>
     }
-    else => <button on.click={desk.decide(id, :reopen(false))}>"Back to the queue"</button>
+    else => <button on.click={ask_to_reopen(id, entry.request.party.name)}>
+      "Back to the queue"
+    </button>
   }
 }
 
@@ -101,4 +103,15 @@ action ask_to_cancel(id: Id, name: Text) {
   )
 
   if is_sure { desk.decide(id, :cancel) }
+}
+
+action ask_to_reopen(id: Id, name: Text) {
+  skip if running
+
+  question = "Put {name} back in the queue?"
+  if not desk.has_unsent_cancellation(id) {
+    desk.decide(id, :reopen(is_warned: false))
+  } else if await is_sure_to_drop_letter(id, question, "Yes, drop the letter", "Keep the letter") {
+    desk.decide(id, :reopen(is_warned: true))
+  }
 }

@@ -71,6 +71,7 @@ test "a quote that counts on an open offer says so" {
   tab.click("Cancel stay")
   tab.click("Yes, cancel it")
   tab.click("Back to the queue")
+  tab.click("Yes, drop the letter")
   expect tab.texts(css(".extra-runs h2")) == ["0 extra runs"]
   expect tab.texts(css(".caution")) == ["If the open offers fall through, it's 2 extra runs."]
 }
