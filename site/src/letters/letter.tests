@@ -1,3 +1,4 @@
+import ../rules/boat { Boat, Hours, Minute }
 import ../sample
 
 const march_1 = 20_878
@@ -42,5 +43,37 @@ test "every language gives the same figures in the same order" {
     book.correct(9, copy book.entries[9].request, request)
     digits = body(book, 9).bytes.filter(byte => byte.is_digit())
     expect digits.utf8_lossy() == "1520202714192027251100141200170019070011003"
+  }
+}
+
+// `times` are in the order of the boat's day: down to town, and then back up.
+fn boat_lines(language: Language, arrive: Int, leave: Int, times: [Text]) -> Text {
+  match language {
+    :english =>
+      "{arrive} March: the boat leaves Tefé at {times[2]}, and reaches the lodge at {times[3]}.\n"
+        + "{leave} March: the boat leaves the lodge at {times[0]}, and reaches Tefé at {times[1]}."
+    :portuguese =>
+      "{arrive} de março: o barco sai de Tefé às {times[2]} e chega à pousada às {times[3]}.\n"
+        + "{leave} de março: o barco sai da pousada às {times[0]} e chega a Tefé às {times[1]}."
+    :spanish => "{arrive} de marzo: el bote sale de Tefé a las {times[2]} y llega al albergue a las {times[3]}.\n"
+      + "{leave} de marzo: el bote sale del albergue a las {times[0]} y llega a Tefé a las {times[1]}."
+  }
+}
+
+test "a confirmation and an offer give all four saved hours, in each language" (boat: Boat) {
+  var book = sample.busy_lodge(march_1)
+  book.refit(Boat { ..boat, seats: 8 }, copy book.places.cabins, march_1, 0)
+  times = [boat.down.start, boat.down.end, boat.up.start, boat.up.end].map(
+    minute => "{(minute / 60).zero_pad(2)}:{(minute % 60).zero_pad(2)}"
+  )
+
+  for language in Language.all {
+    for (id, arrive, leave) in [(6, 10, 14), (9, 14, 19)] {
+      var request = copy book.entries[id].request
+      request.party.language = language
+      book.correct(id, copy book.entries[id].request, request)
+      expect body(book, id).split_text("\n\n").list()[3]
+        == boat_lines(language, arrive, leave, times)
+    }
   }
 }

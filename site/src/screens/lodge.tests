@@ -116,6 +116,28 @@ test "new hours mean a new reply to everyone who has yet to ride" {
   expect tab.count(css(".letter"), showing: "leaves Tefé at 12:30") == 8
 }
 
+test "the letters give the hours that she has just saved" {
+  tab = open_tab("/lodge")
+  tab.type("Leaves the lodge", "06:30")
+  tab.type("Reaches town", "10:15")
+  tab.type("Leaves town", "12:45")
+  tab.type("Reaches the lodge", "17:30")
+  tab.click("Save")
+  tab.visit("/requests/6")
+  for line in [
+    "10 March: the boat leaves Tefé at 12:45, and reaches the lodge at 17:30.",
+    "14 March: the boat leaves the lodge at 06:30, and reaches Tefé at 10:15.",
+  ] {
+    expect tab.has_text(css(".letter"), line)
+  }
+
+  tab.visit("/requests/2")
+  expect tab.has_text(
+    css(".letter"),
+    "3 de março: o barco sai da pousada às 06:30 e chega a Tefé às 10:15.",
+  )
+}
+
 test "a new town means a new reply to everyone who has yet to ride" {
   tab = open_tab("/lodge")
   tab.type("Town", "Manaus")
