@@ -50,6 +50,28 @@ test "a boat that's shared with an offer may not stay shared" {
 type Small = Int where 1 <= it <= 4
 type Soon = Int where 0 <= it <= 9
 
+test "a quote foretells its runs if every offer is turned down" (
+  others: [(Soon, Small, Bool)],
+  arrive: Soon,
+  nights: Small,
+) {
+  var book = book_with([]), offers = List<Int>()
+  for i, (first, length, is_offer) in others {
+    id = book.add(asking(1, first, first + length))
+    (cabin, asked) = (i % 3 + 1, dates(first, first + length))
+    book.decide(id, if is_offer { :offer(cabin, asked) } else { :accept(cabin) }, today) catch _ {
+      continue
+    }
+
+    if is_offer { offers.push(id) }
+  }
+
+  wanted = dates(arrive, arrive + nights)
+  foretold = extra_runs_if_offers_lapse(book, wanted)
+  for id in offers { book.decide(id, :offer_refused, today) }
+  expect quote(book, 1, wanted, today).extra_runs() == foretold
+}
+
 test "a quote foretells what accepting does" (requests: [(Small, Soon, Small)]) {
   var book = book_with([])
   for (guests, arrive, nights) in requests {

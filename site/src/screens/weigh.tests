@@ -1,4 +1,4 @@
-import test_tabs { css, open_tab }
+import test_tabs { BrowserTab, css, open_tab }
 
 with test_tabs
 
@@ -74,6 +74,54 @@ test "a quote that counts on an open offer says so" {
   tab.click("Yes, drop the letter")
   expect tab.texts(css(".extra-runs h2")) == ["0 extra runs"]
   expect tab.texts(css(".caution")) == ["If the open offers fall through, it's 2 extra runs."]
+}
+
+// The sample already has an offer out, to Luc Dubois.
+fn offer_ingrid_15_to_19_march(browser: Str) -> BrowserTab {
+  tab = open_tab("/requests/13", browser: browser)
+  for _ in 0..4 { tab.click("Later →") }
+  tab.click("+ Night")
+  tab.click("Offer 15–19 Mar")
+  tab
+}
+
+test "a quote that already needs extra runs warns of more" {
+  tab = offer_ingrid_15_to_19_march("hers")
+  tab.visit("/requests/14")
+  expect tab.texts(css(".extra-runs h2")) == ["2 extra runs"]
+  expect tab.texts(css(".caution")) == ["If the open offers fall through, it's 4 extra runs."]
+}
+
+fn extra_runs(tab: BrowserTab) -> Int {
+  tab.texts(css(".extra-runs h2"))[0].cut(' ').0.to_int() else panic("it starts with a number")
+}
+
+// A second browser has the same book, but there both offers have been turned down.
+test "a quote warns just when it needs more runs once the offers have really fallen through" {
+  set_time_limit(120s)
+  (tab, without) = (offer_ingrid_15_to_19_march("hers"), offer_ingrid_15_to_19_march("other"))
+  for id in [9, 13] {
+    without.visit("/requests/{id}")
+    without.click("They said no")
+  }
+
+  // Piet de Vries asked for 15 to 18 March. This tries one to five nights, from each nearby day.
+  shift = each(-2..=2)
+  for it in [tab, without] {
+    it.visit("/requests/14")
+    for _ in 0..shift.abs() {
+      it.click(if shift < 0 { "← Earlier" } else { "Later →" })
+    }
+
+    for _ in 0..2 { it.click("− Night") }
+  }
+
+  for _ in 1..=5 {
+    at_worst = extra_runs(without)
+    warning = "If the open offers fall through, it's {at_worst} extra runs."
+    expect tab.texts(css(".caution")) == if at_worst > extra_runs(tab) { [warning] } else { [] }
+    for it in [tab, without] { it.click("+ Night") }
+  }
 }
 
 test "an offer holds the cabin that she chose" {
