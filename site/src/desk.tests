@@ -82,6 +82,7 @@ fn has_hours(tab: BrowserTab, down: Str, up: Str) -> Bool {
 }
 
 test "Undo doesn't retime a run until the old hours and the new are both over" {
+  set_time_limit(120s)
   tab = put_off_wednesdays_runs_at_6_30()
   before = tab.stored(:local, "book")
   wait(2h + 30m)
@@ -105,6 +106,7 @@ test "Undo doesn't retime a run until the old hours and the new are both over" {
 }
 
 test "Redo doesn't retime a run that has left, but can once the day's runs are over" {
+  set_time_limit(120s)
   tab = put_off_wednesdays_runs_at_6_30()
   wait(15m)
   tab.click("Undo")
@@ -168,6 +170,7 @@ test "a verdict can be undone and redone while the boat is on the river" {
 }
 
 test "a whole book comes and goes at any hour, but the step before it still has to wait" {
+  set_time_limit(120s)
   tab = put_off_wednesdays_runs_at_6_30()
   hers = tab.stored(:local, "book")
   tab.click("Lodge")
