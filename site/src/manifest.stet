@@ -2,7 +2,6 @@
 import ./rules/boat { Run }
 import ./rules/book { Book }
 import ./rules/places { Id }
-import ./rules/timetable
 
 // Only the first passenger of a party carries its note. A guest who wasn't named has no name.
 pub data Passenger { party: Id, name: Text?, cabin: Text, note: Text, is_on_offer: Bool }
@@ -22,7 +21,7 @@ pub fn sailings(book: Book, today: Int) -> List<Sailing> {
     every sailing in result { sailing.passengers.size <= book.places.boat.seats }
   }
 
-  certain = Set.of(timetable.serving(book.accepted_dates()))
+  certain = Set.of(book.places.runs_for(book.accepted_dates()))
   ahead = book.places.timetable().filter(run => run.day >= today)
   ahead.map(run => Sailing {
     run,

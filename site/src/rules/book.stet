@@ -2,6 +2,7 @@
 import json { Json }
 import ./boat { Boat, Hours, Landing, Minute, Run }
 import ./days { Dates, Day }
+import ./made { same_runs_made }
 import ./past { same_arrivals }
 import ./places { Cabin, CabinId, Id, Places, Stay }
 import ./request { Entry, Party, Request, Status }
@@ -25,8 +26,9 @@ pub type Book {
       @places.stays.get(id) is some(stay) and until < stay.dates.arrive
     }
   }
-  // Nothing but a verdict or an expiry alters a party's standing, or takes its stay away.
-  claim every method except [decide, expire_offers, open_on] {
+  // Nothing but a verdict, a no-show or an expiry alters a party's standing, or takes its stay
+  // away.
+  claim every method except [decide, record_no_show, expire_offers, open_on] {
     every id, stay in (old @places).stays {
       @places.stays.get(id)?.dates == stay.dates
         and @entries.get(id)?.status == (old @entries).get(id)?.status
@@ -49,8 +51,12 @@ pub type Book {
     }
   }
   // The methods that may touch a stay each claim to leave the past alone.
-  claim every method except [decide, move, expire_offers, open_on] {
+  claim every method except [decide, move, record_no_show, expire_offers, open_on] {
     identical(@places.stays, (old @places).stays)
+  }
+  // A run that was made for nothing is never forgotten.
+  claim every method {
+    every run in (old @places).spare_runs { @places.spare_runs.has(run) }
   }
 
 pub Book is Json
@@ -301,7 +307,7 @@ fn reserve(edit places: Places, id: Id, stay: Stay, today: Day) {
 pub fn check_where_the_boat_is(places: Places, dates: Dates, today: Day, now: Minute) {
   landing =
     places.timetable().last_where(run => places.boat.has_left(run, today, now))?.way.to else :town
-  planned = timetable.serving(places.booked_dates() + [dates])
+  planned = places.runs_for(places.booked_dates() + [dates])
   latest = planned.last_where(run => places.boat.has_left(run, today, now)) else return
   if latest != timetable.run_up(dates) and latest.way.to != landing {
     fail BoatElsewhere { landing }
@@ -324,6 +330,49 @@ pub fn Book.move(edit self, id: Id, cabin: CabinId, today: Day) {
   stay = @places.stays.get(id) else fail Refusal.out_of_date
   if stay.dates.arrive <= today { fail Refusal.too_late }
   @places.move(id, cabin)
+}
+
+// Cancels a stay whose first day has come.
+pub fn Book.record_no_show(edit self, id: Id, today: Day, now: Minute) {
+  claim if fails { identical(self, old self) }
+
+  // It's for an accepted party, from the day of arrival until its run down leaves. It frees their
+  // places, and writes a cancellation.
+  claim if succeeds {
+    (old @places).stays.get(id) is some(stay)
+      and (old @entries).get(id) is some(was)
+      and was.status is :accepted(_)
+      and stay.dates.arrive <= today <= stay.dates.leave
+      and (today < stay.dates.leave or now < @places.boat.down.start)
+      and @entries.get(id) == Entry { request: was.request, status: :canceled(stay.dates) }
+      and not @places.stays.has(id)
+  }
+
+  claim keeps_other_parties(old self, self, id)
+  claim same_runs_made(@places.boat, (old @places).timetable(), @places.timetable(), today, now)
+
+  dates = (@accepted_stay(id) else fail Refusal.out_of_date).dates
+  if not can_be_no_show(@places.boat, dates, today, now) { fail Refusal.out_of_date }
+  @places.release_late(id, today, now)
+  @entries[id] = Entry { request: copy @entries[id].request, status: :canceled(dates) }
+}
+
+pub fn can_be_no_show(boat: Boat, dates: Dates, today: Day, now: Minute) -> Bool {
+  dates.arrive <= today and not boat.has_left(timetable.run_down(dates), today, now)
+}
+
+// Every other party has the same places, price and letter.
+spec fn keeps_other_parties(was: Book, now: Book, id: Id) -> Bool {
+  was.terms == now.terms
+    and (every other: Id {
+      other == id
+        or (now.entries.get(other) == was.entries.get(other)
+          and now.places.stays.get(other) == was.places.stays.get(other))
+    })
+}
+
+pub fn Book.accepted_stay(self, id: Id) -> Stay? {
+  if @entries.get(id)?.status is some(:accepted(_)) { @places.stays.get(id) } else { none }
 }
 
 // Lets go of the offers that have expired.

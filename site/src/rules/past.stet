@@ -6,8 +6,9 @@ import ./places { Id, Places }
 import ./timetable { is_plan }
 
 // The parties that have come by the end of this day are the same, with the same cabins and dates.
+// So are the spare runs.
 pub spec fn same_arrivals(a: Places, b: Places, day: Int) -> Bool {
-  keeps_arrivals(a, b, day) and keeps_arrivals(b, a, day)
+  keeps_arrivals(a, b, day) and keeps_arrivals(b, a, day) and a.spare_runs == b.spare_runs
 }
 
 spec fn keeps_arrivals(from: Places, to: Places, day: Int) -> Bool {
@@ -40,7 +41,7 @@ spec fn needs_no_less(needed: [Run], other: [Run], day: Int) -> Bool {
 }
 
 proof fn keeps_needs(a: Places, b: Places, day: Int) {
-  require keeps_arrivals(a, b, day)
+  require keeps_arrivals(a, b, day) and a.spare_runs == b.spare_runs
   claim needs_no_less(a.needed_runs(), b.needed_runs(), day)
 }
 

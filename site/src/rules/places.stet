@@ -1,8 +1,9 @@
 // The cabins and the boat's seats, and who has them. A stay takes the same places whether it has
 // been accepted or is only on offer.
 import json { Json }
-import ./boat { Boat, Run, Seats }
-import ./days { Dates }
+import ./boat { Boat, Minute, Run, Seats }
+import ./days { Dates, Day }
+import ./made { check_runs_made, left_but_lacking, same_runs_made }
 import ./timetable { run_down, run_up }
 
 // A request's number, which its stay also goes by.
@@ -34,6 +35,8 @@ pub type Places {
   // The day when the boat or the cabins were last changed. What was over by then doesn't have to
   // fit them, or last year's guests would stop the owner from buying a smaller boat.
   pub readonly fitted_on: Int,
+  // These had left by the time that a change or a no-show did away with the need for them.
+  pub readonly spare_runs: List<Run> = [],
 }
   // No cabin has two parties on the same night.
   // allow(slow-guard): four busy years come to 1,400 stays, which load in under a second.
@@ -114,6 +117,24 @@ pub fn Places.release(edit self, id: Id) {
   _ = @stays.swap_remove(id)
 }
 
+// Releases a stay for which the boat may have set out already.
+pub fn Places.release_late(edit self, id: Id, today: Day, now: Minute) {
+  claim if fails { identical(self, old self) } else { not @stays.has(id) }
+  claim every other: Id { other == id or @stays.get(other) == (old @stays).get(other) }
+  claim same_runs_made(@boat, old @timetable(), @timetable(), today, now)
+
+  var next = copy self
+  next.release(id)
+  next.spare_runs = @spare_runs_for(next.booked_dates(), today, now)
+  check_runs_made(@boat, @timetable(), next.timetable(), today, now)
+  self = next
+}
+
+// What the spare runs would be if the stays were now given these dates.
+fn Places.spare_runs_for(self, dates: [Dates], today: Day, now: Minute) -> List<Run> {
+  @spare_runs + left_but_lacking(@boat, @timetable(), @runs_for(dates), today, now)
+}
+
 // Gives a stay another cabin, for all of its nights.
 pub fn Places.move(edit self, id: Id, cabin: CabinId) {
   require @stays.has(id)
@@ -160,9 +181,12 @@ pub fn Places.refit(edit self, boat: Boat, cabins: Map<CabinId, Cabin>, today: I
 
 pub fn Places.booked_dates(self) -> List<Dates> { @stays.values().map(stay => stay.dates) }
 
-// The runs that have guests aboard.
+// The timetable if the stays had these dates.
+pub fn Places.runs_for(self, dates: [Dates]) -> List<Run> { timetable.serving(dates, @spare_runs) }
+
+// The runs that have guests aboard, and the spare ones.
 pub spec fn Places.needed_runs(self) -> [Run] {
-  @booked_dates().map(run_up) + @booked_dates().map(run_down)
+  @booked_dates().map(run_up) + @booked_dates().map(run_down) + @spare_runs
 }
 
 pub fn Places.timetable(self) -> List<Run> {
@@ -177,5 +201,5 @@ pub fn Places.timetable(self) -> List<Run> {
   claim every i in 1..result.size { result[i - 1].half_day() < result[i].half_day() }
   claim timetable.is_plan(result, @needed_runs())
 
-  timetable.serving(@booked_dates())
+  @runs_for(@booked_dates())
 }

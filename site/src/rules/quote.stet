@@ -3,7 +3,7 @@ import ./boat { Run, Seats }
 import ./book { Book }
 import ./days { Dates }
 import ./gaps
-import ./places { CabinId, Stay }
+import ./places { CabinId, Places, Stay }
 import ./timetable { run_down, run_up }
 
 // What becomes of a run if the party is taken.
@@ -55,7 +55,7 @@ pub fn quote(book: Book, guests: Seats, dates: Dates, today: Int) -> Quote {
     dates,
     obstacle: obstacle(book, guests, dates, cabins, today),
     cabins,
-    changes: run_changes(book.places.booked_dates(), dates),
+    changes: run_changes(book.places, book.places.booked_dates(), dates),
     price: book.terms.price(guests, dates),
     run_cost: book.terms.run_cost,
   }
@@ -75,7 +75,7 @@ pub fn Quote.fewest_stranded(self) -> Int { @cabins.first()?.stranded_nights.siz
 
 // A quote counts on the offers that are out. This is what the party would need without them.
 pub fn extra_runs_if_offers_lapse(book: Book, dates: Dates) -> Int {
-  run_changes(book.accepted_dates(), dates).sum(change => change.effect.extra_runs)
+  run_changes(book.places, book.accepted_dates(), dates).sum(change => change.effect.extra_runs)
 }
 
 // The best cabin strands the fewest nights, and then leaves the larger cabins for larger parties.
@@ -117,9 +117,9 @@ fn obstacle(book: Book, guests: Seats, dates: Dates, free: [FreeCabin], today: I
 }
 
 // Compares the timetables with and without one more stay. The changes come in order of time.
-fn run_changes(booked: [Dates], dates: Dates) -> List<RunChange> {
-  before = Set.of(timetable.serving(booked))
-  after = Set.of(timetable.serving(booked + [dates]))
+fn run_changes(places: Places, booked: [Dates], dates: Dates) -> List<RunChange> {
+  before = Set.of(places.runs_for(booked))
+  after = Set.of(places.runs_for(booked + [dates]))
 
   var changes = List<RunChange>()
   for run in after {

@@ -2,7 +2,6 @@
 import ./book { Book }
 import ./gaps
 import ./terms { Currency }
-import ./timetable
 
 pub data Tally {
   nights_sold: Int = 0,  // Nights are counted for each cabin.
@@ -35,6 +34,6 @@ pub fn tally(book: Book, first: Int, end: Int, today: Int) -> Tally {
       .count(night => first <= night < end)
   }
 
-  total.runs = timetable.serving(book.accepted_dates()).count(run => first <= run.day < end)
+  total.runs = book.places.runs_for(book.accepted_dates()).count(run => first <= run.day < end)
   total
 }

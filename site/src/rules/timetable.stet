@@ -53,5 +53,7 @@ pub spec fn is_plan(runs: [Run], needed: [Run]) -> Bool {
     })
 }
 
-// The timetable for parties that stay on these dates.
-pub fn serving(stays: [Dates]) -> List<Run> { plan(stays.map(run_up) + stays.map(run_down)) }
+// The timetable for parties that stay on these dates, with some runs that it has to keep.
+pub fn serving(stays: [Dates], kept: [Run]) -> List<Run> {
+  plan(stays.map(run_up) + stays.map(run_down) + kept)
+}

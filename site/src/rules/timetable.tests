@@ -3,7 +3,7 @@ const start = 20_000
 fn stay(arrive: Int, leave: Int) -> Dates { Dates { arrive: start + arrive, leave: start + leave } }
 
 fn shown(stays: [Dates]) -> Text {
-  serving(stays).map(run => "{run.way.name} {run.day - start}").join(", ")
+  serving(stays, []).map(run => "{run.way.name} {run.day - start}").join(", ")
 }
 
 test "with no guests the boat stays in town" { expect shown([]) == "" }

@@ -11,7 +11,7 @@ data Crossing { run: Run, aboard: Int, is_new: Bool, is_theirs: Bool }
 // With a quote, this shows the timetable as it would be if that party came.
 pub view River(period: Period, quote: Quote?) {
   live runs = match quote {
-    some(found) => timetable.serving(desk.book.places.booked_dates() + [found.dates])
+    some(found) => desk.book.places.runs_for(desk.book.places.booked_dates() + [found.dates])
     none => desk.book.places.timetable()
   }
 
