@@ -7,6 +7,7 @@ import ./rules/boat { Minute, minutes_a_day }
 import ./rules/book { BoatElsewhere, Book, TooLateToRetime, Verdict }
 import ./rules/days { Day, day_of }
 import ./rules/history { Direction, History }
+import ./rules/made { RunHasLeft }
 import ./rules/places { CabinId, Id }
 import ./rules/request { Request, Status }
 import ./sample
@@ -118,6 +119,7 @@ pub fn step(direction: Direction) {
     reason = match refusal {
       TooLateToRetime(late) => explain.too_late_to_step(@book, late)
       BoatElsewhere(boat) => explain.boat_elsewhere(boat.landing)
+      RunHasLeft(left) => explain.run_has_left(@book, left)
     }
 
     done = if direction == :undo { "undone" } else { "redone" }

@@ -2,6 +2,7 @@
 import ./rules/boat { Landing, Run }
 import ./rules/book { Book, TooLateToRetime }
 import ./rules/days { Dates }
+import ./rules/made { RunHasLeft }
 import ./rules/places { Displaced }
 import ./rules/quote { Obstacle, Quote, RunChange }
 import ./words
@@ -60,6 +61,24 @@ fn too_late_to_move(book: Book, run: Run, new_hours: Str, advice: Str) -> Text {
   hours = words.hours(book.places.boat.hours(run.way))
   "Today's run {run.way.name} is at {hours}, and it's too late to move it to {new_hours}."
     + " {advice} once the old hours and the new are both over."
+}
+
+pub fn run_has_left(book: Book, refusal: RunHasLeft) -> Text {
+  match refusal {
+    :missed(run) => {
+      place = if run.way == :up { "in town" } else { "at the lodge" }
+      "The boat is {place}, and would have had to go {run.way.name} {departure(book, run)}."
+    }
+    :made(run) =>
+      "The boat went {run.way.name} {departure(book, run)}, and that run can't be dropped."
+    :boarded(run) =>
+      "The boat went {run.way.name} {departure(book, run)}, so its passenger list can't change."
+  }
+}
+
+// This gives "at 12:00 on Tue 2 Mar".
+fn departure(book: Book, run: Run) -> Text {
+  "at {words.clock(book.places.boat.hours(run.way).start)} on {words.day_name(run.day)}"
 }
 
 pub table boat_elsewhere(landing: Landing) -> Str {

@@ -1,19 +1,25 @@
 // The versions of the book that Undo and Redo go between. No other file can get at them, so one can
 // only come back through History.step.
 import extra/undo
-import ./boat { Minute }
+import ./boat { Minute, Run, Way }
 import ./book { Book, check_new_hours, check_where_the_boat_is }
 import ./days { Day }
+import ./made { RunHasLeft, check_runs_made, same_runs_made }
 import ./places { Places }
 
 pub type Direction = undo | redo
 
-// A book is a replacement if a restore, a fresh start or the sample put it in the last one's place.
-data Version { book: Frozen<Book>, is_replacement: Bool }
+// What made a book from the one before it.
+type Cause =
+  | ordinary
+  | stay_change(made_at: Minute)  // This is a change to an accepted stay, or a no-show.
+  | replacement                   // This is a restore, a fresh start or the sample.
+
+data Version { book: Frozen<Book>, cause: Cause }
 
 pub type History {
   others: undo.History<Version>,
-  is_replacement: Bool = false,  // This is about the book that's in use.
+  cause: Cause = :ordinary,  // This is about the book that's in use.
 }
 
 pub fn History.new() -> History { History { others: undo.History<Version>.new(max_steps: 50) } }
@@ -21,12 +27,16 @@ pub fn History.new() -> History { History { others: undo.History<Version>.new(ma
 pub fn History.can_undo(self) -> Bool { @others.can_undo() }
 pub fn History.can_redo(self) -> Bool { @others.can_redo() }
 
-pub fn History.record_change(edit self, take before: Book) { @record(before, false) }
-pub fn History.record_replacement(edit self, take before: Book) { @record(before, true) }
+pub fn History.record_change(edit self, take before: Book) { @record(before, :ordinary) }
+pub fn History.record_replacement(edit self, take before: Book) { @record(before, :replacement) }
 
-fn History.record(edit self, take before: Book, is_replacement: Bool) {
-  @others.record(Version { book: Frozen.of(before), is_replacement: @is_replacement })
-  @is_replacement = is_replacement
+pub fn History.record_stay_change(edit self, take before: Book, now: Minute) {
+  @record(before, :stay_change(now))
+}
+
+fn History.record(edit self, take before: Book, cause: Cause) {
+  @others.record(Version { book: Frozen.of(before), cause: @cause })
+  @cause = cause
 }
 
 // The same runs have left and landed, and one that's under way keeps its hours.
@@ -50,9 +60,26 @@ spec fn adds_no_party_too_late(places: Places, next: Places, today: Day, now: Mi
   }
 }
 
-// Whether the step between these two undid or redid a replacement.
-spec fn swaps_books(direction: Direction, from: History, to: History) -> Bool {
-  if direction == :undo { from.is_replacement } else { to.is_replacement }
+// Whoever is on a run that has left since `made_at` is still on it, with the same guests and cabin.
+spec fn keeps_riders(from: Places, to: Places, today: Day, made_at: Minute, now: Minute) -> Bool {
+  every id, stay in from.stays {
+    (has_come, has_gone) = (
+      stay.dates.arrive == today and made_at < from.boat.up.start <= now,
+      stay.dates.leave == today and made_at < from.boat.down.start <= now,
+    )
+
+    if has_come or has_gone {
+      to.stays.get(id) is some(other)
+        and (other.guests, other.cabin) == (stay.guests, stay.cabin)
+        and (not has_come or other.dates.arrive == today)
+        and (not has_gone or other.dates.leave == today)
+    }
+  }
+}
+
+// What the step between these two undid or redid.
+spec fn cause_of_step(direction: Direction, from: History, to: History) -> Cause {
+  if direction == :undo { from.cause } else { to.cause }
 }
 
 // Returns the book that one step leads to from this one, or none if there's no step.
@@ -61,22 +88,37 @@ pub fn History.step(edit self, direction: Direction, book: Book, today: Day, now
   claim if fails { identical(self, old self) }
 
   // Only a whole book can come back when it's too late.
-  claim if succeeds and result is some(next) and not swaps_books(direction, old self, self) {
+  claim if succeeds
+      and result is some(next)
+      and cause_of_step(direction, old self, self) != :replacement {
     keeps_todays_runs(book.places, next.places, today, now)
       and adds_no_party_too_late(book.places, next.places, today, now)
   }
 
+  // A change or a no-show doesn't come or go once the boat has sailed on it.
+  claim if succeeds
+      and result is some(next)
+      and cause_of_step(direction, old self, self) is :stay_change(made_at) {
+    same_runs_made(book.places.boat, book.places.timetable(), next.places.timetable(), today, now)
+      and keeps_riders(book.places, next.places, today, made_at, now)
+      and keeps_riders(next.places, book.places, today, made_at, now)
+  }
+
   var others = copy @others
-  var version = Version { book: Frozen.of(book), is_replacement: @is_replacement }
+  var version = Version { book: Frozen.of(book), cause: @cause }
   has_step = match direction {
     :undo => others.undo(edit version)
     :redo => others.redo(edit version)
   }
 
   if not has_step { return none }
-  is_swap = if direction == :undo { @is_replacement } else { version.is_replacement }
-  if not is_swap { check_in_time(book.places, version.book.places, today, now) }
-  (@others, @is_replacement) = (others, version.is_replacement)
+  cause = if direction == :undo { @cause } else { version.cause }
+  if cause is :stay_change(made_at) {
+    check_runs_since(book.places, version.book.places, today, made_at, now)
+  }
+
+  if cause != :replacement { check_in_time(book.places, version.book.places, today, now) }
+  (@others, @cause) = (others, version.cause)
   version.book.into_owned()
 }
 
@@ -89,6 +131,34 @@ fn check_in_time(places: Places, next: Places, today: Day, now: Minute) {
   for id, stay in next.stays {
     if stay.dates.arrive <= today and not places.stays.has(id) {
       check_where_the_boat_is(places, stay.dates, today, now)
+    }
+  }
+}
+
+// A run that had already left when a no-show was recorded can have its passengers back, since that
+// only corrects the record.
+fn check_runs_since(places: Places, next: Places, today: Day, made_at: Minute, now: Minute) {
+  claim if succeeds {
+    same_runs_made(places.boat, places.timetable(), next.timetable(), today, now)
+      and keeps_riders(places, next, today, made_at, now)
+      and keeps_riders(next, places, today, made_at, now)
+  }
+
+  check_runs_made(places.boat, places.timetable(), next.timetable(), today, now)
+  for way in Way.all {
+    run = Run { day: today, way }
+    check_riders_stay(places, next, run, made_at, now)
+    check_riders_stay(next, places, run, made_at, now)
+  }
+}
+
+fn check_riders_stay(from: Places, to: Places, run: Run, made_at: Minute, now: Minute) {
+  if not (made_at < from.boat.hours(run.way).start <= now) { return }
+  for id, stay in from.stays {
+    if not stay.rides(run) { continue }
+    other = to.stays.get(id) else fail RunHasLeft.boarded(run)
+    if not other.rides(run) or other.guests != stay.guests or other.cabin != stay.cabin {
+      fail RunHasLeft.boarded(run)
     }
   }
 }

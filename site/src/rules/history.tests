@@ -104,3 +104,41 @@ test "a step is refused just when it would be by hand, and is then still there" 
     expect (history.can_undo(), history.can_redo()) == (done > 0, done < made.size)
   }
 }
+
+// Party 2 comes up at noon today, with or without party 1.
+fn no_show_at(now: Minute, has_company: Bool) -> (History, Book, Book) {
+  before = book_with([stay(1, 1, if has_company { 0 } else { 5 }, 6), stay(1, 2, 0, 3)])
+  var after = copy before, history = History()
+  after.record_no_show(2, today, now) catch _ { panic("it's their first day") }
+  history.record_stay_change(before, now)
+  (history, before, after)
+}
+
+const run_up_today = Run { day: today, way: :up }
+
+test "a no-show can't be undone or redone once a run has left without them, or should have" {
+  has_company = each(false, true)
+  (recorded, before, after) = no_show_at(660, has_company)
+  var history = recorded
+  refusal = history.step(:undo, after, today, 720) catch RunHasLeft(it) {
+    expect it == if has_company { :boarded(run_up_today) } else { :missed(run_up_today) }
+    none
+  }
+
+  expect refusal is none
+  expect history.step(:undo, after, today, 719) == before
+  again = history.step(:redo, before, today, 720) catch RunHasLeft(it) {
+    expect it == if has_company { :boarded(run_up_today) } else { :made(run_up_today) }
+    none
+  }
+
+  expect again is none
+  expect history.step(:redo, before, today, 719) == after
+}
+
+test "a no-show that's recorded after their run up has left can be undone and redone" {
+  (recorded, before, after) = no_show_at(720, each(false, true))
+  var history = recorded
+  expect history.step(:undo, after, today, 1000) == before
+  expect history.step(:redo, before, today, 1439) == after
+}

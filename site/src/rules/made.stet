@@ -3,8 +3,8 @@
 import ./boat { Boat, Minute, Run }
 import ./days { Day }
 
-// It's too late to add this run, or to take it away.
-pub type RunHasLeft = missed(Run) | made(Run)
+// It's too late to add this run, to take it away, or to change who is on it.
+pub type RunHasLeft = missed(Run) | made(Run) | boarded(Run)
 
 // Of the runs whose hour has come, both timetables have the same.
 pub spec fn same_runs_made(boat: Boat, a: [Run], b: [Run], today: Day, now: Minute) -> Bool {
