@@ -29,6 +29,10 @@ claim before Book.refit(book, _, _, day, now) {
   is_up_to_date(book, day) and (any desk.read_the_time returned told { told == now })
 }
 
+claim before Book.record_no_show(book, _, day, now) {
+  is_up_to_date(book, day) and (any desk.read_the_time returned told { told == now })
+}
+
 claim before Book.set_terms(book, _, day) { is_up_to_date(book, day) }
 claim before Book.decide(book, _, _, day) { sample.begin called or is_up_to_date(book, day) }
 
@@ -45,6 +49,10 @@ claim never uses Book.expire_offers except [desk.change, Book.as_of]
 
 // The book is only replaced after the owner has said yes.
 claim before desk.replace_book(_) { dialog.confirm returned true }
+
+// Nor is a party taken for a no-show without her yes.
+claim before desk.record_no_show(_) { dialog.confirm returned true }
+claim never uses Book.record_no_show except [desk.record_no_show]
 
 // The rules are only told that she has agreed to drop a cancellation if she has said yes to the
 // warning about that same request.

@@ -1,4 +1,4 @@
-// The page's state: today's date, and the book as this browser has saved it.
+// The page's state: the date and time, and the book as this browser has saved it.
 import locale
 import storage
 import widgets/toasts
@@ -27,6 +27,7 @@ pub const overtaken_advice = "This has changed since you began, perhaps in anoth
   + " Save again if you want to replace that change."
 
 pub var today = read_the_date()
+pub var now = read_the_time()
 
 var history = History()
 
@@ -60,9 +61,9 @@ fn read_the_date() -> Day {
 }
 
 pub fn read_the_time() -> Minute {
-  now = Clock.now()
-  offset = locale.utc_offset(now) else panic("this device's clock has no time zone")
-  (now + offset).ms().floor_div(1m.ms()).floor_mod(minutes_a_day)
+  moment = Clock.now()
+  offset = locale.utc_offset(moment) else panic("this device's clock has no time zone")
+  (moment + offset).ms().floor_div(1m.ms()).floor_mod(minutes_a_day)
 }
 
 // Returns today's date. Yesterday's verdicts can't be undone, since the boat may have sailed on
@@ -70,6 +71,7 @@ pub fn read_the_time() -> Minute {
 fn catch_up() -> ignorable Day {
   @saved.read_again()
   day = read_the_date()
+  @now = read_the_time()
   if day != @today {
     @today = day
     @history = History()
@@ -85,21 +87,39 @@ task follow_the_date {
   }
 }
 
+// A screen that goes by `now` runs this, which keeps it right to the minute.
+pub fn follow_the_time() {
+  loop {
+    if read_the_date() == @today { @now = read_the_time() }
+    await sleep(1m - Duration.from_ms(Clock.now().ms().floor_mod(1m.ms())))
+  }
+}
+
 task open_on_the_sample {
   if @saved.found is none and not @saved.is_unreadable { @saved.set(sample.busy_lodge(@today)) }
 }
 
 // Every change goes through here. It's made to the newest saved book and by the clock as it is now,
 // since the screen may be out of date. It's private, since a closure could assign a whole book.
-fn change<R: Owned, E>(make_change: pure fn(edit Book, Day) -> R fails E) -> R fails E | SetAside {
-  day = catch_up()
+fn change<R: Owned, E>(
+  make_change: pure fn(edit Book, Day, Minute) -> R fails E,
+  is_stay_change: Bool = false,
+) -> R fails E | SetAside {
+  (day, minute) = (catch_up(), read_the_time())
   before = copy @book
   outcome = @saved.change((edit latest) => {
     latest.open_on(day) catch _ { fail SetAside {} }
-    make_change(edit latest, day)
+    make_change(edit latest, day, minute)
   })
 
-  if @book != before { @history.record_change(before) }
+  if @book != before {
+    if is_stay_change {
+      @history.record_stay_change(before, minute)
+    } else {
+      @history.record_change(before)
+    }
+  }
+
   outcome
 }
 
@@ -113,9 +133,9 @@ pub fn replace_book(make_book: fn(Book, Day) -> Book) -> ignorable Bool {
 }
 
 pub fn step(direction: Direction) {
-  now = read_the_time()
+  minute = read_the_time()
   day = catch_up()
-  next = @history.step(direction, @kept, day, now) catch refusal {
+  next = @history.step(direction, @kept, day, minute) catch refusal {
     reason = match refusal {
       TooLateToRetime(late) => explain.too_late_to_step(@book, late)
       BoatElsewhere(boat) => explain.boat_elsewhere(boat.landing)
@@ -131,7 +151,7 @@ pub fn step(direction: Direction) {
 }
 
 // The page only offers what the rules allow, so a refusal means that it was out of date.
-fn attempt<E>(make_change: pure fn(edit Book, Day) fails E) -> ignorable Bool {
+fn attempt<E>(make_change: pure fn(edit Book, Day, Minute) fails E) -> ignorable Bool {
   change(make_change) catch _ {
     say_out_of_date()
     return false
@@ -143,7 +163,7 @@ fn attempt<E>(make_change: pure fn(edit Book, Day) fails E) -> ignorable Bool {
 fn say_out_of_date() { toasts.show(out_of_date_advice, kind: :error) }
 
 pub fn decide(id: Id, verdict: Verdict) {
-  change((edit latest, day) => latest.decide(id, verdict, day)) catch refusal {
+  change((edit latest, day, _) => latest.decide(id, verdict, day)) catch refusal {
     match refusal {
       BoatElsewhere(boat) =>
         toasts.show(explain.boat_elsewhere(boat.landing), kind: :error, duration: 15s)
@@ -152,10 +172,21 @@ pub fn decide(id: Id, verdict: Verdict) {
   }
 }
 
-pub fn move(id: Id, cabin: CabinId) { attempt((edit latest, day) => latest.move(id, cabin, day)) }
+pub fn move(id: Id, cabin: CabinId) {
+  attempt((edit latest, day, _) => latest.move(id, cabin, day))
+}
+
+pub fn record_no_show(id: Id) {
+  change(
+    (edit latest, day, minute) => latest.record_no_show(id, day, minute),
+    is_stay_change: true,
+  ) catch _ {
+    say_out_of_date()
+  }
+}
 
 pub fn mark_reply_sent(id: Id, about: Status) {
-  attempt((edit latest, _) => latest.mark_reply_sent(id, about))
+  attempt((edit latest, _, _) => latest.mark_reply_sent(id, about))
 }
 
 // This goes by the newest saved book, since a screen or a form may be out of date.
@@ -164,19 +195,18 @@ pub fn has_unsent_cancellation(id: Id) -> Bool {
   @book.has_unsent_cancellation(id)
 }
 
-pub fn add(request: Request) -> Id { change((edit latest, _) => latest.add(request)) }
+pub fn add(request: Request) -> Id { change((edit latest, _, _) => latest.add(request)) }
 
 pub fn correct(id: Id, began_as: Request, request: Request) {
-  change((edit latest, _) => latest.correct(id, began_as, request))
+  change((edit latest, _, _) => latest.correct(id, began_as, request))
 }
 
 pub fn remove(id: Id, is_warned: Bool) -> Bool {
-  attempt((edit latest, _) => latest.remove(id, is_warned))
+  attempt((edit latest, _, _) => latest.remove(id, is_warned))
 }
 
 pub fn save_settings(began_as: Settings, typed: Settings) {
-  now = read_the_time()
-  change((edit latest, day) => typed.apply(began_as, edit latest, day, now))
+  change((edit latest, day, minute) => typed.apply(began_as, edit latest, day, minute))
 }
 
 pub fn saved_text() -> Text { Storage.get(:local, storage_key) else "" }

@@ -2,6 +2,7 @@ import json
 import test_tabs { BrowserTab, css, open_blank_tab, open_tab, wait }
 import ./rules/days { Dates }
 import ./rules/request { Party, Request }
+import ./screens/visits { open_at }
 
 with test_tabs
 
@@ -54,13 +55,6 @@ test "today is the date where the owner is" {
   tab.set_time_zone("Pacific/Honolulu")
   tab.visit("/")
   expect tab.texts(css(".days .today")) == ["Sun 28"]
-}
-
-// Opens the sample of 1 March on a later day of that month, this long after midnight.
-fn open_at(day_of_march: Int, time_of_day: Duration, address: Str) -> BrowserTab {
-  open_tab("/").close()
-  wait((day_of_march - 1) * 24h - 9h + time_of_day)
-  open_tab(address)
 }
 
 // On Wednesday 3 March the boat was to go down from 07:00 to 11:00, and up from 12:00 to 17:00.

@@ -80,9 +80,8 @@ pub view BoatRuns() {
   </main>
 }
 
-// The boat is wherever its next run starts. Its last run always takes someone down to town.
 fn whereabouts() -> Text {
-  is_at_lodge = @sailings.first()?.run.way == :down
+  is_at_lodge = desk.book.places.timetable().last_where(run => run.day < desk.today)?.way == :up
   "The boat starts today {if is_at_lodge { "at the lodge" } else { "in {desk.book.terms.town}" }}."
 }
 
@@ -116,7 +115,10 @@ view Seats(sailing: Sailing) {
 
 view Parties(sailing: Sailing, names: Str) {
   if sailing.passengers.is_empty() {
-    <span class="unladen">"Empty, to fetch the next party"</span>
+    is_spare = desk.book.places.spare_runs.has(sailing.run)
+    <span class="unladen">
+      if is_spare { "Went empty" } else { "Empty, to fetch the next party" }
+    </span>
   }
   "{names} "
   if sailing.is_tentative {

@@ -3,6 +3,7 @@ import icons { Icon }
 import widgets/dialog
 import ../chart_layout { Period }
 import ../desk
+import ../rules/book { can_be_no_show }
 import ../rules/places { CabinId, Id, Stay }
 import ../rules/quote { free_cabins }
 import ../rules/request { Entry, Status }
@@ -12,6 +13,9 @@ import ./reply { Reply, is_sure_to_drop_letter }
 
 pub view Standing(id: Id, entry: Entry) {
   live stay = desk.book.places.stays.get(id)
+
+  // What can be done about a stay changes on the minute that one of its runs leaves.
+  task follow_the_time { await desk.follow_the_time() }
 
   <section
     class="standing"
@@ -67,8 +71,12 @@ view Actions(id: Id, entry: Entry, stay: Stay?) {
       <button on.click={desk.decide(id, :offer_taken)}>"They said yes"</button>
       <button on.click={desk.decide(id, :offer_refused)}>"They said no"</button>
     }
-    :accepted(_) => if stay is some(booked) and desk.today < booked.dates.arrive {
-      <button on.click={ask_to_cancel(id, entry.request.party.name)}>"Cancel stay"</button>
+    :accepted(_) => if stay is some(booked) {
+      if desk.today < booked.dates.arrive {
+        <button on.click={ask_to_cancel(id, entry.request.party.name)}>"Cancel stay"</button>
+      } else if can_be_no_show(desk.book.places.boat, booked.dates, desk.today, desk.now) {
+        <button on.click={ask_about_no_show(id, entry.request.party.name)}>"No-show"</button>
+      }
     }
     else => <button on.click={ask_to_reopen(id, entry.request.party.name)}>
       "Back to the queue"
@@ -103,6 +111,20 @@ action ask_to_cancel(id: Id, name: Text) {
   )
 
   if is_sure { desk.decide(id, :cancel) }
+}
+
+action ask_about_no_show(id: Id, name: Text) {
+  skip if running
+
+  is_sure = await dialog.confirm(
+    "Mark {name} as a no-show?",
+    detail: "Their stay will be canceled, and their cabin and their seats will be free for others.",
+    accept: "Yes, they didn't come",
+    decline: "Keep the stay",
+    is_destructive: true,
+  )
+
+  if is_sure { desk.record_no_show(id) }
 }
 
 action ask_to_reopen(id: Id, name: Text) {

@@ -1,8 +1,7 @@
 import test_tabs { BrowserTab, css, open_tab, wait }
+import ./visits { letters_to, open_at, standing, timetable }
 
 with test_tabs
-
-fn standing(tab: BrowserTab) -> Text { tab.texts(css(".standing [role=status]")).join("") }
 
 fn queue(tab: BrowserTab) -> List<Text> { tab.texts(css(".queue strong")) }
 
@@ -137,4 +136,73 @@ test "a tab that's out of date can't give away a cabin that another has just fil
   first.click("Accept")
   expect first.has_text(css(".toast"), "That can't be done any more.")
   expect queue(first).has("Nora Bell") and not queue(first).has("Camila Souza")
+}
+
+fn actions(tab: BrowserTab) -> List<Text> { tab.texts(css(".standing button")) }
+
+test "No-show takes the place of Cancel stay from the first day until the run down leaves" {
+  expect actions(open_at(3, 6h + 58m + 30s, "/requests/5")) == ["Cancel stay"]
+  (arriving, leaving) = (open_tab("/requests/3"), open_tab("/requests/1"))
+  wait(89s)
+  expect actions(arriving) == ["No-show"] and actions(leaving) == ["No-show"]
+  leaving.click("No-show")
+  wait(2s)
+  leaving.click("Yes, they didn't come")
+  expect leaving.has_text(css(".toast"), "That can't be done any more.")
+  expect actions(leaving).is_empty() and standing(leaving).starts_with("Accepted")
+}
+
+fn mark_grace_as_no_show(time_of_day: Duration) -> BrowserTab {
+  tab = open_at(14, time_of_day, "/requests/8")
+  tab.click("No-show")
+  tab.click("Keep the stay")
+  expect standing(tab) == "Accepted 14–19 Mar in Tucano, for $2,200."
+  tab.click("No-show")
+  tab.click("Yes, they didn't come")
+  expect standing(tab) == "Canceled They were to stay 14–19 Mar."
+  tab
+}
+
+test "a no-show pays nothing, and its run up stays if it has left" {
+  has_left = each(true, false)
+  tab = mark_grace_as_no_show(if has_left { 13h } else { 11h })
+  expect timetable(tab)[1..]
+    == if has_left { ["Sun 14 Mar Up to the lodge 12:00–17:00 0 of 8 Went empty"] } else { [] }
+  [letter] = letters_to(tab, "Grace") else panic("she has one letter")
+  expect letter.contains("Your stay from 14 March to 19 March 2027 has been canceled.")
+  tab.click("Calendar")
+  expect tab.texts(css(".stats div"))[1..3] == [
+    "Guests pay $4,180 not counting offers",
+    if has_left { "The boat costs $1,040 4 runs" } else { "The boat costs $780 3 runs" },
+  ]
+  expect tab.count(css("[data-cabin='4'] .bar")) == 0
+
+  tab.close()
+  wait(20h)
+  expect open_tab("/boat").texts(css("hgroup p"))
+    == ["The boat starts today {if has_left { "at the lodge" } else { "in Tefé" }}."]
+}
+
+test "a no-show can't be undone once the boat should have left for them" {
+  tab = mark_grace_as_no_show(11h + 59m)
+  before = tab.stored(:local, "book")
+  wait(1m)
+  tab.click("Undo")
+  expect tab.has_text(
+    css(".toast"),
+    "That can't be undone now. The boat is in town, and would have had to go up at 12:00 on Sun 14 Mar.",
+  )
+  expect tab.stored(:local, "book") == before and tab.is_enabled("Undo")
+}
+
+test "a no-show that's marked after the boat has left can be undone and redone" {
+  tab = mark_grace_as_no_show(12h)
+  wait(5m)
+  tab.click("Undo")
+  expect timetable(tab)[1..] == [
+    "Sun 14 Mar Up to the lodge 12:00–17:00 4 of 8 Grace Whitfield List",
+    "Fri 19 Mar Down to Tefé 07:00–11:00 4 of 8 Grace Whitfield List",
+  ]
+  tab.click("Redo")
+  expect timetable(tab)[1..] == ["Sun 14 Mar Up to the lodge 12:00–17:00 0 of 8 Went empty"]
 }
