@@ -9,7 +9,7 @@ import ./rules/days { Day, day_of }
 import ./rules/history { Direction, History }
 import ./rules/made { RunHasLeft }
 import ./rules/places { CabinId, Id }
-import ./rules/request { Request, Status }
+import ./rules/request { News, Request }
 import ./sample
 import ./settings { Settings }
 import ./words
@@ -185,7 +185,7 @@ pub fn record_no_show(id: Id) {
   }
 }
 
-pub fn mark_reply_sent(id: Id, about: Status) {
+pub fn mark_reply_sent(id: Id, about: News) {
   attempt((edit latest, _, _) => latest.mark_reply_sent(id, about))
 }
 

@@ -27,7 +27,7 @@ test "a reply is sent again just when new settings change it, and its party has 
 ) {
   today = march_1 + days_later
   var before = sample.busy_lodge(march_1)
-  before.mark_reply_sent(9, copy before.entries[9].status)
+  before.mark_reply_sent(9, before.entries[9].news())
   before.open_on(today)
 
   wanted = Book(

@@ -1,4 +1,4 @@
-// Writes the reply that a verdict calls for.
+// Writes the reply that a verdict or a change calls for.
 import ../rules/book { Book }
 import ../rules/days { Dates }
 import ../rules/places { Id }
@@ -18,8 +18,8 @@ pub fn reply_to(book: Book, id: Id) -> Letter? {
     :declined => [say(:declined(asked), language)]
     :canceled(dates) => [say(:canceled(from_to(dates, language)), language)]
     :accepted(price) => {
-      stay = book.places.stays[id]
-      [say(:confirmed(from_to(stay.dates, language)), language)]
+      dates = from_to(book.places.stays[id].dates, language)
+      [say(if entry.is_changed { :changed(dates) } else { :confirmed(dates) }, language)]
         + details(book, id, price, language)
     }
     :offered(price, until) => {

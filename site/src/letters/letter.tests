@@ -1,4 +1,5 @@
 import ../rules/boat { Boat, Hours, Minute }
+import ../rules/places { Stay }
 import ../sample
 
 const march_1 = 20_878
@@ -76,4 +77,34 @@ test "a confirmation and an offer give all four saved hours, in each language" (
         == boat_lines(language, arrive, leave, times)
     }
   }
+}
+
+test "a change's letter says so, and gives the new dates, guests, price and boats" {
+  (language, opening, places) = each(
+    (
+      Language.english,
+      "Your stay has changed, and is now from 8 March to 10 March 2027.",
+      "1 guest and 2 nights, come to $220.",
+    ),
+    (
+      Language.portuguese,
+      "A sua estadia foi alterada, e agora vai de 8 de março a 10 de março de 2027.",
+      "1 pessoa e 2 noites, ficam em $ 220.",
+    ),
+    (
+      Language.spanish,
+      "Su estadía ha cambiado, y ahora es del 8 de marzo al 10 de marzo de 2027.",
+      "1 persona y 2 noches, cuestan $ 220.",
+    ),
+  )
+
+  var book = sample.busy_lodge(march_1)
+  var request = copy book.entries[5].request
+  request.party.language = language
+  book.correct(5, copy book.entries[5].request, request)
+  stay = Stay { guests: 1, cabin: 1, dates: Dates { arrive: march_1 + 7, leave: march_1 + 9 } }
+  book.change_stay(5, copy book.places.stays[5], stay, march_1, 0)
+  paragraphs = body(book, 5).split_text("\n\n").list()
+  expect paragraphs[1] == opening and paragraphs[2].ends_with(places)
+  expect paragraphs[3] == boat_lines(language, 8, 10, ["07:00", "11:00", "12:00", "17:00"])
 }

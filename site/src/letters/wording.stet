@@ -6,6 +6,7 @@ import ../rules/request { Language }
 pub type Sentence =
   | greeting(name: Text)
   | confirmed(dates: Text)
+  | changed(dates: Text)
   | offered(asked: Text, dates: Text)
   | declined(dates: Text)
   | canceled(dates: Text)
@@ -28,6 +29,7 @@ fn in_english(sentence: Sentence) -> Text {
   match sentence {
     :greeting(name) => "Dear {name},"
     :confirmed(dates) => "We're delighted to confirm your stay {dates}."
+    :changed(dates) => "Your stay has changed, and is now {dates}."
     :offered(asked, dates) => "Thank you for asking about a stay {asked}. Everyone reaches us by a long boat ride, so we plan our dates around the boat. Could you come {dates} instead?"
     :declined(dates) => "Thank you for writing. We're sorry that we can't have you {dates}, and hope to welcome you another time."
     :canceled(dates) => "Your stay {dates} has been canceled. We hope to welcome you another time."
@@ -47,6 +49,7 @@ fn in_portuguese(sentence: Sentence) -> Text {
   match sentence {
     :greeting(name) => "Olá, {name}!"
     :confirmed(dates) => "É com alegria que confirmamos a sua estadia {dates}."
+    :changed(dates) => "A sua estadia foi alterada, e agora vai {dates}."
     :offered(asked, dates) => "Agradecemos o seu pedido de estadia {asked}. Todos chegam aqui depois de uma longa viagem de barco, por isso as nossas datas dependem dele. Seria possível vir {dates}?"
     :declined(dates) => "Agradecemos o seu contato. Infelizmente não temos como confirmar uma estadia {dates}. Esperamos a sua visita em outra ocasião."
     :canceled(dates) =>
@@ -66,6 +69,7 @@ fn in_spanish(sentence: Sentence) -> Text {
   match sentence {
     :greeting(name) => "Hola, {name}:"
     :confirmed(dates) => "Nos alegra confirmar su estadía {dates}."
+    :changed(dates) => "Su estadía ha cambiado, y ahora es {dates}."
     :offered(asked, dates) => "Gracias por su solicitud de estadía {asked}. Todos llegan aquí tras un largo viaje en bote, así que nuestras fechas dependen de él. ¿Podría venir {dates}?"
     :declined(dates) => "Gracias por escribirnos. Lamentamos no poder confirmar una estadía {dates}. Esperamos su visita en otra ocasión."
     :canceled(dates) => "Su estadía {dates} ha sido cancelada. Esperamos su visita en otra ocasión."

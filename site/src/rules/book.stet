@@ -1,11 +1,11 @@
 // The owner's book: every request, her verdict on it, and the places that it holds.
 import json { Json }
-import ./boat { Boat, Hours, Landing, Minute, Run }
+import ./boat { Boat, Hours, Landing, Minute, Run, Seats }
 import ./days { Dates, Day }
 import ./made { same_runs_made }
 import ./past { same_arrivals }
 import ./places { Cabin, CabinId, Id, Places, Stay }
-import ./request { Entry, Party, Request, Status }
+import ./request { Entry, News, Party, Price, Request, Status }
 import ./terms { Currency, Terms }
 import ./timetable
 
@@ -26,9 +26,8 @@ pub type Book {
       @places.stays.get(id) is some(stay) and until < stay.dates.arrive
     }
   }
-  // Nothing but a verdict, a no-show or an expiry alters a party's standing, or takes its stay
-  // away.
-  claim every method except [decide, record_no_show, expire_offers, open_on] {
+  // Nothing but a verdict, a change, a no-show or an expiry alters a party's standing or its dates.
+  claim every method except [decide, change_stay, record_no_show, expire_offers, open_on] {
     every id, stay in (old @places).stays {
       @places.stays.get(id)?.dates == stay.dates
         and @entries.get(id)?.status == (old @entries).get(id)?.status
@@ -51,7 +50,7 @@ pub type Book {
     }
   }
   // The methods that may touch a stay each claim to leave the past alone.
-  claim every method except [decide, move, record_no_show, expire_offers, open_on] {
+  claim every method except [decide, move, change_stay, record_no_show, expire_offers, open_on] {
     identical(@places.stays, (old @places).stays)
   }
   // A run that was made for nothing is never forgotten.
@@ -294,7 +293,7 @@ pub fn Book.decide(edit self, id: Id, verdict: Verdict, today: Day) {
   }
 
   quoted_in = if verdict is :offer_taken { entry.quoted_in } else { none }
-  @entries[id] = Entry { request: copy entry.request, status, quoted_in }
+  @entries[id] = Entry { request: copy entry.request, status, quoted_in, is_changed: false }
 }
 
 fn reserve(edit places: Places, id: Id, stay: Stay, today: Day) {
@@ -332,6 +331,67 @@ pub fn Book.move(edit self, id: Id, cabin: CabinId, today: Day) {
   @places.move(id, cabin)
 }
 
+// Gives an accepted party other dates, guests or a cabin, in place of the stay that `was` gives.
+pub fn Book.change_stay(edit self, id: Id, was: Stay, stay: Stay, today: Day, now: Minute) {
+  claim if fails { identical(self, old self) }
+  claim keeps_other_parties(old self, self, id)
+  claim same_runs_made(@places.boat, (old @places).timetable(), @places.timetable(), today, now)
+
+  // It only replaces the stay that the owner has seen, and never an offer.
+  claim if succeeds {
+    (old @places).stays.get(id) == was
+      and (old @entries).get(id)?.status is some(:accepted(_))
+      and @places.stays.get(id) == stay
+  }
+
+  // Once their run up has left, only the day of leaving changes, and only between runs to come.
+  claim if succeeds {
+    (up, down) = (@places.boat.up.start, @places.boat.down.start)
+    (today, now) < (was.dates.leave, down)
+      and (today, now) < (stay.dates.leave, down)
+      and (stay.dates.arrive == was.dates.arrive or today < stay.dates.arrive)
+      and ((today, now) < (was.dates.arrive, up)
+        or (stay.dates.arrive, stay.guests, stay.cabin)
+          == (was.dates.arrive, was.guests, was.cabin))
+  }
+
+  // The price is each guest's nights at the rate that they were booked at.
+  claim every rate: Int {
+    if succeeds
+        and (old @entries).get(id)?.status is some(:accepted(price))
+        and price == was.guests * (was.dates.leave - was.dates.arrive) * rate {
+      @entries.get(id)?.status is some(:accepted(new_price))
+        and new_price == stay.guests * (stay.dates.leave - stay.dates.arrive) * rate
+    }
+  }
+
+  // New dates or guests call for a letter that says so. A new cabin alone leaves the letter be.
+  claim if succeeds {
+    if (stay.dates, stay.guests) == (was.dates, was.guests) {
+      @entries.get(id) == (old @entries).get(id)
+    } else {
+      @entries.get(id) is some(entry) and entry.is_changed and not entry.is_reply_sent
+    }
+  }
+
+  entry = copy @entries.get(id) else fail Refusal.out_of_date
+  :accepted(price) = entry.status else fail Refusal.out_of_date
+  if @places.stays[id] != was { fail Refusal.out_of_date }
+  @places.change(id, stay, today, now)
+  if (stay.dates, stay.guests) == (was.dates, was.guests) { return }
+  @entries[id] = Entry {
+    request: Request { ..entry.request, guests: stay.guests, wanted: stay.dates },
+    status: :accepted(repriced(price, was, stay.guests, stay.dates)),
+    quoted_in: entry.quoted_in,
+    is_changed: true,
+  }
+}
+
+// The rate that a party was booked at isn't saved, but its price and its stay give it.
+pub fn repriced(price: Price, was: Stay, guests: Seats, dates: Dates) -> Int {
+  price * (guests * dates.nights()) / (was.guests * was.dates.nights())
+}
+
 // Cancels a stay whose first day has come.
 pub fn Book.record_no_show(edit self, id: Id, today: Day, now: Minute) {
   claim if fails { identical(self, old self) }
@@ -354,7 +414,11 @@ pub fn Book.record_no_show(edit self, id: Id, today: Day, now: Minute) {
   dates = (@accepted_stay(id) else fail Refusal.out_of_date).dates
   if not can_be_no_show(@places.boat, dates, today, now) { fail Refusal.out_of_date }
   @places.release_late(id, today, now)
-  @entries[id] = Entry { request: copy @entries[id].request, status: :canceled(dates) }
+  @entries[id] = Entry {
+    request: copy @entries[id].request,
+    status: :canceled(dates),
+    is_changed: false,
+  }
 }
 
 pub fn can_be_no_show(boat: Boat, dates: Dates, today: Day, now: Minute) -> Bool {
@@ -405,7 +469,12 @@ pub fn Book.expire_offers(edit self, today: Day) {
 
     if entry.status is :offered(_, until) and until < today {
       @places.release(id)
-      @entries[id] = Entry { request: entry.request, status: :lapsed(until), quoted_in: none }
+      @entries[id] = Entry {
+        request: entry.request,
+        status: :lapsed(until),
+        quoted_in: none,
+        is_changed: false,
+      }
     }
   }
 }
@@ -566,18 +635,18 @@ pub fn Book.has_unsent_cancellation(self, id: Id) -> Bool {
   entry.status is :canceled(_) and not entry.is_reply_sent
 }
 
-// `about` is the status that the reply told of. If there's been another verdict since, that one's
-// reply still has to go.
-pub fn Book.mark_reply_sent(edit self, id: Id, about: Status) {
+// If there's been another verdict or a change since the reply was written, that one's reply still
+// has to go.
+pub fn Book.mark_reply_sent(edit self, id: Id, about: News) {
   claim identical(@places, old @places)
-  claim succeeds == ((old @entries).get(id)?.status == about)
+  claim succeeds == ((old @entries).get(id)?.news() == about)
   claim if succeeds { @entries.get(id)?.is_reply_sent == true }
   claim every other: Id {
     other == id or @entries.get(other) == (old @entries).get(other)
   }
 
   edit entry = @entries.get(id) else fail Refusal.out_of_date
-  if entry.status != about { fail Refusal.out_of_date }
+  if entry.news() != about { fail Refusal.out_of_date }
   entry.is_reply_sent = true
 }
 

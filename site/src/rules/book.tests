@@ -1,6 +1,7 @@
 import ./boat { Hours }
 import ./fixtures { asking, boat_of, book_with, cabins_of, dates, empty_book, stay, today }
-import ./places { Shortage }
+import ./made { RunHasLeft }
+import ./places { Lateness, Shortage }
 
 const midnight = 0
 
@@ -112,7 +113,7 @@ test "a book that has lost a cabin only opens once its last guests have left it"
 
 test "new hours on either run call for a new reply to those who ride today or later" {
   var book = book_with([stay(1, 1, -3, -1), stay(1, 2, -3, 0), stay(1, 3, 2, 5)])
-  for id in 1..=3 { book.mark_reply_sent(id, copy book.entries[id].status) }
+  for id in 1..=3 { book.mark_reply_sent(id, book.entries[id].news()) }
   book.refit(boat_of(6), cabins_of([2, 2, 4]), today, midnight)
   expect book.unsent_replies().is_empty()
 
@@ -140,8 +141,9 @@ test "the hours can change before today's run, after it, or on a day with none" 
 
 test "sending the reply to an earlier verdict doesn't tick off the latest" {
   var book = book_with([stay(2, 1, 5, 8)])
+  acceptance = book.entries[1].news()
   book.decide(1, :cancel, today)
-  expect book.mark_reply_sent(1, :accepted(600)) fails Refusal.out_of_date
+  expect book.mark_reply_sent(1, acceptance) fails Refusal.out_of_date
   expect book.unsent_replies() == [1]
 }
 
@@ -319,4 +321,86 @@ test "whenever a party is recorded as here, the boat's next run starts from wher
 
 fn has_left(run: Run, now: Minute) -> Bool {
   (run.day, boat_of(5).hours(run.way).start) <= (today, now)
+}
+
+fn change(edit book: Book, id: Id, to: Stay, now: Minute) {
+  book.change_stay(id, copy book.places.stays[id], to, today, now)
+}
+
+test "a change keeps the rate and the currency that the party was booked at" {
+  var book = book_with([stay(2, 1, 5, 8)])
+  book.set_terms(Terms { ..book.terms, nightly_rate: 999, currency: :brl }, today)
+  change(edit book, 1, stay(3, 3, 6, 11), midnight)
+  expect (book.entries[1].status, book.currency_of(1)) == (Status.accepted(1500), Currency.usd)
+  change(edit book, 1, stay(1, 1, 6, 7), midnight)
+  expect book.entries[1].status == :accepted(100)
+}
+
+test "an offer can't be changed, and nor can a stay that isn't the one that she saw" {
+  var book = book_with([stay(2, 1, 5, 8)])
+  book.decide(book.add(asking(2, 9, 12)), :offer(2, dates(5, 8)), today)
+  expect change(edit book, 2, stay(2, 2, 5, 9), midnight) fails Refusal.out_of_date
+  expect book.change_stay(
+    1,
+    stay(1, 1, 5, 8),
+    stay(1, 1, 5, 9),
+    today,
+    midnight,
+  ) fails Refusal.out_of_date
+}
+
+test "a party that comes today can change anything until its run up leaves" {
+  var book = book_with([stay(2, 1, 0, 3)])
+  for other in [stay(1, 1, 0, 3), stay(2, 2, 0, 3), stay(2, 1, 1, 3)] {
+    expect change(edit book, 1, other, 720) fails Lateness.come_up
+  }
+
+  change(edit book, 1, stay(4, 3, 0, 4), 719)
+  change(edit book, 1, stay(4, 3, 1, 4), 719)
+  expect change(edit book, 1, stay(4, 3, 0, 4), 719) fails Lateness.arrival
+}
+
+test "a party can leave today if the run down is still to come, and the boat is at the lodge" {
+  var book = book_with([stay(2, 1, -3, 3)])
+  expect change(edit book, 1, stay(2, 1, -3, 0), 420) fails Lateness.departure
+  change(edit book, 1, stay(2, 1, -3, 0), 419)
+  expect change(edit book, 1, stay(2, 1, -3, 3), 420) fails Lateness.gone_down
+
+  book = book_with([stay(2, 1, -3, 3), stay(2, 2, -3, -1)])
+  expect change(edit book, 1, stay(2, 1, -3, 0), midnight) fails RunHasLeft.missed(_)
+}
+
+test "a party that came up on a larger boat can still stay longer" {
+  var book = book_with([stay(2, 1, -1, 3), stay(3, 3, -1, 5)])
+  book.refit(boat_of(3), cabins_of([2, 2, 4]), today, midnight)
+  expect change(edit book, 1, stay(2, 1, -1, 5), midnight) fails Shortage.no_seats(_)
+  change(edit book, 1, stay(2, 1, -1, 6), midnight)
+}
+
+test "sending a letter doesn't tick off a later change, even at the same price" {
+  var book = book_with([stay(2, 1, 5, 8)])
+  for other in [stay(2, 1, 6, 9), stay(2, 1, 7, 10)] {
+    earlier = book.entries[1].news()
+    change(edit book, 1, other, midnight)
+    expect book.mark_reply_sent(1, earlier) fails Refusal.out_of_date
+  }
+
+  book.mark_reply_sent(1, book.entries[1].news())
+  change(edit book, 1, stay(2, 2, 7, 10), midnight)
+  expect book.unsent_replies().is_empty()
+}
+
+test "a book that was saved before stays could change opens, and its stays can" {
+  saved = `{"terms":{"lodge":"Três Botos Lodge","town":"Tefé","currency":"brl","nightly_rate":600,`
+    + `"run_cost":260,"shortest_stay":2,"hold_days":3},"is_sample":false,"places":{"boat":{`
+    + `"seats":8,"daylight":{"start":360,"end":1080},"down":{"start":420,"end":660},"up":{`
+    + `"start":720,"end":1020}},"cabins":[[1,{"name":"Arara","beds":2}]],"stays":[[1,{"guests":2,`
+    + `"cabin":1,"dates":{"arrive":20004,"leave":20007}}]],"fitted_on":0},"entries":[[1,{`
+    + `"request":{"party":{"name":"Yuki Tanaka","email":"","language":"english","companions":[],`
+    + `"note":""},"guests":2,"wanted":{"arrive":20004,"leave":20007},"received":19990},`
+    + `"status":{"accepted":660},"is_reply_sent":false,"quoted_in":"usd"}]],"next_id":2}`
+  var book = json.decode<Book>(saved)
+  expect not book.entries[1].is_changed
+  change(edit book, 1, stay(2, 1, 4, 8), midnight)
+  expect (book.entries[1].status, book.currency_of(1)) == (Status.accepted(880), Currency.usd)
 }

@@ -25,6 +25,9 @@ pub fn Stay.rides(self, run: Run) -> Bool {
 
 pub type Shortage = too_few_beds | cabin_taken | no_seats(Run)
 
+// Why it's too late to give a stay these dates, guests or cabin.
+pub type Lateness = gone_down | come_up | arrival | departure
+
 // The stay that a change to the boat or the cabins would leave without its places.
 pub data Displaced { id: Id, shortage: Shortage }
 
@@ -125,6 +128,57 @@ pub fn Places.release_late(edit self, id: Id, today: Day, now: Minute) {
 
   var next = copy self
   next.release(id)
+  next.spare_runs = @spare_runs_for(next.booked_dates(), today, now)
+  check_runs_made(@boat, @timetable(), next.timetable(), today, now)
+  self = next
+}
+
+pub fn Places.lateness(self, was: Stay, stay: Stay, today: Day, now: Minute) -> Lateness? {
+  has_new_arrival = stay.dates.arrive != was.dates.arrive
+  if @boat.has_left(run_down(was.dates), today, now) { return :gone_down }
+  if @boat.has_left(run_up(was.dates), today, now)
+      and (has_new_arrival or stay.guests != was.guests or stay.cabin != was.cabin) {
+    return :come_up
+  }
+
+  if has_new_arrival and stay.dates.arrive <= today { return :arrival }
+  if @boat.has_left(run_down(stay.dates), today, now) { return :departure }
+  none
+}
+
+// The places as they'd be if this party had none.
+pub fn Places.without(take self, id: Id) -> Places {
+  @release(id)
+  self
+}
+
+// What stops a party from having this stay in place of its own, if anything does.
+pub fn Places.shortage_for(self, id: Id, stay: Stay) -> Shortage? {
+  require @stays.has(id)
+
+  (was, others) = (@stays[id], @without(id))
+  (up, down) = (run_up(stay.dates), run_down(stay.dates))
+  if not has_beds(@cabins, stay) { return :too_few_beds }
+  if not others.is_free(stay.cabin, stay.dates) { return :cabin_taken }
+
+  // They may have come up on a larger boat than there is now.
+  needs_seats_up = not was.rides(up) or stay.guests > was.guests
+  if needs_seats_up and others.seats_taken(up) + stay.guests > @boat.seats { return :no_seats(up) }
+  if others.seats_taken(down) + stay.guests > @boat.seats { return :no_seats(down) }
+  none
+}
+
+// Gives a party this stay in place of its own.
+pub fn Places.change(edit self, id: Id, stay: Stay, today: Day, now: Minute) {
+  require @stays.has(id)
+  claim if fails { identical(self, old self) } else { @stays.get(id) == stay }
+  claim every other: Id { other == id or @stays.get(other) == (old @stays).get(other) }
+  claim same_runs_made(@boat, old @timetable(), @timetable(), today, now)
+
+  if @lateness(@stays[id], stay, today, now) is some(lateness) { fail lateness }
+  if @shortage_for(id, stay) is some(shortage) { fail shortage }
+  var next = copy self
+  next.stays[id] = stay
   next.spare_runs = @spare_runs_for(next.booked_dates(), today, now)
   check_runs_made(@boat, @timetable(), next.timetable(), today, now)
   self = next

@@ -44,6 +44,20 @@ pub data Entry {
   is_reply_sent: Bool = false,
   // The currency of its price. It's only recorded once the lodge has changed to another.
   quoted_in: Currency? = none,
+  // Whether it has had new dates or a new number of guests since it was accepted.
+  is_changed: Bool = false,
 }
 
 pub Entry is Json
+
+// What a reply tells the guest of.
+pub data News { status: Status, guests: Seats, wanted: Dates, is_changed: Bool }
+
+pub fn Entry.news(self) -> News {
+  News {
+    status: @status,
+    guests: @request.guests,
+    wanted: @request.wanted,
+    is_changed: @is_changed,
+  }
+}

@@ -6,13 +6,15 @@ import widgets/toasts
 import ../desk
 import ../letters/letter { Letter, reply_to }
 import ../rules/places { Id }
-import ../rules/request { Entry, Status }
+import ../rules/request { Entry }
 
 pub view Replies() {
   <main class="flow replies">
     <hgroup>
       <h1>"Replies to send"</h1>
-      <p>"Each verdict writes its own. Send it from your mail or your phone, and tick it off."</p>
+      <p>
+        "Each verdict or change writes its own. Send it from your mail or your phone, and tick it off."
+      </p>
     </hgroup>
     if desk.unsent_replies.is_empty() {
       <div class="empty">
@@ -48,7 +50,7 @@ pub view Reply(id: Id, entry: Entry) {
       if entry.is_reply_sent {
         <span class="badge success">"Sent"</span>
       } else {
-        <button class="primary small" on.click={desk.mark_reply_sent(id, entry.status)}>
+        <button class="primary small" on.click={desk.mark_reply_sent(id, entry.news())}>
           "Mark as sent"
         </button>
       }
