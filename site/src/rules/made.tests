@@ -229,6 +229,31 @@ fn Lodge.act(edit self, act: Act) {
   }
 }
 
+fn Lodge.expect_timetable_has_what_was_sailed(self) {
+  expect @book.places.timetable().filter(run => tick_of(run) <= @tick) == @sailed
+}
+
+// Drawn acts seldom fall just after a run has left, so this tries the likeliest at each time that's
+// left today, with the latest step both done and undone.
+fn Lodge.try_the_rest_of_the_day(self) {
+  var undone = copy self
+  undone.step(:undo)
+  for start in [self, undone] {
+    var later = copy start
+    while later.day() == @day() {
+      for act in [
+        Act.step(:undo), Act.step(:redo), Act.leave(0, 0), Act.leave(1, 1), Act.no_show(2),
+      ] {
+        var trial = copy later
+        trial.act(act)
+        trial.expect_timetable_has_what_was_sailed()
+      }
+
+      later.wait()
+    }
+  }
+}
+
 test "the boat goes on from where it really is, and nothing is refused that it could serve" (
   stays: [(Shift, Small); 3],
   acts: List<Act>,
@@ -240,9 +265,10 @@ test "the boat goes on from where it really is, and nothing is refused that it c
 
   var lodge = Lodge { book: book_with(booked) }
   lodge.sailed = lodge.book.places.timetable().filter(run => run.day < today)
-  for act in acts {
+  for at, act in acts {
     lodge.act(act)
-    expect lodge.book.places.timetable().filter(run => tick_of(run) <= lodge.tick) == lodge.sailed
+    lodge.expect_timetable_has_what_was_sailed()
+    if at < 20 { lodge.try_the_rest_of_the_day() }
   }
 
   planned = lodge.book.places.timetable()
