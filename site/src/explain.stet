@@ -3,8 +3,9 @@ import ./rules/boat { Landing, Run }
 import ./rules/book { Book, TooLateToRetime }
 import ./rules/days { Dates }
 import ./rules/made { RunHasLeft }
-import ./rules/places { Displaced }
-import ./rules/quote { Obstacle, Quote, RunChange }
+import ./rules/places { Displaced, Id, Lateness }
+import ./rules/quote { Booking, Obstacle, Quote, RunChange }
+import ./rules/timetable { run_down, run_up }
 import ./words
 
 // This gives "Fri 5 Mar, up".
@@ -14,13 +15,22 @@ pub fn route(book: Book, run: Run) -> Text {
   if run.way == :down { "Down to {book.terms.town}" } else { "Up to the lodge" }
 }
 
-pub fn run_change(book: Book, change: RunChange) -> Text {
+fn other_riders(book: Book, found: Quote, run: Run) -> List<Id> {
+  book.riders(run).filter(id => id != found.replaces?.id)
+}
+
+fn names(book: Book, ids: [Id]) -> Text { words.listed(ids.map(id => book.name_of(id))) }
+
+pub fn run_change(book: Book, found: Quote, change: RunChange) -> Text {
   match change.effect {
-    :shared => "with {words.listed(book.riders(change.run).map(id => book.name_of(id)))}"
+    :shared => "with {names(book, other_riders(book, found, change.run))}"
     :filled => "on a run that was empty"
     :added => "just for them"
     :added_empty => "empty"
     :dropped => "empty run saved"
+    :kept => "as before"
+    :emptied => "now empty"
+    :saved => "saved"
   }
 }
 
@@ -30,12 +40,57 @@ pub fn obstacle(book: Book, found: Quote, reason: Obstacle) -> Text {
     :party_too_large =>
       "No one cabin and boat can take {found.guests}. Split them into two requests."
     :no_cabin_free => "No cabin for {found.guests} is free on all of these nights."
+    :too_late_to_change(lateness) => too_late_to_change(book, found, lateness)
+    :cannot_keep_cabin => cannot_keep_cabin(book, found)
+    :boat_elsewhere(refusal) => run_has_left(book, refusal)
+    :no_seats(run) if found.replaces is not none => too_few_seats(book, found, run)
     :no_seats(run) => {
       left = max(0, book.places.boat.seats - book.places.seats_taken(run))
       seats = if left == 0 { "is full" } else { "has only {left.with_noun("seat", "seats")} left" }
       "The boat {run.way.name} on {words.day_name(run.day)} {seats}."
     }
   }
+}
+
+fn booking(found: Quote) -> Booking { found.replaces else panic("only a change is refused so") }
+
+fn too_late_to_change(book: Book, found: Quote, lateness: Lateness) -> Text {
+  was = booking(found).stay.dates
+  match lateness {
+    :gone_down => "Their run down left {departure(book, run_down(was))}, so nothing can change."
+    :come_up => only_leaving_can_change(book, was)
+    :arrival => "A new arrival has to be tomorrow or later."
+    :departure => "It's too late for a run down {departure(book, run_down(found.dates))}."
+  }
+}
+
+pub fn only_leaving_can_change(book: Book, dates: Dates) -> Text {
+  "Their run up left {departure(book, run_up(dates))}, so only the day of leaving can change."
+}
+
+fn cannot_keep_cabin(book: Book, found: Quote) -> Text {
+  was = booking(found)
+  var next = List<(Int, Id)>()
+  for id, stay in book.places.stays {
+    if id != was.id and stay.cabin == was.stay.cabin and stay.dates.overlaps(found.dates) {
+      next.push((stay.dates.arrive, id))
+    }
+  }
+
+  (day, id) = next.min() else return "Their cabin has been removed, or no longer has enough beds."
+  cabin = book.places.cabin_name(was.stay.cabin)
+  "{book.name_of(id)} has {cabin} from {words.day_name(day)}, and it's too late to change cabins."
+}
+
+fn too_few_seats(book: Book, found: Quote, run: Run) -> Text {
+  others = other_riders(book, found, run)
+  left = max(0, book.places.boat.seats - others.sum(id => Int(book.places.stays[id].guests)))
+  seats = if left == 0 { "is full" } else { "has only {left.with_noun("seat", "seats")} for them" }
+  reason = "The boat {run.way.name} on {words.day_name(run.day)} {seats}."
+  offered = others.filter(id => book.accepted_stay(id) is none)
+  if offered.is_empty() { return reason }
+  held = offered.sum(id => Int(book.places.stays[id].guests))
+  "{reason} It has {held} on offer to {names(book, offered)}."
 }
 
 pub fn displaced(book: Book, found: Displaced, today: Int) -> Text {

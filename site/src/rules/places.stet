@@ -184,7 +184,11 @@ pub fn Places.change(edit self, id: Id, stay: Stay, today: Day, now: Minute) {
   self = next
 }
 
-// What the spare runs would be if the stays were now given these dates.
+// The timetable if the stays were now given these dates.
+pub fn Places.runs_after_change(self, dates: [Dates], today: Day, now: Minute) -> List<Run> {
+  timetable.serving(dates, @spare_runs_for(dates, today, now))
+}
+
 fn Places.spare_runs_for(self, dates: [Dates], today: Day, now: Minute) -> List<Run> {
   @spare_runs + left_but_lacking(@boat, @timetable(), @runs_for(dates), today, now)
 }

@@ -1,17 +1,31 @@
 // Looks near the dates that a party asked for, to find some that suit the lodge better.
+import ./boat { Minute }
 import ./book { Book }
-import ./days { Dates }
+import ./days { Dates, Day }
 import ./quote { Quote, quote }
+import ./requote { requote }
 
 pub const days_either_way = 7
 const most_suggestions = 3
 
 // The cheapest for the boat come first.
 pub fn suggestions(book: Book, asked: Quote, today: Int) -> List<Quote> {
+  best_nearby(book, asked, dates => quote(book, asked.guests, dates, today))
+}
+
+// The same, near the dates that are being tried for a change.
+pub fn other_changes(book: Book, tried: Quote, today: Day, now: Minute) -> List<Quote> {
+  was = tried.replaces else return []
+  best_nearby(book, tried, dates => requote(book, was.id, tried.guests, dates, today, now))
+}
+
+fn best_nearby(book: Book, asked: Quote, quote_for: fn(Dates) -> Quote?) -> List<Quote> {
   var better = List<Quote>()
   for dates in nearby(asked.dates, book.terms.shortest_stay) {
-    found = quote(book, asked.guests, dates, today)
-    if found.obstacle is none and improves(found, asked) { better.push(found) }
+    found = quote_for(dates) else continue
+    if found.obstacle is none and not found.is_as_booked() and improves(found, asked) {
+      better.push(found)
+    }
   }
 
   shortlist(better, asked.dates)
@@ -35,7 +49,13 @@ fn nearby(asked: Dates, shortest_stay: Int) -> List<Dates> {
 // the party can't come as it asked, any dates are better than none.
 fn improves(found: Quote, asked: Quote) -> Bool {
   if asked.obstacle is not none { return true }
-  waste(found) < waste(asked) and found.margin() >= asked.margin()
+  earns_as_much = if found.has_two_currencies() {
+    found.price >= asked.price
+  } else {
+    found.margin() >= asked.margin()
+  }
+
+  waste(found) < waste(asked) and earns_as_much
 }
 
 fn waste(found: Quote) -> (Int, Int) { (found.extra_runs(), found.fewest_stranded()) }

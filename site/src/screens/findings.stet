@@ -43,7 +43,7 @@ view Runs(quote: Quote) {
         <li>
           <span>
             "{explain.run_name(change.run)} "
-            <small>{explain.run_change(desk.book, change)}</small>
+            <small>{explain.run_change(desk.book, quote, change)}</small>
           </span>
           <span class="cost">{desk.signed_money(-change.effect.extra_runs * quote.run_cost)}</span>
         </li>

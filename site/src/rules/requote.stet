@@ -1,0 +1,101 @@
+// What it would mean for the lodge to give an accepted party other dates or guests.
+import ./boat { Minute, Seats }
+import ./book { Book, repriced }
+import ./days { Dates, Day }
+import ./gaps
+import ./made { check_runs_made }
+import ./places { Id, Places, Stay }
+import ./quote { Booking, FreeCabin, Obstacle, Quote, is_too_large, run_changes }
+import ./timetable { run_up }
+
+// There's none unless the party is accepted.
+pub fn requote(book: Book, id: Id, guests: Seats, dates: Dates, today: Day, now: Minute) -> Quote? {
+  :accepted(price) = (try book.entries.get(id)).status else return none
+  (places, was) = (book.places, book.places.stays[id])
+  cabins = cabins_for(book, id, guests, dates, today, now)
+  stay = Stay { guests, cabin: cabins.first()?.id else was.cabin, dates }
+  before = places.timetable()
+  after = places.runs_after_change(dates_with(places.stays, id, dates), today, now)
+
+  var found = obstacle(places, id, stay, today, now)
+  if found is none {
+    check_runs_made(places.boat, before, after, today, now) catch refusal {
+      found = :boat_elsewhere(refusal)
+    }
+  }
+
+  changes = run_changes(before, after, places.without(id).booked_dates(), was.dates, dates)
+    .filter(it => it.effect.extra_runs != 0 or not places.boat.has_left(it.run, today, now))
+  has_former_currency = book.currency_of(id) != book.terms.currency
+  Quote {
+    guests,
+    dates,
+    obstacle: found,
+    cabins,
+    changes,
+    price: repriced(price, was, guests, dates),
+    run_cost: book.terms.run_cost,
+    replaces: Booking { id, stay: was, price, has_former_currency },
+  }
+}
+
+// The runs that the change would add, less those it would save, if the open offers fell through.
+pub fn extra_runs_if_offers_lapse(
+  book: Book,
+  id: Id,
+  dates: Dates,
+  today: Day,
+  now: Minute,
+) -> Int {
+  var accepted = copy book.places.stays
+  accepted.retain((other, _) => book.accepted_stay(other) is not none)
+  book.places.runs_after_change(dates_with(accepted, id, dates), today, now).size
+    - book.places.runs_for(book.accepted_dates()).size
+}
+
+fn dates_with(stays: Map<Id, Stay>, id: Id, dates: Dates) -> List<Dates> {
+  stays.map((other, stay) => if other == id { dates } else { stay.dates })
+}
+
+// The party's own cabin comes first, and it's the only one once their run up has left.
+fn cabins_for(
+  book: Book,
+  id: Id,
+  guests: Seats,
+  dates: Dates,
+  today: Day,
+  now: Minute,
+) -> List<FreeCabin> {
+  (was, others) = (book.places.stays[id], book.places.without(id))
+  can_move = not others.boat.has_left(run_up(was.dates), today, now)
+  vacated = gaps.nights_vacated_by(book, id, today)
+
+  var free = List<FreeCabin>()
+  for cabin_id, cabin in others.cabins {
+    is_theirs = cabin_id == was.cabin
+    if (is_theirs or can_move) and guests <= cabin.beds and others.is_free(cabin_id, dates) {
+      free.push(FreeCabin {
+        id: cabin_id,
+        stranded_nights: gaps.nights_stranded_by(book, cabin_id, dates, today, without: id),
+        vacated_nights: vacated.filter(night => not (is_theirs and dates.has_night(night))),
+      })
+    }
+  }
+
+  free.sort_by(it => (it.id != was.cabin, it.stranded_nights.size, others.cabins[it.id].beds))
+  free
+}
+
+// The stay is in the best cabin that's free, or else in the party's own.
+fn obstacle(places: Places, id: Id, stay: Stay, today: Day, now: Minute) -> Obstacle? {
+  was = places.stays[id]
+  if places.lateness(was, stay, today, now) is some(lateness) {
+    return :too_late_to_change(lateness)
+  }
+
+  shortage = try places.shortage_for(id, stay)
+  has_come_up = places.boat.has_left(run_up(was.dates), today, now)
+  if not has_come_up and is_too_large(places, stay.guests) { return :party_too_large }
+  if shortage is :no_seats(run) { return :no_seats(run) }
+  if has_come_up { :cannot_keep_cabin } else { :no_cabin_free }
+}
