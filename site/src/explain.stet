@@ -5,6 +5,7 @@ import ./rules/days { Dates }
 import ./rules/made { RunHasLeft }
 import ./rules/places { Displaced, Id, Lateness }
 import ./rules/quote { Booking, Obstacle, Quote, RunChange }
+import ./rules/terms { Currency }
 import ./rules/timetable { run_down, run_up }
 import ./words
 
@@ -141,8 +142,63 @@ pub table boat_elsewhere(landing: Landing) -> Str {
   :lodge => "The boat is at the lodge, and it's too late to send it for them. If it has gone anyway, record them once it has left town."
 }
 
+// What would come of a quote. It's neither a gain nor a loss if there's no one sum to give.
+pub data Outcome { headline: Text, detail: Text, is_gain: Bool? = none }
+
+pub fn outcome(book: Book, found: Quote) -> Outcome {
+  if found.obstacle is some(reason) {
+    headline = if found.replaces is none { "They can't come then" } else { cannot_change }
+    return Outcome { headline, detail: obstacle(book, found, reason) }
+  }
+
+  if found.replaces is some(was) { return outcome_of_change(book, found, was) }
+  Outcome {
+    headline: margin(book, found, "keep"),
+    detail: sum(book, found),
+    is_gain: found.margin() >= 0,
+  }
+}
+
+pub const cannot_change = "That can't be done"
+
+fn margin(book: Book, found: Quote, gain: Str) -> Text {
+  amount = words.money(found.margin().abs(), book.terms.currency)
+  "You'd {if found.margin() < 0 { "lose" } else { gain }} {amount}"
+}
+
+fn outcome_of_change(book: Book, found: Quote, was: Booking) -> Outcome {
+  currency = book.currency_of(was.id)
+  price = if found.extra_price() == 0 {
+    "They'd still pay {words.money(found.price, currency)}"
+  } else {
+    "They'd pay {words.money(found.price, currency)}, {more_or_less(found.extra_price(), currency)}"
+  }
+
+  cost = if found.extra_cost() == 0 {
+    "the same"
+  } else {
+    more_or_less(found.extra_cost(), book.terms.currency)
+  }
+
+  runs = "The runs would cost {cost}."
+  if found.has_two_currencies() { return Outcome { headline: price, detail: runs } }
+  if found.is_as_booked() {
+    return Outcome { headline: "The dates and guests are as booked", detail: "{price}." }
+  }
+
+  Outcome {
+    headline: margin(book, found, "gain"),
+    detail: "{price}. {runs}",
+    is_gain: found.margin() >= 0,
+  }
+}
+
+fn more_or_less(amount: Int, currency: Currency) -> Text {
+  "{words.money(amount.abs(), currency)} {if amount < 0 { "less" } else { "more" }}"
+}
+
 // The sum that decides whether a stay is worth having.
-pub fn sum(book: Book, found: Quote) -> Text {
+fn sum(book: Book, found: Quote) -> Text {
   price = words.money(found.price, book.terms.currency)
   if found.extra_runs() == 0 { return "They pay {price}, and need no extra runs." }
   cost = words.money(found.extra_runs() * found.run_cost, book.terms.currency)

@@ -52,6 +52,7 @@ pub fn guests(count: Int) -> Text { count.with_noun("guest", "guests") }
 pub fn nights(count: Int) -> Text { count.with_noun("night", "nights") }
 
 pub fn extra_runs(count: Int) -> Text {
+  if count < 0 { return "{(-count).with_noun("run", "runs")} saved" }
   if count == 0 { "no extra runs" } else { count.with_noun("extra run", "extra runs") }
 }
 

@@ -17,7 +17,7 @@ pub view Chart(period: Period, proposal: Proposal? = none, highlighted: Id? = no
   live arrival = if highlighted is some(id) {
     desk.book.places.stays.get(id)?.dates.arrive
   } else {
-    proposal?.quote.dates.arrive
+    proposal.map(it => first_day_to_show(it.quote))
   }
 
   // On a narrow screen the chart scrolls, and is kept on the stay that it's about.
@@ -57,8 +57,14 @@ pub view Chart(period: Period, proposal: Proposal? = none, highlighted: Id? = no
         <River period={period} quote={copy proposal?.quote}/>
       </div>
     </div>
-    <Legend has_proposal={proposal is not none}/>
+    <Legend proposal={proposal}/>
   </figure>
+}
+
+// For a party that's at the lodge, it's the end of the stay that's in question.
+fn first_day_to_show(quote: Quote) -> Int {
+  is_here = quote.replaces is not none and quote.dates.arrive <= desk.today
+  if is_here { max(quote.dates.arrive, quote.dates.leave - 5) } else { quote.dates.arrive }
 }
 
 view Days(period: Period) {
@@ -78,13 +84,18 @@ view Days(period: Period) {
 
 view CabinRow(id: CabinId, cabin: Cabin, period: Period, proposal: Proposal?, highlighted: Id?) {
   live here = if proposal?.cabin?.id == id { proposal } else { none }
+  live replaced = proposal?.quote.replaces?.id
 
   <span class="label">"{cabin.name} " <small>"{cabin.beds}"</small></span>
   <div class="lane" data-cabin={id}>
-    for night in gaps.unsellable_nights(desk.book, id, desk.today) {
-      <Gap night={night} period={period} is_new={false}/>
+    for night in gaps.unsellable_nights(desk.book, id, desk.today, without: @replaced) {
+      is_vacated = proposal?.quote.replaces?.stay.cabin == id
+        and proposal?.cabin?.vacated_nights.has(night) == true
+      <Gap night={night} period={period} is_new={is_vacated}/>
     }
-    for stay_id, stay in desk.book.places.stays if stay.cabin == id key stay_id {
+    for stay_id, stay in desk.book.places.stays
+        if stay.cabin == id and stay_id != @replaced
+        key stay_id {
       <Bar id={stay_id} stay={stay} period={period} is_highlighted={stay_id == highlighted}/>
     }
     if @here is some(proposed) {
@@ -142,10 +153,11 @@ view Gap(night: Int, period: Period, is_new: Bool) {
   ></span>
 }
 
-view Legend(has_proposal: Bool) {
+view Legend(proposal: Proposal?) {
   <figcaption>
-    if has_proposal {
-      <span><i class="bar proposed"></i>"This request, and its new runs"</span>
+    if proposal is some(proposed) {
+      what = if proposed.quote.replaces is none { "request" } else { "change" }
+      <span><i class="bar proposed"></i>"This {what}, and its new runs"</span>
     }
     <span><i class="bar"></i>"Accepted"</span>
     <span><i class="bar held"></i>"On offer"</span>

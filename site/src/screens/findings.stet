@@ -3,13 +3,24 @@ import icons { Icon }
 import ../desk
 import ../explain
 import ../rules/places { CabinId }
-import ../rules/quote { FreeCabin, Quote, extra_runs_if_offers_lapse }
+import ../rules/quote { FreeCabin, Quote }
 import ../words
 
-pub view Findings(quote: Quote, cabin: FreeCabin?, on.choose_cabin: CabinId) {
+// `at_worst` is the number of extra runs if the open offers fall through.
+pub view Findings(
+  quote: Quote,
+  cabin: FreeCabin?,
+  at_worst: Int,
+  keeps_cabin: Bool = false,
+  on.choose_cabin: CabinId,
+) {
   <div class="findings">
-    <Cabins quote={quote} chosen={cabin?.id} on.choose={on.choose_cabin(value)}/>
-    <Runs quote={quote}/>
+    if keeps_cabin and quote.replaces is some(was) {
+      <KeptCabin id={was.stay.cabin} is_free={cabin is not none}/>
+    } else {
+      <Cabins quote={quote} chosen={cabin?.id} on.choose={on.choose_cabin(value)}/>
+    }
+    <Runs quote={quote} at_worst={at_worst}/>
     <Stranded cabin={cabin}/>
   </div>
 }
@@ -33,11 +44,22 @@ view Cabins(quote: Quote, chosen: CabinId?, on.choose: CabinId) {
   </section>
 }
 
-view Runs(quote: Quote) {
-  live at_worst = extra_runs_if_offers_lapse(desk.book, quote.dates)
+view KeptCabin(id: CabinId, is_free: Bool) {
+  <section class="free-cabins" class.costly={not is_free}>
+    <h2><Icon name={icons.bed_double}/>"They keep {desk.book.places.cabin_name(id)}"</h2>
+    <p>
+      if is_free { "It's free on all of these nights." } else { "It isn't free throughout." }
+    </p>
+  </section>
+}
 
-  <section class="extra-runs" class.costly={quote.extra_runs() > 0}>
-    <h2><Icon name={icons.ship}/>{quote.extra_runs().with_noun("extra run", "extra runs")}</h2>
+view Runs(quote: Quote, at_worst: Int) {
+  live extra = quote.extra_runs()
+
+  <section class="extra-runs" class.costly={@extra > 0}>
+    <h2>
+      <Icon name={icons.ship}/>{if @extra == 0 { "0 extra runs" } else { words.extra_runs(@extra) }}
+    </h2>
     <ul>
       for change in quote.changes key change.run.half_day() {
         <li>
@@ -49,14 +71,14 @@ view Runs(quote: Quote) {
         </li>
       }
     </ul>
-    if @at_worst > quote.extra_runs() {
-      <p class="caution">"If the open offers fall through, it's {words.extra_runs(@at_worst)}."</p>
+    if at_worst > @extra {
+      <p class="caution">"If the open offers fall through, it's {words.extra_runs(at_worst)}."</p>
     }
   </section>
 }
 
 view Stranded(cabin: FreeCabin?) {
-  live nights = cabin?.stranded_nights else []
+  live nights = cabin?.unsellable_nights() else []
 
   <section class="stranded" class.costly={not @nights.is_empty()}>
     <h2>

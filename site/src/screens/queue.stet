@@ -41,6 +41,10 @@ view Row(id: Id, entry: Entry, is_open: Bool) {
 pub view Margin(quote: Quote) {
   if quote.obstacle is some(obstacle) {
     <span class="badge">{label(obstacle)}</span>
+  } else if quote.has_two_currencies() and quote.replaces is some(was) {
+    <span class="badge">
+      {words.signed_money(quote.extra_price(), desk.book.currency_of(was.id))}
+    </span>
   } else {
     <span class="badge" class.danger={quote.margin() < 0} class.success={quote.margin() >= 0}>
       {desk.signed_money(quote.margin())}

@@ -8,10 +8,10 @@ import ../rules/timetable { run_down, run_up }
 
 data Crossing { run: Run, aboard: Int, is_new: Bool, is_theirs: Bool }
 
-// With a quote, this shows the timetable as it would be if that party came.
+// With a quote, this shows the timetable as it would be if that party came on those dates.
 pub view River(period: Period, quote: Quote?) {
   live runs = match quote {
-    some(found) => desk.book.places.runs_for(desk.book.places.booked_dates() + [found.dates])
+    some(found) => found.runs_after(desk.book.places.timetable())
     none => desk.book.places.timetable()
   }
 
@@ -33,9 +33,10 @@ fn crossing(run: Run, quote: Quote?) -> Crossing {
   aboard = desk.book.places.seats_taken(run)
   found = quote else return Crossing { run, aboard, is_new: false, is_theirs: false }
   is_theirs = run == run_up(found.dates) or run == run_down(found.dates)
+  given_up = if found.replaces is some(was) and was.stay.rides(run) { was.stay.guests } else { 0 }
   Crossing {
     run,
-    aboard: aboard + (if is_theirs { found.guests } else { 0 }),
+    aboard: aboard - given_up + (if is_theirs { found.guests } else { 0 }),
     is_new: found.changes.any(change => change.run == run and change.effect.extra_runs > 0),
     is_theirs,
   }

@@ -49,7 +49,7 @@
   .option strong { font-size: .9375rem }
   .option small { font-size: .75rem }
   .verdict { gap: .375rem; padding-block: .375rem }
-  .verdict button { flex: 1 }
+  .verdict :global(button) { flex: 1 }
   .outcome { flex-basis: 100% }
   .outcome strong { font-size: 1.0625rem }
   .outcome span { font-size: .8125rem }

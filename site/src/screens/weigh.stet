@@ -2,11 +2,11 @@
 import router
 import ../chart_layout { Period }
 import ../desk
-import ../explain
+import ../explain { Outcome }
 import ../rules/book { Verdict }
 import ../rules/days { Dates }
 import ../rules/places { CabinId, Id, Stay }
-import ../rules/quote { Quote, quote }
+import ../rules/quote { Quote, extra_runs_if_offers_lapse, quote }
 import ../rules/request { Request }
 import ../rules/suggest
 import ../words
@@ -41,30 +41,19 @@ pub view Weigh(id: Id, request: Request) {
     decide(if @dates == request.wanted { :accept(free.id) } else { :offer(free.id, @dates) })
   }
 
-  <div class="options" role="group" aria-label="Dates">
-    <Option title="As asked" quote={@asked} shown={@dates} on.choose={show(value)}/>
-    for found in @suggestions key (found.dates.arrive, found.dates.leave) {
-      title = explain.change_of_plan(request.wanted, found.dates)
-      <Option title={title} quote={found} shown={@dates} on.choose={show(value)}/>
-    }
-    if @suggestions.is_empty() {
-      <p class="no-better">
-        if @asked.obstacle is none {
-          "There's no better boat to share within a week."
-        } else {
-          "No dates within a week have room for them."
-        }
-      </p>
-    }
-  </div>
+  <Options asked={@asked} suggestions={@suggestions} shown={@dates} on.choose={show(value)}/>
   <Nudges dates={@dates} on.change={show(value)}/>
   <Chart
     period={@period}
     proposal={Proposal { name: request.party.name, quote: @shown, cabin: @cabin }}
   />
-  <Findings quote={@shown} cabin={@cabin} on.choose_cabin={@preferred_cabin = value}/>
-  <footer class="verdict">
-    <Outcome quote={@shown}/>
+  <Findings
+    quote={@shown}
+    cabin={@cabin}
+    at_worst={extra_runs_if_offers_lapse(desk.book, @dates)}
+    on.choose_cabin={@preferred_cabin = value}
+  />
+  <VerdictBar outcome={explain.outcome(desk.book, @shown)}>
     if @dates == request.wanted and @cabin is some(free) and can_be_here(request, free.id) {
       <button on.click={decide(:already_here(free.id, desk.read_the_time()))}>
         "They're already here"
@@ -74,12 +63,36 @@ pub view Weigh(id: Id, request: Request) {
     <button class="primary" disabled={@shown.obstacle is not none} on.click={give_places()}>
       if @dates == request.wanted { "Accept" } else { "Offer {words.span(@dates, desk.today)}" }
     </button>
-  </footer>
+  </VerdictBar>
 }
 
 fn can_be_here(request: Request, cabin: CabinId) -> Bool {
   stay = Stay { guests: request.guests, cabin, dates: request.wanted }
   stay.dates.has_night(desk.today) and desk.book.places.shortage(stay) is none
+}
+
+pub view Options(asked: Quote, suggestions: [Quote], shown: Dates, on.choose: Dates) {
+  <div class="options" role="group" aria-label="Dates">
+    <Option
+      title={if asked.is_as_booked() { "As booked" } else { "As asked" }}
+      quote={asked}
+      shown={shown}
+      on.choose={on.choose(value)}
+    />
+    for found in suggestions key (found.dates.arrive, found.dates.leave) {
+      title = explain.change_of_plan(asked.dates, found.dates)
+      <Option title={title} quote={found} shown={shown} on.choose={on.choose(value)}/>
+    }
+    if suggestions.is_empty() {
+      <p class="no-better">
+        if asked.obstacle is none {
+          "There's no better boat to share within a week."
+        } else {
+          "No dates within a week have room for them."
+        }
+      </p>
+    }
+  </div>
 }
 
 view Option(title: Str, quote: Quote, shown: Dates, on.choose: Dates) {
@@ -97,14 +110,14 @@ view Option(title: Str, quote: Quote, shown: Dates, on.choose: Dates) {
   </button>
 }
 
-view Nudges(dates: Dates, on.change: Dates) {
+pub view Nudges(dates: Dates, keeps_arrival: Bool = false, on.change: Dates) {
   <div class="nudges">
     <p>
       <strong>"{words.day_name(dates.arrive)} to {words.day_name(dates.leave)}"</strong>
       ", {words.nights(dates.nights())}"
     </p>
     <div role="group" aria-label="Try other dates">
-      for nudge in Nudge.all {
+      for nudge in Nudge.all if not keeps_arrival or nudge.arrive == 0 {
         moved = Dates.between(dates.arrive + nudge.arrive, dates.leave + nudge.leave)
         <button
           class="ghost small"
@@ -125,17 +138,15 @@ table Nudge | label: Str  | arrive: Int | leave: Int {
   longer    | "+ Night"   | 0           | 1
 }
 
-view Outcome(quote: Quote) {
-  <p class="outcome" role="status">
-    if quote.obstacle is some(obstacle) {
-      <strong>"They can't come then"</strong>
-      <span>{explain.obstacle(desk.book, quote, obstacle)}</span>
-    } else {
-      <strong class.loss={quote.margin() < 0} class.gain={quote.margin() >= 0}>
-        if quote.margin() < 0 { "You'd lose " } else { "You'd keep " }
-        {desk.money(quote.margin().abs())}
+// This bar stays in view, with what would come of it and the buttons that decide.
+pub view VerdictBar(outcome: Outcome, children: view()) {
+  <footer class="verdict">
+    <p class="outcome" role="status">
+      <strong class.loss={outcome.is_gain == false} class.gain={outcome.is_gain == true}>
+        {outcome.headline}
       </strong>
-      <span>{explain.sum(desk.book, quote)}</span>
-    }
-  </p>
+      <span>{outcome.detail}</span>
+    </p>
+    children()
+  </footer>
 }
