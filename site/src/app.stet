@@ -29,6 +29,10 @@ claim before Book.refit(book, _, _, day, now) {
   is_up_to_date(book, day) and (any desk.read_the_time returned told { told == now })
 }
 
+claim before Book.change_stay(book, _, _, _, day, now) {
+  is_up_to_date(book, day) and (any desk.read_the_time returned told { told == now })
+}
+
 claim before Book.record_no_show(book, _, day, now) {
   is_up_to_date(book, day) and (any desk.read_the_time returned told { told == now })
 }

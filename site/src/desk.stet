@@ -8,8 +8,9 @@ import ./rules/book { BoatElsewhere, Book, TooLateToRetime, Verdict }
 import ./rules/days { Day, day_of }
 import ./rules/history { Direction, History }
 import ./rules/made { RunHasLeft }
-import ./rules/places { CabinId, Id }
+import ./rules/places { CabinId, Id, Stay }
 import ./rules/request { News, Request }
+import ./rules/requote { requote }
 import ./sample
 import ./settings { Settings }
 import ./words
@@ -174,6 +175,25 @@ pub fn decide(id: Id, verdict: Verdict) {
 
 pub fn move(id: Id, cabin: CabinId) {
   attempt((edit latest, day, _) => latest.move(id, cabin, day))
+}
+
+// Returns false, and says why, if it can't be done.
+pub fn change_stay(id: Id, was: Stay, stay: Stay) -> Bool {
+  change(
+    (edit latest, day, minute) => latest.change_stay(id, was, stay, day, minute),
+    is_stay_change: true,
+  ) catch _ {
+    if requote(@book, id, stay.guests, stay.dates, @today, @now) is some(found)
+        and found.obstacle is some(obstacle) {
+      toasts.show(explain.obstacle(@book, found, obstacle), kind: :error, duration: 15s)
+    } else {
+      say_out_of_date()
+    }
+
+    return false
+  }
+
+  true
 }
 
 pub fn record_no_show(id: Id) {

@@ -412,17 +412,16 @@ pub fn Book.record_no_show(edit self, id: Id, today: Day, now: Minute) {
   claim same_runs_made(@places.boat, (old @places).timetable(), @places.timetable(), today, now)
 
   dates = (@accepted_stay(id) else fail Refusal.out_of_date).dates
-  if not can_be_no_show(@places.boat, dates, today, now) { fail Refusal.out_of_date }
+  if today < dates.arrive or @places.boat.has_left(timetable.run_down(dates), today, now) {
+    fail Refusal.out_of_date
+  }
+
   @places.release_late(id, today, now)
   @entries[id] = Entry {
     request: copy @entries[id].request,
     status: :canceled(dates),
     is_changed: false,
   }
-}
-
-pub fn can_be_no_show(boat: Boat, dates: Dates, today: Day, now: Minute) -> Bool {
-  dates.arrive <= today and not boat.has_left(timetable.run_down(dates), today, now)
 }
 
 // Every other party has the same places, price and letter.

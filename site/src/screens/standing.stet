@@ -3,16 +3,27 @@ import icons { Icon }
 import widgets/dialog
 import ../chart_layout { Period }
 import ../desk
-import ../rules/book { can_be_no_show }
+import ../rules/boat { Run }
 import ../rules/places { CabinId, Id, Stay }
 import ../rules/quote { free_cabins }
 import ../rules/request { Entry, Status }
+import ../rules/timetable { run_down, run_up }
 import ../words
+import ./change_stay { ChangeStay }
 import ./chart { Chart }
 import ./reply { Reply, is_sure_to_drop_letter }
 
 pub view Standing(id: Id, entry: Entry) {
+  var is_changing = false
+
   live stay = desk.book.places.stays.get(id)
+  live changing = if @is_changing { desk.book.accepted_stay(id) } else { none }
+
+  task stop_changing {
+    restart on entry.status.holds_places()
+
+    @is_changing = false
+  }
 
   // What can be done about a stay changes on the minute that one of its runs leaves.
   task follow_the_time { await desk.follow_the_time() }
@@ -26,19 +37,38 @@ pub view Standing(id: Id, entry: Entry) {
       <h2>{headline(entry.status)}</h2>
       <p>{summary(id, entry, @stay)}</p>
     </div>
-    <Actions id={id} entry={entry} stay={@stay}/>
-    if desk.queue.first() is some(next) {
-      <a class="button" href="/requests/{next}">"Next request" <Icon name={icons.arrow_right}/></a>
+    if @changing is none {
+      <Actions id={id} entry={entry} stay={@stay} on.change_stay={@is_changing = true}/>
+      if desk.queue.first() is some(next) {
+        <a class="button" href="/requests/{next}">
+          "Next request" <Icon name={icons.arrow_right}/>
+        </a>
+      }
     }
   </section>
-  <Reply id={id} entry={entry}/>
-  if @stay is some(booked) and desk.today < booked.dates.arrive {
-    <OtherCabins id={id} stay={booked}/>
-  }
-  if @stay is some(booked) {
-    <Chart period={Period.around([booked.dates], desk.today)} highlighted={id}/>
+  if @changing is some(was) {
+    // It starts over if another tab changes the stay, or their run up leaves.
+    has_come_up = has_left(run_up(was.dates))
+    <ChangeStay
+      key={(was, has_come_up)}
+      id={id}
+      name={entry.request.party.name}
+      was={was}
+      has_come_up={has_come_up}
+      on.close={@is_changing = false}
+    />
+  } else {
+    <Reply id={id} entry={entry}/>
+    if @stay is some(booked) and desk.today < booked.dates.arrive {
+      <OtherCabins id={id} stay={booked}/>
+    }
+    if @stay is some(booked) {
+      <Chart period={Period.around([booked.dates], desk.today)} highlighted={id}/>
+    }
   }
 }
+
+fn has_left(run: Run) -> Bool { desk.book.places.boat.has_left(run, desk.today, desk.now) }
 
 fn headline(status: Status) -> Text {
   match status {
@@ -65,16 +95,17 @@ fn describe(id: Id, stay: Stay, price: Int) -> Text {
   "{words.span(stay.dates, desk.today)} in {cabin}, for {desk.price_for(id, price)}."
 }
 
-view Actions(id: Id, entry: Entry, stay: Stay?) {
+view Actions(id: Id, entry: Entry, stay: Stay?, on.change_stay) {
   match entry.status {
     :offered(_, _) => {
       <button on.click={desk.decide(id, :offer_taken)}>"They said yes"</button>
       <button on.click={desk.decide(id, :offer_refused)}>"They said no"</button>
     }
-    :accepted(_) => if stay is some(booked) {
+    :accepted(_) => if stay is some(booked) and not has_left(run_down(booked.dates)) {
+      <button on.click={on.change_stay()}>"Change stay"</button>
       if desk.today < booked.dates.arrive {
         <button on.click={ask_to_cancel(id, entry.request.party.name)}>"Cancel stay"</button>
-      } else if can_be_no_show(desk.book.places.boat, booked.dates, desk.today, desk.now) {
+      } else {
         <button on.click={ask_about_no_show(id, entry.request.party.name)}>"No-show"</button>
       }
     }

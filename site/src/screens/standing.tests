@@ -141,10 +141,10 @@ test "a tab that's out of date can't give away a cabin that another has just fil
 fn actions(tab: BrowserTab) -> List<Text> { tab.texts(css(".standing button")) }
 
 test "No-show takes the place of Cancel stay from the first day until the run down leaves" {
-  expect actions(open_at(3, 6h + 58m + 30s, "/requests/5")) == ["Cancel stay"]
+  expect actions(open_at(3, 6h + 58m + 30s, "/requests/5")) == ["Change stay", "Cancel stay"]
   (arriving, leaving) = (open_tab("/requests/3"), open_tab("/requests/1"))
   wait(89s)
-  expect actions(arriving) == ["No-show"] and actions(leaving) == ["No-show"]
+  expect actions(arriving) == ["Change stay", "No-show"] and actions(leaving) == actions(arriving)
   leaving.click("No-show")
   wait(2s)
   leaving.click("Yes, they didn't come")
