@@ -341,3 +341,29 @@ test "changing a stay fits a phone, with the buttons in reach and the stay in vi
   bar = tab.bounding_box(css(".lane .proposed"))
   expect 90.0 < bar.x and bar.x + bar.width < 360.0
 }
+
+test "a smaller party is told whose names the passenger list leaves out" {
+  tab = open_tab("/requests/4")
+  for button in ["Change stay", "− Guest", "Confirm change"] { tab.click(button) }
+  expect tab.has_text(css(".sheet .alert"), "the passenger list leaves out Al Moss.")
+  tab.click("Edit")
+  tab.type("Others in the party", "Al Moss")
+  tab.click("Save")
+  expect tab.count(css(".sheet .alert")) == 0
+  tab.click("Boat")
+  tab.click("Passengers on Wed 3 Mar, up")
+  expect tab.texts(css("dialog tbody tr"))[2..]
+    == ["3 June Hartley Jaçanã Birders, with three tripods.", "4 Al Moss Jaçanã"]
+}
+
+test "a note that's being typed can still be saved after another tab has changed the stay" {
+  (first, second) = (open_tab("/requests/5"), open_tab("/requests/5"))
+  first.click("Edit")
+  first.type("Note", "Vegetarian")
+  for button in ["Change stay", "+ Guest", "− Night", "Confirm change"] { second.click(button) }
+  first.click("Save")
+  expect first.has_text(css("dialog .alert"), "This has changed since you began")
+  first.click("Save")
+  expect first.texts(css(".note")) == ["Vegetarian"]
+  expect standing(first) == "Accepted 7–9 Mar in Tucano, for $660."
+}

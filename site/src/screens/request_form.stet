@@ -106,6 +106,14 @@ pub view RequestForm(editing: (Id, Entry)?, on.close) {
     }
   }
 
+  // The stay may have been changed, and then the fields that she can't type in have to follow it.
+  fn go_on_from(latest: Request) {
+    @began_as = latest
+    if not @is_decided { return }
+    fresh = Typed.of(latest)
+    @typed = Typed { ..@typed, guests: fresh.guests, arrive: fresh.arrive, leave: fresh.leave }
+  }
+
   fn save() {
     received = if editing is some((_, entry)) { entry.request.received } else { desk.today }
     request = @typed.request(received) catch mistake {
@@ -121,7 +129,7 @@ pub view RequestForm(editing: (Id, Entry)?, on.close) {
           desk.SetAside(_) => desk.set_aside_advice
         }
 
-        if problem is Overtaken(_) { @began_as = desk.book.entries[id].request }
+        if problem is Overtaken(_) { go_on_from(desk.book.entries[id].request) }
         return
       }
 
@@ -178,7 +186,8 @@ view Fields(edit typed: Typed, is_decided: Bool) {
     </label>
     if is_decided {
       <small class="whole muted">
-        "The dates and the number of guests can only change while it's in the queue."
+        "The dates and the number of guests can only change here while it's in the queue. "
+        "An accepted stay has Change stay."
       </small>
     }
     <label class="double">

@@ -58,6 +58,13 @@ pub view Standing(id: Id, entry: Entry) {
       on.close={@is_changing = false}
     />
   } else {
+    if @stay is some(booked) and entry.request.party.companions.size >= booked.guests {
+      <p class="alert warning">
+        "There are now more names than guests, so the passenger list leaves out "
+        "{words.listed(entry.request.party.companions[booked.guests - 1..])}. "
+        "Use Edit to say who's coming."
+      </p>
+    }
     <Reply id={id} entry={entry}/>
     if @stay is some(booked) and desk.today < booked.dates.arrive {
       <OtherCabins id={id} stay={booked}/>
