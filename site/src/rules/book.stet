@@ -338,10 +338,10 @@ pub fn Book.change_stay(edit self, id: Id, was: Stay, stay: Stay, today: Day, no
   claim same_runs_made(@places.boat, (old @places).timetable(), @places.timetable(), today, now)
 
   // It only replaces the stay that the owner has seen, and never an offer.
+  claim succeeds
+    == (old @accepted_stay(id) == was and (old @places).can_change(id, stay, today, now))
   claim if succeeds {
-    (old @places).stays.get(id) == was
-      and (old @entries).get(id)?.status is some(:accepted(_))
-      and @places.stays.get(id) == stay
+    (old @entries).get(id)?.status is some(:accepted(_)) and @places.stays.get(id) == stay
   }
 
   // Once their run up has left, only the day of leaving changes, and only between runs to come.
@@ -389,6 +389,12 @@ pub fn Book.change_stay(edit self, id: Id, was: Stay, stay: Stay, today: Day, no
 
 // The rate that a party was booked at isn't saved, but its price and its stay give it.
 pub fn repriced(price: Price, was: Stay, guests: Seats, dates: Dates) -> Int {
+  claim every rate: Int {
+    if price == was.guests * (was.dates.leave - was.dates.arrive) * rate {
+      result == guests * (dates.leave - dates.arrive) * rate
+    }
+  }
+
   price * (guests * dates.nights()) / (was.guests * was.dates.nights())
 }
 

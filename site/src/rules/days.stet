@@ -2,8 +2,8 @@
 import json { Json }
 import time
 
-const first_day = 10_957  // This is 1 January 2000.
-const last_day = 84_005   // This is 31 December 2199.
+pub const first_day = 10_957  // This is 1 January 2000.
+const last_day = 84_005       // This is 31 December 2199.
 
 // A longer stay than this is taken for a slip in typing the month or the year.
 pub const max_nights = 90

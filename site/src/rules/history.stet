@@ -1,11 +1,11 @@
 // The versions of the book that Undo and Redo go between. No other file can get at them, so one can
 // only come back through History.step.
 import extra/undo
-import ./boat { Minute, Run, Way }
+import ./boat { Boat, Minute, Run }
 import ./book { Book, check_new_hours, check_where_the_boat_is }
 import ./days { Day }
 import ./made { RunHasLeft, check_runs_made, same_runs_made }
-import ./places { Places }
+import ./places { Places, Stay }
 
 pub type Direction = undo | redo
 
@@ -145,20 +145,30 @@ fn check_runs_since(places: Places, next: Places, today: Day, made_at: Minute, n
   }
 
   check_runs_made(places.boat, places.timetable(), next.timetable(), today, now)
-  for way in Way.all {
-    run = Run { day: today, way }
-    check_riders_stay(places, next, run, made_at, now)
-    check_riders_stay(next, places, run, made_at, now)
+  check_riders_stay(places, next, today, made_at, now)
+  check_riders_stay(next, places, today, made_at, now)
+}
+
+fn check_riders_stay(from: Places, to: Places, today: Day, made_at: Minute, now: Minute) {
+  claim if succeeds { keeps_riders(from, to, today, made_at, now) }
+
+  for id, stay in from.stays {
+    check_rider_stays(
+      from.boat,
+      stay,
+      to.stays.get(id),
+      Run { day: today, way: :down },
+      made_at,
+      now,
+    )
+    check_rider_stays(from.boat, stay, to.stays.get(id), Run { day: today, way: :up }, made_at, now)
   }
 }
 
-fn check_riders_stay(from: Places, to: Places, run: Run, made_at: Minute, now: Minute) {
-  if not (made_at < from.boat.hours(run.way).start <= now) { return }
-  for id, stay in from.stays {
-    if not stay.rides(run) { continue }
-    other = to.stays.get(id) else fail RunHasLeft.boarded(run)
-    if not other.rides(run) or other.guests != stay.guests or other.cabin != stay.cabin {
-      fail RunHasLeft.boarded(run)
-    }
+fn check_rider_stays(boat: Boat, stay: Stay, next: Stay?, run: Run, made_at: Minute, now: Minute) {
+  if not stay.rides(run) or not (made_at < boat.hours(run.way).start <= now) { return }
+  other = next else fail RunHasLeft.boarded(run)
+  if not other.rides(run) or other.guests != stay.guests or other.cabin != stay.cabin {
+    fail RunHasLeft.boarded(run)
   }
 }

@@ -50,6 +50,13 @@ test "a spare run is counted, saved and planned from, even once its request is d
   expect quote(restored, 2, dates(4, 6), today).extra_runs() == 3
 }
 
+test "a copy is refused if it has a spare run that no timetable could lead up to" {
+  var book = book_with([stay(2, 1, 0, 3)])
+  book.record_no_show(1, today, noon)
+  damaged = json.encode(book).replace(`{"day":20000,"way":"up"}`, `{"day":10957,"way":"down"}`)
+  expect json.try_decode<Book>(damaged) is none
+}
+
 test "a party that's already here can have come on a spare run, or before one" {
   var book = book_with([stay(2, 1, -1, 3)])
   book.record_no_show(1, today, noon)

@@ -2,7 +2,7 @@
 // been accepted or is only on offer.
 import json { Json }
 import ./boat { Boat, Minute, Run, Seats }
-import ./days { Dates, Day }
+import ./days { Dates, Day, first_day }
 import ./made { check_runs_made, left_but_lacking, same_runs_made }
 import ./timetable { run_down, run_up }
 
@@ -31,6 +31,9 @@ pub type Lateness = gone_down | come_up | arrival | departure
 // The stay that a change to the boat or the cabins would leave without its places.
 pub data Displaced { id: Id, shortage: Shortage }
 
+// The boat can't have gone down before there was a day for it to come up.
+pub type SpareRun = Run where it.way == :up or first_day < it.day
+
 pub type Places {
   pub readonly boat: Boat,
   pub readonly cabins: Map<CabinId, Cabin>,
@@ -39,7 +42,7 @@ pub type Places {
   // fit them, or last year's guests would stop the owner from buying a smaller boat.
   pub readonly fitted_on: Int,
   // These had left by the time that a change or a no-show did away with the need for them.
-  pub readonly spare_runs: List<Run> = [],
+  pub readonly spare_runs: List<SpareRun> = [],
 }
   // No cabin has two parties on the same night.
   // allow(slow-guard): four busy years come to 1,400 stays, which load in under a second.
@@ -168,9 +171,28 @@ pub fn Places.shortage_for(self, id: Id, stay: Stay) -> Shortage? {
   none
 }
 
+// It's in time, its places are free, and the boat can get to where it's needed.
+pub spec fn Places.can_change(self, id: Id, stay: Stay, today: Day, now: Minute) -> Bool {
+  @stays.get(id) is some(was)
+    and @lateness(was, stay, today, now) is none
+    and @shortage_for(id, stay) is none
+    and same_runs_made(
+      @boat,
+      @timetable(),
+      @runs_after_change(dates_with(@stays, id, stay.dates), today, now),
+      today,
+      now,
+    )
+}
+
+pub fn dates_with(stays: Map<Id, Stay>, id: Id, dates: Dates) -> List<Dates> {
+  stays.map((other, stay) => if other == id { dates } else { stay.dates })
+}
+
 // Gives a party this stay in place of its own.
 pub fn Places.change(edit self, id: Id, stay: Stay, today: Day, now: Minute) {
   require @stays.has(id)
+  claim succeeds == old @can_change(id, stay, today, now)
   claim if fails { identical(self, old self) } else { @stays.get(id) == stay }
   claim every other: Id { other == id or @stays.get(other) == (old @stays).get(other) }
   claim same_runs_made(@boat, old @timetable(), @timetable(), today, now)
@@ -179,6 +201,7 @@ pub fn Places.change(edit self, id: Id, stay: Stay, today: Day, now: Minute) {
   if @shortage_for(id, stay) is some(shortage) { fail shortage }
   var next = copy self
   next.stays[id] = stay
+  prove next.booked_dates() == dates_with(@stays, id, stay.dates)
   next.spare_runs = @spare_runs_for(next.booked_dates(), today, now)
   check_runs_made(@boat, @timetable(), next.timetable(), today, now)
   self = next
@@ -189,8 +212,9 @@ pub fn Places.runs_after_change(self, dates: [Dates], today: Day, now: Minute) -
   timetable.serving(dates, @spare_runs_for(dates, today, now))
 }
 
-fn Places.spare_runs_for(self, dates: [Dates], today: Day, now: Minute) -> List<Run> {
-  @spare_runs + left_but_lacking(@boat, @timetable(), @runs_for(dates), today, now)
+fn Places.spare_runs_for(self, dates: [Dates], today: Day, now: Minute) -> List<SpareRun> {
+  @spare_runs
+    + left_but_lacking(@boat, @timetable(), @runs_for(dates), today, now).map(run => SpareRun(run))
 }
 
 // Gives a stay another cabin, for all of its nights.

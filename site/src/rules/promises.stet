@@ -71,3 +71,15 @@ pub proof fn nobody_is_turned_away_from_free_places(book: Book, asked: Stay) {
     book.places.shortage(asked) is none
   }
 }
+
+// Nor does a party stand in its own way, when it asks for another stay.
+pub proof fn a_partys_own_places_count_as_free(book: Book, id: Id, asked: Stay) {
+  claim if book.places.stays.has(id) and book.places.without(id).shortage(asked) is none {
+    book.places.shortage_for(id, asked) is none
+  }
+
+  claim every other: Id {
+    book.places.without(id).stays.get(other)
+      == if other == id { none } else { book.places.stays.get(other) }
+  }
+}

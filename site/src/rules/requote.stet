@@ -4,12 +4,30 @@ import ./book { Book, repriced }
 import ./days { Dates, Day }
 import ./gaps
 import ./made { check_runs_made }
-import ./places { Id, Places, Stay }
+import ./places { Id, Places, Stay, dates_with }
 import ./quote { Booking, FreeCabin, Obstacle, Quote, is_too_large, run_changes }
 import ./timetable { run_up }
 
 // There's none unless the party is accepted.
 pub fn requote(book: Book, id: Id, guests: Seats, dates: Dates, today: Day, now: Minute) -> Quote? {
+  claim (result is none) == (book.accepted_stay(id) is none)
+
+  // Unless there's an obstacle, the change can be made in any of the cabins that are listed.
+  claim if result is some(found) and found.obstacle is none {
+    not found.cabins.is_empty()
+      and (every cabin in found.cabins {
+        book.places.can_change(id, Stay { guests, cabin: cabin.id, dates }, today, now)
+      })
+  }
+
+  // If it could be made in any cabin, there's no obstacle, and that cabin is listed.
+  claim every cabin_id, _ in book.places.cabins {
+    if result is some(found)
+        and book.places.can_change(id, Stay { guests, cabin: cabin_id, dates }, today, now) {
+      found.obstacle is none and (any cabin in found.cabins { cabin.id == cabin_id })
+    }
+  }
+
   :accepted(price) = (try book.entries.get(id)).status else return none
   (places, was) = (book.places, book.places.stays[id])
   cabins = cabins_for(book, id, guests, dates, today, now)
@@ -53,8 +71,12 @@ pub fn extra_runs_if_offers_lapse(
     - book.places.runs_for(book.accepted_dates()).size
 }
 
-fn dates_with(stays: Map<Id, Stay>, id: Id, dates: Dates) -> List<Dates> {
-  stays.map((other, stay) => if other == id { dates } else { stay.dates })
+spec fn suits(places: Places, id: Id, stay: Stay, today: Day, now: Minute) -> Bool {
+  places.stays.get(id) is some(was)
+    and (stay.cabin == was.cabin or not places.boat.has_left(run_up(was.dates), today, now))
+    and places.cabins.get(stay.cabin) is some(cabin)
+    and stay.guests <= cabin.beds
+    and places.without(id).is_free(stay.cabin, stay.dates)
 }
 
 // The party's own cabin comes first, and it's the only one once their run up has left.
@@ -66,12 +88,33 @@ fn cabins_for(
   today: Day,
   now: Minute,
 ) -> List<FreeCabin> {
+  claim every found in result {
+    suits(book.places, id, Stay { guests, cabin: found.id, dates }, today, now)
+  }
+
+  claim every cabin, _ in book.places.cabins {
+    if suits(book.places, id, Stay { guests, cabin, dates }, today, now) {
+      any found in result { found.id == cabin }
+    }
+  }
+
   (was, others) = (book.places.stays[id], book.places.without(id))
   can_move = not others.boat.has_left(run_up(was.dates), today, now)
   vacated = gaps.nights_vacated_by(book, id, today)
 
   var free = List<FreeCabin>()
-  for cabin_id, cabin in others.cabins {
+  for cabin_id, cabin in book.places.cabins {
+    invariant every found in free {
+      suits(book.places, id, Stay { guests, cabin: found.id, dates }, today, now)
+    }
+
+    invariant every done, _ in book.places.cabins {
+      if not _rest.has(done)
+          and suits(book.places, id, Stay { guests, cabin: done, dates }, today, now) {
+        any found in free { found.id == done }
+      }
+    }
+
     is_theirs = cabin_id == was.cabin
     if (is_theirs or can_move) and guests <= cabin.beds and others.is_free(cabin_id, dates) {
       free.push(FreeCabin {

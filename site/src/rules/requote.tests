@@ -38,6 +38,15 @@ test "a change counts the unsellable nights beside the new stay, and where the o
   expect tried(book, 2, 2, 1, 3).cabins[0].unsellable_nights() == [today + 3]
 }
 
+test "a change that needs an empty run can be made until that run should leave" {
+  book = book_with([stay(2, 1, -3, 4), stay(2, 2, -3, 0)])
+  expect changes_of(tried(book, 1, 2, -3, 1, now: 719))
+    == "up 0 added_empty, down 1 added, up 3 saved, down 4 saved"
+  expect tried(book, 1, 2, -3, 1, now: 719).obstacle is none
+  expect tried(book, 1, 2, -3, 1, now: 720).obstacle
+    == :boat_elsewhere(:missed(run_up(dates(0, 1))))
+}
+
 fn suggested(book: Book, arrive: Int, leave: Int) -> List<Dates> {
   suggest.other_changes(book, tried(book, 2, 2, arrive, leave), today, 0).map(it => it.dates)
 }

@@ -115,7 +115,7 @@ view Seats(sailing: Sailing) {
 
 view Parties(sailing: Sailing, names: Str) {
   if sailing.passengers.is_empty() {
-    is_spare = desk.book.places.spare_runs.has(sailing.run)
+    is_spare = desk.book.places.spare_runs.any(run => run == sailing.run)
     <span class="unladen">
       if is_spare { "Went empty" } else { "Empty, to fetch the next party" }
     </span>

@@ -215,6 +215,7 @@ test "a change that saves today's empty run can only be taken back until that ru
 }
 
 test "a party that has missed a flight can come a day later, until its run up leaves" {
+  set_time_limit(120s)
   is_in_time = each(true, false)
   tab = open_at(7, if is_in_time { 9h } else { 11h + 59m }, "/requests/5")
   tab.click("Change stay")

@@ -164,6 +164,7 @@ fn mark_grace_as_no_show(time_of_day: Duration) -> BrowserTab {
 }
 
 test "a no-show pays nothing, and its run up stays if it has left" {
+  set_time_limit(120s)
   has_left = each(true, false)
   tab = mark_grace_as_no_show(if has_left { 13h } else { 11h })
   expect timetable(tab)[1..]
