@@ -293,3 +293,14 @@ test "the page works with four busy years in the book" {
   tab.click("Boat")
   expect tab.is_visible("Runs ahead")
 }
+
+test "a stay can be changed, and that undone, with four busy years in the book" {
+  set_time_limit(120s)
+  tab = open_blank_tab()
+  tab.store(:local, "book", json.encode(four_busy_years()))
+  tab.visit("/requests/1101")
+  for button in ["Change stay", "Later →", "− Guest", "Confirm change"] { tab.click(button) }
+  expect tab.is_visible("8–11 Mar in Arara, for $330.")
+  tab.click("Undo")
+  expect tab.is_visible("7–10 Mar in Arara, for $660.")
+}

@@ -25,8 +25,23 @@ pub fn left_but_lacking(
   today: Day,
   now: Minute,
 ) -> List<Run> {
-  known = Set.of(other)
-  runs.filter(run => boat.has_left(run, today, now) and not known.has(run))
+  claim every run in runs {
+    result.has(run) or other.has(run) or is_to_come(boat, run, today, now)
+  }
+
+  claim every run in result {
+    runs.has(run) and not other.has(run) and not is_to_come(boat, run, today, now)
+  }
+
+  // Years of past runs are in the same place in both, so few have to be searched for.
+  var lacking = List<Run>()
+  for i, run in runs {
+    if boat.has_left(run, today, now) and other.get(i) != run and not other.has(run) {
+      lacking.push(run)
+    }
+  }
+
+  lacking
 }
 
 pub fn check_runs_made(boat: Boat, before: [Run], after: [Run], today: Day, now: Minute) {

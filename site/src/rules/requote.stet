@@ -57,6 +57,19 @@ pub fn requote(book: Book, id: Id, guests: Seats, dates: Dates, today: Day, now:
   }
 }
 
+// Whether the change is in time and has its cabin and seats, wherever the boat is.
+pub fn has_places(
+  book: Book,
+  id: Id,
+  guests: Seats,
+  dates: Dates,
+  today: Day,
+  now: Minute,
+) -> Bool {
+  cabin = cabins_for(book, id, guests, dates, today, now).first()?.id else return false
+  obstacle(book.places, id, Stay { guests, cabin, dates }, today, now) is none
+}
+
 // The runs that the change would add, less those it would save, if the open offers fell through.
 pub fn extra_runs_if_offers_lapse(
   book: Book,

@@ -3,7 +3,7 @@ import ./boat { Minute }
 import ./book { Book }
 import ./days { Dates, Day }
 import ./quote { Quote, quote }
-import ./requote { requote }
+import ./requote { has_places, requote }
 
 pub const days_either_way = 7
 const most_suggestions = 3
@@ -16,7 +16,11 @@ pub fn suggestions(book: Book, asked: Quote, today: Int) -> List<Quote> {
 // The same, near the dates that are being tried for a change.
 pub fn other_changes(book: Book, tried: Quote, today: Day, now: Minute) -> List<Quote> {
   was = tried.replaces else return []
-  best_nearby(book, tried, dates => requote(book, was.id, tried.guests, dates, today, now))
+  best_nearby(book, tried, dates => {
+    // This is tried after each nudge, and planning the runs is most of a quote's work.
+    if not has_places(book, was.id, tried.guests, dates, today, now) { return none }
+    requote(book, was.id, tried.guests, dates, today, now)
+  })
 }
 
 fn best_nearby(book: Book, asked: Quote, quote_for: fn(Dates) -> Quote?) -> List<Quote> {
