@@ -5,6 +5,7 @@ import ./rules/days { Dates }
 import ./rules/made { RunHasLeft }
 import ./rules/places { Displaced, Id, Lateness }
 import ./rules/quote { Booking, Obstacle, Quote, RunChange }
+import ./rules/request { Offer }
 import ./rules/terms { Currency }
 import ./rules/timetable { run_down, run_up }
 import ./words
@@ -92,6 +93,12 @@ fn too_few_seats(book: Book, found: Quote, run: Run) -> Text {
   if offered.is_empty() { return reason }
   held = offered.sum(id => Int(book.places.stays[id].guests))
   "{reason} It has {held} on offer to {names(book, offered)}."
+}
+
+// This gives "2 guests, 14–19 Mar in Arara, at $1,100".
+pub fn offer(book: Book, made: Offer, today: Int) -> Text {
+  (dates, cabin) = (words.span(made.stay.dates, today), book.places.cabin_name(made.stay.cabin))
+  "{words.guests(made.stay.guests)}, {dates} in {cabin}, at {words.money(made.price, made.currency)}"
 }
 
 pub fn displaced(book: Book, found: Displaced, today: Int) -> Text {

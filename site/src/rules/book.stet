@@ -5,7 +5,7 @@ import ./days { Dates, Day }
 import ./made { same_runs_made }
 import ./past { same_arrivals }
 import ./places { Cabin, CabinId, Id, Places, Stay }
-import ./request { Entry, News, Party, Price, Request, Status }
+import ./request { Entry, News, Offer, Party, Price, Request, Status }
 import ./terms { Currency, Terms }
 import ./timetable
 
@@ -38,6 +38,10 @@ pub type Book {
     every id, _ in (old @places).stays {
       not @places.stays.has(id) or @currency_of(id) == old @currency_of(id)
     }
+  }
+  // An offer stays as it was made, even once it has expired, whatever becomes of the lodge's terms.
+  claim every method except [decide, move, remove] {
+    every id, _ in old @entries { @offer_to(id) == old @offer_to(id) }
   }
   // No request is forgotten, unless it's deleted.
   claim every method except [remove] {
@@ -163,6 +167,9 @@ pub fn Book.decide(edit self, id: Id, verdict: Verdict, today: Day) {
         :offer_refused | :reopen(_) => entry.status is :waiting
       }
   }
+
+  // Any other verdict is the end of an offer, even one that has expired.
+  claim if succeeds { (@offer_to(id) is not none) == (verdict is :offer(_, _)) }
 
   // An accepted stay can be canceled until the day before it starts.
   claim if verdict is :cancel and (old @entries).get(id)?.status is some(:accepted(_)) {
@@ -293,7 +300,13 @@ pub fn Book.decide(edit self, id: Id, verdict: Verdict, today: Day) {
   }
 
   quoted_in = if verdict is :offer_taken { entry.quoted_in } else { none }
-  @entries[id] = Entry { request: copy entry.request, status, quoted_in, is_changed: false }
+  @entries[id] = Entry {
+    request: copy entry.request,
+    status,
+    quoted_in,
+    is_changed: false,
+    expired_offer: none,
+  }
 }
 
 fn reserve(edit places: Places, id: Id, stay: Stay, today: Day) {
@@ -384,6 +397,7 @@ pub fn Book.change_stay(edit self, id: Id, was: Stay, stay: Stay, today: Day, no
     status: :accepted(repriced(price, was, stay.guests, stay.dates)),
     quoted_in: entry.quoted_in,
     is_changed: true,
+    expired_offer: none,
   }
 }
 
@@ -427,6 +441,7 @@ pub fn Book.record_no_show(edit self, id: Id, today: Day, now: Minute) {
     request: copy @entries[id].request,
     status: :canceled(dates),
     is_changed: false,
+    expired_offer: none,
   }
 }
 
@@ -442,6 +457,21 @@ spec fn keeps_other_parties(was: Book, now: Book, id: Id) -> Bool {
 
 pub fn Book.accepted_stay(self, id: Id) -> Stay? {
   if @entries.get(id)?.status is some(:accepted(_)) { @places.stays.get(id) } else { none }
+}
+
+// The party's open offer, or one that has expired with no verdict since.
+pub fn Book.offer_to(self, id: Id) -> Offer? {
+  entry = try @entries.get(id)
+  match entry.status {
+    :offered(price, until) => Offer {
+      stay: @places.stays[id],
+      price,
+      currency: @currency_of(id),
+      until,
+    }
+    :lapsed(_) => entry.expired_offer
+    else => none
+  }
 }
 
 // Lets go of the offers that have expired.
@@ -473,13 +503,9 @@ pub fn Book.expire_offers(edit self, today: Day) {
     }
 
     if entry.status is :offered(_, until) and until < today {
+      expired_offer = @offer_to(id)
       @places.release(id)
-      @entries[id] = Entry {
-        request: entry.request,
-        status: :lapsed(until),
-        quoted_in: none,
-        is_changed: false,
-      }
+      @entries[id] = Entry { request: entry.request, status: :lapsed(until), expired_offer }
     }
   }
 }
@@ -602,6 +628,12 @@ fn Book.tell_riders_again(edit self, today: Day) {
   for id, stay in @places.stays {
     if today <= stay.dates.leave { @entries[id].is_reply_sent = false }
   }
+}
+
+// A new cabin mustn't pass for a former one that had a stay, or an offer that has expired.
+pub fn Book.unused_cabin_id(self) -> Int {
+  offered = @entries.values().filter_map(entry => entry.expired_offer?.stay.cabin)
+  max(@places.unused_cabin_id(), (offered.max() else 0) + 1)
 }
 
 // The currency of a party's price.

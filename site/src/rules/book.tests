@@ -69,6 +69,37 @@ test "an offer that's taken keeps its dates and its price" {
   expect book.places.stays[id].dates == dates(10, 12)
 }
 
+test "an expired offer is remembered as it last stood, until the next verdict" {
+  var book = empty_book()
+  id = book.add(asking(2, 9, 12))
+  book.decide(id, :offer(1, dates(10, 12)), today)
+  book.move(id, 3, today)
+  book.open_on(today + 4)
+  book.set_terms(Terms { ..book.terms, nightly_rate: 999, currency: :brl }, today + 4)
+  book.correct(id, asking(2, 9, 12), asking(1, 20, 21))
+  expect json.decode<Book>(json.encode(book)).offer_to(id)
+    == Offer { stay: stay(2, 3, 10, 12), price: 400, currency: :usd, until: today + 3 }
+
+  book.refit(boat_of(5), cabins_of([2, 2]), today + 4, midnight)
+  expect book.unused_cabin_id() == 4
+  for verdict in [Verdict.decline, Verdict.reopen(false)] { book.decide(id, verdict, today + 4) }
+  expect book.offer_to(id) is none and book.unused_cabin_id() == 3
+}
+
+test "a book that was saved before expired offers were remembered opens without them" {
+  saved = `{"terms":{"lodge":"Três Botos Lodge","town":"Tefé","currency":"usd","nightly_rate":110,`
+    + `"run_cost":260,"shortest_stay":2,"hold_days":3},"is_sample":false,"places":{"boat":{`
+    + `"seats":8,"daylight":{"start":360,"end":1080},"down":{"start":420,"end":660},"up":{`
+    + `"start":720,"end":1020}},"cabins":[[1,{"name":"Arara","beds":2}]],"stays":[],"fitted_on":0,`
+    + `"spare_runs":[]},"entries":[[1,{"request":{"party":{"name":"Luc Dubois","email":"",`
+    + `"language":"english","companions":[],"note":""},"guests":2,"wanted":{"arrive":20004,`
+    + `"leave":20007},"received":19990},"status":{"lapsed":19995},"is_reply_sent":false,`
+    + `"is_changed":false}]],"next_id":2}`
+  var book = json.decode<Book>(saved)
+  book.open_on(today)
+  expect book.queue() == [1] and book.offer_to(1) is none
+}
+
 test "a party with places can be renamed, but not enlarged or removed" {
   var book = book_with([stay(1, 1, 5, 8)])
   expect book.correct(1, asking(1, 5, 8), asking(2, 5, 8)) fails Refusal.out_of_date

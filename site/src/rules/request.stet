@@ -2,7 +2,7 @@
 import json { Json }
 import ./boat { Seats }
 import ./days { Dates, Day }
-import ./places { Name }
+import ./places { Name, Stay }
 import ./terms { Currency }
 
 pub table Language | label: Str  | code: Literal {
@@ -38,6 +38,9 @@ pub fn Status.is_open(self) -> Bool { self is :waiting | :lapsed(_) }
 
 pub fn Status.holds_places(self) -> Bool { self is :offered(_, _) | :accepted(_) }
 
+// What a party was offered, and its last day to answer.
+pub data Offer { stay: Stay, price: Price, currency: Currency, until: Day }
+
 pub data Entry {
   request: Request,
   status: Status = :waiting,
@@ -46,6 +49,8 @@ pub data Entry {
   quoted_in: Currency? = none,
   // Whether it has had new dates or a new number of guests since it was accepted.
   is_changed: Bool = false,
+  // This is kept until the next verdict. Older books didn't record it.
+  expired_offer: Offer? = none,
 }
 
 pub Entry is Json

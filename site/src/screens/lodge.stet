@@ -117,7 +117,7 @@ view Times(edit hours: TypedHours, start: Str, end: Str) {
 
 view Cabins(edit cabins: List<TypedCabin>) {
   fn add() {
-    id = max(desk.book.places.unused_cabin_id(), (@cabins.map(cabin => cabin.id).max() else 0) + 1)
+    id = max(desk.book.unused_cabin_id(), (@cabins.map(cabin => cabin.id).max() else 0) + 1)
     @cabins.push(TypedCabin { id, name: "", beds: 2 })
   }
 

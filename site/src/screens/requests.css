@@ -28,6 +28,9 @@ hgroup { min-width: 0 }
 h1 { margin: 0; font-size: 1.625rem; line-height: 1.2; overflow-wrap: anywhere }
 hgroup p { margin: 0; color: var(--muted-foreground); font-size: .875rem }
 .note { flex: 1 1 14rem; margin: 0; padding-left: .75rem; border-left: 2px solid var(--border); font: italic 1rem/1.35 var(--font-heading); overflow-wrap: anywhere }
+.expired { flex-wrap: wrap; align-items: center }
+.expired > div { flex: 1 1 16rem }
+.expired p { margin: 0 }
 .back { display: none; gap: .25rem; align-items: center; text-decoration: none }
 .empty { padding-block: 4rem; border: 0 }
 .empty img { width: min(28rem, 100%); margin-bottom: 1rem; border-radius: var(--radius) }

@@ -1,6 +1,7 @@
 // The main screen: the queue, and beside it the request that's open.
 import icons { Icon }
 import ../desk
+import ../explain
 import ../rules/places { Id }
 import ../rules/request { Entry }
 import ../words
@@ -68,9 +69,14 @@ view Details(id: Id, entry: Entry, on.edit) {
     </button>
   </header>
   if entry.status is :lapsed(until) {
-    <p class="alert warning">
-      "Your offer expired after {words.day_name(until)}, and its places are free again."
-    </p>
+    <div class="alert warning expired">
+      <div>
+        <p>"Your offer expired after {words.day_name(until)}, and its places are free again."</p>
+        if desk.book.offer_to(id) is some(offer) {
+          <p>"It was for {explain.offer(desk.book, offer, desk.today)}."</p>
+        }
+      </div>
+    </div>
   }
   if entry.status.is_open() {
     <Weigh key={@request.wanted} id={id} request={@request}/>

@@ -51,6 +51,7 @@ test "an offer expires at midnight while the page is open" {
   expect tab.is_visible("They said yes")
   wait(3m)
   expect tab.is_visible("Your offer expired after Wed 3 Mar, and its places are free again.")
+  expect tab.is_visible("It was for 2 guests, 14–19 Mar in Arara, at $1,100.")
   expect queue(tab).has("Luc Dubois") and tab.count(css(".lane .held")) == 0
 }
 
