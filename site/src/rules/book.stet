@@ -3,6 +3,7 @@ import json { Json }
 import ./boat { Boat, Hours, Landing, Minute, Run, Seats }
 import ./days { Dates, Day }
 import ./made { same_runs_made }
+import ./more_time { check_last_day, places_to_take_back }
 import ./past { same_arrivals }
 import ./places { Cabin, CabinId, Id, Places, Stay }
 import ./request { Entry, News, Offer, Party, Price, Request, Status }
@@ -26,8 +27,15 @@ pub type Book {
       @places.stays.get(id) is some(stay) and until < stay.dates.arrive
     }
   }
-  // Nothing but a verdict, a change, a no-show or an expiry alters a party's standing or its dates.
-  claim every method except [decide, change_stay, record_no_show, expire_offers, open_on] {
+  // Only a verdict, a change, a no-show, more time or an expiry alters a party's standing or dates.
+  claim every method except [
+    decide,
+    change_stay,
+    record_no_show,
+    give_more_time,
+    expire_offers,
+    open_on,
+  ] {
     every id, stay in (old @places).stays {
       @places.stays.get(id)?.dates == stay.dates
         and @entries.get(id)?.status == (old @entries).get(id)?.status
@@ -40,7 +48,7 @@ pub type Book {
     }
   }
   // An offer stays as it was made, even once it has expired, whatever becomes of the lodge's terms.
-  claim every method except [decide, move, remove] {
+  claim every method except [decide, move, give_more_time, remove] {
     every id, _ in old @entries { @offer_to(id) == old @offer_to(id) }
   }
   // No request is forgotten, unless it's deleted.
@@ -54,9 +62,15 @@ pub type Book {
     }
   }
   // The methods that may touch a stay each claim to leave the past alone.
-  claim every method except [decide, move, change_stay, record_no_show, expire_offers, open_on] {
-    identical(@places.stays, (old @places).stays)
-  }
+  claim every method except [
+    decide,
+    move,
+    change_stay,
+    record_no_show,
+    give_more_time,
+    expire_offers,
+    open_on,
+  ] { identical(@places.stays, (old @places).stays) }
   // A run that was made for nothing is never forgotten.
   claim every method {
     every run in (old @places).spare_runs { @places.spare_runs.has(run) }
@@ -471,6 +485,58 @@ pub fn Book.offer_to(self, id: Id) -> Offer? {
     }
     :lapsed(_) => entry.expired_offer
     else => none
+  }
+}
+
+// Has the offer that `was` gives last until the end of a later day, even if it has expired.
+pub fn Book.give_more_time(edit self, id: Id, was: Offer, until: Int, today: Day) {
+  claim if fails { identical(self, old self) }
+  claim keeps_other_parties(old self, self, id)
+  claim same_arrivals(old @places, @places, today)
+
+  // It takes the offer that the owner has seen, a later day that's in time, and room for the party.
+  claim succeeds
+    == (old @offer_to(id) == was
+      and today <= until
+      and was.until < until < was.stay.dates.arrive
+      and (old @entries).get(id)?.request.guests == was.stay.guests
+      and ((old @places).stays.has(id)
+        or (any cabin, _ in @places.cabins {
+          (old @places).shortage(Stay { ..was.stay, cabin }) is none
+        })))
+
+  // It's then open on the terms that were offered, and its letter is to be sent.
+  claim if succeeds {
+    @entries.get(id) is some(entry)
+      and entry.status is :offered(price, last_day)
+      and (price, @currency_of(id)) == (was.price, was.currency)
+      and last_day == until
+      and entry.request == (old @entries).get(id)?.request
+      and not entry.is_reply_sent
+      and @places.stays.get(id) is some(stay)
+      and (stay.dates, stay.guests) == (was.stay.dates, was.stay.guests)
+  }
+
+  // It only gets another cabin if it has expired, and can't have its own.
+  claim if succeeds and ((old @places).stays.has(id) or (old @places).shortage(was.stay) is none) {
+    @places.stays.get(id) == was.stay
+  }
+
+  offer = @offer_to(id) else fail Refusal.out_of_date
+  if offer != was { fail Overtaken {} }
+  released = if @places.stays.has(id) {
+    none
+  } else {
+    some(places_to_take_back(self, id, was, today))
+  }
+
+  check_last_day(was, until, today)
+  if released is some(stay) { @places.reserve(id, stay) }
+  @entries[id] = Entry {
+    request: copy @entries[id].request,
+    status: :offered(was.price, until),
+    quoted_in: if was.currency == @terms.currency { none } else { was.currency },
+    expired_offer: none,
   }
 }
 

@@ -193,11 +193,22 @@ type Step =
   | offer(id: Small, cabin: Small, arrive: Small)
   | take_offer(id: Small)
   | refuse_offer(id: Small)
+  | more_time(id: Small, days_from_now: Small)
   | cancel(id: Small)
   | reopen(id: Small)
   | move(id: Small, cabin: Small)
   | refit(seats: Small, beds: Small)
   | already_here(guests: Small, cabin: Small, days_ago: Small, nights_left: Small)
+
+// Its offer ends well before its stay, unlike those that the steps make, so it can have more time.
+fn book_under_way() -> Book {
+  var book = book_with([stay(2, 1, 1, 4), stay(1, 2, 2, 7)])
+  book.decide(book.add(asking(2, 4, 6)), :offer(1, dates(5, 7)), today - 3) catch _ {
+    panic("the offer fits")
+  }
+
+  book
+}
 
 // The steps act on the latest few requests, so that they often meet.
 fn latest(book: Book, index: Small) -> Id { max(1, book.entries.size - index) }
@@ -213,6 +224,12 @@ fn take_step(edit book: Book, step: Step, day: Int) {
       (id, Verdict.offer(cabin + 1, dates(day + arrive, day + arrive + 2)))
     :take_offer(id) => (id, Verdict.offer_taken)
     :refuse_offer(id) => (id, Verdict.offer_refused)
+    :more_time(index, days_from_now) => {
+      id = latest(book, index)
+      offer = book.offer_to(id) else return
+      book.give_more_time(id, offer, today + day + days_from_now, today + day) catch _ {}
+      return
+    }
     :cancel(id) => (id, Verdict.cancel)
     :reopen(id) => (id, Verdict.reopen(true))
     :move(id, cabin) => {
@@ -244,7 +261,7 @@ fn history(book: Book, day: Int) -> List<(Run, List<(Id, Stay)>)> {
 }
 
 test "nothing changes a run once its day has begun" (days: List<List<Step>>) {
-  var book = book_with([stay(2, 1, 1, 4), stay(1, 2, 2, 7)])
+  var book = book_under_way()
   for day, steps in days {
     until_yesterday = history(book, day - 1)
     book.open_on(today + day)
@@ -271,7 +288,7 @@ test "nothing changes a run once its day has begun" (days: List<List<Step>>) {
 // The boatman makes each day's runs as the timetable has them on that morning, and remembers where
 // he left the boat. Any party that was already here was recorded on the first day.
 test "the real boat can make every run, and brings everyone home" (days: List<List<Step>>) {
-  var book = book_with([stay(2, 1, 1, 4), stay(1, 2, 2, 7)])
+  var book = book_under_way()
   for step in days.first() else [] { take_step(edit book, step, 0) }
 
   var is_in_town = book.places.stays.all((_, stay) => stay.dates.arrive > today)
