@@ -37,6 +37,7 @@ claim before Book.record_no_show(book, _, day, now) {
   is_up_to_date(book, day) and (any desk.read_the_time returned told { told == now })
 }
 
+claim before Book.give_more_time(book, _, _, _, day) { is_up_to_date(book, day) }
 claim before Book.set_terms(book, _, day) { is_up_to_date(book, day) }
 claim before Book.decide(book, _, _, day) { sample.begin called or is_up_to_date(book, day) }
 

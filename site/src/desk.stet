@@ -9,7 +9,7 @@ import ./rules/days { Day, day_of }
 import ./rules/history { Direction, History }
 import ./rules/made { RunHasLeft }
 import ./rules/places { CabinId, Id, Stay }
-import ./rules/request { News, Request }
+import ./rules/request { News, Offer, Request }
 import ./rules/requote { requote }
 import ./sample
 import ./settings { Settings }
@@ -203,6 +203,10 @@ pub fn record_no_show(id: Id) {
   ) catch _ {
     say_out_of_date()
   }
+}
+
+pub fn give_more_time(id: Id, was: Offer, until: Int) {
+  change((edit latest, day, _) => latest.give_more_time(id, was, until, day))
 }
 
 pub fn mark_reply_sent(id: Id, about: News) {

@@ -3,8 +3,9 @@ import ./rules/boat { Landing, Run }
 import ./rules/book { Book, TooLateToRetime }
 import ./rules/days { Dates }
 import ./rules/made { RunHasLeft }
+import ./rules/more_time { NoMoreTime }
 import ./rules/places { Displaced, Id, Lateness }
-import ./rules/quote { Booking, Obstacle, Quote, RunChange }
+import ./rules/quote { Booking, Obstacle, Quote, RunChange, quote }
 import ./rules/request { Offer }
 import ./rules/terms { Currency }
 import ./rules/timetable { run_down, run_up }
@@ -99,6 +100,17 @@ fn too_few_seats(book: Book, found: Quote, run: Run) -> Text {
 pub fn offer(book: Book, made: Offer, today: Int) -> Text {
   (dates, cabin) = (words.span(made.stay.dates, today), book.places.cabin_name(made.stay.cabin))
   "{words.guests(made.stay.guests)}, {dates} in {cabin}, at {words.money(made.price, made.currency)}"
+}
+
+pub fn no_more_time(book: Book, id: Id, made: Offer, reason: NoMoreTime, today: Int) -> Text {
+  (guests, dates) = (made.stay.guests, made.stay.dates)
+  match reason {
+    :day_is_past => "That day has passed. Today is {words.day_name(today)}."
+    :day_is_no_later => "The offer already lasts until the end of {words.full_day_name(made.until, today)}. Give a later day."
+    :outlasts_arrival => "They'd set out on {words.full_day_name(dates.arrive, today)}, so the offer can't last beyond {words.full_day_name(dates.arrive - 1, today)}."
+    :other_number_of_guests => "The offer was for {words.guests(guests)}, and the request is now for {book.entries[id].request.guests}. Make a new offer, or put the number back under Edit."
+    :no_places(lack) => obstacle(book, quote(book, guests, dates, today), lack)
+  }
 }
 
 pub fn displaced(book: Book, found: Displaced, today: Int) -> Text {

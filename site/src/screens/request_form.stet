@@ -207,7 +207,7 @@ view Fields(edit typed: Typed, is_decided: Bool) {
   </div>
 }
 
-fn is_sure_to_discard() -> Bool {
+pub fn is_sure_to_discard() -> Bool {
   await dialog.confirm(
     "Discard what you've typed?",
     accept: "Yes, discard it",

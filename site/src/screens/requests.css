@@ -30,6 +30,7 @@ hgroup p { margin: 0; color: var(--muted-foreground); font-size: .875rem }
 .note { flex: 1 1 14rem; margin: 0; padding-left: .75rem; border-left: 2px solid var(--border); font: italic 1rem/1.35 var(--font-heading); overflow-wrap: anywhere }
 .expired { flex-wrap: wrap; align-items: center }
 .expired > div { flex: 1 1 16rem }
+.expired button { border: 1px solid var(--border); background: var(--card) }
 .expired p { margin: 0 }
 .back { display: none; gap: .25rem; align-items: center; text-decoration: none }
 .empty { padding-block: 4rem; border: 0 }

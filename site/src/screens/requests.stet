@@ -3,9 +3,10 @@ import icons { Icon }
 import ../desk
 import ../explain
 import ../rules/places { Id }
-import ../rules/request { Entry }
+import ../rules/request { Entry, Offer }
 import ../words
 import ./backup { SampleNotice }
+import ./more_time_form { MoreTimeForm }
 import ./queue { Queue }
 import ./request_form { RequestForm }
 import ./standing { Standing }
@@ -15,11 +16,16 @@ import ./weigh { Weigh }
 pub view Requests(chosen: Id?) {
   var is_adding = false
 
-  // The form has its own copy, since the queue may move on while she types.
+  // Each form has its own copy, since the queue may move on while she types.
   var editing: (Id, Entry)? = none
+  var extending: (Id, Text, Offer)? = none
   live open = chosen else desk.queue.first()
 
-  fn close_the_form() { (@is_adding, @editing) = (false, none) }
+  fn close_the_form() { (@is_adding, @editing, @extending) = (false, none, none) }
+
+  fn ask_for_last_day(id: Id) {
+    @extending = desk.book.offer_to(id).map(offer => (id, desk.book.name_of(id), offer))
+  }
 
   task close_on_leaving {
     restart on chosen
@@ -38,7 +44,7 @@ pub view Requests(chosen: Id?) {
     <article class="sheet" tabindex="-1">
       <a class="back" href="/"><Icon name={icons.arrow_left}/>"All requests"</a>
       if @open is some(id) and desk.book.entries.get(id) is some(entry) {
-        <Details key={id} id={id} entry={entry} on.edit={@editing = (id, copy entry)}/>
+        <Details key={id} id={id} entry={entry} on.edit={@editing = (id, copy entry)} on.more_time={ask_for_last_day(id)}/>
       } else if chosen is none {
         <div class="empty">
           <img src="/river.svg" alt=""/>
@@ -52,11 +58,15 @@ pub view Requests(chosen: Id?) {
     if @is_adding or @editing is not none {
       <RequestForm editing={@editing} on.close={close_the_form()}/>
     }
+    if @extending is some((id, name, offer)) {
+      <MoreTimeForm id={id} name={name} opened_on={offer} on.close={close_the_form()}/>
+    }
   </main>
 }
 
-view Details(id: Id, entry: Entry, on.edit) {
+view Details(id: Id, entry: Entry, on.edit, on.more_time) {
   live request = entry.request
+  live offer = desk.book.offer_to(id)
 
   <header>
     <hgroup>
@@ -72,15 +82,16 @@ view Details(id: Id, entry: Entry, on.edit) {
     <div class="alert warning expired">
       <div>
         <p>"Your offer expired after {words.day_name(until)}, and its places are free again."</p>
-        if desk.book.offer_to(id) is some(offer) {
+        if @offer is some(offer) {
           <p>"It was for {explain.offer(desk.book, offer, desk.today)}."</p>
         }
       </div>
+      if @offer is not none { <button on.click={on.more_time()}>"More time"</button> }
     </div>
   }
   if entry.status.is_open() {
     <Weigh key={@request.wanted} id={id} request={@request}/>
   } else {
-    <Standing id={id} entry={entry}/>
+    <Standing id={id} entry={entry} on.more_time={on.more_time()}/>
   }
 }

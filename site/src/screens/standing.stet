@@ -13,7 +13,7 @@ import ./change_stay { ChangeStay }
 import ./chart { Chart }
 import ./reply { Reply, is_sure_to_drop_letter }
 
-pub view Standing(id: Id, entry: Entry) {
+pub view Standing(id: Id, entry: Entry, on.more_time) {
   var is_changing = false
 
   live stay = desk.book.places.stays.get(id)
@@ -38,7 +38,13 @@ pub view Standing(id: Id, entry: Entry) {
       <p>{summary(id, entry, @stay)}</p>
     </div>
     if @changing is none {
-      <Actions id={id} entry={entry} stay={@stay} on.change_stay={@is_changing = true}/>
+      <Actions
+        id={id}
+        entry={entry}
+        stay={@stay}
+        on.change_stay={@is_changing = true}
+        on.more_time={on.more_time()}
+      />
       if desk.queue.first() is some(next) {
         <a class="button" href="/requests/{next}">
           "Next request" <Icon name={icons.arrow_right}/>
@@ -102,11 +108,12 @@ fn describe(id: Id, stay: Stay, price: Int) -> Text {
   "{words.span(stay.dates, desk.today)} in {cabin}, for {desk.price_for(id, price)}."
 }
 
-view Actions(id: Id, entry: Entry, stay: Stay?, on.change_stay) {
+view Actions(id: Id, entry: Entry, stay: Stay?, on.change_stay, on.more_time) {
   match entry.status {
     :offered(_, _) => {
       <button on.click={desk.decide(id, :offer_taken)}>"They said yes"</button>
       <button on.click={desk.decide(id, :offer_refused)}>"They said no"</button>
+      <button on.click={on.more_time()}>"More time"</button>
     }
     :accepted(_) => if stay is some(booked) and not has_left(run_down(booked.dates)) {
       <button on.click={on.change_stay()}>"Change stay"</button>
