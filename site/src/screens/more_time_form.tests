@@ -178,3 +178,128 @@ test "there's no more time without an offer, or after a verdict" {
     expect not later.is_visible("More time")
   }
 }
+
+// Returns a tab on 5 March in which Nora Bell's party has been accepted for Luc's dates.
+fn give_his_dates_to_nora(guests: Int) -> BrowserTab {
+  tab = open_at(5, 9h, "/requests/10")
+  tab.click("Edit")
+  for (field, value) in [
+    ("Guests", "{guests}"),
+    ("Arrive", "2027-03-14"),
+    ("Leave", "2027-03-19"),
+  ] {
+    tab.type(field, value)
+  }
+
+  tab.click("Save")
+  tab.click(if guests <= 2 { "Arara 2 beds" } else { "Jaçanã 3 beds" })
+  tab.click("Accept")
+  tab.visit("/requests/9")
+  tab
+}
+
+test "she's told which cabin an expired offer would get if its own has gone" {
+  tab = give_his_dates_to_nora(2)
+  tab.click("More time")
+  expect tab.has_text(css("dialog"), "They'd have Boto, since their own cabin can't be had.")
+  try_day(tab, "2027-03-09")
+  expect standing(tab) == on_offer_until("Tue 9 Mar", cabin: "Boto")
+}
+
+fn expect_refused_whatever_the_day(tab: BrowserTab, reason: Str) {
+  before = tab.stored(:local, "book")
+  tab.click("More time")
+  expect refusal(tab) == reason
+  try_day(tab, "2027-03-13")
+  expect refusal(tab) == reason and tab.stored(:local, "book") == before
+}
+
+test "an expired offer whose seats have gone is refused" {
+  expect_refused_whatever_the_day(
+    give_his_dates_to_nora(3),
+    "The boat up on Sun 14 Mar has only 1 seat left.",
+  )
+}
+
+test "so is one whose first day has come" {
+  expect_refused_whatever_the_day(
+    open_at(14, 1h, "/requests/9"),
+    "It's too late for these dates. Tomorrow's boat is the first that can be booked.",
+  )
+}
+
+test "so is one whose request is now for more guests" {
+  tab = open_at(5, 9h, "/requests/9")
+  tab.click("Edit")
+  tab.type("Guests", "3")
+  tab.click("Save")
+  expect_refused_whatever_the_day(
+    tab,
+    "The offer was for 2 guests, and the request is now for 3. Make a new offer, or put the number back under Edit.",
+  )
+}
+
+test "the day that's typed outlasts the offer's expiry, and Escape asks before it goes" {
+  tab = open_at(3, 23h + 59m, "/requests/9")
+  tab.click("More time")
+  tab.type("New last day", "2027-03-08")
+  wait(2m)
+  expect tab.has_text(css("dialog"), "Its last day was Wed 3 Mar.")
+  tab.press("escape")
+  tab.click("Keep typing")
+  tab.click("Give more time")
+  expect standing(tab) == on_offer_until("Mon 8 Mar")
+}
+
+test "another tab's change to the offer is only replaced once she has been told of it" {
+  (first, second) = (open_tab("/requests/9"), open_tab("/requests/9"))
+  first.click("More time")
+  give_until(second, 5)
+  try_day(first, "2027-03-08")
+  expect refusal(first).starts_with("This has changed since you began")
+  expect first.has_text(css("dialog"), "Its last day is Fri 5 Mar.")
+  expect standing(second) == on_offer_until("Fri 5 Mar")
+  first.click("Give more time")
+  expect standing(second) == on_offer_until("Mon 8 Mar")
+}
+
+test "more time doesn't take back another tab's verdict, or bring back a request that it deleted" {
+  (first, second) = (open_at(5, 9h, "/"), open_tab("/"))
+  first.click("More time")
+  for button in each(
+    ["Edit", "Delete", "Yes, delete it"],
+    ["Decline", "Back to the queue", "Accept"],
+  ) {
+    second.click(button)
+  }
+
+  theirs = second.stored(:local, "book")
+  try_day(first, "2027-03-08")
+  expect refusal(first).starts_with("That can't be done any more.")
+  expect first.stored(:local, "book") == theirs
+}
+
+test "an offer that had expired in an older book has no more time, and its request opens" {
+  tab = open_at(5, 9h, "/requests/10")
+  tab.click("Decline")
+  saved = tab.stored(:local, "book") else ""
+  remembered = `,"expired_offer":{"stay":{"guests":2,"cabin":1,"dates":{"arrive":20891,`
+    + `"leave":20896}},"price":1100,"currency":"usd","until":20880}`
+  tab.store(:local, "book", saved.replace(remembered, ""))
+  tab.visit("/requests/9")
+  expect tab.texts(css(".expired"))
+    == ["Your offer expired after Wed 3 Mar, and its places are free again."]
+  expect tab.is_enabled("Accept")
+}
+
+test "more time fits a phone, with its button and its form in view" {
+  tab = open_at(each(2, 5), 9h, "/requests/9")
+  tab.resize(360, 640)
+  button = tab.bounding_box("More time")
+  expect button.y + button.height < 450.0 and not tab.overflows_horizontally(css("html"))
+  give_until(tab, 14)
+  form = tab.bounding_box(css("dialog"))
+  expect 0.0 <= form.x and form.x + form.width <= 360.0 and form.y + form.height <= 640.0
+  try_day(tab, "2027-03-13")
+  expect standing(tab) == on_offer_until("Sat 13 Mar")
+}
