@@ -23,8 +23,12 @@ pub fn reply_to(book: Book, id: Id) -> Letter? {
         + details(book, id, price, language)
     }
     :offered(price, until) => {
-      stay = book.places.stays[id]
-      opening = say(:offered(asked, from_to(stay.dates, language)), language)
+      // The request may have been edited to the offer's own dates while that had expired.
+      dates = from_to(book.places.stays[id].dates, language)
+      opening = say(
+        if dates == asked { :offered_as_asked(dates) } else { :offered(asked, dates) },
+        language,
+      )
       deadline = say(:held_until(day_and_month(until, language)), language)
       [opening] + details(book, id, price, language) + [deadline]
     }

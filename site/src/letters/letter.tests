@@ -17,6 +17,24 @@ test "an offer's letter has both sets of dates, the price, the boats and the dea
   ]
 }
 
+test "an offer for the dates that are now asked for doesn't propose them instead" {
+  (language, opening) = each(
+    (Language.english, "We'd be glad to have you from 14 March to 19 March 2027."),
+    (Language.portuguese, "Será um prazer ter a sua visita de 14 de março a 19 de março de 2027."),
+    (Language.spanish, "Será un gusto recibir su visita del 14 de marzo al 19 de marzo de 2027."),
+  )
+
+  var book = sample.busy_lodge(march_1)
+  offer = book.offer_to(9) else panic("Luc has an offer")
+  book.open_on(march_1 + 4)
+  var request = copy book.entries[9].request
+  (request.party.language, request.wanted) = (language, offer.stay.dates)
+  book.correct(9, copy book.entries[9].request, request)
+  book.give_more_time(9, offer, march_1 + 8, march_1 + 4)
+  paragraphs = body(book, 9).split_text("\n\n").list()
+  expect paragraphs[1] == opening and paragraphs[4].contains(" 9 ")
+}
+
 test "a party that takes an offer is confirmed for the new dates" {
   var book = sample.busy_lodge(march_1)
   book.decide(9, :offer_taken, march_1)

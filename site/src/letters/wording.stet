@@ -8,6 +8,7 @@ pub type Sentence =
   | confirmed(dates: Text)
   | changed(dates: Text)
   | offered(asked: Text, dates: Text)
+  | offered_as_asked(dates: Text)
   | declined(dates: Text)
   | canceled(dates: Text)
   | places(guests: Int, nights: Int, price: Text)
@@ -31,6 +32,7 @@ fn in_english(sentence: Sentence) -> Text {
     :confirmed(dates) => "We're delighted to confirm your stay {dates}."
     :changed(dates) => "Your stay has changed, and is now {dates}."
     :offered(asked, dates) => "Thank you for asking about a stay {asked}. Everyone reaches us by a long boat ride, so we plan our dates around the boat. Could you come {dates} instead?"
+    :offered_as_asked(dates) => "We'd be glad to have you {dates}."
     :declined(dates) => "Thank you for writing. We're sorry that we can't have you {dates}, and hope to welcome you another time."
     :canceled(dates) => "Your stay {dates} has been canceled. We hope to welcome you another time."
     :places(guests, nights, price) => "A cabin of your own and the boat both ways, for {guests.with_noun("guest", "guests")} and {nights.with_noun("night", "nights")}, come to {price}."
@@ -51,6 +53,7 @@ fn in_portuguese(sentence: Sentence) -> Text {
     :confirmed(dates) => "É com alegria que confirmamos a sua estadia {dates}."
     :changed(dates) => "A sua estadia foi alterada, e agora vai {dates}."
     :offered(asked, dates) => "Agradecemos o seu pedido de estadia {asked}. Todos chegam aqui depois de uma longa viagem de barco, por isso as nossas datas dependem dele. Seria possível vir {dates}?"
+    :offered_as_asked(dates) => "Será um prazer ter a sua visita {dates}."
     :declined(dates) => "Agradecemos o seu contato. Infelizmente não temos como confirmar uma estadia {dates}. Esperamos a sua visita em outra ocasião."
     :canceled(dates) =>
       "A sua estadia {dates} foi cancelada. Esperamos a sua visita em outra ocasião."
@@ -71,6 +74,7 @@ fn in_spanish(sentence: Sentence) -> Text {
     :confirmed(dates) => "Nos alegra confirmar su estadía {dates}."
     :changed(dates) => "Su estadía ha cambiado, y ahora es {dates}."
     :offered(asked, dates) => "Gracias por su solicitud de estadía {asked}. Todos llegan aquí tras un largo viaje en bote, así que nuestras fechas dependen de él. ¿Podría venir {dates}?"
+    :offered_as_asked(dates) => "Será un gusto recibir su visita {dates}."
     :declined(dates) => "Gracias por escribirnos. Lamentamos no poder confirmar una estadía {dates}. Esperamos su visita en otra ocasión."
     :canceled(dates) => "Su estadía {dates} ha sido cancelada. Esperamos su visita en otra ocasión."
     :places(guests, nights, price) => "Una cabaña privada y el bote de ida y vuelta, para {guests.with_noun("persona", "personas")} y {nights.with_noun("noche", "noches")}, cuestan {price}."
