@@ -352,6 +352,7 @@ pub fn Book.move(edit self, id: Id, cabin: CabinId, today: Day) {
   }
 
   claim same_arrivals(old @places, @places, today)
+  claim identical(@entries, old @entries)
 
   stay = @places.stays.get(id) else fail Refusal.out_of_date
   if stay.dates.arrive <= today { fail Refusal.too_late }
@@ -610,6 +611,10 @@ pub fn Book.as_of(take self, today: Day) -> Book? {
       (entry.status is :offered(_, until) and until < today)
         or book.places.stays.get(id) == (old @places).stays.get(id)
     }
+  }
+
+  claim if result is some(book) {
+    every id, _ in old @entries { book.offer_to(id) == old @offer_to(id) }
   }
 
   @open_on(today) catch _ { return none }

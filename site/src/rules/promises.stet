@@ -4,6 +4,7 @@ import ./boat { Run }
 import ./book { Book }
 import ./days { Day }
 import ./places { Id, Stay }
+import ./request { Offer }
 
 pub proof fn nobody_finds_strangers_in_their_cabin(book: Book, one: Id, other: Id, night: Int) {
   claim if one != other
@@ -82,4 +83,30 @@ pub proof fn a_partys_own_places_count_as_free(book: Book, id: Id, asked: Stay) 
     book.places.without(id).stays.get(other)
       == if other == id { none } else { book.places.stays.get(other) }
   }
+}
+
+// A guest who's given more time, whether or not the offer has expired meanwhile, is offered just
+// what they were before. Book.decide claims that they can then take it through its last day.
+pub proof fn more_time_is_for_the_same_offer(
+  saved: Book,
+  id: Id,
+  seen: Offer,
+  until: Day,
+  today: Day,
+) {
+  claim if saved.entries.get(id)?.status is some(:offered(price, _))
+      and saved.places.stays.get(id) is some(offered)
+      and saved.as_of(today) is some(opened)
+      and with_more_time(opened, id, seen, until, today) is some(book) {
+    book.entries.get(id)?.status == :offered(price, until)
+      and book.currency_of(id) == saved.currency_of(id)
+      and book.places.stays.get(id) is some(stay)
+      and (stay.dates, stay.guests) == (offered.dates, offered.guests)
+  }
+}
+
+spec fn with_more_time(was: Book, id: Id, seen: Offer, until: Day, today: Day) -> Book? {
+  var book = was
+  book.give_more_time(id, seen, until, today) catch _ { return none }
+  book
 }

@@ -44,7 +44,13 @@ pub view Requests(chosen: Id?) {
     <article class="sheet" tabindex="-1">
       <a class="back" href="/"><Icon name={icons.arrow_left}/>"All requests"</a>
       if @open is some(id) and desk.book.entries.get(id) is some(entry) {
-        <Details key={id} id={id} entry={entry} on.edit={@editing = (id, copy entry)} on.more_time={ask_for_last_day(id)}/>
+        <Details
+          key={id}
+          id={id}
+          entry={entry}
+          on.edit={@editing = (id, copy entry)}
+          on.more_time={ask_for_last_day(id)}
+        />
       } else if chosen is none {
         <div class="empty">
           <img src="/river.svg" alt=""/>
