@@ -72,3 +72,54 @@ The README doesn't mention these, though they may be meant.
 - **A new cost of a run rewrites past totals.** On 25 March, raise it from 260 to 400. "You keep"
   for 22 February to 21 March falls from $9,170 to $7,770.
 - **A new book can't take a party that leaves today,** even at 06:00, so they're on no passenger list.
+
+## 9 January 2027, a second look
+
+I used the built page in Chromium, where the review above didn't go. On 60 random books with no open
+offers, I compared 300 quotes and their suggestions, 87 changes and the Calendar's totals with sums
+of my own, and they all agreed. I also tried a question left open in another tab; Back, Escape and
+double taps on dialogs; amounts in four locales; blocked storage; a book from an early version;
+copies that were cut short, doubled or nested; widths from 320 to 1,280; printing 25 passengers and
+120 runs; and 40 cabins with 99 seats and 2,085 stays, where nothing that I timed took two seconds.
+
+Each case starts from the sample, at 09:00 on Monday 1 March 2027.
+
+### Bugs
+
+1. **A yes to a question about one guest can delete or cancel another.**
+   - Input: in tab A, add a request for Ann. In tab B, open it, press Edit and Delete, and leave
+     "Delete Ann's request?" open. In A, press Undo, and add a request for Bo. In B, say yes.
+   - Right answer: nothing is deleted, since Ann's request has gone and nobody asked about Bo's.
+   - What it did: Bo's request was deleted, with no warning. Only B's Undo brings it back. Cancel
+     stay does the same: accept Ann, leave its question open in B, undo both steps in A, and add and
+     accept Bo. A yes to canceling Ann's stay cancels Bo's.
+2. **With a larger boat, the timetable cuts off each run's count of seats.**
+   - Input: set "Seats for guests" to 22 or 30, and open Boat in a window 1,280 pixels wide.
+   - Right answer: the first run has "6 of 22", or "6 of 30". The form allows up to 99 seats.
+   - What it did: with 22 it shows "6 of" and a sliver of a digit, and with 30 no figures at all.
+     The cutting has begun by 20 seats. With 22, a printout has the whole count.
+
+### For the owner to decide
+
+- **A tab whose save has failed stops following the others.** These are the first steps of bug 1 in
+  the review above, without the Undo. A gives Tucano to Camila for 3–7 March, and B gives it to Nora
+  for 5–8 March. A still warns, but saves nothing more though there's room again, and the copy that
+  it tells her to download has Nora waiting. So neither book has both verdicts.
+- **Reloading doesn't ask when there's work that couldn't be saved,** though it does for a half-typed
+  form. The warning on the page is all that she gets.
+- **An offer that was never sent expires like any other.** Leave Luc Dubois's letter unsent until
+  4 March. Replies says "Everyone with a verdict has been told", and his request says that the offer
+  expired, but not that he never had it.
+- **A letter about new hours doesn't say that they're new.** Move "Leaves town" to 11:00. Grace
+  Whitfield's letter is her confirmation again, with one digit changed. If she takes it for a
+  duplicate, she misses the boat.
+- **A corrected email address doesn't put the letter back on Replies.** Change Grace's, and her
+  letter is shown as "Sent" beside the new address.
+- **Edit shows dates that aren't the stay's.** Once Luc has said yes to 14–19 March, its locked
+  Arrive and Leave fields give 15 and 20 March, which he first asked for.
+- **A request below "Fewest nights sold" gets no warning.** One for the night of 2 March is weighed
+  like any other, and is given Boto, although the chart marks that night there as unsellable.
+- **Long cabin names can't be told apart on the screen.** "Bangalô do Rio 2" and "Bangalô do Rio 3"
+  are cut to the same words in the chart and the passenger list. The printed list has them in full.
+- **"350.000" is refused as not a whole amount,** in a browser set to Colombian Spanish or Brazilian
+  Portuguese, where that's how it's written. "350000" is the way to type it.
