@@ -264,3 +264,56 @@ test "work that couldn't be saved over a damaged book is what that warning downl
   tab.click("download a copy")
   expect tab.downloads()[0].text().contains("Manaus")
 }
+
+// Returns the tab that couldn't save Camila's acceptance, and another that has Nora open.
+fn fail_to_save_camila() -> (BrowserTab, BrowserTab) {
+  (first, second) = (open_tab("/requests/11"), open_tab("/requests/10"))
+  first.set_storage_full(true)
+  first.click("Accept")
+  first.set_storage_full(false)
+  (first, second)
+}
+
+fn has_moved_on(tab: BrowserTab) -> Bool {
+  tab.has_text(css(".unsaved"), "saved book has moved on")
+}
+
+test "once another tab has saved, a tab with unsaved work changes nothing until it's reloaded" {
+  set_time_limit(120s)
+  (first, second) = fail_to_save_camila()
+  expect not has_moved_on(first)
+  for button in ["Accept", "Mark as sent"] { second.click(button) }
+  theirs = second.stored(:local, "book")
+  first.click("Undo")
+  expect first.stored(:local, "book") == theirs
+  expect has_moved_on(first) and first.has_text(css(".toast"), "The saved book has moved on")
+
+  first.press("ctrl+z")
+  first.click("Mark as sent")
+  expect first.is_visible("Accepted") and not first.is_visible("Sent")
+  for button in ["Lodge", "Load the sample", "Yes, replace it", "download a copy"] {
+    first.click(button)
+  }
+
+  expect first.stored(:local, "book") == theirs and first.address() == "/lodge"
+  expect first.downloads()[0].text().contains(`"status":{"accepted":1320},"is_reply_sent":false`)
+
+  for tab in [first, second] {
+    tab.visit("/requests/10")
+    expect tab.is_visible("5–8 Mar in Tucano, for $660.") and tab.is_visible("Sent")
+    expect tab.texts(css(".queue strong")).has("Camila Souza") and not has_moved_on(tab)
+  }
+
+  first.visit("/requests/13")
+  first.click("Accept")
+  expect second.is_visible("Requests 3")
+}
+
+test "with no other tab saving, the next save that works keeps the unsaved work" {
+  (first, second) = fail_to_save_camila()
+  second.reload()
+  first.click("Mark as sent")
+  expect first.count(css(".unsaved")) == 0 and second.is_visible("Requests 4")
+  first.reload()
+  expect first.is_visible("Accepted") and first.is_visible("Sent")
+}
