@@ -2,6 +2,7 @@ import json
 import test_tabs { BrowserTab, css, open_blank_tab, open_tab, wait }
 import ./rules/days { Dates }
 import ./rules/request { Party, Request }
+import ./screens/errands { Errand, open_for_errands }
 import ./screens/visits { open_at }
 
 with test_tabs
@@ -39,6 +40,71 @@ test "Undo doesn't erase another tab's work, even before it has been heard of" {
   second.store(:local, "book", newer.replace("Ingrid Haugen", "Ingrid Berg"), is_heard: false)
   second.click("Undo")
   expect second.texts(css(".queue strong")) == ["Rosa Quispe", "Ingrid Berg", "Piet de Vries"]
+}
+
+// The book that this tab shows, whether or not it's saved.
+fn unsaved_copy(tab: BrowserTab) -> Text {
+  tab.click("download a copy")
+  tab.downloads().last()?.text() else ""
+}
+
+test "nothing changes either book once the saved one has moved on, heard of or not" {
+  set_time_limit(5m)
+  tab = open_for_errands()
+  theirs = (tab.stored(:local, "book") else "").replace("Rosa Quispe", "Rosa Mamani")
+  tab.set_storage_full(true)
+  for button in ["Mark as sent", "Back to the queue", "Undo"] { tab.click(button) }
+  tab.set_storage_full(false)
+  hers = unsaved_copy(tab)
+  tab.store(:local, "book", theirs, is_heard: each(true, false))
+
+  for button in ["Redo", "Undo"] {
+    tab.click(button)
+    expect tab.stored(:local, "book") == theirs and unsaved_copy(tab) == hers
+  }
+
+  for errand in Errand.all {
+    wait(20s)
+    errand.run(tab)
+    expect tab.has_text(css(".toast, form .alert"), "The saved book has moved on")
+    for button in ["Cancel", "Discard changes"] {
+      if tab.is_visible(button) { tab.click(button) }
+    }
+
+    expect tab.stored(:local, "book") == theirs and unsaved_copy(tab) == hers
+  }
+}
+
+type TabStep = change | undo | redo | reload
+type TabSteps = List<(Bool, TabStep, Bool)> where it.size <= 12
+
+// Each step says which tab takes it, and whether storage is full then. Every change is a new rate.
+test "two tabs only ever save over a book that they've seen" (steps: TabSteps) {
+  set_time_limit(120s)
+  tabs = [open_tab("/lodge"), open_tab("/lodge")]
+  var has_unsaved = [false, false], is_behind = [false, false]
+  for i, (is_second, step, is_full) in [(false, TabStep.change, true)] + steps {
+    (own, other) = if is_second { (1, 0) } else { (0, 1) }
+    (tab, before) = (tabs[own], tabs[own].stored(:local, "book"))
+    tab.set_storage_full(is_full)
+    match step {
+      :change => {
+        tab.type("A night, per guest", "{200 + i}")
+        tab.click("Save")
+        if is_behind[own] { tab.click("Discard changes") }
+      }
+      :undo => if tab.is_enabled("Undo") { tab.click("Undo") }
+      :redo => if tab.is_enabled("Redo") { tab.click("Redo") }
+      :reload => tab.reload()
+    }
+
+    has_saved = tab.stored(:local, "book") != before
+    expect if is_behind[own] { not has_saved } else { has_saved or is_full or step != :change }
+    has_unsaved[own] = tab.count(css(".unsaved")) == 1
+    if step == :reload { is_behind[own] = false }
+    if has_saved and has_unsaved[other] { is_behind[other] = true }
+    expect tabs.map(it => it.count(css(".unsaved"), showing: "has moved on") == 1) == is_behind
+  }
 }
 
 test "yesterday's verdicts can't be undone" {

@@ -275,7 +275,7 @@ fn fail_to_save_camila() -> (BrowserTab, BrowserTab) {
 }
 
 fn has_moved_on(tab: BrowserTab) -> Bool {
-  tab.has_text(css(".unsaved"), "saved book has moved on")
+  tab.count(css(".unsaved"), showing: "saved book has moved on") == 1
 }
 
 test "once another tab has saved, a tab with unsaved work changes nothing until it's reloaded" {
