@@ -17,11 +17,19 @@ import ./words
 
 const storage_key = "book"
 
-// The saved book has guests without a bed or a seat. That may only be because this device's date
-// is wrong, so it isn't saved over unless the owner replaces it.
-pub data SetAside {}
+// Why this tab mustn't save over the saved book.
+pub type Locked =
+  // It has guests without a bed or a seat. That may only be because this device's date is wrong, so
+  // it's kept unless the owner replaces it.
+  | set_aside
+  // Another tab has saved it since this one failed to, so each has work that the other lacks.
+  | moved_on
 
-pub const set_aside_advice = "Nothing can be saved while your book is set aside."
+pub table locked_advice(reason: Locked) -> Str {
+  :set_aside => "Nothing can be saved while your book is set aside."
+  :moved_on  => "The saved book has moved on, so nothing can change in this tab until you reload it."
+}
+
 pub const out_of_date_advice = "That can't be done any more. The page now shows how things stand."
 
 pub const overtaken_advice = "This has changed since you began, perhaps in another tab."
@@ -39,6 +47,13 @@ live saved = storage.slot(
   shows_notice: false,
   on.outside_change: @history = History(),
 )
+
+// The slot stops following other tabs once a save has failed, so this goes on listening.
+live other_tabs = storage.watch(storage_key, on.outside_change: look_for_other_saves())
+
+// The saved text that this tab's unsaved work, if it has any, was added to.
+var built_on: Text? = none
+pub var has_moved_on = false
 
 // What's saved may still have an offer that has expired since, or have no room for its guests.
 live opened = @saved.value.as_of(@today)
@@ -67,9 +82,20 @@ pub fn read_the_time() -> Minute {
   (moment + offset).ms().floor_div(1m.ms()).floor_mod(minutes_a_day)
 }
 
+// If the saved book has only been removed, there's no work there to erase.
+fn look_for_other_saves() {
+  text = Storage.get(:local, storage_key)
+  if not @saved.has_failed {
+    @built_on = text
+  } else if text is not none and text != @built_on {
+    @has_moved_on = true
+  }
+}
+
 // Returns today's date. Yesterday's verdicts can't be undone, since the boat may have sailed on
 // them.
 fn catch_up() -> ignorable Day {
+  look_for_other_saves()
   @saved.read_again()
   day = read_the_date()
   @now = read_the_time()
@@ -78,6 +104,13 @@ fn catch_up() -> ignorable Day {
     @history = History()
   }
 
+  day
+}
+
+// Whatever is about to save begins with this. It returns today's date.
+fn prepare_to_save() -> Day {
+  day = catch_up()
+  if @has_moved_on { fail Locked.moved_on }
   day
 }
 
@@ -105,11 +138,11 @@ task open_on_the_sample {
 fn change<R: Owned, E>(
   make_change: pure fn(edit Book, Day, Minute) -> R fails E,
   is_stay_change: Bool = false,
-) -> R fails E | SetAside {
-  (day, minute) = (catch_up(), read_the_time())
+) -> R fails E | Locked {
+  (day, minute) = (prepare_to_save(), read_the_time())
   before = copy @book
   outcome = @saved.change((edit latest) => {
-    latest.open_on(day) catch _ { fail SetAside {} }
+    latest.open_on(day) catch _ { fail Locked.set_aside }
     make_change(edit latest, day, minute)
   })
 
@@ -124,18 +157,30 @@ fn change<R: Owned, E>(
   outcome
 }
 
-// Puts another book in this one's place. Returns false if that one has no room for its guests.
+// Puts another book in this one's place. Returns false, and says why, if it can't be done.
 pub fn replace_book(make_book: fn(Book, Day) -> Book) -> ignorable Bool {
-  day = catch_up()
-  replacement = make_book(@kept, day).as_of(day) else return false
+  day = prepare_to_save() catch reason {
+    say_locked(reason)
+    return false
+  }
+
+  replacement = make_book(@kept, day).as_of(day) else {
+    refuse_copy()
+    return false
+  }
+
   if replacement != @kept { @history.record_replacement(copy @kept) }
   @saved.set(replacement)
   true
 }
 
+pub fn refuse_copy() {
+  toasts.show("That file isn't a sound copy of a book. Nothing was changed.", kind: :error)
+}
+
 pub fn step(direction: Direction) {
   minute = read_the_time()
-  day = catch_up()
+  day = prepare_to_save() catch reason { return say_locked(reason) }
   next = @history.step(direction, @kept, day, minute) catch refusal {
     reason = match refusal {
       TooLateToRetime(late) => explain.too_late_to_step(@book, late)
@@ -161,7 +206,12 @@ fn attempt<E>(make_change: pure fn(edit Book, Day, Minute) fails E) -> ignorable
   true
 }
 
-fn say_out_of_date() { toasts.show(out_of_date_advice, kind: :error) }
+fn say_out_of_date() {
+  if @has_moved_on { return say_locked(:moved_on) }
+  toasts.show(out_of_date_advice, kind: :error)
+}
+
+fn say_locked(reason: Locked) { toasts.show(locked_advice(reason), kind: :error) }
 
 pub fn decide(id: Id, verdict: Verdict) {
   change((edit latest, day, _) => latest.decide(id, verdict, day)) catch refusal {
@@ -183,7 +233,8 @@ pub fn change_stay(id: Id, was: Stay, stay: Stay) -> Bool {
     (edit latest, day, minute) => latest.change_stay(id, was, stay, day, minute),
     is_stay_change: true,
   ) catch _ {
-    if requote(@book, id, stay.guests, stay.dates, @today, @now) is some(found)
+    if not @has_moved_on
+        and requote(@book, id, stay.guests, stay.dates, @today, @now) is some(found)
         and found.obstacle is some(obstacle) {
       toasts.show(explain.obstacle(@book, found, obstacle), kind: :error, duration: 15s)
     } else {

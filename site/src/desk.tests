@@ -67,10 +67,8 @@ test "nothing changes either book once the saved one has moved on, heard of or n
     wait(20s)
     errand.run(tab)
     expect tab.has_text(css(".toast, form .alert"), "The saved book has moved on")
-    for button in ["Cancel", "Discard changes"] {
-      if tab.is_visible(button) { tab.click(button) }
-    }
-
+    if tab.count(css("dialog")) > 0 { tab.click("Cancel") }
+    if errand == :settings { tab.click("Discard changes") }
     expect tab.stored(:local, "book") == theirs and unsaved_copy(tab) == hers
   }
 }
@@ -79,8 +77,7 @@ type TabStep = change | undo | redo | reload
 type TabSteps = List<(Bool, TabStep, Bool)> where it.size <= 12
 
 // Each step says which tab takes it, and whether storage is full then. Every change is a new rate.
-test "two tabs only ever save over a book that they've seen" (steps: TabSteps) {
-  set_time_limit(120s)
+fn take_turns(steps: TabSteps) {
   tabs = [open_tab("/lodge"), open_tab("/lodge")]
   var has_unsaved = [false, false], is_behind = [false, false]
   for i, (is_second, step, is_full) in [(false, TabStep.change, true)] + steps {
@@ -105,6 +102,15 @@ test "two tabs only ever save over a book that they've seen" (steps: TabSteps) {
     if has_saved and has_unsaved[other] { is_behind[other] = true }
     expect tabs.map(it => it.count(css(".unsaved"), showing: "has moved on") == 1) == is_behind
   }
+}
+
+test "two tabs only ever save over a book that they've seen" (steps: TabSteps) {
+  set_time_limit(120s)
+  take_turns(steps)
+}
+
+test "a tab that has recovered can leave the other one behind in its turn" {
+  take_turns([(false, :change, false), (true, :change, true), (false, :undo, false)])
 }
 
 test "yesterday's verdicts can't be undone" {

@@ -5,7 +5,6 @@ import json
 import router
 import uploads
 import widgets/dialog
-import widgets/toasts
 import ../desk
 import ../rules/book { Book }
 import ../rules/days { date_of }
@@ -70,12 +69,19 @@ pub view UnreadableNotice() {
 
 // This stays until a save works, since every change until then would be lost too.
 pub view UnsavedNotice() {
-  if not desk.has_failed_to_save { return }
+  if not desk.has_failed_to_save and not desk.has_moved_on { return }
   <p class="alert danger unsaved" role="alert">
     <span>
-      "Your changes couldn't be saved in this browser, so "
-      <button class="link" on.click={download()}>"download a copy"</button>
-      " before you close or reload this page."
+      if desk.has_moved_on {
+        "This tab's changes couldn't be saved, and the saved book has moved on in another tab. "
+        "Nothing can change here until you reload, which drops them. To keep a record of them, "
+        <button class="link" on.click={download()}>"download a copy"</button>
+        " first."
+      } else {
+        "Your changes couldn't be saved in this browser, so "
+        <button class="link" on.click={download()}>"download a copy"</button>
+        " before you close or reload this page."
+      }
     </span>
   </p>
 }
@@ -96,18 +102,14 @@ action restore(file: File) {
   // Reading a Book checks it against its claims, and as_of sees that they apply from today on.
   text = (await Files.read_text(file)) else ""
   restored = json.try_decode<Book>(text)?.as_of(desk.today) else {
-    refuse_copy()
+    desk.refuse_copy()
     return
   }
 
   question = "Replace your book with this copy of {restored.terms.lodge}?"
   if await ask(question, "The copy has {restored.entries.size.with_noun("request", "requests")}.") {
-    if not desk.replace_book((_, _) => copy restored) { refuse_copy() }
+    desk.replace_book((_, _) => copy restored)
   }
-}
-
-fn refuse_copy() {
-  toasts.show("That file isn't a sound copy of a book. Nothing was changed.", kind: :error)
 }
 
 action clear_guests() {
@@ -117,8 +119,9 @@ action clear_guests() {
     "Start with no guests?",
     "Every request and stay goes. The prices, the boat and the cabins are kept.",
   ) {
-    desk.replace_book((book, _) => Book(book.terms, book.places.boat, book.places.cabins))
-    router.push("/lodge")
+    if desk.replace_book((book, _) => Book(book.terms, book.places.boat, book.places.cabins)) {
+      router.push("/lodge")
+    }
   }
 }
 
@@ -126,8 +129,7 @@ action load_sample() {
   skip if running
 
   if await ask("Replace your book with the sample?", "Your guests and your settings both go.") {
-    desk.replace_book((_, today) => sample.busy_lodge(today))
-    router.push("/")
+    if desk.replace_book((_, today) => sample.busy_lodge(today)) { router.push("/") }
   }
 }
 

@@ -4,26 +4,26 @@ import ./visits { open_at }
 
 // A step is a button, or a field and what's typed in it. One with no request begins on Lodge.
 pub table Errand | request: Int? | steps: Str {
-  accept | 10 | "Accept"
-  already_here | 11 | "They're already here"
-  offer | 10 | "Later →; Later →; Offer 7–10 Mar"
-  decline | 12 | "Decline"
-  offer_taken | 9 | "They said yes"
-  offer_refused | 9 | "They said no"
-  more_time | 9 | "More time; New last day=2027-03-08; Give more time"
-  mark_sent | 9 | "Mark as sent"
-  cancel | 5 | "Cancel stay; Yes, cancel it"
-  reopen | 14 | "Back to the queue"
-  move | 5 | "Move to Tucano"
-  change_stay | 5 | "Change stay; − Guest; Confirm change"
-  no_show | 3 | "No-show; Yes, they didn't come"
-  add | 10 | "New request; Name=Ann; Arrive=2027-03-20; Leave=2027-03-23; Add to the queue"
-  correct | 13 | "Edit; Note=Hi; Save"
-  delete | 13 | "Edit; Delete; Yes, delete it"
-  settings | none | "Seats for guests=9; Save"
-  clear | none | "Clear all guests; Yes, replace it"
-  sample | none | "Load the sample; Yes, replace it"
-  restore | none | "Restore a copy; Restore a copy=copy.json; Yes, replace it"
+  accept         | 10            | "Accept"
+  already_here   | 11            | "They're already here"
+  offer          | 10            | "Later →; Later →; Offer 7–10 Mar"
+  decline        | 12            | "Decline"
+  offer_taken    | 9             | "They said yes"
+  offer_refused  | 9             | "They said no"
+  more_time      | 9             | "More time; New last day=2027-03-08; Give more time"
+  mark_sent      | 9             | "Mark as sent"
+  cancel         | 5             | "Cancel stay; Yes, cancel it"
+  reopen         | 14            | "Back to the queue"
+  move           | 5             | "Move to Tucano"
+  change_stay    | 5             | "Change stay; − Guest; Confirm change"
+  no_show        | 3             | "No-show; Yes, they didn't come"
+  add            | 10            | "New request; Name=Ann; Arrive=2027-03-20; Leave=2027-03-23; Add to the queue"
+  correct        | 13            | "Edit; Note=Hi; Save"
+  delete         | 13            | "Edit; Delete; Yes, delete it"
+  settings       | none          | "Seats for guests=9; Save"
+  clear          | none          | "Clear all guests; Yes, replace it"
+  sample         | none          | "Load the sample; Yes, replace it"
+  restore        | none          | "Restore a copy; Restore a copy=copy.json; Yes, replace it"
 }
 
 // Any one errand can be run from here. It's 06:00 on 3 March, and Piet de Vries has been declined.

@@ -43,7 +43,7 @@ view SettingsForm(saved: Settings) {
       @advice = match problem {
         Mistake(mistake) => mistake.advice
         Overtaken(_) => desk.overtaken_advice
-        desk.SetAside(_) => desk.set_aside_advice
+        desk.Locked(reason) => desk.locked_advice(reason)
       }
 
       if problem is Overtaken(_) { @began_as = Settings.of(desk.book) }

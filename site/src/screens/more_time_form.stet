@@ -42,7 +42,7 @@ pub view MoreTimeForm(id: Id, name: Str, opened_on: Offer, on.close) {
       @advice = match problem {
         NoMoreTime(reason) => explain.no_more_time(desk.book, id, @offer, reason, desk.today)
         Overtaken(_) => desk.overtaken_advice
-        desk.SetAside(_) => desk.set_aside_advice
+        desk.Locked(reason) => desk.locked_advice(reason)
         else => desk.out_of_date_advice
       }
 

@@ -126,7 +126,7 @@ pub view RequestForm(editing: (Id, Entry)?, on.close) {
         @advice = match problem {
           Overtaken(_) => desk.overtaken_advice
           Refusal(_) => desk.out_of_date_advice
-          desk.SetAside(_) => desk.set_aside_advice
+          desk.Locked(reason) => desk.locked_advice(reason)
         }
 
         if problem is Overtaken(_) { go_on_from(desk.book.entries[id].request) }
@@ -135,8 +135,8 @@ pub view RequestForm(editing: (Id, Entry)?, on.close) {
 
       on.close()
     } else {
-      added = desk.add(request) catch _ {
-        @advice = desk.set_aside_advice
+      added = desk.add(request) catch reason {
+        @advice = desk.locked_advice(reason)
         return
       }
 
