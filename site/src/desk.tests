@@ -21,6 +21,30 @@ test "verdicts can be undone and redone, one at a time" {
   expect tab.is_visible("Accepted") and tab.is_visible("Requests 4")
 }
 
+fn last_message(tab: BrowserTab) -> Text { tab.texts(css(".toast")).last() else "" }
+
+test "Ctrl+Z on another request says whose verdict it took back, and so does Redo" {
+  tab = open_tab("/requests/11")
+  for button in ["Accept", "Next request", "Later →"] { tab.click(button) }
+  tab.press("ctrl+z")
+  expect tab.texts(css(".queue strong")).has("Camila Souza")
+  expect last_message(tab) == "Camila Souza's acceptance was undone."
+  tab.click("Redo")
+  expect not tab.texts(css(".queue strong")).has("Camila Souza")
+  expect last_message(tab) == "Camila Souza's acceptance was redone."
+}
+
+test "Ctrl+Z leaves the book alone while the Lodge form has unsaved changes" {
+  tab = open_tab("/requests/11")
+  for button in ["Accept", "Lodge", "Remove cabin 5"] { tab.click(button) }
+  tab.press("ctrl+z")
+  expect tab.is_visible("Requests 4")
+  tab.click("Discard changes")
+  tab.type("Currency", "Euros")
+  tab.press_in("Currency", "ctrl+z")
+  expect tab.is_visible("Requests 4") and tab.value("Currency") == "eur"
+}
+
 test "undoing a change of settings puts the form back too" {
   tab = open_tab("/lodge")
   tab.type("Seats for guests", "12")
