@@ -2,7 +2,7 @@ import json
 import test_tabs { BrowserTab, css, open_blank_tab, open_tab, wait }
 import ./rules/days { Dates }
 import ./rules/request { Party, Request }
-import ./screens/errands { Errand, open_for_errands }
+import ./screens/errands { Errand, open_for_errands, take_step }
 import ./screens/visits { open_at }
 
 with test_tabs
@@ -43,6 +43,69 @@ test "Ctrl+Z leaves the book alone while the Lodge form has unsaved changes" {
   tab.type("Currency", "Euros")
   tab.press_in("Currency", "ctrl+z")
   expect tab.is_visible("Requests 4") and tab.value("Currency") == "eur"
+}
+
+table what_was_done(errand: Errand) -> Str {
+  :accept        => "Nora Bell's acceptance"
+  :already_here  => "Recording Camila Souza as already here"
+  :offer         => "The offer to Nora Bell"
+  :decline       => "Declining Rosa Quispe's request"
+  :offer_taken   => "Luc Dubois's yes to the offer"
+  :offer_refused => "Luc Dubois's no to the offer"
+  :more_time     => "Giving Luc Dubois more time"
+  :mark_sent     => "Marking Luc Dubois's letter as sent"
+  :cancel        => "Canceling Yuki Tanaka's stay"
+  :reopen        => "Putting Piet de Vries back in the queue"
+  :move          => "Yuki Tanaka's move to Tucano"
+  :change_stay   => "The change to Yuki Tanaka's stay"
+  :no_show       => "Marking Ada Okafor as a no-show"
+  :add           => "Adding Ann's request"
+  :correct       => "The edit to Ingrid Haugen's request"
+  :delete        => "Deleting Ingrid Haugen's request"
+  :settings      => "The change to the lodge's settings"
+  :clear         => "Clearing all guests"
+  :sample        => "Loading the sample"
+  :restore       => "Restoring a copy"
+}
+
+// The step below each errand is Piet's, so a message that's one step out would show.
+test "every Undo and Redo says what it took back or repeated" {
+  set_time_limit(5m)
+  tab = open_for_errands()
+  by_keys = each(false, true)
+  for errand in Errand.all {
+    errand.run(tab)
+    tab.click("Boat")
+    (own, piets) = (what_was_done(errand), "Declining Piet de Vries's request")
+    for (button, message) in [
+      ("Undo", "{own} was undone."),
+      ("Undo", "{piets} was undone."),
+      ("Redo", "{piets} was redone."),
+      ("Redo", "{own} was redone."),
+      ("Undo", "{own} was undone."),
+    ] {
+      wait(20s)
+      keys = if button == "Undo" { "ctrl+z" } else { "ctrl+shift+z" }
+      if by_keys { tab.press(keys) } else { tab.click(button) }
+      expect tab.texts(css(".toast")) == [message]
+    }
+  }
+}
+
+test "the keys wait for any change in the Lodge form to be saved, discarded or left behind" {
+  tab = open_tab("/requests/11")
+  for button in ["Accept", "Mark as sent", "Undo", "Lodge"] { tab.click(button) }
+  before = tab.stored(:local, "book")
+  take_step(tab, each("Remove cabin 5", "Add a cabin", "Currency=Euros", "Town=Manaus"))
+  tab.focus("Download a copy")
+  for keys in ["ctrl+z", "ctrl+shift+z"] {
+    tab.press(keys)
+    expect tab.stored(:local, "book") == before
+  }
+
+  tab.click(each("Discard changes", "Calendar"))
+  tab.press("ctrl+z")
+  expect tab.is_visible("Requests 5")
 }
 
 test "undoing a change of settings puts the form back too" {
