@@ -30,3 +30,12 @@ main.flow > section > h2 { font: 700 1.25rem var(--font-heading) }
 @media (width < 48rem) {
   :root { --bottom-bar: 3.5rem }
 }
+
+/* An Undo's message mustn't cover the buttons for the next verdict. */
+@media (width >= 48rem) {
+  body:has(.verdict) .toasts { --toasts-inset: auto auto 1rem 1rem; max-width: 18rem }
+}
+
+@media (width < 48rem) {
+  body:has(.verdict) .toasts { --toasts-inset: auto 1rem calc(var(--bottom-bar) + 7rem) auto }
+}

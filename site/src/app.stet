@@ -53,7 +53,7 @@ claim never uses History.record_replacement except [desk.replace_book]
 claim never uses Book.expire_offers except [desk.change, Book.as_of]
 
 // The book is only replaced after the owner has said yes.
-claim before desk.replace_book(_) { dialog.confirm returned true }
+claim before desk.replace_book(_, _) { dialog.confirm returned true }
 
 // Nor is a party taken for a no-show without her yes.
 claim before desk.record_no_show(_) { dialog.confirm returned true }
@@ -78,7 +78,14 @@ view Frame(children: view()) {
   var keys = shortcuts.Listener()
   live section = router.segments().first() else ""
 
-  <div class="shell" on.keydown={if @keys.press(event, commands) is some(step) { desk.step(step) }}>
+  // While the Lodge form has unsaved changes, she'd mean those, and not the book's.
+  fn press(key: KeyEvent) {
+    if not lodge.has_unsaved_changes and @keys.press(key, commands) is some(step) {
+      desk.step(step)
+    }
+  }
+
+  <div class="shell" on.keydown={press(event)}>
     <header class="dark">
       <a class="brand" href="/">
         <Icon name={icons.tree_palm}/><span>{desk.book.terms.lodge}</span>

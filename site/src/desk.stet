@@ -2,6 +2,7 @@
 import locale
 import storage
 import widgets/toasts
+import ./deeds { Deed }
 import ./explain
 import ./rules/boat { Minute, minutes_a_day }
 import ./rules/book { BoatElsewhere, Book, TooLateToRetime, Verdict }
@@ -135,10 +136,8 @@ task open_on_the_sample {
 
 // Every change goes through here. It's made to the newest saved book and by the clock as it is now,
 // since the screen may be out of date. It's private, since a closure could assign a whole book.
-fn change<R: Owned, E>(
-  make_change: pure fn(edit Book, Day, Minute) -> R fails E,
-  is_stay_change: Bool = false,
-) -> R fails E | Locked {
+fn change<R: Owned, E>(deed: Deed, make_change: pure fn(edit Book, Day, Minute) -> R fails E) -> R
+    fails E | Locked {
   (day, minute) = (prepare_to_save(), read_the_time())
   before = copy @book
   outcome = @saved.change((edit latest) => {
@@ -147,10 +146,11 @@ fn change<R: Owned, E>(
   })
 
   if @book != before {
-    if is_stay_change {
-      @history.record_stay_change(before, minute)
+    name = deed.name(before)
+    if deed is :change_stay(_) | :no_show(_) {
+      @history.record_stay_change(before, name, minute)
     } else {
-      @history.record_change(before)
+      @history.record_change(before, name)
     }
   }
 
@@ -158,7 +158,7 @@ fn change<R: Owned, E>(
 }
 
 // Puts another book in this one's place. Returns false, and says why, if it can't be done.
-pub fn replace_book(make_book: fn(Book, Day) -> Book) -> ignorable Bool {
+pub fn replace_book(deed: Str, make_book: fn(Book, Day) -> Book) -> ignorable Bool {
   day = prepare_to_save() catch reason {
     say_locked(reason)
     return false
@@ -169,7 +169,7 @@ pub fn replace_book(make_book: fn(Book, Day) -> Book) -> ignorable Bool {
     return false
   }
 
-  if replacement != @kept { @history.record_replacement(copy @kept) }
+  if replacement != @kept { @history.record_replacement(copy @kept, deed) }
   @saved.set(replacement)
   true
 }
@@ -181,6 +181,8 @@ pub fn refuse_copy() {
 pub fn step(direction: Direction) {
   minute = read_the_time()
   day = prepare_to_save() catch reason { return say_locked(reason) }
+  done = if direction == :undo { "undone" } else { "redone" }
+  latest_deed = copy @history.deed
   next = @history.step(direction, @kept, day, minute) catch refusal {
     reason = match refusal {
       TooLateToRetime(late) => explain.too_late_to_step(@book, late)
@@ -188,17 +190,17 @@ pub fn step(direction: Direction) {
       RunHasLeft(left) => explain.run_has_left(@book, left)
     }
 
-    done = if direction == :undo { "undone" } else { "redone" }
     toasts.show("That can't be {done} now. {reason}", kind: :error, duration: 15s)
     return
   }
 
-  if next is some(restored) { @saved.set(restored) }
+  @saved.set(next else return)
+  toasts.show("{if direction == :undo { latest_deed } else { @history.deed }} was {done}.")
 }
 
 // The page only offers what the rules allow, so a refusal means that it was out of date.
-fn attempt<E>(make_change: pure fn(edit Book, Day, Minute) fails E) -> ignorable Bool {
-  change(make_change) catch _ {
+fn attempt<E>(deed: Deed, make_change: pure fn(edit Book, Day, Minute) fails E) -> ignorable Bool {
+  change(deed, make_change) catch _ {
     say_out_of_date()
     return false
   }
@@ -214,7 +216,10 @@ fn say_out_of_date() {
 fn say_locked(reason: Locked) { toasts.show(locked_advice(reason), kind: :error) }
 
 pub fn decide(id: Id, verdict: Verdict) {
-  change((edit latest, day, _) => latest.decide(id, verdict, day)) catch refusal {
+  change(
+    :verdict(id, verdict),
+    (edit latest, day, _) => latest.decide(id, verdict, day),
+  ) catch refusal {
     match refusal {
       BoatElsewhere(boat) =>
         toasts.show(explain.boat_elsewhere(boat.landing), kind: :error, duration: 15s)
@@ -224,14 +229,14 @@ pub fn decide(id: Id, verdict: Verdict) {
 }
 
 pub fn move(id: Id, cabin: CabinId) {
-  attempt((edit latest, day, _) => latest.move(id, cabin, day))
+  attempt(:move(id, cabin), (edit latest, day, _) => latest.move(id, cabin, day))
 }
 
 // Returns false, and says why, if it can't be done.
 pub fn change_stay(id: Id, was: Stay, stay: Stay) -> Bool {
   change(
+    :change_stay(id),
     (edit latest, day, minute) => latest.change_stay(id, was, stay, day, minute),
-    is_stay_change: true,
   ) catch _ {
     if not @has_moved_on
         and requote(@book, id, stay.guests, stay.dates, @today, @now) is some(found)
@@ -248,20 +253,15 @@ pub fn change_stay(id: Id, was: Stay, stay: Stay) -> Bool {
 }
 
 pub fn record_no_show(id: Id) {
-  change(
-    (edit latest, day, minute) => latest.record_no_show(id, day, minute),
-    is_stay_change: true,
-  ) catch _ {
-    say_out_of_date()
-  }
+  attempt(:no_show(id), (edit latest, day, minute) => latest.record_no_show(id, day, minute))
 }
 
 pub fn give_more_time(id: Id, was: Offer, until: Int) {
-  change((edit latest, day, _) => latest.give_more_time(id, was, until, day))
+  change(:more_time(id), (edit latest, day, _) => latest.give_more_time(id, was, until, day))
 }
 
 pub fn mark_reply_sent(id: Id, about: News) {
-  attempt((edit latest, _, _) => latest.mark_reply_sent(id, about))
+  attempt(:mark_sent(id), (edit latest, _, _) => latest.mark_reply_sent(id, about))
 }
 
 // This goes by the newest saved book, since a screen or a form may be out of date.
@@ -270,18 +270,23 @@ pub fn has_unsent_cancellation(id: Id) -> Bool {
   @book.has_unsent_cancellation(id)
 }
 
-pub fn add(request: Request) -> Id { change((edit latest, _, _) => latest.add(request)) }
+pub fn add(request: Request) -> Id {
+  change(:add(request.party.name), (edit latest, _, _) => latest.add(request))
+}
 
 pub fn correct(id: Id, began_as: Request, request: Request) {
-  change((edit latest, _, _) => latest.correct(id, began_as, request))
+  change(
+    :correct(id, request.party.name),
+    (edit latest, _, _) => latest.correct(id, began_as, request),
+  )
 }
 
 pub fn remove(id: Id, is_warned: Bool) -> Bool {
-  attempt((edit latest, _, _) => latest.remove(id, is_warned))
+  attempt(:remove(id), (edit latest, _, _) => latest.remove(id, is_warned))
 }
 
 pub fn save_settings(began_as: Settings, typed: Settings) {
-  change((edit latest, day, minute) => typed.apply(began_as, edit latest, day, minute))
+  change(:settings, (edit latest, day, minute) => typed.apply(began_as, edit latest, day, minute))
 }
 
 pub fn saved_text() -> Text { Storage.get(:local, storage_key) else "" }

@@ -21,17 +21,20 @@ test "verdicts can be undone and redone, one at a time" {
   expect tab.is_visible("Accepted") and tab.is_visible("Requests 4")
 }
 
-fn last_message(tab: BrowserTab) -> Text { tab.texts(css(".toast")).last() else "" }
+// The newest is first.
+fn messages(tab: BrowserTab) -> List<Text> {
+  tab.texts(css(".toast")).map(text => text.replace(" ×", ""))
+}
 
 test "Ctrl+Z on another request says whose verdict it took back, and so does Redo" {
   tab = open_tab("/requests/11")
   for button in ["Accept", "Next request", "Later →"] { tab.click(button) }
   tab.press("ctrl+z")
   expect tab.texts(css(".queue strong")).has("Camila Souza")
-  expect last_message(tab) == "Camila Souza's acceptance was undone."
+  expect messages(tab)[0] == "Camila Souza's acceptance was undone."
   tab.click("Redo")
   expect not tab.texts(css(".queue strong")).has("Camila Souza")
-  expect last_message(tab) == "Camila Souza's acceptance was redone."
+  expect messages(tab)[0] == "Camila Souza's acceptance was redone."
 }
 
 test "Ctrl+Z leaves the book alone while the Lodge form has unsaved changes" {
@@ -87,12 +90,28 @@ test "every Undo and Redo says what it took back or repeated" {
       wait(20s)
       keys = if button == "Undo" { "ctrl+z" } else { "ctrl+shift+z" }
       if by_keys { tab.press(keys) } else { tab.click(button) }
-      expect tab.texts(css(".toast")) == [message]
+      expect messages(tab) == [message]
     }
   }
 }
 
-test "the keys wait for any change in the Lodge form to be saved, discarded or left behind" {
+test "an Undo's message is clear of the verdict's buttons, on any screen" {
+  tab = open_tab("/requests/11")
+  for button in ["Accept", "Undo"] { tab.click(button) }
+  for (width, height) in [(1280, 800), (1280, 900), (800, 700), (390, 800)] {
+    tab.resize(width, height)
+    message = tab.bounding_box(css(".toast"))
+    expect not tab.bounding_boxes(css(".verdict button")).any(button => button.overlaps(message))
+  }
+}
+
+test "the Undo of a new name gives both names" {
+  tab = open_tab("/")
+  for step in ["Edit", "Name=Nora Hill", "Save", "Undo"] { take_step(tab, step) }
+  expect messages(tab)[0] == "The edit that changed Nora Bell's request to Nora Hill's was undone."
+}
+
+test "the keys wait for any change in the Lodge form to be discarded or left behind" {
   tab = open_tab("/requests/11")
   for button in ["Accept", "Mark as sent", "Undo", "Lodge"] { tab.click(button) }
   before = tab.stored(:local, "book")
@@ -103,9 +122,11 @@ test "the keys wait for any change in the Lodge form to be saved, discarded or l
     expect tab.stored(:local, "book") == before
   }
 
-  tab.click(each("Discard changes", "Calendar"))
+  // Loading the sample leaves the screen. The simulated browser won't agree to leave by a link.
+  if each(true, false) { tab.click("Discard changes") } else { Errand.sample.run(tab) }
+  latest = tab.stored(:local, "book")
   tab.press("ctrl+z")
-  expect tab.is_visible("Requests 5")
+  expect tab.stored(:local, "book") != latest
 }
 
 test "undoing a change of settings puts the form back too" {
@@ -319,7 +340,9 @@ test "a verdict can be undone and redone while the boat is on the river" {
   tab.click("Undo")
   expect tab.texts(css(".queue strong")).has("Ingrid Haugen")
   tab.click("Redo")
-  expect tab.is_visible("Accepted") and tab.count(css(".toast")) == 0
+  expect tab.is_visible("Accepted")
+  expect messages(tab)
+    == ["Ingrid Haugen's acceptance was redone.", "Ingrid Haugen's acceptance was undone."]
 }
 
 test "a whole book comes and goes at any hour, but the step before it still has to wait" {

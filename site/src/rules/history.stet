@@ -15,11 +15,13 @@ type Cause =
   | stay_change(made_at: Minute)  // This is a change to an accepted stay, or a no-show.
   | replacement                   // This is a restore, a fresh start or the sample.
 
-data Version { book: Frozen<Book>, cause: Cause }
+data Version { book: Frozen<Book>, cause: Cause, deed: Text }
 
 pub type History {
   others: undo.History<Version>,
-  cause: Cause = :ordinary,  // This is about the book that's in use.
+  // These are about the book that's in use. The deed is the owner's name for what made it.
+  cause: Cause = :ordinary,
+  pub readonly deed: Text = "",
 }
 
 pub fn History.new() -> History { History { others: undo.History<Version>.new(max_steps: 50) } }
@@ -27,16 +29,21 @@ pub fn History.new() -> History { History { others: undo.History<Version>.new(ma
 pub fn History.can_undo(self) -> Bool { @others.can_undo() }
 pub fn History.can_redo(self) -> Bool { @others.can_redo() }
 
-pub fn History.record_change(edit self, take before: Book) { @record(before, :ordinary) }
-pub fn History.record_replacement(edit self, take before: Book) { @record(before, :replacement) }
-
-pub fn History.record_stay_change(edit self, take before: Book, now: Minute) {
-  @record(before, :stay_change(now))
+pub fn History.record_change(edit self, take before: Book, deed: Str) {
+  @record(before, :ordinary, deed)
 }
 
-fn History.record(edit self, take before: Book, cause: Cause) {
-  @others.record(Version { book: Frozen.of(before), cause: @cause })
-  @cause = cause
+pub fn History.record_replacement(edit self, take before: Book, deed: Str) {
+  @record(before, :replacement, deed)
+}
+
+pub fn History.record_stay_change(edit self, take before: Book, deed: Str, now: Minute) {
+  @record(before, :stay_change(now), deed)
+}
+
+fn History.record(edit self, take before: Book, cause: Cause, deed: Str) {
+  @others.record(Version { book: Frozen.of(before), cause: @cause, deed: @deed })
+  (@cause, @deed) = (cause, deed)
 }
 
 // The same runs have left and landed, and one that's under way keeps its hours.
@@ -105,7 +112,7 @@ pub fn History.step(edit self, direction: Direction, book: Book, today: Day, now
   }
 
   var others = copy @others
-  var version = Version { book: Frozen.of(book), cause: @cause }
+  var version = Version { book: Frozen.of(book), cause: @cause, deed: @deed }
   has_step = match direction {
     :undo => others.undo(edit version)
     :redo => others.redo(edit version)
@@ -118,7 +125,7 @@ pub fn History.step(edit self, direction: Direction, book: Book, today: Day, now
   }
 
   if cause != :replacement { check_in_time(book.places, version.book.places, today, now) }
-  (@others, @cause) = (others, version.cause)
+  (@others, @cause, @deed) = (others, version.cause, version.deed)
   version.book.into_owned()
 }
 

@@ -83,9 +83,9 @@ test "a step is refused just when it would be by hand, and is then still there" 
       :change(change) => {
         after = by_hand(book, change, now) else continue
         if change is :replace(_, _) {
-          history.record_replacement(book)
+          history.record_replacement(book, "A restore")
         } else {
-          history.record_change(book)
+          history.record_change(book, "A change")
         }
 
         made.truncate(done)
@@ -110,7 +110,7 @@ fn no_show_at(now: Minute, has_company: Bool) -> (History, Book, Book) {
   before = book_with([stay(1, 1, if has_company { 0 } else { 5 }, 6), stay(1, 2, 0, 3)])
   var after = copy before, history = History()
   after.record_no_show(2, today, now) catch _ { panic("it's their first day") }
-  history.record_stay_change(before, now)
+  history.record_stay_change(before, "A no-show", now)
   (history, before, after)
 }
 

@@ -157,9 +157,9 @@ fn passenger_list(book: Book, run: Run) -> List<(Id, Int, Int)>? {
 
 fn Lodge.record(edit self, before: Book, is_timed: Bool) {
   if is_timed {
-    @history.record_stay_change(before, @now())
+    @history.record_stay_change(before, "A change of stay", @now())
   } else {
-    @history.record_change(before)
+    @history.record_change(before, "A verdict")
   }
 
   @steps.truncate(@steps_done)

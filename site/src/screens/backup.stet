@@ -108,7 +108,7 @@ action restore(file: File) {
 
   question = "Replace your book with this copy of {restored.terms.lodge}?"
   if await ask(question, "The copy has {restored.entries.size.with_noun("request", "requests")}.") {
-    desk.replace_book((_, _) => copy restored)
+    desk.replace_book("Restoring a copy", (_, _) => copy restored)
   }
 }
 
@@ -119,7 +119,10 @@ action clear_guests() {
     "Start with no guests?",
     "Every request and stay goes. The prices, the boat and the cabins are kept.",
   ) {
-    if desk.replace_book((book, _) => Book(book.terms, book.places.boat, book.places.cabins)) {
+    if desk.replace_book(
+      "Clearing all guests",
+      (book, _) => Book(book.terms, book.places.boat, book.places.cabins),
+    ) {
       router.push("/lodge")
     }
   }
@@ -129,7 +132,9 @@ action load_sample() {
   skip if running
 
   if await ask("Replace your book with the sample?", "Your guests and your settings both go.") {
-    if desk.replace_book((_, today) => sample.busy_lodge(today)) { router.push("/") }
+    if desk.replace_book("Loading the sample", (_, today) => sample.busy_lodge(today)) {
+      router.push("/")
+    }
   }
 }
 

@@ -8,6 +8,8 @@ import ../rules/terms { Currency }
 import ../settings { Mistake, Settings, TypedCabin, TypedHours }
 import ./backup { Backup }
 
+pub var has_unsaved_changes = false
+
 pub view Lodge() {
   live saved = Settings.of(desk.book)
 
@@ -35,6 +37,8 @@ view SettingsForm(saved: Settings) {
   task guard_unsaved_changes {
     run while @typed != saved
 
+    @has_unsaved_changes = true
+    on_exit(() => @has_unsaved_changes = false)
     await router.ask_before_leaving("Leave without saving the lodge's settings?")
   }
 
