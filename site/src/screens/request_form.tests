@@ -1,4 +1,4 @@
-import test_tabs { BrowserTab, css, open_tab, wait }
+import test_tabs { BrowserTab, css, open_tab, role, wait }
 
 with test_tabs
 
@@ -112,4 +112,50 @@ test "Escape asks before it throws away what has been typed" {
   tab.press("escape")
   tab.click("Yes, discard it")
   expect tab.count(css("dialog")) == 0 and tab.count(css(".queue li")) == 5
+}
+
+fn add_for_20_to_23_march(tab: BrowserTab, name: Str) {
+  tab.click("New request")
+  for (field, value) in [("Name", name), ("Arrive", "2027-03-20"), ("Leave", "2027-03-23")] {
+    tab.type(field, value)
+  }
+
+  tab.click("Add to the queue")
+}
+
+fn click_if_there(tab: BrowserTab, button: Str) {
+  if tab.is_visible(role(:button, button)) { tab.click(button) }
+}
+
+// Even a second Ann, who asks for just the same, is another request.
+test "nothing in a question or a form about Ann changes the request that takes her number" {
+  set_time_limit(120s)
+  first = open_tab("/")
+  add_for_20_to_23_march(first, "Ann")
+  second = open_tab(first.address())
+  for button in ["Edit", "Delete"] { second.click(button) }
+  first.click("Undo")
+  add_for_20_to_23_march(first, each("Bo", "Ann"))
+  theirs = first.stored(:local, "book")
+
+  for button in ["Yes, delete it", "Save", "Save", "Delete", "Yes, delete it"] {
+    click_if_there(second, button)
+    expect second.stored(:local, "book") == theirs
+  }
+
+  expect second.texts(css("dialog .alert"))
+    == ["That can't be done any more. This request has gone from the book."]
+}
+
+test "a yes to canceling Ann's stay doesn't cancel the one that takes its number" {
+  first = open_tab("/")
+  add_for_20_to_23_march(first, "Ann")
+  first.click("Accept")
+  second = open_tab(first.address())
+  second.click("Cancel stay")
+  for _ in 0..2 { first.click("Undo") }
+  add_for_20_to_23_march(first, "Bo")
+  first.click("Accept")
+  click_if_there(second, "Yes, cancel it")
+  expect first.texts(css("h1")) == ["Bo"] and first.is_visible("Accepted")
 }
