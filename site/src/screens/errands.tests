@@ -44,10 +44,15 @@ pub fn Errand.go_to(self, tab: BrowserTab) {
   }
 }
 
-pub fn Errand.run(self, tab: BrowserTab) {
+// Goes as far as the button that changes the book, and returns its label.
+pub fn Errand.begin(self, tab: BrowserTab) -> Text {
   @go_to(tab)
-  for step in @steps.split_text("; ") { take_step(tab, step) }
+  steps = @steps.split_text("; ").list()
+  for step in steps[..steps.size - 1] { take_step(tab, step) }
+  steps[steps.size - 1]
 }
+
+pub fn Errand.run(self, tab: BrowserTab) { tab.click(@begin(tab)) }
 
 pub fn take_step(tab: BrowserTab, step: Str) {
   match step.cut('=') {
