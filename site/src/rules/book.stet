@@ -6,7 +6,7 @@ import ./made { same_runs_made }
 import ./more_time { check_last_day, places_to_take_back }
 import ./past { same_arrivals }
 import ./places { Cabin, CabinId, Id, Places, Stay }
-import ./request { Entry, News, Offer, Party, Price, Request, Status }
+import ./request { Entry, Identity, News, Offer, Party, Price, Request, Status }
 import ./terms { Currency, Terms }
 import ./timetable
 
@@ -54,6 +54,12 @@ pub type Book {
   // No request is forgotten, unless it's deleted.
   claim every method except [remove] {
     every id, _ in old @entries { @entries.has(id) }
+  }
+  // Nor is it ever taken for another, whatever is corrected or decided.
+  claim every method except [remove] {
+    every id, entry in old @entries {
+      @entries.get(id)?.request.identity(id) == entry.request.identity(id)
+    }
   }
   // A cancellation waits to be sent. The other methods each claim when it can go.
   claim every method except [decide, remove, mark_reply_sent] {
@@ -127,6 +133,19 @@ pub fn Book.add(edit self, request: Request) -> Id {
   id
 }
 
+pub fn Book.has(self, who: Identity) -> Bool {
+  @entries.get(who.id)?.request.identity(who.id) == who
+}
+
+// The request's number, so long as that's still its own.
+pub fn Book.number_of(self, who: Identity) -> Id {
+  claim succeeds == @has(who)
+  claim if succeeds { result == who.id }
+
+  if not @has(who) { fail Refusal.out_of_date }
+  who.id
+}
+
 // Corrects a request. The dates and the party's size can only change while it's in the queue.
 pub fn Book.correct(edit self, id: Id, began_as: Request, request: Request) {
   claim identical(@places, old @places)
@@ -139,14 +158,15 @@ pub fn Book.correct(edit self, id: Id, began_as: Request, request: Request) {
   claim if succeeds {
     (old @entries).get(id) is some(was)
       and was.request == began_as
-      and @entries.get(id) == Entry { ..was, request }
+      and @entries.get(id) is some(entry)
+      and entry == Entry { ..was, request: Request { ..request, tag: entry.request.tag } }
   }
 
   entry = @entries.get(id) else fail Refusal.out_of_date
   if entry.request != began_as { fail Overtaken {} }
   asks_the_same = request.guests == entry.request.guests and request.wanted == entry.request.wanted
   if not asks_the_same and not entry.status.is_open() { fail Refusal.out_of_date }
-  @entries[id] = Entry { ..entry, request }
+  @entries[id] = Entry { ..entry, request: entry.request.corrected_to(request) }
 }
 
 // Forgets a request, unless it holds places, or has an unsent cancellation that the owner hasn't

@@ -109,6 +109,30 @@ test "a party with places can be renamed, but not enlarged or removed" {
   expect book.name_of(1) == "Bo" and book.entries[1].status == :accepted(300)
 }
 
+test "a request is the same one however it's corrected, and no other has its identity" (
+  tag: Text?,
+  corrections: List<Request>,
+) {
+  var book = empty_book(), other = empty_book()
+  ana = Request { ..asking(1, 5, 8), tag }
+  who = ana.identity(book.add(ana))
+  for request in corrections {
+    book.correct(1, copy book.entries[1].request, request)
+    expect json.decode<Book>(json.encode(book)).number_of(who) == 1
+  }
+
+  expect not other.has(who)
+  _ = other.add(
+    each(
+      asking(1, 5, 8, name: "Bo"),
+      Request { ..asking(1, 5, 8), received: today - 1 },
+      Request { ..ana, tag: "{tag else ""}2" },
+    )
+  )
+
+  expect other.number_of(who) fails Refusal.out_of_date
+}
+
 test "a party can be moved to a free cabin until it arrives" {
   var book = book_with([stay(2, 1, 1, 4), stay(2, 2, 3, 6)])
   expect book.move(1, 2, today) fails Shortage.cabin_taken

@@ -2,7 +2,7 @@
 import json { Json }
 import ./boat { Seats }
 import ./days { Dates, Day }
-import ./places { Name, Stay }
+import ./places { Id, Name, Stay }
 import ./terms { Currency }
 
 pub table Language | label: Str  | code: Literal {
@@ -20,7 +20,30 @@ pub data Party {
   note: Text = "",
 }
 
-pub data Request { party: Party, guests: Seats, wanted: Dates, received: Day }
+pub data Request {
+  party: Party,
+  guests: Seats,
+  wanted: Dates,
+  received: Day,
+  // This is drawn when it's added. The sample's requests, and an older book's, start with none.
+  tag: Text? = none,
+}
+
+// Which request the owner means. A number won't do, since Undo, or replacing the book, can give
+// that to another.
+pub type Identity { pub readonly id: Id, mark: Text }
+
+pub fn Request.identity(self, id: Id) -> Identity { Identity { id, mark: @mark() } }
+
+fn Request.mark(self) -> Text { @tag else "{@party.name}, {@received}" }
+
+// One that has no tag is known by the name and the day that it first had.
+pub fn Request.corrected_to(self, other: Request) -> Request {
+  claim result == Request { ..other, tag: result.tag } and result.mark() == @mark()
+
+  corrected = Request { ..other, tag: @tag }
+  if corrected.mark() == @mark() { corrected } else { Request { ..other, tag: @mark() } }
+}
 
 // A price is fixed when it's quoted, so a later change of rates doesn't alter it.
 pub type Price = Int where 0 <= it <= 1_000_000_000_000
