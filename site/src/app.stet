@@ -69,6 +69,21 @@ claim before Book.decide(_, id, verdict, _) {
   verdict != :reopen(is_warned: true) or is_sure_to_drop_letter(id) returned true
 }
 
+// A request is only changed once the book has been found to have the one that was meant, and not
+// another with its number.
+spec fn is_the_one_meant(book: Book, id: Id) -> Bool {
+  any Book.number_of(_, who) returned _ { who.id == id and book.has(who) }
+}
+
+claim before Book.decide(book, id, _, _) { sample.begin called or is_the_one_meant(book, id) }
+claim before Book.mark_reply_sent(book, id, _) { sample.begin called or is_the_one_meant(book, id) }
+claim before Book.move(book, id, _, _) { is_the_one_meant(book, id) }
+claim before Book.change_stay(book, id, _, _, _, _) { is_the_one_meant(book, id) }
+claim before Book.record_no_show(book, id, _, _) { is_the_one_meant(book, id) }
+claim before Book.give_more_time(book, id, _, _, _) { is_the_one_meant(book, id) }
+claim before Book.correct(book, id, _, _) { is_the_one_meant(book, id) }
+claim before Book.remove(book, id, _) { is_the_one_meant(book, id) }
+
 const commands = [
   Command { id: Direction.undo, label: "Undo", keys: "mod+z" },
   Command { id: Direction.redo, label: "Redo", keys: "mod+shift+z" },

@@ -1,4 +1,5 @@
 // The page's state: the date and time, and the book as this browser has saved it.
+import clock
 import locale
 import storage
 import widgets/toasts
@@ -10,7 +11,7 @@ import ./rules/days { Day, day_of }
 import ./rules/history { Direction, History }
 import ./rules/made { RunHasLeft }
 import ./rules/places { CabinId, Id, Stay }
-import ./rules/request { News, Offer, Request }
+import ./rules/request { Identity, News, Offer, Request }
 import ./rules/requote { requote }
 import ./sample
 import ./settings { Settings }
@@ -31,7 +32,8 @@ pub table locked_advice(reason: Locked) -> Str {
   :moved_on  => "The saved book has moved on, so nothing can change in this tab until you reload it."
 }
 
-pub const out_of_date_advice = "That can't be done any more. The page now shows how things stand."
+const out_of_date_advice = "That can't be done any more. The page now shows how things stand."
+pub const gone_advice = "That can't be done any more. This request has gone from the book."
 
 pub const overtaken_advice = "This has changed since you began, perhaps in another tab."
   + " Save again if you want to replace that change."
@@ -174,6 +176,8 @@ pub fn replace_book(deed: Str, make_book: fn(Book, Day) -> Book) -> ignorable Bo
   true
 }
 
+fn say_locked(reason: Locked) { toasts.show(locked_advice(reason), kind: :error) }
+
 pub fn refuse_copy() {
   toasts.show("That file isn't a sound copy of a book. Nothing was changed.", kind: :error)
 }
@@ -199,51 +203,48 @@ pub fn step(direction: Direction) {
 }
 
 // The page only offers what the rules allow, so a refusal means that it was out of date.
-fn attempt<E>(deed: Deed, make_change: pure fn(edit Book, Day, Minute) fails E) -> ignorable Bool {
-  change(deed, make_change) catch _ {
-    say_out_of_date()
-    return false
-  }
-
-  true
+pub fn advice_on_refusal(who: Identity) -> Str {
+  if @has_moved_on { return locked_advice(:moved_on) }
+  if @book.has(who) { out_of_date_advice } else { gone_advice }
 }
 
-fn say_out_of_date() {
-  if @has_moved_on { return say_locked(:moved_on) }
-  toasts.show(out_of_date_advice, kind: :error)
-}
+fn say_refused(who: Identity) { toasts.show(advice_on_refusal(who), kind: :error) }
 
-fn say_locked(reason: Locked) { toasts.show(locked_advice(reason), kind: :error) }
-
-pub fn decide(id: Id, verdict: Verdict) {
+pub fn decide(who: Identity, verdict: Verdict) {
   change(
-    :verdict(id, verdict),
-    (edit latest, day, _) => latest.decide(id, verdict, day),
+    :verdict(who.id, verdict),
+    (edit latest, day, _) => latest.decide(latest.number_of(who), verdict, day),
   ) catch refusal {
     match refusal {
       BoatElsewhere(boat) =>
         toasts.show(explain.boat_elsewhere(boat.landing), kind: :error, duration: 15s)
-      else => say_out_of_date()
+      else => say_refused(who)
     }
   }
 }
 
-pub fn move(id: Id, cabin: CabinId) {
-  attempt(:move(id, cabin), (edit latest, day, _) => latest.move(id, cabin, day))
+pub fn move(who: Identity, cabin: CabinId) {
+  change(
+    :move(who.id, cabin),
+    (edit latest, day, _) => latest.move(latest.number_of(who), cabin, day),
+  ) catch _ {
+    say_refused(who)
+  }
 }
 
 // Returns false, and says why, if it can't be done.
-pub fn change_stay(id: Id, was: Stay, stay: Stay) -> Bool {
+pub fn change_stay(who: Identity, was: Stay, stay: Stay) -> Bool {
   change(
-    :change_stay(id),
-    (edit latest, day, minute) => latest.change_stay(id, was, stay, day, minute),
+    :change_stay(who.id),
+    (edit latest, day, minute) => latest.change_stay(latest.number_of(who), was, stay, day, minute),
   ) catch _ {
     if not @has_moved_on
-        and requote(@book, id, stay.guests, stay.dates, @today, @now) is some(found)
+        and @book.has(who)
+        and requote(@book, who.id, stay.guests, stay.dates, @today, @now) is some(found)
         and found.obstacle is some(obstacle) {
       toasts.show(explain.obstacle(@book, found, obstacle), kind: :error, duration: 15s)
     } else {
-      say_out_of_date()
+      say_refused(who)
     }
 
     return false
@@ -252,37 +253,59 @@ pub fn change_stay(id: Id, was: Stay, stay: Stay) -> Bool {
   true
 }
 
-pub fn record_no_show(id: Id) {
-  attempt(:no_show(id), (edit latest, day, minute) => latest.record_no_show(id, day, minute))
-}
-
-pub fn give_more_time(id: Id, was: Offer, until: Int) {
-  change(:more_time(id), (edit latest, day, _) => latest.give_more_time(id, was, until, day))
-}
-
-pub fn mark_reply_sent(id: Id, about: News) {
-  attempt(:mark_sent(id), (edit latest, _, _) => latest.mark_reply_sent(id, about))
-}
-
-// This goes by the newest saved book, since a screen or a form may be out of date.
-pub fn has_unsent_cancellation(id: Id) -> Bool {
-  catch_up()
-  @book.has_unsent_cancellation(id)
-}
-
-pub fn add(request: Request) -> Id {
-  change(:add(request.party.name), (edit latest, _, _) => latest.add(request))
-}
-
-pub fn correct(id: Id, began_as: Request, request: Request) {
+pub fn record_no_show(who: Identity) {
   change(
-    :correct(id, request.party.name),
-    (edit latest, _, _) => latest.correct(id, began_as, request),
+    :no_show(who.id),
+    (edit latest, day, minute) => latest.record_no_show(latest.number_of(who), day, minute),
+  ) catch _ {
+    say_refused(who)
+  }
+}
+
+pub fn give_more_time(who: Identity, was: Offer, until: Int) {
+  change(
+    :more_time(who.id),
+    (edit latest, day, _) => latest.give_more_time(latest.number_of(who), was, until, day),
   )
 }
 
-pub fn remove(id: Id, is_warned: Bool) -> Bool {
-  attempt(:remove(id), (edit latest, _, _) => latest.remove(id, is_warned))
+pub fn mark_reply_sent(who: Identity, about: News) {
+  change(
+    :mark_sent(who.id),
+    (edit latest, _, _) => latest.mark_reply_sent(latest.number_of(who), about),
+  ) catch _ {
+    say_refused(who)
+  }
+}
+
+// This goes by the newest saved book, since a screen or a form may be out of date.
+pub fn has_unsent_cancellation(who: Identity) -> Bool {
+  catch_up()
+  @book.has(who) and @book.has_unsent_cancellation(who.id)
+}
+
+pub fn add(request: Request) -> Id {
+  tagged = Request { ..request, tag: "{clock.random_id(Int.max_value())}" }
+  change(:add(request.party.name), (edit latest, _, _) => latest.add(tagged))
+}
+
+pub fn correct(who: Identity, began_as: Request, request: Request) {
+  change(
+    :correct(who.id, request.party.name),
+    (edit latest, _, _) => latest.correct(latest.number_of(who), began_as, request),
+  )
+}
+
+pub fn remove(who: Identity, is_warned: Bool) -> Bool {
+  change(
+    :remove(who.id),
+    (edit latest, _, _) => latest.remove(latest.number_of(who), is_warned),
+  ) catch _ {
+    say_refused(who)
+    return false
+  }
+
+  true
 }
 
 pub fn save_settings(began_as: Settings, typed: Settings) {

@@ -7,6 +7,7 @@ import ../rules/boat { Seats }
 import ../rules/days { Dates, date_of, max_nights }
 import ../rules/places { CabinId, Id, Stay }
 import ../rules/quote { Quote }
+import ../rules/request { Identity }
 import ../rules/requote { extra_runs_if_offers_lapse, requote }
 import ../rules/suggest
 import ../words
@@ -15,7 +16,7 @@ import ./findings { Findings }
 import ./weigh { Nudges, Options, VerdictBar }
 
 // `has_come_up` says whether the party's run up has left.
-pub view ChangeStay(id: Id, name: Str, was: Stay, has_come_up: Bool, on.close) {
+pub view ChangeStay(who: Identity, name: Str, was: Stay, has_come_up: Bool, on.close) {
   var arrive: time.Date? = date_of(was.dates.arrive)
   var leave: time.Date? = date_of(was.dates.leave)
   var guests = was.guests
@@ -25,8 +26,8 @@ pub view ChangeStay(id: Id, name: Str, was: Stay, has_come_up: Bool, on.close) {
   var compared_with: Dates? = none
 
   live dates = typed_dates(@arrive, @leave)
-  live shown = quote_for(id, @guests, @dates)
-  live tried = quote_for(id, @guests, @compared_with else @dates)
+  live shown = quote_for(who.id, @guests, @dates)
+  live tried = quote_for(who.id, @guests, @compared_with else @dates)
   live suggestions = if @tried is some(found) and not has_come_up {
     suggest.other_changes(desk.book, found, desk.today, desk.now)
   } else {
@@ -46,7 +47,7 @@ pub view ChangeStay(id: Id, name: Str, was: Stay, has_come_up: Bool, on.close) {
   }
 
   fn confirm() {
-    if @stay is some(stay) and desk.change_stay(id, was, stay) { on.close() }
+    if @stay is some(stay) and desk.change_stay(who, was, stay) { on.close() }
   }
 
   <div class="asked" on.input={@compared_with = none}>
@@ -75,7 +76,7 @@ pub view ChangeStay(id: Id, name: Str, was: Stay, has_come_up: Bool, on.close) {
     <Findings
       quote={found}
       cabin={@cabin}
-      at_worst={extra_runs_if_offers_lapse(desk.book, id, found.dates, desk.today, desk.now)}
+      at_worst={extra_runs_if_offers_lapse(desk.book, who.id, found.dates, desk.today, desk.now)}
       keeps_cabin={has_come_up}
       on.choose_cabin={@preferred_cabin = value}
     />

@@ -8,17 +8,30 @@ import ../rules/book { Overtaken }
 import ../rules/more_time { NoMoreTime, places_to_take_back }
 import ../rules/places { Id }
 import ../rules/quote { quote }
-import ../rules/request { Offer }
+import ../rules/request { Identity, Offer }
 import ../words
 import ./request_form { is_sure_to_discard }
 
-pub view MoreTimeForm(id: Id, name: Str, opened_on: Offer, on.close) {
+pub view MoreTimeForm(who: Identity, name: Str, opened_on: Offer, on.close) {
   var offer = opened_on
   var last_day: time.Date? = none
   var advice: Text? = none
+  var has_gone = false
 
-  live has_expired = desk.book.offer_to(id) == @offer and not desk.book.places.stays.has(id)
-  live prospect = if @has_expired { prospect_of(id, @offer) } else { Prospect {} }
+  live current = if desk.book.has(who) and not @has_gone {
+    desk.book.offer_to(who.id)
+  } else {
+    none
+  }
+
+  live has_expired = @current == @offer and not desk.book.places.stays.has(who.id)
+  live prospect = if @has_expired { prospect_of(who.id, @offer) } else { Prospect {} }
+  live alert = if @has_gone { some(desk.gone_advice) } else { @prospect.refusal else @advice }
+
+  task notice_it_going {
+    await until not desk.book.has(who)
+    @has_gone = true
+  }
 
   task guard_unsaved_changes {
     run while @last_day is not none
@@ -33,26 +46,27 @@ pub view MoreTimeForm(id: Id, name: Str, opened_on: Offer, on.close) {
   }
 
   fn save() {
+    if @has_gone { return }
     date = @last_day else {
       @advice = "Give the new last day in full."
       return
     }
 
-    desk.give_more_time(id, @offer, date.day_number()) catch problem {
+    desk.give_more_time(who, @offer, date.day_number()) catch problem {
       @advice = match problem {
-        NoMoreTime(reason) => explain.no_more_time(desk.book, id, @offer, reason, desk.today)
+        NoMoreTime(reason) => explain.no_more_time(desk.book, who.id, @offer, reason, desk.today)
         Overtaken(_) => desk.overtaken_advice
         desk.Locked(reason) => desk.locked_advice(reason)
-        else => desk.out_of_date_advice
+        else => desk.advice_on_refusal(who)
       }
 
-      if desk.book.offer_to(id) is some(current) { @offer = current }
+      if @current is some(current) { @offer = current }
       return
     }
 
     // The request stays on the screen as it leaves the queue, so that she can send its letter.
     on.close()
-    router.replace("/requests/{id}")
+    router.replace("/requests/{who.id}")
   }
 
   <dialog.AlertDialog aria-label="More time for {name}" on.close={ask_to_close()}>
@@ -65,7 +79,7 @@ pub view MoreTimeForm(id: Id, name: Str, opened_on: Offer, on.close) {
       </p>
       if @prospect.places is some(text) { <p>{text}</p> }
       <label>"New last day" <input type="date" value={edit @last_day} autofocus/></label>
-      if (@prospect.refusal else @advice) is some(text) {
+      if @alert is some(text) {
         <p class="alert danger" role="alert">{text}</p>
       }
       <footer>

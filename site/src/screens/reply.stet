@@ -50,7 +50,10 @@ pub view Reply(id: Id, entry: Entry) {
       if entry.is_reply_sent {
         <span class="badge success">"Sent"</span>
       } else {
-        <button class="primary small" on.click={desk.mark_reply_sent(id, entry.news())}>
+        <button
+          class="primary small"
+          on.click={desk.mark_reply_sent(entry.request.identity(id), entry.news())}
+        >
           "Mark as sent"
         </button>
       }

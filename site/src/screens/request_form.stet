@@ -9,7 +9,7 @@ import ../rules/boat { Seats, max_seats }
 import ../rules/book { Overtaken, Refusal }
 import ../rules/days { Dates, date_of, max_nights }
 import ../rules/places { Id, Name }
-import ../rules/request { Entry, Language, Party, Request }
+import ../rules/request { Entry, Identity, Language, Party, Request }
 import ./reply { is_sure_to_drop_letter }
 
 // What has been typed so far.
@@ -80,7 +80,10 @@ pub view RequestForm(editing: (Id, Entry)?, on.close) {
   var typed = @untouched
   var began_as = editing.map(((_, entry)) => copy entry.request)
   var advice: Text? = none
+  var has_gone = false
 
+  live who = editing.map(((id, entry)) => entry.request.identity(id))
+  live alert = if @has_gone { some(desk.gone_advice) } else { @advice }
   live title = if editing is none { "New request" } else { "Edit request" }
   live is_decided = editing is some((_, entry)) and not entry.status.is_open()
 
@@ -90,17 +93,25 @@ pub view RequestForm(editing: (Id, Entry)?, on.close) {
     await router.ask_before_leaving("Leave without saving this request?")
   }
 
+  // What she has typed stays, so that she can copy it, but the form can't change anything again.
+  task notice_it_going {
+    await until @who is some(who) and not desk.book.has(who)
+    @has_gone = true
+    ask_to_delete.stop()
+  }
+
   action ask_to_close() {
     skip if running
 
     if @typed == @untouched or await is_sure_to_discard() { await on.close() }
   }
 
-  action ask_to_delete(id: Id, name: Text) {
+  action ask_to_delete(shown: Identity, name: Text) {
     skip if running
 
-    is_warned = desk.has_unsent_cancellation(id)
-    if await is_sure_to_delete(id, name, is_warned) and desk.remove(id, is_warned) {
+    if @has_gone { return }
+    is_warned = desk.has_unsent_cancellation(shown)
+    if await is_sure_to_delete(shown.id, name, is_warned) and desk.remove(shown, is_warned) {
       await on.close()
       router.replace("/")
     }
@@ -115,21 +126,22 @@ pub view RequestForm(editing: (Id, Entry)?, on.close) {
   }
 
   fn save() {
+    if @has_gone { return }
     received = if editing is some((_, entry)) { entry.request.received } else { desk.today }
     request = @typed.request(received) catch mistake {
       @advice = mistake.advice
       return
     }
 
-    if editing is some((id, _)) and @began_as is some(began_as) {
-      desk.correct(id, began_as, request) catch problem {
+    if @who is some(who) and @began_as is some(began_as) {
+      desk.correct(who, began_as, request) catch problem {
         @advice = match problem {
           Overtaken(_) => desk.overtaken_advice
-          Refusal(_) => desk.out_of_date_advice
+          Refusal(_) => desk.advice_on_refusal(who)
           desk.Locked(reason) => desk.locked_advice(reason)
         }
 
-        if problem is Overtaken(_) { go_on_from(desk.book.entries[id].request) }
+        if problem is Overtaken(_) { go_on_from(desk.book.entries[who.id].request) }
         return
       }
 
@@ -150,13 +162,13 @@ pub view RequestForm(editing: (Id, Entry)?, on.close) {
     <form on.submit={save()} on.input={@advice = none} novalidate>
       <h2>{@title}</h2>
       <Fields typed={edit @typed} is_decided={@is_decided}/>
-      if @advice is some(text) { <p class="alert danger" role="alert">{text}</p> }
+      if @alert is some(text) { <p class="alert danger" role="alert">{text}</p> }
       <footer>
         if editing is some((id, entry)) and not entry.status.holds_places() {
           <button
             type="button"
             class="ghost delete"
-            on.click={ask_to_delete(id, entry.request.party.name)}
+            on.click={ask_to_delete(entry.request.identity(id), entry.request.party.name)}
           >
             "Delete"
           </button>

@@ -3,7 +3,7 @@ import icons { Icon }
 import ../desk
 import ../explain
 import ../rules/places { Id }
-import ../rules/request { Entry, Offer }
+import ../rules/request { Entry, Identity, Offer }
 import ../words
 import ./backup { SampleNotice }
 import ./more_time_form { MoreTimeForm }
@@ -18,13 +18,13 @@ pub view Requests(chosen: Id?) {
 
   // Each form has its own copy, since the queue may move on while she types.
   var editing: (Id, Entry)? = none
-  var extending: (Id, Text, Offer)? = none
+  var extending: (Identity, Text, Offer)? = none
   live open = chosen else desk.queue.first()
 
   fn close_the_form() { (@is_adding, @editing, @extending) = (false, none, none) }
 
-  fn ask_for_last_day(id: Id) {
-    @extending = desk.book.offer_to(id).map(offer => (id, desk.book.name_of(id), offer))
+  fn ask_for_last_day(who: Identity) {
+    @extending = desk.book.offer_to(who.id).map(offer => (who, desk.book.name_of(who.id), offer))
   }
 
   task close_on_leaving {
@@ -44,12 +44,13 @@ pub view Requests(chosen: Id?) {
     <article class="sheet" tabindex="-1">
       <a class="back" href="/"><Icon name={icons.arrow_left}/>"All requests"</a>
       if @open is some(id) and desk.book.entries.get(id) is some(entry) {
+        who = entry.request.identity(id)
         <Details
-          key={id}
+          key={who}
           id={id}
           entry={entry}
           on.edit={@editing = (id, copy entry)}
-          on.more_time={ask_for_last_day(id)}
+          on.more_time={ask_for_last_day(who)}
         />
       } else if chosen is none {
         <div class="empty">
@@ -64,8 +65,8 @@ pub view Requests(chosen: Id?) {
     if @is_adding or @editing is not none {
       <RequestForm editing={@editing} on.close={close_the_form()}/>
     }
-    if @extending is some((id, name, offer)) {
-      <MoreTimeForm id={id} name={name} opened_on={offer} on.close={close_the_form()}/>
+    if @extending is some((who, name, offer)) {
+      <MoreTimeForm who={who} name={name} opened_on={offer} on.close={close_the_form()}/>
     }
   </main>
 }

@@ -6,7 +6,7 @@ import ../desk
 import ../rules/boat { Run }
 import ../rules/places { CabinId, Id, Stay }
 import ../rules/quote { free_cabins }
-import ../rules/request { Entry, Status }
+import ../rules/request { Entry, Identity, Status }
 import ../rules/timetable { run_down, run_up }
 import ../words
 import ./change_stay { ChangeStay }
@@ -16,6 +16,7 @@ import ./reply { Reply, is_sure_to_drop_letter }
 pub view Standing(id: Id, entry: Entry, on.more_time) {
   var is_changing = false
 
+  live who = entry.request.identity(id)
   live stay = desk.book.places.stays.get(id)
   live changing = if @is_changing { desk.book.accepted_stay(id) } else { none }
 
@@ -23,6 +24,17 @@ pub view Standing(id: Id, entry: Entry, on.more_time) {
     restart on entry.status.holds_places()
 
     @is_changing = false
+  }
+
+  // A question about this request closes when the request goes.
+  task withdraw_questions {
+    on_exit(() => {
+      ask_to_cancel.stop()
+      ask_about_no_show.stop()
+      ask_to_reopen.stop()
+    })
+
+    await until false
   }
 
   // What can be done about a stay changes on the minute that one of its runs leaves.
@@ -39,7 +51,7 @@ pub view Standing(id: Id, entry: Entry, on.more_time) {
     </div>
     if @changing is none {
       <Actions
-        id={id}
+        who={@who}
         entry={entry}
         stay={@stay}
         on.change_stay={@is_changing = true}
@@ -57,7 +69,7 @@ pub view Standing(id: Id, entry: Entry, on.more_time) {
     has_come_up = has_left(run_up(was.dates))
     <ChangeStay
       key={(was, has_come_up)}
-      id={id}
+      who={@who}
       name={entry.request.party.name}
       was={was}
       has_come_up={has_come_up}
@@ -73,7 +85,7 @@ pub view Standing(id: Id, entry: Entry, on.more_time) {
     }
     <Reply id={id} entry={entry}/>
     if @stay is some(booked) and desk.today < booked.dates.arrive {
-      <OtherCabins id={id} stay={booked}/>
+      <OtherCabins who={@who} stay={booked}/>
     }
     if @stay is some(booked) {
       <Chart period={Period.around([booked.dates], desk.today)} highlighted={id}/>
@@ -108,43 +120,43 @@ fn describe(id: Id, stay: Stay, price: Int) -> Text {
   "{words.span(stay.dates, desk.today)} in {cabin}, for {desk.price_for(id, price)}."
 }
 
-view Actions(id: Id, entry: Entry, stay: Stay?, on.change_stay, on.more_time) {
+view Actions(who: Identity, entry: Entry, stay: Stay?, on.change_stay, on.more_time) {
   match entry.status {
     :offered(_, _) => {
-      <button on.click={desk.decide(id, :offer_taken)}>"They said yes"</button>
-      <button on.click={desk.decide(id, :offer_refused)}>"They said no"</button>
+      <button on.click={desk.decide(who, :offer_taken)}>"They said yes"</button>
+      <button on.click={desk.decide(who, :offer_refused)}>"They said no"</button>
       <button on.click={on.more_time()}>"More time"</button>
     }
     :accepted(_) => if stay is some(booked) and not has_left(run_down(booked.dates)) {
       <button on.click={on.change_stay()}>"Change stay"</button>
       if desk.today < booked.dates.arrive {
-        <button on.click={ask_to_cancel(id, entry.request.party.name)}>"Cancel stay"</button>
+        <button on.click={ask_to_cancel(who, entry.request.party.name)}>"Cancel stay"</button>
       } else {
-        <button on.click={ask_about_no_show(id, entry.request.party.name)}>"No-show"</button>
+        <button on.click={ask_about_no_show(who, entry.request.party.name)}>"No-show"</button>
       }
     }
-    else => <button on.click={ask_to_reopen(id, entry.request.party.name)}>
+    else => <button on.click={ask_to_reopen(who, entry.request.party.name)}>
       "Back to the queue"
     </button>
   }
 }
 
 // Moving a party can close a gap, or make room for another. Its reply doesn't name its cabin.
-view OtherCabins(id: Id, stay: Stay) {
+view OtherCabins(who: Identity, stay: Stay) {
   live free = free_cabins(desk.book, stay.guests, stay.dates, desk.today)
 
   if @free.is_empty() { return }
   <div class="row other-cabins">
     <span class="muted">"Also free on these nights:"</span>
     for cabin in @free {
-      <button class="small" on.click={desk.move(id, cabin.id)}>
+      <button class="small" on.click={desk.move(who, cabin.id)}>
         "Move to {desk.book.places.cabin_name(cabin.id)}"
       </button>
     }
   </div>
 }
 
-action ask_to_cancel(id: Id, name: Text) {
+action ask_to_cancel(who: Identity, name: Text) {
   skip if running
 
   is_sure = await dialog.confirm(
@@ -155,10 +167,10 @@ action ask_to_cancel(id: Id, name: Text) {
     is_destructive: true,
   )
 
-  if is_sure { desk.decide(id, :cancel) }
+  if is_sure { desk.decide(who, :cancel) }
 }
 
-action ask_about_no_show(id: Id, name: Text) {
+action ask_about_no_show(who: Identity, name: Text) {
   skip if running
 
   is_sure = await dialog.confirm(
@@ -169,16 +181,21 @@ action ask_about_no_show(id: Id, name: Text) {
     is_destructive: true,
   )
 
-  if is_sure { desk.record_no_show(id) }
+  if is_sure { desk.record_no_show(who) }
 }
 
-action ask_to_reopen(id: Id, name: Text) {
+action ask_to_reopen(who: Identity, name: Text) {
   skip if running
 
   question = "Put {name} back in the queue?"
-  if not desk.has_unsent_cancellation(id) {
-    desk.decide(id, :reopen(is_warned: false))
-  } else if await is_sure_to_drop_letter(id, question, "Yes, drop the letter", "Keep the letter") {
-    desk.decide(id, :reopen(is_warned: true))
+  if not desk.has_unsent_cancellation(who) {
+    desk.decide(who, :reopen(is_warned: false))
+  } else if await is_sure_to_drop_letter(
+    who.id,
+    question,
+    "Yes, drop the letter",
+    "Keep the letter",
+  ) {
+    desk.decide(who, :reopen(is_warned: true))
   }
 }
