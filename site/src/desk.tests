@@ -1,4 +1,5 @@
 import json
+import random
 import test_tabs { BrowserTab, css, open_blank_tab, open_tab, role, wait }
 import ./rules/days { Dates }
 import ./rules/request { Party, Request }
@@ -229,10 +230,9 @@ test "once a request has gone, its question or form closes or says so, even if i
 }
 
 type TabStep = change | undo | redo | reload
-type TabSteps = List<(Bool, TabStep, Bool)> where it.size <= 12
 
 // Each step says which tab takes it, and whether storage is full then. Every change is a new rate.
-fn take_turns(steps: TabSteps) {
+fn take_turns(steps: List<(Bool, TabStep, Bool)>) {
   tabs = [open_tab("/lodge"), open_tab("/lodge")]
   var has_unsaved = [false, false], is_behind = [false, false]
   for i, (is_second, step, is_full) in [(false, TabStep.change, true)] + steps {
@@ -259,8 +259,14 @@ fn take_turns(steps: TabSteps) {
   }
 }
 
-test "two tabs only ever save over a book that they've seen" (steps: TabSteps) {
+test "two tabs only ever save over a book that they've seen" {
   set_time_limit(120s)
+  var dice = random.new(each(0..12))
+  var steps = List<(Bool, TabStep, Bool)>()
+  for _ in 0..30 {
+    steps.push((dice.below(2) == 0, TabStep.all[dice.below(4)], dice.below(2) == 0))
+  }
+
   take_turns(steps)
 }
 
