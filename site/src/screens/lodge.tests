@@ -1,4 +1,5 @@
 import test_tabs { BrowserTab, css, open_blank_tab, open_tab, wait }
+import ./visits { letters_to, open_at }
 
 with test_tabs
 
@@ -203,4 +204,73 @@ test "the settings are only said to be saved if they were" {
     expect tab.has_text(css("body"), "couldn't be saved") == is_full
     wait(10s)
   }
+}
+
+fn save_new(tab: BrowserTab, field: Str, value: Str) {
+  tab.click("Lodge")
+  tab.type(field, value)
+  tab.click("Save")
+}
+
+// The first names of those who have a letter on Replies.
+fn written_to(tab: BrowserTab) -> Text {
+  tab.click(css("nav a[href='/replies']"))
+  tab.texts(css(".reply h2 a")).map(name => Text(name.cut(' ').0)).join(" ")
+}
+
+fn letter_to(tab: BrowserTab, name: Str) -> Text {
+  [letter] = letters_to(tab, name) else panic("they have one letter")
+  letter
+}
+
+test "new hours in the evening don't write to those who went home that morning" {
+  tab = open_at(3, 18h, "/")
+  save_new(tab, "Leaves the lodge", "08:00")
+  expect written_to(tab) == "Ada June Yuki Jonas Giulia Grace Luc"
+  (ada, luc) = (letter_to(tab, "Ada"), letter_to(tab, "Luc"))
+  expect ada.starts_with("Dear Ada Okafor, The boat's details have changed.")
+  expect ada.contains("7 March: the boat leaves the lodge at 08:00") and not ada.contains("3 March")
+  expect luc.starts_with("Dear Luc Dubois, Thank you for asking") and not luc.contains("changed")
+  expect luc.contains("19 March: the boat leaves the lodge at 08:00")
+  tab.click("Undo")
+  expect written_to(tab) == "Luc"
+}
+
+test "the same hours at dawn do write to them" {
+  tab = open_at(3, 6h + 30m, "/")
+  save_new(tab, "Leaves the lodge", "08:00")
+  expect written_to(tab) == "Maja Rui Ada June Yuki Jonas Giulia Grace Luc"
+}
+
+test "a new hour for the run up doesn't write to those who have come up" {
+  tab = open_at(5, 9h, "/")
+  save_new(tab, "Leaves town", "11:00")
+  expect written_to(tab) == "Yuki Jonas Giulia Grace"
+  new_hour = "14 March: the boat leaves Tefé at 11:00"
+  first = letter_to(tab, "Grace")
+  expect first.starts_with("Dear Grace Whitfield, The boat's details have changed.")
+  expect first.contains(new_hour)
+
+  for button in ["Grace Whitfield", "Change stay", "+ Night", "Confirm change"] {
+    tab.click(button)
+  }
+
+  second = letter_to(tab, "Grace")
+  expect second.starts_with(
+    "Dear Grace Whitfield, Your stay has changed, and is now from 14 March to 20 March 2027."
+  )
+  expect second.contains(new_hour)
+}
+
+test "a new town's letters are in the guest's language, and an offer's has its last day" {
+  tab = open_tab("/requests/9")
+  tab.click("Mark as sent")
+  save_new(tab, "Town", "Alvarães")
+  expect written_to(tab) == "Maja Rui Ada June Yuki Jonas Giulia Grace Luc"
+  (rui, luc) = (letter_to(tab, "Rui"), letter_to(tab, "Luc"))
+  expect rui.starts_with("Olá, Rui Ferreira! Os detalhes do barco mudaram.")
+  expect rui.contains("3 de março: o barco sai da pousada às 07:00 e chega a Alvarães às 11:00.")
+  expect not rui.contains("fevereiro")
+  expect luc.starts_with("Dear Luc Dubois, The boat's details have changed.")
+  expect luc.contains("until the end of 3 March.")
 }
