@@ -1,5 +1,7 @@
 import ./letters/letter { reply_to }
 import ./rules/boat { minutes_a_day }
+import ./rules/places { Id }
+import ./rules/request { Party, Request }
 import ./sample
 
 const march_1 = 20_878
@@ -17,29 +19,66 @@ test "settings that are shown and saved again are the same, to the minute" (
 }
 
 type DaysLater = Int where 0 <= it <= 20
+type Hour = Int where 0 <= it < 24
 
-// Each part of the settings is either new or left as it was. The lodge's name is only a signature.
-test "a reply is sent again just when new settings change it, and its party has yet to ride" (
+// Each of these says whether that part of the settings is new. New hours are half an hour later.
+data Novelty { town: Bool, down: Bool, up: Bool }
+
+fn settings_with(book: Book, terms: Terms, novelty: Novelty) -> Settings {
+  var boat = book.places.boat
+  if novelty.down { boat.down = Hours { start: 450, end: 690 } }
+  if novelty.up { boat.up = Hours { start: 750, end: 1050 } }
+  town = if novelty.town { "Manaus" } else { "Tefé" }
+  Settings.of(Book(Terms { ..terms, lodge: book.terms.lodge, town }, boat, book.places.cabins))
+}
+
+fn paragraphs(book: Book, id: Id, today: Day, now: Minute) -> List<Text> {
+  (reply_to(book, id)?.body else "").split_text("\n\n").list().map(it => Text(it))
+}
+
+// Every letter is in English here. `is_sent` is about all of them.
+test "new settings write to those whose coming run they alter, and give no hour that never was" (
   terms: Terms,
-  town: Name?,
-  boat: Boat?,
+  novelty: Novelty,
+  is_sent: Bool,
   days_later: DaysLater,
+  hour: Hour,
 ) {
-  today = march_1 + days_later
-  var before = sample.busy_lodge(march_1)
-  before.mark_reply_sent(9, before.entries[9].news())
-  before.open_on(today)
-
-  wanted = Book(
-    Terms { ..terms, lodge: before.terms.lodge, town: town else before.terms.town },
-    Boat { ..(boat else before.places.boat), seats: 8 },
-    before.places.cabins,
-  )
+  (today, now) = (march_1 + days_later, 60 * hour)
+  var before = sample.empty_lodge()
+  for _, stay in sample.busy_lodge(march_1).places.stays {
+    party = Party { name: "Ana" }
+    id = before.add(Request { party, guests: stay.guests, wanted: stay.dates, received: march_1 })
+    before.decide(id, :accept(stay.cabin), march_1 - 9)
+    if is_sent { before.mark_reply_sent(id, before.entries[id].news()) }
+  }
 
   var after = copy before
-  Settings.of(wanted).apply(Settings.of(before), edit after, today, last_minute)
+  settings_with(before, terms, novelty).apply(Settings.of(before), edit after, today, now) catch _ {
+    expect 7 <= hour <= 17  // Today's run may be under way.
+    return
+  }
+
   for id, stay in after.places.stays {
-    is_news = today <= stay.dates.leave and reply_to(after, id) != reply_to(before, id)
-    expect after.unsent_replies().has(id) == is_news
+    (has_new_up, has_new_down) = (novelty.town or novelty.up, novelty.town or novelty.down)
+    has_come = (stay.dates.arrive, 720) <= (today, now)
+    has_gone = (stay.dates.leave, 420) <= (today, now)
+    is_news = (has_new_up and not has_come) or (has_new_down and not has_gone)
+    expect after.unsent_replies().has(id) == (is_news or not is_sent)
+
+    (was, letter) = (paragraphs(before, id, today, now), paragraphs(after, id, today, now))
+    if not has_new_up and not has_new_down {
+      expect letter == was
+      continue
+    }
+
+    expect if is_news and is_sent {
+      letter[1].starts_with("The boat's details have changed.")
+    } else {
+      letter[1] == was[1]
+    }
+
+    expect letter.any(it => it.contains("reaches the lodge")) == not has_come
+    expect letter.any(it => it.contains("leaves the lodge")) == not has_gone
   }
 }

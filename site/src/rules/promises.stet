@@ -1,6 +1,6 @@
 // The harms that must never happen, worded from the guests' side. These hold for every Book, and
 // don't use the helpers that the rules themselves rely on, so a slip in one of those shows up here.
-import ./boat { Run }
+import ./boat { Minute, Run }
 import ./book { Book }
 import ./days { Day }
 import ./places { Id, Stay }
@@ -83,6 +83,16 @@ pub proof fn a_partys_own_places_count_as_free(book: Book, id: Id, asked: Stay) 
     book.places.without(id).stays.get(other)
       == if other == id { none } else { book.places.stays.get(other) }
   }
+}
+
+// Unless they're told, this party would go for a boat at the wrong hour or the wrong town.
+pub spec fn would_be_misled(was: Book, book: Book, id: Id, today: Day, now: Minute) -> Bool {
+  (had, boat) = (was.places.boat, book.places.boat)
+  has_new_town = was.terms.town != book.terms.town
+  book.places.stays.get(id) is some(stay)
+    and (((today, now) < (stay.dates.arrive, boat.up.start) and (has_new_town or boat.up != had.up))
+      or ((today, now) < (stay.dates.leave, boat.down.start)
+        and (has_new_town or boat.down != had.down)))
 }
 
 // A guest who's given more time, whether or not the offer has expired meanwhile, is offered just
