@@ -29,6 +29,10 @@ claim before Book.refit(book, _, _, day, now) {
   is_up_to_date(book, day) and (any desk.read_the_time returned told { told == now })
 }
 
+claim before Book.set_terms(book, _, day, now) {
+  is_up_to_date(book, day) and (any desk.read_the_time returned told { told == now })
+}
+
 claim before Book.change_stay(book, _, _, _, day, now) {
   is_up_to_date(book, day) and (any desk.read_the_time returned told { told == now })
 }
@@ -38,7 +42,6 @@ claim before Book.record_no_show(book, _, day, now) {
 }
 
 claim before Book.give_more_time(book, _, _, _, day) { is_up_to_date(book, day) }
-claim before Book.set_terms(book, _, day) { is_up_to_date(book, day) }
 claim before Book.decide(book, _, _, day) { sample.begin called or is_up_to_date(book, day) }
 
 // Undo and Redo go by the clock too, and only a step that replaces the whole book is let off.

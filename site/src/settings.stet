@@ -73,7 +73,7 @@ pub fn Settings.apply(self, began_as: Settings, edit book: Book, today: Day, now
     })
   }
 
-  book.set_terms(terms, today)
+  book.set_terms(terms, today, now)
 }
 
 fn mistake(advice: Str) -> never { fail Mistake { advice } }

@@ -33,7 +33,7 @@ fn settings_with(book: Book, terms: Terms, novelty: Novelty) -> Settings {
 }
 
 fn paragraphs(book: Book, id: Id, today: Day, now: Minute) -> List<Text> {
-  (reply_to(book, id)?.body else "").split_text("\n\n").list().map(it => Text(it))
+  (reply_to(book, id, today, now)?.body else "").split_text("\n\n").list().map(it => Text(it))
 }
 
 // Every letter is in English here. `is_sent` is about all of them.

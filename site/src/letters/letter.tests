@@ -1,10 +1,11 @@
 import ../rules/boat { Boat, Hours, Minute }
 import ../rules/places { Stay }
+import ../rules/terms { Terms }
 import ../sample
 
 const march_1 = 20_878
 
-fn body(book: Book, id: Id) -> Text { reply_to(book, id)?.body else "" }
+fn body(book: Book, id: Id) -> Text { reply_to(book, id, march_1, 0)?.body else "" }
 
 test "an offer's letter has both sets of dates, the price, the boats and the deadline" {
   expect body(sample.busy_lodge(march_1), 9).split_text("\n\n").list() == [
@@ -45,7 +46,7 @@ test "a party that takes an offer is confirmed for the new dates" {
 
 test "a reply is in the guest's language" {
   var book = sample.busy_lodge(march_1)
-  expect reply_to(book, 11) is none
+  expect reply_to(book, 11, march_1, 0) is none
   book.decide(11, :accept(4), march_1)
   book.decide(12, :decline, march_1)
   expect body(book, 11).contains("de 3 de março a 7 de março de 2027.")
@@ -95,6 +96,41 @@ test "a confirmation and an offer give all four saved hours, in each language" (
         == boat_lines(language, arrive, leave, times)
     }
   }
+}
+
+test "a letter about the boat's new details says so, in its subject too, however many changes" {
+  (language, subject, opening) = each(
+    (Language.english, "New boat details for", "The boat's details have changed."),
+    (Language.portuguese, "Novos detalhes do barco", "Os detalhes do barco mudaram."),
+    (Language.spanish, "Nuevos detalles del bote", "Los detalles del bote han cambiado."),
+  )
+
+  var book = sample.busy_lodge(march_1)
+  var request = copy book.entries[5].request
+  request.party.language = language
+  book.correct(5, copy book.entries[5].request, request)
+  for town in ["Manaus", "Tefé"] { book.set_terms(Terms { ..book.terms, town }, march_1, 0) }
+  paragraphs = body(book, 5).split_text("\n\n").list()
+  expect (reply_to(book, 5, march_1, 0)?.subject else "").starts_with(subject)
+  expect paragraphs[1].starts_with(opening)
+  expect paragraphs[3] == boat_lines(language, 7, 10, ["07:00", "11:00", "12:00", "17:00"])
+}
+
+test "a verdict or more time writes its own letter in place of one about the boat" {
+  var book = sample.busy_lodge(march_1)
+  book.mark_reply_sent(9, book.entries[9].news())
+  book.set_terms(Terms { ..book.terms, town: "Manaus" }, march_1, 0)
+  book.decide(8, :cancel, march_1)
+  expect body(book, 8).contains("has been canceled")
+  if each(true, false) {
+    book.decide(9, :offer_taken, march_1)
+    expect body(book, 9).contains("We're delighted to confirm")
+  } else {
+    book.give_more_time(9, book.offer_to(9) else panic("Luc has an offer"), march_1 + 5, march_1)
+    expect body(book, 9).contains("Could you come")
+  }
+
+  expect body(book, 9).contains("the boat leaves Manaus at 12:00")
 }
 
 test "a change's letter says so, and gives the new dates, guests, price and boats" {

@@ -7,6 +7,7 @@ pub type Sentence =
   | greeting(name: Text)
   | confirmed(dates: Text)
   | changed(dates: Text)
+  | boat_changed
   | offered(asked: Text, dates: Text)
   | offered_as_asked(dates: Text)
   | declined(dates: Text)
@@ -17,6 +18,7 @@ pub type Sentence =
   | held_until(day: Text)
   | farewell
   | subject(lodge: Text)
+  | boat_changed_subject(lodge: Text)
 
 pub fn say(sentence: Sentence, language: Language) -> Text {
   match language {
@@ -31,6 +33,8 @@ fn in_english(sentence: Sentence) -> Text {
     :greeting(name) => "Dear {name},"
     :confirmed(dates) => "We're delighted to confirm your stay {dates}."
     :changed(dates) => "Your stay has changed, and is now {dates}."
+    :boat_changed =>
+      "The boat's details have changed. Please go by this letter, in place of our last."
     :offered(asked, dates) => "Thank you for asking about a stay {asked}. Everyone reaches us by a long boat ride, so we plan our dates around the boat. Could you come {dates} instead?"
     :offered_as_asked(dates) => "We'd be glad to have you {dates}."
     :declined(dates) => "Thank you for writing. We're sorry that we can't have you {dates}, and hope to welcome you another time."
@@ -44,6 +48,7 @@ fn in_english(sentence: Sentence) -> Text {
       "We'll hold the cabin and your seats until the end of {day}. Please let us know by then."
     :farewell => "Warm wishes from the river,"
     :subject(lodge) => "Your stay at {lodge}"
+    :boat_changed_subject(lodge) => "New boat details for your stay at {lodge}"
   }
 }
 
@@ -52,6 +57,8 @@ fn in_portuguese(sentence: Sentence) -> Text {
     :greeting(name) => "Olá, {name}!"
     :confirmed(dates) => "É com alegria que confirmamos a sua estadia {dates}."
     :changed(dates) => "A sua estadia foi alterada, e agora vai {dates}."
+    :boat_changed =>
+      "Os detalhes do barco mudaram. Por favor, considere esta mensagem no lugar da anterior."
     :offered(asked, dates) => "Agradecemos o seu pedido de estadia {asked}. Todos chegam aqui depois de uma longa viagem de barco, por isso as nossas datas dependem dele. Seria possível vir {dates}?"
     :offered_as_asked(dates) => "Será um prazer ter a sua visita {dates}."
     :declined(dates) => "Agradecemos o seu contato. Infelizmente não temos como confirmar uma estadia {dates}. Esperamos a sua visita em outra ocasião."
@@ -65,6 +72,7 @@ fn in_portuguese(sentence: Sentence) -> Text {
     :held_until(day) => "A cabana e os lugares no barco ficam reservados até o fim do dia {day}. Aguardamos a sua resposta até lá."
     :farewell => "Um abraço aqui do rio,"
     :subject(lodge) => "Sua estadia: {lodge}"
+    :boat_changed_subject(lodge) => "Novos detalhes do barco para a sua estadia: {lodge}"
   }
 }
 
@@ -73,6 +81,7 @@ fn in_spanish(sentence: Sentence) -> Text {
     :greeting(name) => "Hola, {name}:"
     :confirmed(dates) => "Nos alegra confirmar su estadía {dates}."
     :changed(dates) => "Su estadía ha cambiado, y ahora es {dates}."
+    :boat_changed => "Los detalles del bote han cambiado. Por favor, guíese por este mensaje en lugar del anterior."
     :offered(asked, dates) => "Gracias por su solicitud de estadía {asked}. Todos llegan aquí tras un largo viaje en bote, así que nuestras fechas dependen de él. ¿Podría venir {dates}?"
     :offered_as_asked(dates) => "Será un gusto recibir su visita {dates}."
     :declined(dates) => "Gracias por escribirnos. Lamentamos no poder confirmar una estadía {dates}. Esperamos su visita en otra ocasión."
@@ -85,6 +94,7 @@ fn in_spanish(sentence: Sentence) -> Text {
     :held_until(day) => "Reservamos la cabaña y los asientos hasta el final del {day}. Por favor, responda antes de que venza el plazo."
     :farewell => "Un saludo desde el río,"
     :subject(lodge) => "Su estadía en {lodge}"
+    :boat_changed_subject(lodge) => "Nuevos detalles del bote para su estadía en {lodge}"
   }
 }
 

@@ -7,6 +7,7 @@ import ./more_time { check_last_day, places_to_take_back }
 import ./past { same_arrivals }
 import ./places { Cabin, CabinId, Id, Places, Stay }
 import ./request { Entry, Identity, News, Offer, Party, Price, Request, Status }
+import ./schedule { Schedule }
 import ./terms { Currency, Terms }
 import ./timetable
 
@@ -193,6 +194,7 @@ pub fn Book.decide(edit self, id: Id, verdict: Verdict, today: Day) {
     @entries.get(id) is some(entry)
       and entry.request == (old @entries).get(id)?.request
       and not entry.is_reply_sent
+      and entry.retiming is none
       and match verdict {
         :accept(_) | :already_here(_, _) | :offer_taken => entry.status is :accepted(_)
         :offer(_, _) => entry.status is :offered(_, _)
@@ -340,6 +342,7 @@ pub fn Book.decide(edit self, id: Id, verdict: Verdict, today: Day) {
     quoted_in,
     is_changed: false,
     expired_offer: none,
+    retiming: none,
   }
 }
 
@@ -418,7 +421,10 @@ pub fn Book.change_stay(edit self, id: Id, was: Stay, stay: Stay, today: Day, no
     if (stay.dates, stay.guests) == (was.dates, was.guests) {
       @entries.get(id) == (old @entries).get(id)
     } else {
-      @entries.get(id) is some(entry) and entry.is_changed and not entry.is_reply_sent
+      @entries.get(id) is some(entry)
+        and entry.is_changed
+        and not entry.is_reply_sent
+        and entry.retiming != :announced
     }
   }
 
@@ -433,6 +439,7 @@ pub fn Book.change_stay(edit self, id: Id, was: Stay, stay: Stay, today: Day, no
     quoted_in: entry.quoted_in,
     is_changed: true,
     expired_offer: none,
+    retiming: if entry.retiming is none { none } else { :amended },
   }
 }
 
@@ -477,6 +484,7 @@ pub fn Book.record_no_show(edit self, id: Id, today: Day, now: Minute) {
     status: :canceled(dates),
     is_changed: false,
     expired_offer: none,
+    retiming: none,
   }
 }
 
@@ -534,6 +542,7 @@ pub fn Book.give_more_time(edit self, id: Id, was: Offer, until: Int, today: Day
       and last_day == until
       and entry.request == (old @entries).get(id)?.request
       and not entry.is_reply_sent
+      and entry.retiming is none
       and @places.stays.get(id) is some(stay)
       and (stay.dates, stay.guests) == (was.stay.dates, was.stay.guests)
   }
@@ -558,6 +567,7 @@ pub fn Book.give_more_time(edit self, id: Id, was: Offer, until: Int, today: Day
     status: :offered(was.price, until),
     quoted_in: if was.currency == @terms.currency { none } else { was.currency },
     expired_offer: none,
+    retiming: none,
   }
 }
 
@@ -592,7 +602,12 @@ pub fn Book.expire_offers(edit self, today: Day) {
     if entry.status is :offered(_, until) and until < today {
       expired_offer = @offer_to(id)
       @places.release(id)
-      @entries[id] = Entry { request: entry.request, status: :lapsed(until), expired_offer }
+      @entries[id] = Entry {
+        request: entry.request,
+        status: :lapsed(until),
+        expired_offer,
+        retiming: none,
+      }
     }
   }
 }
@@ -649,8 +664,7 @@ pub spec fn Book.is_ready_for(self, today: Int) -> Bool {
     })
 }
 
-// Changes the boat and the cabins. If the boat's hours change, those who have yet to ride it have
-// to be told again.
+// Changes the boat and the cabins. Those whose coming run gets new hours have to be told.
 pub fn Book.refit(edit self, boat: Boat, cabins: Map<CabinId, Cabin>, today: Day, now: Minute) {
   claim identical(@places.stays, (old @places).stays)
   claim if fails { identical(self, old self) }
@@ -677,9 +691,9 @@ pub fn Book.refit(edit self, boat: Boat, cabins: Map<CabinId, Cabin>, today: Day
   }
 
   check_new_hours(@places, boat, today, now)
-  has_new_hours = boat.up != @places.boat.up or boat.down != @places.boat.down
+  schedule = @schedule()
   @places.refit(boat, cabins, today)
-  if has_new_hours { @tell_riders_again(today) }
+  @tell_riders_again(schedule, today, now)
 }
 
 pub fn check_new_hours(places: Places, boat: Boat, today: Day, now: Minute) {
@@ -692,7 +706,7 @@ pub fn check_new_hours(places: Places, boat: Boat, today: Day, now: Minute) {
 }
 
 // Changes the names and prices. If the town changes, those who have yet to ride have to be told.
-pub fn Book.set_terms(edit self, terms: Terms, today: Day) {
+pub fn Book.set_terms(edit self, terms: Terms, today: Day, now: Minute) {
   claim @terms == terms and identical(@places, old @places)
 
   if terms.currency != @terms.currency {
@@ -710,14 +724,27 @@ pub fn Book.set_terms(edit self, terms: Terms, today: Day) {
     }
   }
 
-  has_new_town = terms.town != @terms.town
+  schedule = @schedule()
   @terms = terms
-  if has_new_town { @tell_riders_again(today) }
+  @tell_riders_again(schedule, today, now)
 }
 
-fn Book.tell_riders_again(edit self, today: Day) {
+pub fn Book.schedule(self) -> Schedule {
+  Schedule { town: @terms.town, up: @places.boat.up, down: @places.boat.down }
+}
+
+// Brings the letters up to date, now that the schedule is no longer `was`.
+fn Book.tell_riders_again(edit self, was: Schedule, today: Day, now: Minute) {
+  schedule = @schedule()
   for id, stay in @places.stays {
-    if today <= stay.dates.leave { @entries[id].is_reply_sent = false }
+    altered = was.last_altered_run(schedule, stay.dates) else continue
+    edit entry = @entries[id]
+    if entry.is_reply_sent and not @places.boat.has_left(altered, today, now) {
+      entry.is_reply_sent = false
+      entry.retiming = :announced
+    } else if entry.retiming is none {
+      entry.retiming = :amended
+    }
   }
 }
 

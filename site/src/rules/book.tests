@@ -9,7 +9,7 @@ test "an accepted party gets its places at the day's rate" {
   var book = empty_book()
   id = book.add(asking(2, 5, 8))
   book.decide(id, :accept(2), today)
-  book.set_terms(Terms { ..book.terms, nightly_rate: 999 }, today)
+  book.set_terms(Terms { ..book.terms, nightly_rate: 999 }, today, midnight)
   expect book.entries[id].status == :accepted(600)
   expect book.places.stays[id] == stay(2, 2, 5, 8)
   expect book.queue().is_empty()
@@ -62,7 +62,7 @@ test "an offer that's taken keeps its dates and its price" {
   var book = empty_book()
   id = book.add(asking(2, 9, 12))
   book.decide(id, :offer(1, dates(10, 12)), today)
-  book.set_terms(Terms { ..book.terms, nightly_rate: 999 }, today)
+  book.set_terms(Terms { ..book.terms, nightly_rate: 999 }, today, midnight)
   book.decide(id, :offer_taken, today + 3)
   book.expire_offers(today + 9)
   expect book.entries[id].status == :accepted(400)
@@ -75,7 +75,7 @@ test "an expired offer is remembered as it last stood, until the next verdict" {
   book.decide(id, :offer(1, dates(10, 12)), today)
   book.move(id, 3, today)
   book.open_on(today + 4)
-  book.set_terms(Terms { ..book.terms, nightly_rate: 999, currency: :brl }, today + 4)
+  book.set_terms(Terms { ..book.terms, nightly_rate: 999, currency: :brl }, today + 4, midnight)
   book.correct(id, asking(2, 9, 12), asking(1, 20, 21))
   expect json.decode<Book>(json.encode(book)).offer_to(id)
     == Offer { stay: stay(2, 3, 10, 12), price: 400, currency: :usd, until: today + 3 }
@@ -166,7 +166,7 @@ test "a book that has lost a cabin only opens once its last guests have left it"
   expect book.as_of(today + 4)?.places.stays == book.places.stays
 }
 
-test "new hours on either run call for a new reply to those who ride today or later" {
+test "new hours on a run call for a new reply to those who have yet to ride it" {
   var book = book_with([stay(1, 1, -3, -1), stay(1, 2, -3, 0), stay(1, 3, 2, 5)])
   for id in 1..=3 { book.mark_reply_sent(id, book.entries[id].news()) }
   book.refit(boat_of(6), cabins_of([2, 2, 4]), today, midnight)
@@ -177,7 +177,7 @@ test "new hours on either run call for a new reply to those who ride today or la
   for boat in [earlier_down, later_up] {
     var changed = copy book
     changed.refit(boat, cabins_of([2, 2, 4]), today, midnight)
-    expect changed.unsent_replies() == [2, 3]
+    expect changed.unsent_replies() == if boat == earlier_down { [2, 3] } else { [3] }
   }
 }
 
@@ -350,7 +350,7 @@ test "a party that's already here is given its run up, and the boat is then at t
 test "a price keeps its currency through later changes, until the party is quoted afresh" {
   var book = book_with([stay(2, 1, 5, 8)])
   for currency in [Currency.brl, Currency.eur] {
-    book.set_terms(Terms { ..book.terms, currency }, today)
+    book.set_terms(Terms { ..book.terms, currency }, today, midnight)
   }
 
   expect json.try_decode<Book>(json.encode(book))?.currency_of(1) == :usd
@@ -401,7 +401,7 @@ fn change(edit book: Book, id: Id, to: Stay, now: Minute) {
 
 test "a change keeps the rate and the currency that the party was booked at" {
   var book = book_with([stay(2, 1, 5, 8)])
-  book.set_terms(Terms { ..book.terms, nightly_rate: 999, currency: :brl }, today)
+  book.set_terms(Terms { ..book.terms, nightly_rate: 999, currency: :brl }, today, midnight)
   change(edit book, 1, stay(3, 3, 6, 11), midnight)
   expect (book.entries[1].status, book.currency_of(1)) == (Status.accepted(1500), Currency.usd)
   change(edit book, 1, stay(1, 1, 6, 7), midnight)

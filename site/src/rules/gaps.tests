@@ -15,7 +15,7 @@ test "a stay can strand a night on each side" {
 
 test "a stay isn't blamed for nights that were unsellable already" {
   var book = book_with([stay(2, 1, 1, 3), stay(2, 1, 5, 7)])
-  book.set_terms(Terms { ..book.terms, shortest_stay: 3 }, today)
+  book.set_terms(Terms { ..book.terms, shortest_stay: 3 }, today, 0)
   expect nights_stranded_by(book, 1, dates(3, 4), today).is_empty()
 }
 

@@ -41,10 +41,10 @@ test "the last day can be any that's later, from today until the eve of the stay
 test "the price and its currency outlast new terms, from before or after the offer expired" {
   (changed_on, given_on) = each((0, 0), (0, 5), (5, 5))
   var book = offered(changed_on)
-  book.set_terms(Terms { ..book.terms, nightly_rate: 999, currency: :brl }, today + changed_on)
+  book.set_terms(Terms { ..book.terms, nightly_rate: 999, currency: :brl }, today + changed_on, 0)
   book.open_on(today + given_on)
   give(edit book, 6, given_on)
-  book.set_terms(Terms { ..book.terms, currency: :eur }, today + 6)
+  book.set_terms(Terms { ..book.terms, currency: :eur }, today + 6, 0)
   book.open_on(today + 7)
   give(edit book, 7, 7)
   book.decide(1, :offer_taken, today + 7)

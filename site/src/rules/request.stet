@@ -64,6 +64,12 @@ pub fn Status.holds_places(self) -> Bool { self is :offered(_, _) | :accepted(_)
 // What a party was offered, and its last day to answer.
 pub data Offer { stay: Stay, price: Price, currency: Currency, until: Day }
 
+// What new hours or a new town have made of a party's letter. Either way it leaves out a run that
+// has left, since the book no longer has that run's own hours and town.
+pub type Retiming =
+  | amended    // It's still the letter of their verdict or change.
+  | announced  // That one had been sent, so this one says that the boat's details have changed.
+
 pub data Entry {
   request: Request,
   status: Status = :waiting,
@@ -74,6 +80,7 @@ pub data Entry {
   is_changed: Bool = false,
   // This is kept until the next verdict. Older books didn't record it.
   expired_offer: Offer? = none,
+  retiming: Retiming? = none,
 }
 
 pub Entry is Json

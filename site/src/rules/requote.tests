@@ -60,7 +60,7 @@ test "dates near those that are tried are suggested, but not the ones that they 
 test "a lower price isn't set against runs in another currency" {
   var book = book_with([stay(2, 1, 10, 13), stay(2, 2, 30, 34)])
   expect suggested(book, 10, 14) == [dates(10, 13)]
-  book.set_terms(Terms { ..book.terms, currency: :cop, run_cost: 900_000 }, today)
+  book.set_terms(Terms { ..book.terms, currency: :cop, run_cost: 900_000 }, today, 0)
   expect suggested(book, 10, 14).is_empty()
 }
 

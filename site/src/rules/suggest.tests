@@ -33,7 +33,7 @@ test "the nearest better dates are listed, even behind three cheaper ones" {
 test "a shorter stay isn't suggested if it loses more than it saves" {
   var book = book_with([stay(2, 1, 10, 13)])
   expect suggested(book, 2, 10, 14) == ["10 to 13: 0"]
-  book.set_terms(Terms { ..book.terms, nightly_rate: 251 }, today)
+  book.set_terms(Terms { ..book.terms, nightly_rate: 251 }, today, 0)
   expect suggested(book, 2, 10, 14).is_empty()
 }
 

@@ -109,7 +109,7 @@ view TheBoat(edit typed: Settings) {
     <Times hours={edit @typed.down} start="Leaves the lodge" end="Reaches town"/>
     <Times hours={edit @typed.up} start="Leaves town" end="Reaches the lodge"/>
     <p class="whole">
-      "If the town or the runs' times change, everyone who has yet to ride gets a new reply."
+      "A new town or new times write to each party with a run still to come that they alter."
     </p>
   </section>
 }

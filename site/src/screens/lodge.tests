@@ -109,12 +109,12 @@ test "a new cabin doesn't take over the past stays of one that was removed" {
   expect tab.is_visible("10–14 Mar in a former cabin, for $2,200.")
 }
 
-test "new hours mean a new reply to everyone who has yet to ride" {
+test "new hours mean a new reply to everyone who has yet to ride that run" {
   tab = open_tab("/lodge")
   tab.type("Leaves town", "12:30")
   tab.click("Save")
-  tab.click("Replies 9")
-  expect tab.count(css(".letter"), showing: "leaves Tefé at 12:30") == 8
+  tab.click("Replies 7")
+  expect tab.count(css(".letter"), showing: "leaves Tefé at 12:30") == 7
 }
 
 test "the letters give the hours that she has just saved" {
@@ -236,10 +236,15 @@ test "new hours in the evening don't write to those who went home that morning" 
   expect written_to(tab) == "Luc"
 }
 
-test "the same hours at dawn do write to them" {
+test "the same hours at dawn do write to them, and a letter drops a run as it leaves" {
   tab = open_at(3, 6h + 30m, "/")
   save_new(tab, "Leaves the lodge", "08:00")
   expect written_to(tab) == "Maja Rui Ada June Yuki Jonas Giulia Grace Luc"
+  expect letter_to(tab, "Maja").contains("3 March: the boat leaves the lodge at 08:00")
+  wait(5h + 29m)
+  expect letter_to(tab, "Ada").contains("3 March: the boat leaves Tefé at 12:00")
+  wait(1m)
+  expect not letter_to(tab, "Ada").contains("3 March")
 }
 
 test "a new hour for the run up doesn't write to those who have come up" {
@@ -260,6 +265,16 @@ test "a new hour for the run up doesn't write to those who have come up" {
     "Dear Grace Whitfield, Your stay has changed, and is now from 14 March to 20 March 2027."
   )
   expect second.contains(new_hour)
+}
+
+test "a later change of stay doesn't give the new hour for a run up that was made at the old one" {
+  tab = open_at(5, 9h, "/")
+  save_new(tab, "Leaves town", "11:00")
+  tab.visit("/requests/3")
+  for button in ["Change stay", "+ Night", "Confirm change"] { tab.click(button) }
+  letter = letter_to(tab, "Ada")
+  expect letter.contains("Your stay has changed") and not letter.contains("leaves Tefé")
+  expect letter.contains("8 March: the boat leaves the lodge at 07:00")
 }
 
 test "a new town's letters are in the guest's language, and an offer's has its last day" {

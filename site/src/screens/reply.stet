@@ -9,6 +9,9 @@ import ../rules/places { Id }
 import ../rules/request { Entry }
 
 pub view Replies() {
+  // A letter with the boat's new details drops a run on the minute that it leaves.
+  task follow_the_time { await desk.follow_the_time() }
+
   <main class="flow replies">
     <hgroup>
       <h1>"Replies to send"</h1>
@@ -29,7 +32,7 @@ pub view Replies() {
 }
 
 pub view Reply(id: Id, entry: Entry) {
-  reply = reply_to(desk.book, id) else return
+  reply = reply_to(desk.book, id, desk.today, desk.now) else return
   party = entry.request.party
 
   <article class="reply">
