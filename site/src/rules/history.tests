@@ -1,5 +1,6 @@
 import ./boat { Boat, Hours }
 import ./fixtures { asking, boat_of, book_with, stay, today }
+import ./terms { Terms }
 
 type Small = Int where 0 <= it <= 2
 type HalfHour = Int where 11 <= it <= 37
@@ -103,6 +104,31 @@ test "a step is refused just when it would be by hand, and is then still there" 
 
     expect (history.can_undo(), history.can_redo()) == (done > 0, done < made.size)
   }
+}
+
+fn with_settings(take book: Book, boat: Boat, has_new_town: Bool, now: Minute) -> Book? {
+  book.refit(boat, copy book.places.cabins, today, now) catch _ { return none }
+  if has_new_town {
+    book.set_terms(Terms { ..book.terms, town: "Manaus" }, today, now)
+  }
+
+  book
+}
+
+test "a Redo of new settings writes the letters that saving them at that hour would" (
+  down: Small,
+  up: Small,
+  has_new_town: Bool,
+  times: (HalfHour, HalfHour),
+) {
+  var before = lodge(true, true), history = History()
+  for id in [1, 2] { before.mark_reply_sent(id, before.entries[id].news()) }
+  (first, later) = (30 * min(times.0, times.1), 30 * max(times.0, times.1))
+  after = with_settings(before, retimed(down, up), has_new_town, first) else return
+  history.record_change(before, "New settings")
+  expect history.step(:undo, after, today, first) == before
+  redone = history.step(:redo, before, today, later) catch _ { none }
+  expect redone == with_settings(before, retimed(down, up), has_new_town, later)
 }
 
 // Party 2 comes up at noon today, with or without party 1.

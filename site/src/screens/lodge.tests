@@ -289,3 +289,27 @@ test "a new town's letters are in the guest's language, and an offer's has its l
   expect luc.starts_with("Dear Luc Dubois, The boat's details have changed.")
   expect luc.contains("until the end of 3 March.")
 }
+
+test "a Redo of new hours doesn't write to those who have gone home since" {
+  set_time_limit(120s)
+  tab = open_at(3, 6h + 30m, "/")
+  save_new(tab, "Leaves the lodge", "08:00")
+  for button in ["Requests 5", "Decline", "Undo", "Undo"] { tab.click(button) }
+  wait(11h + 30m)
+  tab.click("Redo")
+  expect written_to(tab) == "Ada June Yuki Jonas Giulia Grace Luc"
+  tab.click("Redo")
+  expect written_to(tab) == "Ada June Yuki Jonas Giulia Grace Luc Nora"
+  tab.visit("/requests/1")
+  expect tab.is_visible("Sent") and not tab.has_text(css(".letter"), "08:00")
+}
+
+test "sending a letter doesn't tick off new hours or a new town that it didn't have" {
+  tab = open_tab("/replies")
+  (was, other) =
+    each((`"start":720`, `"start":750`), (`"start":420`, `"start":450`), ("Tefé", "Manaus"))
+  newer = (tab.stored(:local, "book") else "").replace(was, other)
+  tab.store(:local, "book", newer, is_heard: false)
+  tab.click("Mark as sent")
+  expect tab.stored(:local, "book") == newer and written_to(tab) == "Luc"
+}
