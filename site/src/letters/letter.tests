@@ -118,7 +118,7 @@ test "a letter about the boat's new details says so, in its subject too, however
 
 test "a verdict or more time writes its own letter in place of one about the boat" {
   var book = sample.busy_lodge(march_1)
-  book.mark_reply_sent(9, book.entries[9].news())
+  book.mark_reply_sent(9, book.news_for(9))
   book.set_terms(Terms { ..book.terms, town: "Manaus" }, march_1, 0)
   book.decide(8, :cancel, march_1)
   expect body(book, 8).contains("has been canceled")

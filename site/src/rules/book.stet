@@ -748,6 +748,24 @@ fn Book.tell_riders_again(edit self, was: Schedule, today: Day, now: Minute) {
   }
 }
 
+// Redo brings this book back in place of `was`, with the letters that new hours wrote at the time.
+// A party whose altered runs have left since doesn't get one now.
+pub fn Book.drop_late_announcements(edit self, was: Book, today: Day, now: Minute) {
+  claim identical(@places, old @places)
+
+  (earlier, schedule) = (was.schedule(), @schedule())
+  for id, stay in @places.stays {
+    told = was.entries.get(id) else continue
+    altered = earlier.last_altered_run(schedule, stay.dates)
+    if altered is some(run) and not @places.boat.has_left(run, today, now) { continue }
+    edit entry = @entries[id]
+    if told.is_reply_sent and not entry.is_reply_sent and entry.retiming == :announced {
+      entry.is_reply_sent = true
+      entry.retiming = told.retiming else :amended
+    }
+  }
+}
+
 // A new cabin mustn't pass for a former one that had a stay, or an offer that has expired.
 pub fn Book.unused_cabin_id(self) -> Int {
   offered = @entries.values().filter_map(entry => entry.expired_offer?.stay.cabin)
@@ -790,19 +808,20 @@ pub fn Book.has_unsent_cancellation(self, id: Id) -> Bool {
   entry.status is :canceled(_) and not entry.is_reply_sent
 }
 
-// If there's been another verdict or a change since the reply was written, that one's reply still
-// has to go.
+pub fn Book.news_for(self, id: Id) -> News { @entries[id].news(@schedule()) }
+
+// If there's been another verdict, a change or a new schedule since the reply was written, that
+// one's reply still has to go.
 pub fn Book.mark_reply_sent(edit self, id: Id, about: News) {
   claim identical(@places, old @places)
-  claim succeeds == ((old @entries).get(id)?.news() == about)
+  claim succeeds == ((old @entries).get(id)?.news(@schedule()) == about)
   claim if succeeds { @entries.get(id)?.is_reply_sent == true }
   claim every other: Id {
     other == id or @entries.get(other) == (old @entries).get(other)
   }
 
-  edit entry = @entries.get(id) else fail Refusal.out_of_date
-  if entry.news() != about { fail Refusal.out_of_date }
-  entry.is_reply_sent = true
+  if not @entries.has(id) or @news_for(id) != about { fail Refusal.out_of_date }
+  @entries[id].is_reply_sent = true
 }
 
 // The dates of the stays that don't depend on an offer.

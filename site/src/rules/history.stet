@@ -126,7 +126,9 @@ pub fn History.step(edit self, direction: Direction, book: Book, today: Day, now
 
   if cause != :replacement { check_in_time(book.places, version.book.places, today, now) }
   (@others, @cause, @deed) = (others, version.cause, version.deed)
-  version.book.into_owned()
+  var next = version.book.into_owned()
+  if direction == :redo and cause != :replacement { next.drop_late_announcements(book, today, now) }
+  next
 }
 
 // Makes the checks that depend on the time of day, as Save and "They're already here" would.

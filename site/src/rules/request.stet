@@ -3,6 +3,7 @@ import json { Json }
 import ./boat { Seats }
 import ./days { Dates, Day }
 import ./places { Id, Name, Stay }
+import ./schedule { Schedule }
 import ./terms { Currency }
 
 pub table Language | label: Str  | code: Literal {
@@ -86,13 +87,14 @@ pub data Entry {
 pub Entry is Json
 
 // What a reply tells the guest of.
-pub data News { status: Status, guests: Seats, wanted: Dates, is_changed: Bool }
+pub data News { status: Status, guests: Seats, wanted: Dates, is_changed: Bool, schedule: Schedule }
 
-pub fn Entry.news(self) -> News {
+pub fn Entry.news(self, schedule: Schedule) -> News {
   News {
     status: @status,
     guests: @request.guests,
     wanted: @request.wanted,
     is_changed: @is_changed,
+    schedule,
   }
 }

@@ -33,7 +33,7 @@ pub view Replies() {
 
 pub view Reply(id: Id, entry: Entry) {
   reply = reply_to(desk.book, id, desk.today, desk.now) else return
-  party = entry.request.party
+  (party, news) = (entry.request.party, entry.news(desk.book.schedule()))
 
   <article class="reply">
     <header>
@@ -55,7 +55,7 @@ pub view Reply(id: Id, entry: Entry) {
       } else {
         <button
           class="primary small"
-          on.click={desk.mark_reply_sent(entry.request.identity(id), entry.news())}
+          on.click={desk.mark_reply_sent(entry.request.identity(id), news)}
         >
           "Mark as sent"
         </button>
