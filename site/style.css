@@ -33,9 +33,9 @@ main.flow > section > h2 { font: 700 1.25rem var(--font-heading) }
 
 /* An Undo's message mustn't cover the buttons for the next verdict. */
 @media (width >= 48rem) {
-  body:has(.verdict) .toasts { --toasts-inset: auto auto 1rem 1rem; max-width: 18rem }
+  .toasts.on-requests { --toasts-inset: auto auto 1rem 1rem; max-width: 18rem }
 }
 
 @media (width < 48rem) {
-  body:has(.verdict) .toasts { --toasts-inset: auto 1rem calc(var(--bottom-bar) + 7rem) auto }
+  .toasts.on-requests { --toasts-inset: auto 1rem calc(var(--bottom-bar) + 7rem) auto }
 }

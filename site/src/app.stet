@@ -95,6 +95,7 @@ const commands = [
 view Frame(children: view()) {
   var keys = shortcuts.Listener()
   live section = router.segments().first() else ""
+  live is_on_requests = @section is "" | "requests"
 
   // While the Lodge form has unsaved changes, she'd mean those, and not the book's.
   fn press(key: KeyEvent) {
@@ -113,7 +114,7 @@ view Frame(children: view()) {
           to="/"
           icon={icons.inbox}
           count={desk.queue.size}
-          is_current={@section is "" | "requests"}
+          is_current={@is_on_requests}
         >
           "Requests"
         </Link>
@@ -151,7 +152,7 @@ view Frame(children: view()) {
     <UnsavedNotice/>
     children()
     <dialog.ConfirmDialog/>
-    <toasts.ToastList/>
+    <toasts.ToastList class={if @is_on_requests { "on-requests" }}/>
     <tooltips.Tooltips/>
   </div>
 }
