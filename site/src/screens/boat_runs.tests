@@ -89,3 +89,18 @@ test "a run in another year says so, in the timetable and on its passenger list"
   tab.click("Passengers on Sat 25 Mar, down")
   expect tab.texts(css("dialog h2")) == ["Sat 25 Mar 2028: Down to Tefé"]
 }
+
+// Whatever is laid out takes paper and goes into a PDF, even if it can't be seen.
+test "a printed list has nothing of the timetable, and a printed timetable has all of it" {
+  tab = open_tab("/")
+  for button in ["Accept", "Boat", "Passengers on Wed 3 Mar, down"] { tab.click(button) }
+  tab.set_printing(true)
+  expect tab.count(css("dialog tbody tr")) == 6 and tab.is_visible("Maja Lindqvist")
+  expect tab.bounding_boxes(css("main > :not(dialog)")).is_empty()
+
+  tab.set_printing(false)
+  expect tab.texts(css(".framed tbody tr")).size == 13
+  tab.click("Close")
+  tab.set_printing(true)
+  expect tab.texts(css("tbody tr")).size == 13 and tab.is_visible("Boat timetable")
+}
