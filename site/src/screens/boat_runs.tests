@@ -1,4 +1,8 @@
-import test_tabs { css, open_tab, wait }
+import json
+import test_tabs { css, open_blank_tab, open_tab, wait }
+import ../rules/days { Dates }
+import ../rules/request { Party, Request }
+import ../sample
 
 with test_tabs
 
@@ -103,4 +107,29 @@ test "a printed list has nothing of the timetable, and a printed timetable has a
   tab.click("Close")
   tab.set_printing(true)
   expect tab.texts(css("tbody tr")).size == 13 and tab.is_visible("Boat timetable")
+}
+
+test "the whole printed page fits one sheet, however many runs are ahead" {
+  set_time_limit(120s)
+  (march_1, runs) = (20_878, each(9, 37, 301))
+  var book = sample.busy_lodge(march_1)
+  for i in 0..(runs - 9) / 2 {
+    wanted = Dates { arrive: march_1 + 20 + 4 * i, leave: march_1 + 22 + 4 * i }
+    id = book.add(Request { party: Party { name: "Guest" }, guests: 2, wanted, received: march_1 })
+    book.decide(id, :accept(1), march_1)
+  }
+
+  tab = open_blank_tab()
+  tab.store(:local, "book", json.encode(book))
+  tab.visit("/boat")
+  expect tab.texts(css(".stats dd"))[0] == "{runs}"
+  tab.click("Passengers on Wed 3 Mar, down")
+
+  // This is as narrow as A4 and as short as Letter, within their margins.
+  tab.resize(700, 960)
+  tab.set_printing(true)
+  for part in ["html", "dialog"] {
+    box = tab.bounding_box(css(part))
+    expect box.y + box.height <= 960.0
+  }
 }
