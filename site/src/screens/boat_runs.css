@@ -12,4 +12,7 @@
 @media print {
   button { display: none }
   .hull { print-color-adjust: exact }
+
+  /* The look only covers what's behind a dialog, which would still take paper and go into a PDF. */
+  .has-list > :global(:not(dialog)) { display: none }
 }

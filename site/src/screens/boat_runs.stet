@@ -41,10 +41,11 @@ fn row_for(sailing: Sailing) -> Row {
 pub view BoatRuns() {
   var open: Int? = none
 
+  live listed = if @open is some(half_day) { sailing_at(half_day) } else { none }
   live table =
     data_table.table(@sailings.map(row_for), row => "{row.half_day}", columns, is_paged: false)
 
-  <main class="flow">
+  <main class="flow" class.has-list={@listed is not none}>
     <header>
       <hgroup><h1>"Boat timetable"</h1><p>{whereabouts()}</p></hgroup>
       <button on.click={Window.print()}><Icon name={icons.printer}/>"Print"</button>
@@ -74,7 +75,7 @@ pub view BoatRuns() {
         }
       }
     </data_table.Table>
-    if @open is some(half_day) and sailing_at(half_day) is some(sailing) {
+    if @listed is some(sailing) {
       <PassengerList sailing={sailing} on.close={@open = none}/>
     }
   </main>

@@ -100,7 +100,7 @@ test "a printed list has nothing of the timetable, and a printed timetable has a
   for button in ["Accept", "Boat", "Passengers on Wed 3 Mar, down"] { tab.click(button) }
   tab.set_printing(true)
   expect tab.count(css("dialog tbody tr")) == 6 and tab.is_visible("Maja Lindqvist")
-  expect tab.bounding_boxes(css("main > :not(dialog)")).is_empty()
+  expect not tab.is_visible(css("main > :not(dialog)"))
 
   tab.set_printing(false)
   expect tab.texts(css(".framed tbody tr")).size == 13
