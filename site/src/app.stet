@@ -110,12 +110,7 @@ view Frame(children: view()) {
         <Icon name={icons.tree_palm}/><span>{desk.book.terms.lodge}</span>
       </a>
       <nav>
-        <Link
-          to="/"
-          icon={icons.inbox}
-          count={desk.queue.size}
-          is_current={@is_on_requests}
-        >
+        <Link to="/" icon={icons.inbox} count={desk.queue.size} is_current={@is_on_requests}>
           "Requests"
         </Link>
         <Link to="/calendar" icon={icons.calendar_days} is_current={@section == "calendar"}>

@@ -6,7 +6,7 @@ import ./rules/boat { BadHours, Boat, Hours, Minute, Seats, max_seats }
 import ./rules/book { Book, Overtaken, TooLateToRetime }
 import ./rules/days { Day }
 import ./rules/places { Cabin, CabinId, Displaced, Name }
-import ./rules/promises { would_be_misled }
+import ./rules/promises { has_letters_for_new_schedule }
 import ./rules/terms { Amount, Currency, DayCount, Terms }
 
 pub data Mistake { advice: Text }
@@ -59,10 +59,7 @@ pub fn Settings.apply(self, began_as: Settings, edit book: Book, today: Day, now
   claim if succeeds { Settings.of(old book) == began_as }
 
   // It writes to every party whose coming run it alters, and to nobody else.
-  claim every id, entry in (old book).entries {
-    book.entries.get(id)?.is_reply_sent
-      == (entry.is_reply_sent and not would_be_misled(old book, book, id, today, now))
-  }
+  claim has_letters_for_new_schedule(old book, book, today, now)
 
   (terms, boat, cabins) = (@terms(), @boat(), @checked_cabins())
   if Settings.of(book) != began_as { fail Overtaken {} }

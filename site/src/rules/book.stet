@@ -6,6 +6,7 @@ import ./made { same_runs_made }
 import ./more_time { check_last_day, places_to_take_back }
 import ./past { same_arrivals }
 import ./places { Cabin, CabinId, Id, Places, Stay }
+import ./promises { has_letters_for_new_schedule, is_told_again }
 import ./request { Entry, Identity, News, Offer, Party, Price, Request, Status }
 import ./schedule { Schedule }
 import ./terms { Currency, Terms }
@@ -672,6 +673,9 @@ pub fn Book.refit(edit self, boat: Boat, cabins: Map<CabinId, Cabin>, today: Day
     @places.boat == boat and @places.cabins == cabins and @places.fitted_on == today
   }
 
+  claim @terms == old @terms
+  claim has_letters_for_new_schedule(old self, self, today, now)
+
   // New hours don't change which of today's runs have left or landed, or the one that's under way.
   claim every run in (old @places).timetable() {
     (was, hours) = ((old @places).boat.hours(run.way), @places.boat.hours(run.way))
@@ -708,6 +712,7 @@ pub fn check_new_hours(places: Places, boat: Boat, today: Day, now: Minute) {
 // Changes the names and prices. If the town changes, those who have yet to ride have to be told.
 pub fn Book.set_terms(edit self, terms: Terms, today: Day, now: Minute) {
   claim @terms == terms and identical(@places, old @places)
+  claim has_letters_for_new_schedule(old self, self, today, now)
 
   if terms.currency != @terms.currency {
     for id, _ in @places.stays {
@@ -733,10 +738,26 @@ pub fn Book.schedule(self) -> Schedule {
   Schedule { town: @terms.town, up: @places.boat.up, down: @places.boat.down }
 }
 
+spec fn Book.has_news(self, id: Id, was: Schedule, today: Day, now: Minute) -> Bool {
+  @places.stays.get(id) is some(stay)
+    and was.last_altered_run(@schedule(), stay.dates) is some(run)
+    and not @places.boat.has_left(run, today, now)
+}
+
 // Brings the letters up to date, now that the schedule is no longer `was`.
 fn Book.tell_riders_again(edit self, was: Schedule, today: Day, now: Minute) {
+  claim identical(@places, old @places) and @terms == old @terms
+  claim every id, entry in old @entries {
+    @entries.get(id) is some(it) and is_told_again(entry, it, @has_news(id, was, today, now))
+  }
+
   schedule = @schedule()
   for id, stay in @places.stays {
+    invariant every other, entry in old @entries {
+      has_news = not _rest.has(other) and old @has_news(other, was, today, now)
+      @entries.get(other) is some(it) and is_told_again(entry, it, has_news)
+    }
+
     altered = was.last_altered_run(schedule, stay.dates) else continue
     edit entry = @entries[id]
     if entry.is_reply_sent and not @places.boat.has_left(altered, today, now) {

@@ -4,7 +4,7 @@ import ./boat { Minute, Run }
 import ./book { Book }
 import ./days { Day }
 import ./places { Id, Stay }
-import ./request { Offer }
+import ./request { Entry, Offer }
 
 pub proof fn nobody_finds_strangers_in_their_cabin(book: Book, one: Id, other: Id, night: Int) {
   claim if one != other
@@ -86,13 +86,29 @@ pub proof fn a_partys_own_places_count_as_free(book: Book, id: Id, asked: Stay) 
 }
 
 // Unless they're told, this party would go for a boat at the wrong hour or the wrong town.
-pub spec fn would_be_misled(was: Book, book: Book, id: Id, today: Day, now: Minute) -> Bool {
+spec fn would_be_misled(was: Book, book: Book, id: Id, today: Day, now: Minute) -> Bool {
   (had, boat) = (was.places.boat, book.places.boat)
   has_new_town = was.terms.town != book.terms.town
   book.places.stays.get(id) is some(stay)
     and (((today, now) < (stay.dates.arrive, boat.up.start) and (has_new_town or boat.up != had.up))
       or ((today, now) < (stay.dates.leave, boat.down.start)
         and (has_new_town or boat.down != had.down)))
+}
+
+// Each of those has a letter to send, and nobody else gets one.
+pub spec fn has_letters_for_new_schedule(was: Book, book: Book, today: Day, now: Minute) -> Bool {
+  every id, entry in was.entries {
+    book.entries.get(id) is some(it)
+      and is_told_again(entry, it, would_be_misled(was, book, id, today, now))
+  }
+}
+
+// After a letter that was sent, news is announced. A letter that wasn't keeps its kind.
+pub spec fn is_told_again(was: Entry, entry: Entry, has_news: Bool) -> Bool {
+  entry.is_reply_sent == (was.is_reply_sent and not has_news)
+    and (entry.retiming == :announced)
+      == (was.retiming == :announced or (was.is_reply_sent and has_news))
+    and (entry.status, entry.is_changed) == (was.status, was.is_changed)
 }
 
 // A guest who's given more time, whether or not the offer has expired meanwhile, is offered just
