@@ -138,6 +138,18 @@ test "undoing a change of settings puts the form back too" {
   expect tab.value("Seats for guests") == "8" and tab.is_disabled("Save")
 }
 
+test "Undo takes back the last 50 changes, and no more" {
+  set_time_limit(120s)
+  tab = open_tab("/lodge")
+  for rate in 111..=161 {
+    tab.type("A night, per guest", "{rate}")
+    tab.click("Save")
+  }
+
+  for _ in 0..50 { tab.click("Undo") }
+  expect tab.is_disabled("Undo") and tab.value("A night, per guest") == "111"
+}
+
 test "Undo doesn't erase another tab's work, even before it has been heard of" {
   (first, second) = (open_tab("/requests/10"), open_tab("/requests/11"))
   first.click("Decline")

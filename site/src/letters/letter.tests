@@ -1,3 +1,4 @@
+import json
 import ../rules/boat { Boat, Hours, Minute }
 import ../rules/places { Stay }
 import ../rules/terms { Terms }
@@ -161,4 +162,36 @@ test "a change's letter says so, and gives the new dates, guests, price and boat
   paragraphs = body(book, 5).split_text("\n\n").list()
   expect paragraphs[1] == opening and paragraphs[2].ends_with(places)
   expect paragraphs[3] == boat_lines(language, 8, 10, ["07:00", "11:00", "12:00", "17:00"])
+}
+
+// Yuki came up yesterday. The fields that are given here are all that a book saves of a letter.
+fn saved_book(is_sent: Bool, is_changed: Bool, retiming: Str?) -> Text {
+  last_field = if retiming is some(name) { `,"retiming":"` + name + `"` } else { "" }
+  `{"terms":{"lodge":"Três Botos Lodge","town":"Tefé","currency":"brl","nightly_rate":600,`
+    + `"run_cost":260,"shortest_stay":2,"hold_days":3},"is_sample":false,"places":{"boat":{`
+    + `"seats":8,"daylight":{"start":360,"end":1080},"down":{"start":420,"end":660},"up":{`
+    + `"start":720,"end":1020}},"cabins":[[1,{"name":"Arara","beds":2}]],"stays":[[1,{"guests":2,`
+    + `"cabin":1,"dates":{"arrive":20877,"leave":20880}}]],"fitted_on":0,"spare_runs":[]},`
+    + `"entries":[[1,{"request":{"party":{"name":"Yuki Tanaka","email":"","language":"english",`
+    + `"companions":[],"note":""},"guests":2,"wanted":{"arrive":20877,"leave":20880},`
+    + `"received":20858},"status":{"accepted":660},`
+    + "\"is_reply_sent\":{is_sent},\"quoted_in\":\"usd\",\"is_changed\":{is_changed}{last_field}"
+    + `}]],"next_id":2}`
+}
+
+test "a saved letter opens as it was, in every state that it can be in" {
+  (is_sent, is_changed) = (each(false, true), each(false, true))
+  retiming: Str? = each(none, some("amended"), some("announced"))
+  book = json.decode<Book>(saved_book(is_sent, is_changed, retiming))
+  opening = match (retiming, is_changed) {
+    (some("announced"), _) => "The boat's details have changed."
+    (_, true) => "Your stay has changed,"
+    (_, false) => "We're delighted to confirm"
+  }
+
+  expect book.unsent_replies().is_empty() == is_sent
+  expect body(book, 1).starts_with("Dear Yuki Tanaka,\n\n{opening}")
+  expect body(book, 1).contains("come to $660.")
+  expect body(book, 1).contains("28 February: the boat leaves Tefé") == (retiming is none)
+  expect json.equals(json.encode(book), saved_book(is_sent, is_changed, retiming))
 }

@@ -317,3 +317,11 @@ test "with no other tab saving, the next save that works keeps the unsaved work"
   first.reload()
   expect first.is_visible("Accepted") and first.is_visible("Sent")
 }
+
+test "a saved book that has only been removed hasn't moved on" {
+  (tab, _) = fail_to_save_camila()
+  tab.store(:local, "book", none)
+  expect tab.has_text(css(".unsaved"), "Your changes couldn't be saved") and not has_moved_on(tab)
+  tab.click("Mark as sent")
+  expect tab.is_visible("Sent") and tab.count(css(".toast")) == 0
+}

@@ -101,6 +101,16 @@ test "an offer holds its seats against a change until it expires, and can't be c
   }
 }
 
+test "a change that counts on an open offer says so" {
+  tab = open_tab("/requests/8")
+  for button in ["Cancel stay", "Yes, cancel it"] { tab.click(button) }
+  tab.visit("/requests/5")
+  tab.click("Change stay")
+  try_dates(tab, 14, 19)
+  expect runs(tab)[0] == "0 extra runs" and outcome(tab).starts_with("You'd gain $440 ")
+  expect tab.texts(css(".caution")) == ["If the open offers fall through, it's 2 extra runs."]
+}
+
 // This goes by the chart's links, so that the steps so far can still be undone.
 fn begin_changing(tab: BrowserTab, id: Int) {
   tab.click(css(".lane a[href='/requests/{id}']"))
@@ -122,6 +132,14 @@ test "a party at the lodge can only change its day of leaving, and keeps its cab
   )
   try_leaving(tab, 7)
   expect outcome(tab).starts_with("You'd gain $880 They'd pay $1,760,")
+}
+
+test "a party can't stay longer in a cabin that has been removed" {
+  tab = open_at(14, 6h, "/lodge")
+  for button in ["Remove cabin 5", "Save"] { tab.click(button) }
+  tab.visit("/requests/6")
+  for button in ["Change stay", "+ Night"] { tab.click(button) }
+  expect is_refused(tab, "Their cabin has been removed, or no longer has enough beds.")
 }
 
 test "a stay can change until the minute that its run down leaves" {

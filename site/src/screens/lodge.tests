@@ -304,6 +304,35 @@ test "a Redo of new hours doesn't write to those who have gone home since" {
   expect tab.is_visible("Sent") and not tab.has_text(css(".letter"), "08:00")
 }
 
+test "a late Redo of new hours leaves an earlier letter about the boat as it was, sent or not" {
+  set_time_limit(120s)
+  first = open_tab("/")
+  save_new(first, "Town", "Alvarães")
+  first.visit("/requests/1")
+  first.click("Mark as sent")
+  first.close()
+
+  tab = open_at(3, 6h + 30m, "/")
+  save_new(tab, "Leaves the lodge", "08:00")
+  tab.click("Undo")
+  wait(11h + 30m)
+  tab.click("Redo")
+  expect written_to(tab) == "Rui Ada June Yuki Jonas Giulia Grace Luc"
+  expect letter_to(tab, "Rui")
+    == "Olá, Rui Ferreira!"
+      + " Os detalhes do barco mudaram. Por favor, considere esta mensagem no lugar da anterior."
+      + " Uma cabana privativa e o barco de ida e volta, para 4 pessoas e 4 noites, ficam em $ 1 760."
+      + " Um abraço aqui do rio, Três Botos Lodge"
+
+  tab.visit("/requests/1")
+  expect tab.is_visible("Sent")
+  expect tab.texts(css(".letter")).join("")
+    == "Dear Maja Lindqvist,"
+      + " The boat's details have changed. Please go by this letter, in place of our last."
+      + " A cabin of your own and the boat both ways, for 2 guests and 4 nights, come to $880."
+      + " Warm wishes from the river, Três Botos Lodge"
+}
+
 test "sending a letter doesn't tick off new hours or a new town that it didn't have" {
   tab = open_tab("/replies")
   (was, other) =

@@ -206,6 +206,14 @@ test "she's told which cabin an expired offer would get if its own has gone" {
   expect standing(tab) == on_offer_until("Tue 9 Mar", cabin: "Boto")
 }
 
+test "she's told of the runs that an expired offer would need, once its company has gone" {
+  tab = open_at(5, 9h, "/requests/8")
+  for button in ["Cancel stay", "Yes, cancel it"] { tab.click(button) }
+  tab.visit("/requests/9")
+  tab.click("More time")
+  expect tab.is_visible("They'd have Arara again. That means 2 extra runs.")
+}
+
 fn expect_refused_whatever_the_day(tab: BrowserTab, reason: Str) {
   before = tab.stored(:local, "book")
   tab.click("More time")

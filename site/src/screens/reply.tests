@@ -98,6 +98,15 @@ test "a declined request gets no warning, though its reply is unsent" {
   expect question(tab) == "" and is_in_the_queue(tab, "Nora Bell")
 }
 
+test "the warning about a cancellation closes when another tab deletes its request" {
+  first = cancel_stay("/requests/8")
+  second = open_tab("/requests/8")
+  second.click("Back to the queue")
+  expect question(second).contains("Grace Whitfield hasn't been told")
+  for button in ["Edit", "Delete", "Yes, delete it"] { first.click(button) }
+  expect question(second) == "" and second.is_visible("That request isn't in the book")
+}
+
 // Returns the tab, with the cancellation sent, and the book as it was before that.
 fn cancel_and_tell_jonas() -> (BrowserTab, Text) {
   tab = cancel_stay("/requests/6")

@@ -33,6 +33,23 @@ test "a suggestion shows whose boat they'd share" {
   expect tab.texts(css(".outcome")) == ["You'd keep $660 They pay $660, and need no extra runs."]
 }
 
+test "a run that takes the place of an empty one isn't an extra run" {
+  tab = open_tab("/requests/10")
+  for button in ["Accept", "New request"] { tab.click(button) }
+  for (field, value) in [("Name", "Ann"), ("Arrive", "2027-03-08"), ("Leave", "2027-03-10")] {
+    tab.type(field, value)
+  }
+
+  tab.click("Add to the queue")
+  expect tab.texts(css(".extra-runs h2, .extra-runs li")) == [
+    "0 extra runs",
+    "Mon 8 Mar, up just for them −$260",
+    "Tue 9 Mar, up empty run saved +$260",
+    "Wed 10 Mar, down with June Hartley and Yuki Tanaka $0",
+  ]
+  expect tab.texts(css(".outcome strong")) == ["You'd keep $440"]
+}
+
 test "a request that already shares both boats has no suggestions" {
   tab = open_tab("/requests/11")
   expect tab.texts(css(".options > *"))
