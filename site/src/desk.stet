@@ -11,7 +11,7 @@ import ./rules/days { Day, day_of }
 import ./rules/history { Direction, History }
 import ./rules/made { RunHasLeft }
 import ./rules/places { CabinId, Id, Stay }
-import ./rules/request { Identity, News, Offer, Request }
+import ./rules/request { Identity, Gist, Offer, Request }
 import ./rules/requote { requote }
 import ./sample
 import ./settings { Settings }
@@ -269,10 +269,10 @@ pub fn give_more_time(who: Identity, was: Offer, until: Int) {
   )
 }
 
-pub fn mark_reply_sent(who: Identity, about: News) {
+pub fn mark_reply_sent(who: Identity, gist: Gist) {
   change(
     :mark_sent(who.id),
-    (edit latest, _, _) => latest.mark_reply_sent(latest.number_of(who), about),
+    (edit latest, _, _) => latest.mark_reply_sent(latest.number_of(who), gist),
   ) catch _ {
     say_refused(who)
   }

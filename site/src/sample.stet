@@ -106,7 +106,7 @@ pub fn busy_lodge(today: Day) -> Book {
       id = book.add(sketch.request(today))
       cabin = sketch.cabin else continue
       book.decide(id, :accept(cabin), today - 20)
-      book.mark_reply_sent(id, book.news_for(id))
+      book.mark_reply_sent(id, book.gist_of(id))
     }
 
     // Luc Dubois has been offered the Whitfields' dates.

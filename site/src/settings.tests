@@ -50,7 +50,7 @@ test "new settings write to those whose coming run they alter, and give no hour 
     party = Party { name: "Ana" }
     id = before.add(Request { party, guests: stay.guests, wanted: stay.dates, received: march_1 })
     before.decide(id, :accept(stay.cabin), march_1 - 9)
-    if is_sent { before.mark_reply_sent(id, before.news_for(id)) }
+    if is_sent { before.mark_reply_sent(id, before.gist_of(id)) }
   }
 
   var after = copy before

@@ -21,8 +21,12 @@ pub fn reply_to(book: Book, id: Id, today: Day, now: Minute) -> Letter? {
     :canceled(dates) => [say(:canceled(from_to(dates, language)), language)]
     :accepted(price) => {
       dates = from_to(book.places.stays[id].dates, language)
-      [say(if entry.is_changed { :changed(dates) } else { :confirmed(dates) }, language)]
-        + details(book, id, price, today, now)
+      [
+        say(
+          if entry.letter.is_about_change { :changed(dates) } else { :confirmed(dates) },
+          language,
+        ),
+      ] + details(book, id, price, today, now)
     }
     :offered(price, until) => {
       // The request may have been edited to the offer's own dates while that had expired.
@@ -37,7 +41,7 @@ pub fn reply_to(book: Book, id: Id, today: Day, now: Minute) -> Letter? {
   }
 
   var subject = Sentence.subject(book.terms.lodge)
-  if entry.retiming == :announced {
+  if entry.letter.schedule_update == :announced {
     paragraphs[0] = say(:boat_changed, language)
     subject = :boat_changed_subject(book.terms.lodge)
   }
@@ -65,7 +69,7 @@ fn details(book: Book, id: Id, price: Int, today: Day, now: Minute) -> List<Text
   down = Sentence.boat_down(town, last, words.clock(boat.down.start), words.clock(boat.down.end))
   var rides = List<Text>()
   for (run, sentence) in [(run_up(stay.dates), up), (run_down(stay.dates), down)] {
-    if entry.retiming is none or not boat.has_left(run, today, now) {
+    if entry.letter.schedule_update is none or not boat.has_left(run, today, now) {
       rides.push(say(sentence, language))
     }
   }

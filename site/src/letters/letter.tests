@@ -119,7 +119,7 @@ test "a letter about the boat's new details says so, in its subject too, however
 
 test "a verdict or more time writes its own letter in place of one about the boat" {
   var book = sample.busy_lodge(march_1)
-  book.mark_reply_sent(9, book.news_for(9))
+  book.mark_reply_sent(9, book.gist_of(9))
   book.set_terms(Terms { ..book.terms, town: "Manaus" }, march_1, 0)
   book.decide(8, :cancel, march_1)
   expect body(book, 8).contains("has been canceled")
@@ -193,5 +193,5 @@ test "a saved letter opens as it was, in every state that it can be in" {
   expect body(book, 1).starts_with("Dear Yuki Tanaka,\n\n{opening}")
   expect body(book, 1).contains("come to $660.")
   expect body(book, 1).contains("28 February: the boat leaves Tefé") == (retiming is none)
-  expect json.equals(json.encode(book), saved_book(is_sent, is_changed, retiming))
+  expect json.encode(book) == saved_book(is_sent, is_changed, retiming)
 }

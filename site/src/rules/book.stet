@@ -7,7 +7,7 @@ import ./more_time { check_last_day, places_to_take_back }
 import ./past { same_arrivals }
 import ./places { Cabin, CabinId, Id, Places, Stay }
 import ./promises { has_letters_for_new_schedule, is_told_again }
-import ./request { Entry, Identity, News, Offer, Party, Price, Request, Status }
+import ./request { Entry, Identity, Gist, Offer, Party, Price, Request, Status }
 import ./schedule { Schedule }
 import ./terms { Currency, Terms }
 import ./timetable
@@ -88,7 +88,7 @@ pub Book is Json
 
 // The guest may still be counting on a stay that has been canceled.
 spec fn is_untold(entry: Entry?) -> Bool {
-  entry is some(it) and it.status is :canceled(_) and not it.is_reply_sent
+  entry is some(it) and it.status is :canceled(_) and not it.letter.is_sent
 }
 
 pub type Verdict =
@@ -194,8 +194,8 @@ pub fn Book.decide(edit self, id: Id, verdict: Verdict, today: Day) {
   claim if succeeds {
     @entries.get(id) is some(entry)
       and entry.request == (old @entries).get(id)?.request
-      and not entry.is_reply_sent
-      and entry.retiming is none
+      and not entry.letter.is_sent
+      and entry.letter.schedule_update is none
       and match verdict {
         :accept(_) | :already_here(_, _) | :offer_taken => entry.status is :accepted(_)
         :offer(_, _) => entry.status is :offered(_, _)
@@ -337,14 +337,7 @@ pub fn Book.decide(edit self, id: Id, verdict: Verdict, today: Day) {
   }
 
   quoted_in = if verdict is :offer_taken { entry.quoted_in } else { none }
-  @entries[id] = Entry {
-    request: copy entry.request,
-    status,
-    quoted_in,
-    is_changed: false,
-    expired_offer: none,
-    retiming: none,
-  }
+  @entries[id] = entry.with_status(status, quoted_in: quoted_in)
 }
 
 fn reserve(edit places: Places, id: Id, stay: Stay, today: Day) {
@@ -423,9 +416,9 @@ pub fn Book.change_stay(edit self, id: Id, was: Stay, stay: Stay, today: Day, no
       @entries.get(id) == (old @entries).get(id)
     } else {
       @entries.get(id) is some(entry)
-        and entry.is_changed
-        and not entry.is_reply_sent
-        and entry.retiming != :announced
+        and entry.letter.is_about_change
+        and not entry.letter.is_sent
+        and entry.letter.schedule_update != :announced
     }
   }
 
@@ -435,12 +428,10 @@ pub fn Book.change_stay(edit self, id: Id, was: Stay, stay: Stay, today: Day, no
   @places.change(id, stay, today, now)
   if (stay.dates, stay.guests) == (was.dates, was.guests) { return }
   @entries[id] = Entry {
+    ..entry,
     request: Request { ..entry.request, guests: stay.guests, wanted: stay.dates },
     status: :accepted(repriced(price, was, stay.guests, stay.dates)),
-    quoted_in: entry.quoted_in,
-    is_changed: true,
-    expired_offer: none,
-    retiming: if entry.retiming is none { none } else { :amended },
+    letter: entry.letter.after_change_of_stay(),
   }
 }
 
@@ -480,13 +471,7 @@ pub fn Book.record_no_show(edit self, id: Id, today: Day, now: Minute) {
   }
 
   @places.release_late(id, today, now)
-  @entries[id] = Entry {
-    request: copy @entries[id].request,
-    status: :canceled(dates),
-    is_changed: false,
-    expired_offer: none,
-    retiming: none,
-  }
+  @entries[id] = @entries[id].with_status(:canceled(dates))
 }
 
 // Every other party has the same places, price and letter.
@@ -542,8 +527,8 @@ pub fn Book.give_more_time(edit self, id: Id, was: Offer, until: Int, today: Day
       and (price, @currency_of(id)) == (was.price, was.currency)
       and last_day == until
       and entry.request == (old @entries).get(id)?.request
-      and not entry.is_reply_sent
-      and entry.retiming is none
+      and not entry.letter.is_sent
+      and entry.letter.schedule_update is none
       and @places.stays.get(id) is some(stay)
       and (stay.dates, stay.guests) == (was.stay.dates, was.stay.guests)
   }
@@ -563,13 +548,8 @@ pub fn Book.give_more_time(edit self, id: Id, was: Offer, until: Int, today: Day
 
   check_last_day(was, until, today)
   if released is some(stay) { @places.reserve(id, stay) }
-  @entries[id] = Entry {
-    request: copy @entries[id].request,
-    status: :offered(was.price, until),
-    quoted_in: if was.currency == @terms.currency { none } else { was.currency },
-    expired_offer: none,
-    retiming: none,
-  }
+  quoted_in = if was.currency == @terms.currency { none } else { some(was.currency) }
+  @entries[id] = @entries[id].with_status(:offered(was.price, until), quoted_in: quoted_in)
 }
 
 // Lets go of the offers that have expired.
@@ -603,12 +583,7 @@ pub fn Book.expire_offers(edit self, today: Day) {
     if entry.status is :offered(_, until) and until < today {
       expired_offer = @offer_to(id)
       @places.release(id)
-      @entries[id] = Entry {
-        request: entry.request,
-        status: :lapsed(until),
-        expired_offer,
-        retiming: none,
-      }
+      @entries[id] = entry.with_status(:lapsed(until), expired_offer: expired_offer)
     }
   }
 }
@@ -760,11 +735,11 @@ fn Book.tell_riders_again(edit self, was: Schedule, today: Day, now: Minute) {
 
     altered = was.last_altered_run(schedule, stay.dates) else continue
     edit entry = @entries[id]
-    if entry.is_reply_sent and not @places.boat.has_left(altered, today, now) {
-      entry.is_reply_sent = false
-      entry.retiming = :announced
-    } else if entry.retiming is none {
-      entry.retiming = :amended
+    if entry.letter.is_sent and not @places.boat.has_left(altered, today, now) {
+      entry.letter.is_sent = false
+      entry.letter.schedule_update = :announced
+    } else if entry.letter.schedule_update is none {
+      entry.letter.schedule_update = :amended
     }
   }
 }
@@ -780,9 +755,11 @@ pub fn Book.drop_late_announcements(edit self, was: Book, today: Day, now: Minut
     altered = earlier.last_altered_run(schedule, stay.dates)
     if altered is some(run) and not @places.boat.has_left(run, today, now) { continue }
     edit entry = @entries[id]
-    if told.is_reply_sent and not entry.is_reply_sent and entry.retiming == :announced {
-      entry.is_reply_sent = true
-      entry.retiming = told.retiming else :amended
+    if told.letter.is_sent
+        and not entry.letter.is_sent
+        and entry.letter.schedule_update == :announced {
+      entry.letter.is_sent = true
+      entry.letter.schedule_update = told.letter.schedule_update else :amended
     }
   }
 }
@@ -811,12 +788,12 @@ pub fn Book.queue(self) -> List<Id> {
 // The requests whose verdict hasn't been passed on yet.
 pub fn Book.unsent_replies(self) -> List<Id> {
   claim every id, entry in @entries {
-    result.has(id) == (entry.status is not :waiting | :lapsed(_) and not entry.is_reply_sent)
+    result.has(id) == (entry.status is not :waiting | :lapsed(_) and not entry.letter.is_sent)
   }
 
   var due = List<Id>()
   for id, entry in @entries {
-    if not entry.status.is_open() and not entry.is_reply_sent { due.push(id) }
+    if not entry.status.is_open() and not entry.letter.is_sent { due.push(id) }
   }
 
   due.sorted()
@@ -826,23 +803,23 @@ pub fn Book.has_unsent_cancellation(self, id: Id) -> Bool {
   claim result == is_untold(@entries.get(id))
 
   entry = @entries.get(id) else return false
-  entry.status is :canceled(_) and not entry.is_reply_sent
+  entry.status is :canceled(_) and not entry.letter.is_sent
 }
 
-pub fn Book.news_for(self, id: Id) -> News { @entries[id].news(@schedule()) }
+pub fn Book.gist_of(self, id: Id) -> Gist { @entries[id].gist(@schedule()) }
 
 // If there's been another verdict, a change or a new schedule since the reply was written, that
 // one's reply still has to go.
-pub fn Book.mark_reply_sent(edit self, id: Id, about: News) {
+pub fn Book.mark_reply_sent(edit self, id: Id, gist: Gist) {
   claim identical(@places, old @places)
-  claim succeeds == ((old @entries).get(id)?.news(@schedule()) == about)
-  claim if succeeds { @entries.get(id)?.is_reply_sent == true }
+  claim succeeds == ((old @entries).get(id)?.gist(@schedule()) == gist)
+  claim if succeeds { @entries.get(id)?.letter.is_sent == true }
   claim every other: Id {
     other == id or @entries.get(other) == (old @entries).get(other)
   }
 
-  if not @entries.has(id) or @news_for(id) != about { fail Refusal.out_of_date }
-  @entries[id].is_reply_sent = true
+  if not @entries.has(id) or @gist_of(id) != gist { fail Refusal.out_of_date }
+  @entries[id].letter.is_sent = true
 }
 
 // The dates of the stays that don't depend on an offer.

@@ -168,7 +168,7 @@ test "a book that has lost a cabin only opens once its last guests have left it"
 
 test "new hours on a run call for a new reply to those who have yet to ride it" {
   var book = book_with([stay(1, 1, -3, -1), stay(1, 2, -3, 0), stay(1, 3, 2, 5)])
-  for id in 1..=3 { book.mark_reply_sent(id, book.news_for(id)) }
+  for id in 1..=3 { book.mark_reply_sent(id, book.gist_of(id)) }
   book.refit(boat_of(6), cabins_of([2, 2, 4]), today, midnight)
   expect book.unsent_replies().is_empty()
 
@@ -196,7 +196,7 @@ test "the hours can change before today's run, after it, or on a day with none" 
 
 test "sending the reply to an earlier verdict doesn't tick off the latest" {
   var book = book_with([stay(2, 1, 5, 8)])
-  acceptance = book.news_for(1)
+  acceptance = book.gist_of(1)
   book.decide(1, :cancel, today)
   expect book.mark_reply_sent(1, acceptance) fails Refusal.out_of_date
   expect book.unsent_replies() == [1]
@@ -452,12 +452,12 @@ test "a party that came up on a larger boat can still stay longer" {
 test "sending a letter doesn't tick off a later change, even at the same price" {
   var book = book_with([stay(2, 1, 5, 8)])
   for other in [stay(2, 1, 6, 9), stay(2, 1, 7, 10)] {
-    earlier = book.news_for(1)
+    earlier = book.gist_of(1)
     change(edit book, 1, other, midnight)
     expect book.mark_reply_sent(1, earlier) fails Refusal.out_of_date
   }
 
-  book.mark_reply_sent(1, book.news_for(1))
+  book.mark_reply_sent(1, book.gist_of(1))
   change(edit book, 1, stay(2, 2, 7, 10), midnight)
   expect book.unsent_replies().is_empty()
 }
@@ -472,7 +472,7 @@ test "a book that was saved before stays could change opens, and its stays can" 
     + `"note":""},"guests":2,"wanted":{"arrive":20004,"leave":20007},"received":19990},`
     + `"status":{"accepted":660},"is_reply_sent":false,"quoted_in":"usd"}]],"next_id":2}`
   var book = json.decode<Book>(saved)
-  expect not book.entries[1].is_changed
+  expect not book.entries[1].letter.is_about_change
   change(edit book, 1, stay(2, 1, 4, 8), midnight)
   expect (book.entries[1].status, book.currency_of(1)) == (Status.accepted(880), Currency.usd)
 }

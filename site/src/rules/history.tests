@@ -122,7 +122,7 @@ test "a Redo of new settings writes the letters that saving them at that hour wo
   times: (HalfHour, HalfHour),
 ) {
   var before = lodge(true, true), history = History()
-  for id in [1, 2] { before.mark_reply_sent(id, before.news_for(id)) }
+  for id in [1, 2] { before.mark_reply_sent(id, before.gist_of(id)) }
   (first, later) = (30 * min(times.0, times.1), 30 * max(times.0, times.1))
   after = with_settings(before, retimed(down, up), has_new_town, first) else return
   history.record_change(before, "New settings")

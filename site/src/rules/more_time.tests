@@ -111,7 +111,7 @@ test "only the offer that she saw gets more time" {
 
 test "sending the letter with the old last day doesn't tick off the new one" {
   var book = offered(0)
-  earlier = book.news_for(1)
+  earlier = book.gist_of(1)
   give(edit book, 5, 0)
   expect book.mark_reply_sent(1, earlier) fails Refusal.out_of_date
 }

@@ -105,10 +105,10 @@ pub spec fn has_letters_for_new_schedule(was: Book, book: Book, today: Day, now:
 
 // After a letter that was sent, news is announced. A letter that wasn't keeps its kind.
 pub spec fn is_told_again(was: Entry, entry: Entry, has_news: Bool) -> Bool {
-  entry.is_reply_sent == (was.is_reply_sent and not has_news)
-    and (entry.retiming == :announced)
-      == (was.retiming == :announced or (was.is_reply_sent and has_news))
-    and (entry.status, entry.is_changed) == (was.status, was.is_changed)
+  entry.letter.is_sent == (was.letter.is_sent and not has_news)
+    and (entry.letter.schedule_update == :announced)
+      == (was.letter.schedule_update == :announced or (was.letter.is_sent and has_news))
+    and (entry.status, entry.letter.is_about_change) == (was.status, was.letter.is_about_change)
 }
 
 // A guest who's given more time, whether or not the offer has expired meanwhile, is offered just

@@ -1,7 +1,7 @@
 // What a party asks for, and what has come of it.
-import json { Json }
 import ./boat { Seats }
 import ./days { Dates, Day }
+import ./letter_state { LetterState, ScheduleUpdate, new_letter }
 import ./places { Id, Name, Stay }
 import ./schedule { Schedule }
 import ./terms { Currency }
@@ -65,36 +65,85 @@ pub fn Status.holds_places(self) -> Bool { self is :offered(_, _) | :accepted(_)
 // What a party was offered, and its last day to answer.
 pub data Offer { stay: Stay, price: Price, currency: Currency, until: Day }
 
-// What new hours or a new town have made of a party's letter. Either way it leaves out a run that
-// has left, since the book no longer has that run's own hours and town.
-pub type Retiming =
-  | amended    // It's still the letter of their verdict or change.
-  | announced  // That one had been sent, so this one says that the boat's details have changed.
-
 pub data Entry {
   request: Request,
   status: Status = :waiting,
-  is_reply_sent: Bool = false,
+  letter: LetterState = new_letter,
   // The currency of its price. It's only recorded once the lodge has changed to another.
   quoted_in: Currency? = none,
-  // Whether it has had new dates or a new number of guests since it was accepted.
-  is_changed: Bool = false,
   // This is kept until the next verdict. Older books didn't record it.
   expired_offer: Offer? = none,
-  retiming: Retiming? = none,
 }
 
-pub Entry is Json
+// A new standing starts afresh, with a letter of its own. Only the request carries over.
+pub fn Entry.with_status(
+  self,
+  status: Status,
+  quoted_in: Currency? = none,
+  expired_offer: Offer? = none,
+) -> Entry {
+  Entry { request: @request, status, letter: new_letter, quoted_in, expired_offer }
+}
 
-// What a reply tells the guest of.
-pub data News { status: Status, guests: Seats, wanted: Dates, is_changed: Bool, schedule: Schedule }
+// The gist of a letter is what it tells the guest, however that's worded.
+pub data Gist {
+  status: Status,
+  guests: Seats,
+  wanted: Dates,
+  is_about_change: Bool,
+  schedule: Schedule,
+}
 
-pub fn Entry.news(self, schedule: Schedule) -> News {
-  News {
+pub fn Entry.gist(self, schedule: Schedule) -> Gist {
+  Gist {
     status: @status,
     guests: @request.guests,
     wanted: @request.wanted,
-    is_changed: @is_changed,
+    is_about_change: @letter.is_about_change,
     schedule,
   }
+}
+
+// Saved books and downloaded copies have an entry in this shape, so these names can't change.
+pub data SavedEntry {
+  request: Request,
+  status: Status = :waiting,
+  is_reply_sent: Bool = false,
+  quoted_in: Currency? = none,
+  is_changed: Bool = false,
+  expired_offer: Offer? = none,
+  retiming: ScheduleUpdate? = none,
+}
+
+pub Entry is StandIn {
+  fn stand_in(self) -> SavedEntry {
+    SavedEntry {
+      request: @request,
+      status: @status,
+      is_reply_sent: @letter.is_sent,
+      quoted_in: @quoted_in,
+      is_changed: @letter.is_about_change,
+      expired_offer: @expired_offer,
+      retiming: @letter.schedule_update,
+    }
+  }
+
+  fn from_stand_in(take saved: SavedEntry) -> Entry? {
+    Entry {
+      request: saved.request,
+      status: saved.status,
+      letter: LetterState {
+        is_sent: saved.is_reply_sent,
+        is_about_change: saved.is_changed,
+        schedule_update: saved.retiming,
+      },
+      quoted_in: saved.quoted_in,
+      expired_offer: saved.expired_offer,
+    }
+  }
+}
+
+pub proof fn saving_an_entry_loses_nothing(entry: Entry, saved: SavedEntry) {
+  claim Entry.from_stand_in(entry.stand_in()) == entry
+  claim Entry.from_stand_in(saved)?.stand_in() == saved
 }

@@ -33,7 +33,7 @@ pub view Replies() {
 
 pub view Reply(id: Id, entry: Entry) {
   reply = reply_to(desk.book, id, desk.today, desk.now) else return
-  (party, news) = (entry.request.party, entry.news(desk.book.schedule()))
+  (party, gist) = (entry.request.party, entry.gist(desk.book.schedule()))
 
   <article class="reply">
     <header>
@@ -50,12 +50,12 @@ pub view Reply(id: Id, entry: Entry) {
           "Open in mail"
         </a>
       }
-      if entry.is_reply_sent {
+      if entry.letter.is_sent {
         <span class="badge success">"Sent"</span>
       } else {
         <button
           class="primary small"
-          on.click={desk.mark_reply_sent(entry.request.identity(id), news)}
+          on.click={desk.mark_reply_sent(entry.request.identity(id), gist)}
         >
           "Mark as sent"
         </button>
