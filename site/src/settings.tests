@@ -63,8 +63,8 @@ test "new settings write to those whose coming run they alter, and give no hour 
     (has_new_up, has_new_down) = (novelty.town or novelty.up, novelty.town or novelty.down)
     has_come = (stay.dates.arrive, 720) <= (today, now)
     has_gone = (stay.dates.leave, 420) <= (today, now)
-    is_news = (has_new_up and not has_come) or (has_new_down and not has_gone)
-    expect after.unsent_replies().has(id) == (is_news or not is_sent)
+    must_be_told = (has_new_up and not has_come) or (has_new_down and not has_gone)
+    expect after.unsent_replies().has(id) == (must_be_told or not is_sent)
 
     (was, letter) = (paragraphs(before, id, today, now), paragraphs(after, id, today, now))
     if not has_new_up and not has_new_down {
@@ -72,7 +72,7 @@ test "new settings write to those whose coming run they alter, and give no hour 
       continue
     }
 
-    expect if is_news and is_sent {
+    expect if must_be_told and is_sent {
       letter[1].starts_with("The boat's details have changed.")
     } else {
       letter[1] == was[1]

@@ -13,44 +13,46 @@ pub data Letter { subject: Text, body: Text }
 // There's none for a request that's still in the queue.
 pub fn reply_to(book: Book, id: Id, today: Day, now: Minute) -> Letter? {
   entry = try book.entries.get(id)
-  (party, language) = (entry.request.party, entry.request.party.language)
+  standing = try standing_of(book, id)
+  (party, lodge) = (entry.request.party, book.terms.lodge)
+  (subject, opening) = if entry.letter.is_announcement() {
+    (Sentence.boat_changed_subject(lodge), Sentence.boat_changed)
+  } else {
+    (Sentence.subject(lodge), standing)
+  }
+
+  language = party.language
+  var paragraphs: List<Text> = [say(:greeting(party.name), language), say(opening, language)]
+  if entry.status is :accepted(price) | :offered(price, _) {
+    paragraphs.append(details(book, id, price, today, now))
+  }
+
+  if entry.status is :offered(_, until) {
+    paragraphs.push(say(:held_until(day_and_month(until, language)), language))
+  }
+
+  paragraphs.push("{say(:farewell, language)}\n{lodge}")
+  Letter { subject: say(subject, language), body: paragraphs.join("\n\n") }
+}
+
+// The sentence that gives the verdict or the change, if there has been one.
+fn standing_of(book: Book, id: Id) -> Sentence? {
+  entry = book.entries[id]
+  language = entry.request.party.language
   asked = from_to(entry.request.wanted, language)
-  var paragraphs: List<Text> = match entry.status {
-    :waiting | :lapsed(_) => return none
-    :declined => [say(:declined(asked), language)]
-    :canceled(dates) => [say(:canceled(from_to(dates, language)), language)]
-    :accepted(price) => {
+  match entry.status {
+    :waiting | :lapsed(_) => none
+    :declined => :declined(asked)
+    :canceled(dates) => :canceled(from_to(dates, language))
+    :accepted(_) => {
       dates = from_to(book.places.stays[id].dates, language)
-      [
-        say(
-          if entry.letter.is_about_change { :changed(dates) } else { :confirmed(dates) },
-          language,
-        ),
-      ] + details(book, id, price, today, now)
+      if entry.letter.is_about_change { :changed(dates) } else { :confirmed(dates) }
     }
-    :offered(price, until) => {
+    :offered(_, _) => {
       // The request may have been edited to the offer's own dates while that had expired.
       dates = from_to(book.places.stays[id].dates, language)
-      opening = say(
-        if dates == asked { :offered_as_asked(dates) } else { :offered(asked, dates) },
-        language,
-      )
-      deadline = say(:held_until(day_and_month(until, language)), language)
-      [opening] + details(book, id, price, today, now) + [deadline]
+      if dates == asked { :offered_as_asked(dates) } else { :offered(asked, dates) }
     }
-  }
-
-  var subject = Sentence.subject(book.terms.lodge)
-  if entry.letter.schedule_update == :announced {
-    paragraphs[0] = say(:boat_changed, language)
-    subject = :boat_changed_subject(book.terms.lodge)
-  }
-
-  greeting = say(:greeting(party.name), language)
-  farewell = "{say(:farewell, language)}\n{book.terms.lodge}"
-  Letter {
-    subject: say(subject, language),
-    body: "{greeting}\n\n{paragraphs.join("\n\n")}\n\n{farewell}",
   }
 }
 

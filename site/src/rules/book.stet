@@ -8,7 +8,7 @@ import ./past { same_arrivals }
 import ./places { Cabin, CabinId, Id, Places, Stay }
 import ./promises { has_letters_for_new_schedule, is_told_again }
 import ./request { Entry, Identity, Gist, Offer, Party, Price, Request, Status }
-import ./schedule { Schedule }
+import ./schedule { Altered, Schedule }
 import ./terms { Currency, Terms }
 import ./timetable
 
@@ -713,7 +713,13 @@ pub fn Book.schedule(self) -> Schedule {
   Schedule { town: @terms.town, up: @places.boat.up, down: @places.boat.down }
 }
 
-spec fn Book.has_news(self, id: Id, was: Schedule, today: Day, now: Minute) -> Bool {
+// What the book's schedule alters for a stay, compared with the schedule that it had.
+fn Book.altered_since(self, was: Schedule, dates: Dates, today: Day, now: Minute) -> Altered {
+  run = was.last_altered_run(@schedule(), dates) else return :no_run
+  if @places.boat.has_left(run, today, now) { :only_past_runs } else { :coming_run }
+}
+
+spec fn Book.must_be_told(self, id: Id, was: Schedule, today: Day, now: Minute) -> Bool {
   @places.stays.get(id) is some(stay)
     and was.last_altered_run(@schedule(), stay.dates) is some(run)
     and not @places.boat.has_left(run, today, now)
@@ -723,43 +729,32 @@ spec fn Book.has_news(self, id: Id, was: Schedule, today: Day, now: Minute) -> B
 fn Book.tell_riders_again(edit self, was: Schedule, today: Day, now: Minute) {
   claim identical(@places, old @places) and @terms == old @terms
   claim every id, entry in old @entries {
-    @entries.get(id) is some(it) and is_told_again(entry, it, @has_news(id, was, today, now))
+    @entries.get(id) is some(it) and is_told_again(entry, it, @must_be_told(id, was, today, now))
   }
 
-  schedule = @schedule()
   for id, stay in @places.stays {
     invariant every other, entry in old @entries {
-      has_news = not _rest.has(other) and old @has_news(other, was, today, now)
-      @entries.get(other) is some(it) and is_told_again(entry, it, has_news)
+      must_be_told = not _rest.has(other) and old @must_be_told(other, was, today, now)
+      @entries.get(other) is some(it) and is_told_again(entry, it, must_be_told)
     }
 
-    altered = was.last_altered_run(schedule, stay.dates) else continue
-    edit entry = @entries[id]
-    if entry.letter.is_sent and not @places.boat.has_left(altered, today, now) {
-      entry.letter.is_sent = false
-      entry.letter.schedule_update = :announced
-    } else if entry.letter.schedule_update is none {
-      entry.letter.schedule_update = :amended
-    }
+    altered = @altered_since(was, stay.dates, today, now)
+    @entries[id].letter = @entries[id].letter.after_new_schedule(altered)
   }
 }
 
-// Redo brings this book back in place of `was`, with the letters that new hours wrote at the time.
-// A party whose altered runs have left since doesn't get one now.
-pub fn Book.drop_late_announcements(edit self, was: Book, today: Day, now: Minute) {
+// Redo brings this book back in place of `was`. Each letter about the boat that it would add is
+// written afresh, as saving this schedule now would write it.
+pub fn Book.tell_riders_on_redo(edit self, was: Book, today: Day, now: Minute) {
   claim identical(@places, old @places)
 
-  (earlier, schedule) = (was.schedule(), @schedule())
+  schedule = was.schedule()
   for id, stay in @places.stays {
-    told = was.entries.get(id) else continue
-    altered = earlier.last_altered_run(schedule, stay.dates)
-    if altered is some(run) and not @places.boat.has_left(run, today, now) { continue }
-    edit entry = @entries[id]
-    if told.letter.is_sent
-        and not entry.letter.is_sent
-        and entry.letter.schedule_update == :announced {
-      entry.letter.is_sent = true
-      entry.letter.schedule_update = told.letter.schedule_update else :amended
+    last = was.entries.get(id)?.letter else continue
+    letter = @entries[id].letter
+    if last.is_sent and not letter.is_sent and letter.is_announcement() {
+      altered = @altered_since(schedule, stay.dates, today, now)
+      @entries[id].letter = last.after_new_schedule(altered)
     }
   }
 }

@@ -120,15 +120,29 @@ pub fn History.step(edit self, direction: Direction, book: Book, today: Day, now
 
   if not has_step { return none }
   cause = if direction == :undo { @cause } else { version.cause }
+  var next = version.book.into_owned()
+  bring_up_to_now(edit next, book, direction, cause, today, now)
+  (@others, @cause, @deed) = (others, version.cause, version.deed)
+  next
+}
+
+// The boat may have sailed since `next` was the book. So a step is refused, and writes letters, as
+// doing the same by hand would now. Only a whole book comes back just as it was.
+fn bring_up_to_now(
+  edit next: Book,
+  book: Book,
+  direction: Direction,
+  cause: Cause,
+  today: Day,
+  now: Minute,
+) {
+  if cause == :replacement { return }
   if cause is :stay_change(made_at) {
-    check_runs_since(book.places, version.book.places, today, made_at, now)
+    check_runs_since(book.places, next.places, today, made_at, now)
   }
 
-  if cause != :replacement { check_in_time(book.places, version.book.places, today, now) }
-  (@others, @cause, @deed) = (others, version.cause, version.deed)
-  var next = version.book.into_owned()
-  if direction == :redo and cause != :replacement { next.drop_late_announcements(book, today, now) }
-  next
+  check_in_time(book.places, next.places, today, now)
+  if direction == :redo { next.tell_riders_on_redo(book, today, now) }
 }
 
 // Makes the checks that depend on the time of day, as Save and "They're already here" would.

@@ -1,5 +1,5 @@
-// All that the book remembers of a party's letter. Its words are written afresh whenever it's
-// shown.
+// All that the book remembers of a party's letter. Its words are written each time that it's shown.
+import ./schedule { Altered }
 
 // What new hours or a new town have made of a letter. Either way it leaves out a run that has left,
 // since the book no longer has that run's own hours and town.
@@ -25,5 +25,14 @@ pub fn LetterState.after_change_of_stay(self) -> LetterState {
     is_sent: false,
     is_about_change: true,
     schedule_update: if @schedule_update is none { none } else { :amended },
+  }
+}
+
+// Only a party with an altered run still to come is written to again.
+pub fn LetterState.after_new_schedule(self, altered: Altered) -> LetterState {
+  match altered {
+    :no_run => self
+    :coming_run if @is_sent => LetterState { ..self, is_sent: false, schedule_update: :announced }
+    else => LetterState { ..self, schedule_update: @schedule_update else :amended }
   }
 }

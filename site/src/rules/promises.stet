@@ -103,11 +103,11 @@ pub spec fn has_letters_for_new_schedule(was: Book, book: Book, today: Day, now:
   }
 }
 
-// After a letter that was sent, news is announced. A letter that wasn't keeps its kind.
-pub spec fn is_told_again(was: Entry, entry: Entry, has_news: Bool) -> Bool {
-  entry.letter.is_sent == (was.letter.is_sent and not has_news)
+// After a letter that was sent, a new schedule is announced. A letter that wasn't keeps its kind.
+pub spec fn is_told_again(was: Entry, entry: Entry, must_be_told: Bool) -> Bool {
+  entry.letter.is_sent == (was.letter.is_sent and not must_be_told)
     and (entry.letter.schedule_update == :announced)
-      == (was.letter.schedule_update == :announced or (was.letter.is_sent and has_news))
+      == (was.letter.schedule_update == :announced or (was.letter.is_sent and must_be_told))
     and (entry.status, entry.letter.is_about_change) == (was.status, was.letter.is_about_change)
 }
 
