@@ -5,6 +5,7 @@ import widgets/dialog
 import widgets/shortcuts { Command }
 import widgets/toasts
 import widgets/tooltips
+import ./deeds { Replacement }
 import ./desk
 import ./rules/book { Book }
 import ./rules/history { Direction, History }
@@ -56,11 +57,11 @@ claim never uses History.record_replacement except [desk.replace_book]
 claim never uses Book.expire_offers except [desk.change, Book.as_of]
 
 // The book is only replaced after the owner has said yes.
-claim before desk.replace_book(_, _) { dialog.confirm returned true }
+claim before desk.replace_book(_) { dialog.confirm returned true }
+claim before Replacement.in_place_of(_, _, _) { dialog.confirm returned true }
 
 // Nor is a party taken for a no-show without her yes.
-claim before desk.record_no_show(_) { dialog.confirm returned true }
-claim never uses Book.record_no_show except [desk.record_no_show]
+claim before Book.record_no_show(_, _, _, _) { dialog.confirm returned true }
 
 // The rules are only told that she has agreed to drop a cancellation if she has said yes to the
 // warning about that same request.

@@ -5,6 +5,7 @@ import ./rules/days { Dates }
 import ./rules/request { Party, Request }
 import ./screens/errands { Errand, open_for_errands, take_step }
 import ./screens/visits { open_at }
+import ./rules/book { Book }
 
 with test_tabs
 

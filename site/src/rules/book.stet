@@ -135,6 +135,8 @@ pub fn Book.add(edit self, request: Request) -> Id {
   id
 }
 
+pub fn Book.last_added(self) -> Int { @next_id - 1 }
+
 pub fn Book.has(self, who: Identity) -> Bool {
   @entries.get(who.id)?.request.identity(who.id) == who
 }

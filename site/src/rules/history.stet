@@ -7,7 +7,10 @@ import ./days { Day }
 import ./made { RunHasLeft, check_runs_made, same_runs_made }
 import ./places { Places, Stay }
 
-pub type Direction = undo | redo
+pub table Direction | done: Str {
+  undo              | "undone"
+  redo              | "redone"
+}
 
 // What made a book from the one before it.
 type Cause =

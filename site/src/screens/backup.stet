@@ -6,9 +6,9 @@ import router
 import uploads
 import widgets/dialog
 import ../desk
+import ../refusals
 import ../rules/book { Book }
 import ../rules/days { date_of }
-import ../sample
 
 pub view Backup() {
   <section class="backup">
@@ -101,30 +101,20 @@ action restore(file: File) {
 
   // Reading a Book checks it against its claims, and as_of sees that they apply from today on.
   text = (await Files.read_text(file)) else ""
-  restored = json.try_decode<Book>(text)?.as_of(desk.today) else {
-    desk.refuse_copy()
-    return
-  }
-
+  restored = json.try_decode<Book>(text)?.as_of(desk.today) else return refusals.unsound_copy.show()
   question = "Replace your book with this copy of {restored.terms.lodge}?"
   if await ask(question, "The copy has {restored.entries.size.with_noun("request", "requests")}.") {
-    desk.replace_book("Restoring a copy", (_, _) => copy restored)
+    desk.attempt(:replace(:restore(restored)))
   }
 }
 
 action clear_guests() {
   skip if running
 
-  if await ask(
-    "Start with no guests?",
-    "Every request and stay goes. The prices, the boat and the cabins are kept.",
-  ) {
-    if desk.replace_book(
-      "Clearing all guests",
-      (book, _) => Book(book.terms, book.places.boat, book.places.cabins),
-    ) {
-      router.push("/lodge")
-    }
+  detail = "Every request and stay goes. The prices, the boat and the cabins are kept."
+  if await ask("Start with no guests?", detail) {
+    desk.carry_out(:replace(:clear_guests)) catch refused { return refused.show() }
+    router.push("/lodge")
   }
 }
 
@@ -132,9 +122,8 @@ action load_sample() {
   skip if running
 
   if await ask("Replace your book with the sample?", "Your guests and your settings both go.") {
-    if desk.replace_book("Loading the sample", (_, today) => sample.busy_lodge(today)) {
-      router.push("/")
-    }
+    desk.carry_out(:replace(:load_sample)) catch refused { return refused.show() }
+    router.push("/")
   }
 }
 

@@ -47,7 +47,11 @@ pub view ChangeStay(who: Identity, name: Str, was: Stay, has_come_up: Bool, on.c
   }
 
   fn confirm() {
-    if @stay is some(stay) and desk.change_stay(who, was, stay) { on.close() }
+    desk.carry_out(:change_stay(who, was, @stay else return)) catch refused {
+      return refused.show()
+    }
+
+    on.close()
   }
 
   <div class="asked" on.input={@compared_with = none}>

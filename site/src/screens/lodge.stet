@@ -3,9 +3,8 @@ import icons { Icon }
 import router
 import widgets/toasts
 import ../desk
-import ../rules/book { Overtaken }
 import ../rules/terms { Currency }
-import ../settings { Mistake, Settings, TypedCabin, TypedHours }
+import ../settings { Settings, TypedCabin, TypedHours }
 import ./backup { Backup }
 
 pub var has_unsaved_changes = false
@@ -43,14 +42,9 @@ view SettingsForm(saved: Settings) {
   }
 
   fn save() {
-    desk.save_settings(@began_as, @typed) catch problem {
-      @advice = match problem {
-        Mistake(mistake) => mistake.advice
-        Overtaken(_) => desk.overtaken_advice
-        desk.Locked(reason) => desk.locked_advice(reason)
-      }
-
-      if problem is Overtaken(_) { @began_as = Settings.of(desk.book) }
+    desk.carry_out(:settings(@began_as, @typed)) catch refused {
+      @advice = refused.advice
+      if refused.is_overtaken { @began_as = Settings.of(desk.book) }
       return
     }
 

@@ -4,8 +4,8 @@ import time
 import widgets/dialog
 import ../desk
 import ../explain
-import ../rules/book { Overtaken }
-import ../rules/more_time { NoMoreTime, places_to_take_back }
+import ../refusals
+import ../rules/more_time { places_to_take_back }
 import ../rules/places { Id }
 import ../rules/quote { quote }
 import ../rules/request { Identity, Offer }
@@ -26,7 +26,7 @@ pub view MoreTimeForm(who: Identity, name: Str, opened_on: Offer, on.close) {
 
   live has_expired = @current == @offer and not desk.book.places.stays.has(who.id)
   live prospect = if @has_expired { prospect_of(who.id, @offer) } else { Prospect {} }
-  live alert = if @has_gone { some(desk.gone_advice) } else { @prospect.refusal else @advice }
+  live alert = if @has_gone { some(refusals.gone.advice) } else { @prospect.refusal else @advice }
 
   task notice_it_going {
     await until not desk.book.has(who)
@@ -52,14 +52,8 @@ pub view MoreTimeForm(who: Identity, name: Str, opened_on: Offer, on.close) {
       return
     }
 
-    desk.give_more_time(who, @offer, date.day_number()) catch problem {
-      @advice = match problem {
-        NoMoreTime(reason) => explain.no_more_time(desk.book, who.id, @offer, reason, desk.today)
-        Overtaken(_) => desk.overtaken_advice
-        desk.Locked(reason) => desk.locked_advice(reason)
-        else => desk.advice_on_refusal(who)
-      }
-
+    desk.carry_out(:more_time(who, @offer, date.day_number())) catch refused {
+      @advice = refused.advice
       if @current is some(current) { @offer = current }
       return
     }

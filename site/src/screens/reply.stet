@@ -55,7 +55,7 @@ pub view Reply(id: Id, entry: Entry) {
       } else {
         <button
           class="primary small"
-          on.click={desk.mark_reply_sent(entry.request.identity(id), gist)}
+          on.click={desk.attempt(:mark_sent(entry.request.identity(id), gist))}
         >
           "Mark as sent"
         </button>

@@ -4,9 +4,10 @@ import router
 import time
 import unicode
 import widgets/dialog
+import ../deeds { Deed }
 import ../desk
+import ../refusals
 import ../rules/boat { Seats, max_seats }
-import ../rules/book { Overtaken, Refusal }
 import ../rules/days { Dates, date_of, max_nights }
 import ../rules/places { Id, Name }
 import ../rules/request { Entry, Identity, Language, Party, Request }
@@ -83,7 +84,7 @@ pub view RequestForm(editing: (Id, Entry)?, on.close) {
   var has_gone = false
 
   live who = editing.map(((id, entry)) => entry.request.identity(id))
-  live alert = if @has_gone { some(desk.gone_advice) } else { @advice }
+  live alert = if @has_gone { some(refusals.gone.advice) } else { @advice }
   live title = if editing is none { "New request" } else { "Edit request" }
   live is_decided = editing is some((_, entry)) and not entry.status.is_open()
 
@@ -111,10 +112,10 @@ pub view RequestForm(editing: (Id, Entry)?, on.close) {
 
     if @has_gone { return }
     is_warned = desk.has_unsent_cancellation(shown)
-    if await is_sure_to_delete(shown.id, name, is_warned) and desk.remove(shown, is_warned) {
-      await on.close()
-      router.replace("/")
-    }
+    if not await is_sure_to_delete(shown.id, name, is_warned) { return }
+    desk.carry_out(:remove(shown, is_warned)) catch refused { return refused.show() }
+    await on.close()
+    router.replace("/")
   }
 
   // The stay may have been changed, and then the fields that she can't type in have to follow it.
@@ -133,28 +134,23 @@ pub view RequestForm(editing: (Id, Entry)?, on.close) {
       return
     }
 
-    if @who is some(who) and @began_as is some(began_as) {
-      desk.correct(who, began_as, request) catch problem {
-        @advice = match problem {
-          Overtaken(_) => desk.overtaken_advice
-          Refusal(_) => desk.advice_on_refusal(who)
-          desk.Locked(reason) => desk.locked_advice(reason)
-        }
-
-        if problem is Overtaken(_) { go_on_from(desk.book.entries[who.id].request) }
-        return
-      }
-
-      on.close()
+    deed = if @who is some(who) and @began_as is some(began_as) {
+      Deed.correct(who, began_as, request)
     } else {
-      added = desk.add(request) catch reason {
-        @advice = desk.locked_advice(reason)
-        return
+      deeds.adding(request)
+    }
+
+    desk.carry_out(deed) catch refused {
+      @advice = refused.advice
+      if refused.is_overtaken and @who is some(who) {
+        go_on_from(desk.book.entries[who.id].request)
       }
 
-      on.close()
-      router.push("/requests/{added}")
+      return
     }
+
+    on.close()
+    if deed is :add(_) { router.push("/requests/{desk.book.last_added()}") }
   }
 
   // A stray click outside an AlertDialog doesn't throw away what has been typed.

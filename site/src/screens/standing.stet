@@ -123,8 +123,8 @@ fn describe(id: Id, stay: Stay, price: Int) -> Text {
 view Actions(who: Identity, entry: Entry, stay: Stay?, on.change_stay, on.more_time) {
   match entry.status {
     :offered(_, _) => {
-      <button on.click={desk.decide(who, :offer_taken)}>"They said yes"</button>
-      <button on.click={desk.decide(who, :offer_refused)}>"They said no"</button>
+      <button on.click={desk.attempt(:verdict(who, :offer_taken))}>"They said yes"</button>
+      <button on.click={desk.attempt(:verdict(who, :offer_refused))}>"They said no"</button>
       <button on.click={on.more_time()}>"More time"</button>
     }
     :accepted(_) => if stay is some(booked) and not has_left(run_down(booked.dates)) {
@@ -149,7 +149,7 @@ view OtherCabins(who: Identity, stay: Stay) {
   <div class="row other-cabins">
     <span class="muted">"Also free on these nights:"</span>
     for cabin in @free {
-      <button class="small" on.click={desk.move(who, cabin.id)}>
+      <button class="small" on.click={desk.attempt(:move(who, cabin.id))}>
         "Move to {desk.book.places.cabin_name(cabin.id)}"
       </button>
     }
@@ -167,7 +167,7 @@ action ask_to_cancel(who: Identity, name: Text) {
     is_destructive: true,
   )
 
-  if is_sure { desk.decide(who, :cancel) }
+  if is_sure { desk.attempt(:verdict(who, :cancel)) }
 }
 
 action ask_about_no_show(who: Identity, name: Text) {
@@ -181,7 +181,7 @@ action ask_about_no_show(who: Identity, name: Text) {
     is_destructive: true,
   )
 
-  if is_sure { desk.record_no_show(who) }
+  if is_sure { desk.attempt(:no_show(who)) }
 }
 
 action ask_to_reopen(who: Identity, name: Text) {
@@ -189,13 +189,13 @@ action ask_to_reopen(who: Identity, name: Text) {
 
   question = "Put {name} back in the queue?"
   if not desk.has_unsent_cancellation(who) {
-    desk.decide(who, :reopen(is_warned: false))
+    desk.attempt(:verdict(who, :reopen(is_warned: false)))
   } else if await is_sure_to_drop_letter(
     who.id,
     question,
     "Yes, drop the letter",
     "Keep the letter",
   ) {
-    desk.decide(who, :reopen(is_warned: true))
+    desk.attempt(:verdict(who, :reopen(is_warned: true)))
   }
 }

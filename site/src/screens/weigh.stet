@@ -33,7 +33,7 @@ pub view Weigh(id: Id, request: Request) {
   // The request stays on the screen as it leaves the queue, so that she can send her reply.
   fn decide(verdict: Verdict) {
     router.replace("/requests/{id}")
-    desk.decide(request.identity(id), verdict)
+    desk.attempt(:verdict(request.identity(id), verdict))
   }
 
   fn give_places() {
