@@ -5,8 +5,11 @@ import widgets/dialog
 import widgets/shortcuts { Command }
 import widgets/toasts
 import widgets/tooltips
-import ./deeds { Replacement }
-import ./desk
+import ./desk/clock
+import ./desk/deeds { Replacement }
+import ./desk/desk
+import ./desk/shelf
+import ./desk/undo
 import ./rules/book { Book }
 import ./rules/history { Direction, History }
 import ./rules/places { Id }
@@ -20,26 +23,26 @@ import ./screens/requests { Requests }
 
 // The day was read from the clock, and not from the screen, and the book has been brought to it.
 spec fn is_up_to_date(book: Book, day: Int) -> Bool {
-  book.is_ready_for(day) and (any desk.read_the_date returned told { told == day })
+  book.is_ready_for(day) and (any clock.read_the_date returned told { told == day })
 }
 
 // These are the changes that depend on the date. Only the sample's verdicts have made-up days.
 claim before Book.move(book, _, _, day) { is_up_to_date(book, day) }
 
 claim before Book.refit(book, _, _, day, now) {
-  is_up_to_date(book, day) and (any desk.read_the_time returned told { told == now })
+  is_up_to_date(book, day) and (any clock.read_the_time returned told { told == now })
 }
 
 claim before Book.set_terms(book, _, day, now) {
-  is_up_to_date(book, day) and (any desk.read_the_time returned told { told == now })
+  is_up_to_date(book, day) and (any clock.read_the_time returned told { told == now })
 }
 
 claim before Book.change_stay(book, _, _, _, day, now) {
-  is_up_to_date(book, day) and (any desk.read_the_time returned told { told == now })
+  is_up_to_date(book, day) and (any clock.read_the_time returned told { told == now })
 }
 
 claim before Book.record_no_show(book, _, day, now) {
-  is_up_to_date(book, day) and (any desk.read_the_time returned told { told == now })
+  is_up_to_date(book, day) and (any clock.read_the_time returned told { told == now })
 }
 
 claim before Book.give_more_time(book, _, _, _, day) { is_up_to_date(book, day) }
@@ -47,11 +50,15 @@ claim before Book.decide(book, _, _, day) { sample.begin called or is_up_to_date
 
 // Undo and Redo go by the clock too, and only a step that replaces the whole book is let off.
 claim before History.step(_, _, _, day, now) {
-  (any desk.read_the_date returned told { told == day })
-    and (any desk.read_the_time returned told { told == now })
+  (any clock.read_the_date returned told { told == day })
+    and (any clock.read_the_time returned told { told == now })
 }
 
 claim never uses History.record_replacement except [desk.replace_book]
+
+// No deed, Undo or Redo is saved until the desk has caught up with the clock and the other tabs.
+claim before shelf.change(_) { desk.prepare_to_save returned _ }
+claim before shelf.replace(_) { desk.prepare_to_save returned _ }
 
 // No screen's change can make an offer expire early.
 claim never uses Book.expire_offers except [desk.change, Book.as_of]
@@ -101,7 +108,7 @@ view Frame(children: view()) {
   // While the Lodge form has unsaved changes, she'd mean those, and not the book's.
   fn press(key: KeyEvent) {
     if not lodge.has_unsaved_changes and @keys.press(key, commands) is some(step) {
-      desk.step(step)
+      undo.step(step)
     }
   }
 
@@ -129,15 +136,15 @@ view Frame(children: view()) {
         <Link to="/lodge" icon={icons.settings_2} is_current={@section == "lodge"}>"Lodge"</Link>
       </nav>
       <div class="row">
-        <button class="ghost" disabled={not desk.can_undo} on.click={desk.step(:undo)}>
+        <button class="ghost" disabled={not undo.can_undo} on.click={undo.step(:undo)}>
           <Icon name={icons.undo_2}/>"Undo"
         </button>
         <button
           class="ghost icon"
           aria-label="Redo"
           data-tip="Redo"
-          disabled={not desk.can_redo}
-          on.click={desk.step(:redo)}
+          disabled={not undo.can_redo}
+          on.click={undo.step(:redo)}
         >
           <Icon name={icons.redo_2}/>
         </button>

@@ -5,8 +5,10 @@ import json
 import router
 import uploads
 import widgets/dialog
-import ../desk
-import ../refusals
+import ../desk/clock
+import ../desk/desk
+import ../desk/refusals
+import ../desk/shelf
 import ../rules/book { Book }
 import ../rules/days { date_of }
 
@@ -49,7 +51,7 @@ pub view SetAsideNotice() {
   <p class="alert danger" role="alert">
     <span>
       "The book that's saved in this browser has guests without a bed or a seat, so it's set aside. "
-      "If today isn't {date_of(desk.today)}, correct this device's date. Otherwise "
+      "If today isn't {date_of(clock.today)}, correct this device's date. Otherwise "
       <button class="link" on.click={download_damaged()}>"download that book"</button>
       ", and then restore a sound copy under Lodge."
     </span>
@@ -57,7 +59,7 @@ pub view SetAsideNotice() {
 }
 
 pub view UnreadableNotice() {
-  if not desk.is_unreadable { return }
+  if not shelf.is_unreadable { return }
   <p class="alert danger" role="alert">
     <span>
       "The book that's saved in this browser is damaged, so this is an empty one. "
@@ -69,10 +71,10 @@ pub view UnreadableNotice() {
 
 // This stays until a save works, since every change until then would be lost too.
 pub view UnsavedNotice() {
-  if not desk.has_failed_to_save and not desk.has_moved_on { return }
+  if not shelf.has_failed_to_save and not shelf.has_moved_on { return }
   <p class="alert danger unsaved" role="alert">
     <span>
-      if desk.has_moved_on {
+      if shelf.has_moved_on {
         "This tab's changes couldn't be saved, and the saved book has moved on in another tab. "
         "Nothing can change here until you reload, which drops them. To keep a record of them, "
         <button class="link" on.click={download()}>"download a copy"</button>
@@ -88,12 +90,12 @@ pub view UnsavedNotice() {
 
 fn download() {
   // If a save has failed, her newest work is only in this page.
-  if desk.is_unreadable and not desk.has_failed_to_save { return download_damaged() }
-  Files.download(File([json.encode(desk.kept)], "lodge-book-{date_of(desk.today)}.json"))
+  if shelf.is_unreadable and not shelf.has_failed_to_save { return download_damaged() }
+  Files.download(File([json.encode(desk.kept)], "lodge-book-{date_of(clock.today)}.json"))
 }
 
 fn download_damaged() {
-  Files.download(File([desk.saved_text()], "lodge-book-damaged.json"))
+  Files.download(File([shelf.saved_text()], "lodge-book-damaged.json"))
 }
 
 action restore(file: File) {
@@ -101,7 +103,8 @@ action restore(file: File) {
 
   // Reading a Book checks it against its claims, and as_of sees that they apply from today on.
   text = (await Files.read_text(file)) else ""
-  restored = json.try_decode<Book>(text)?.as_of(desk.today) else return refusals.unsound_copy.show()
+  restored =
+    json.try_decode<Book>(text)?.as_of(clock.today) else return refusals.unsound_copy.show()
   question = "Replace your book with this copy of {restored.terms.lodge}?"
   if await ask(question, "The copy has {restored.entries.size.with_noun("request", "requests")}.") {
     desk.attempt(:replace(:restore(restored)))

@@ -2,10 +2,12 @@
 import fields
 import icons { Icon }
 import extra/data_table { column }
-import ../desk
+import ../desk/clock
+import ../desk/desk
 import ../explain
 import ../manifest { Sailing }
 import ../words
+import ./money
 import ./passenger_list { PassengerList }
 
 data Row { half_day: Int, day: Text, route: Text, hours: Text, parties: Text }
@@ -21,7 +23,7 @@ const columns = [
   column("list", "Passengers", width: 110, has_data: false),
 ]
 
-live sailings = manifest.sailings(desk.book, desk.today)
+live sailings = manifest.sailings(desk.book, clock.today)
 
 fn sailing_at(half_day: Int) -> Sailing? {
   @sailings.first_where(sailing => sailing.run.half_day() == half_day)
@@ -31,7 +33,7 @@ fn row_for(sailing: Sailing) -> Row {
   (book, run) = (desk.book, sailing.run)
   Row {
     half_day: run.half_day(),
-    day: words.full_day_name(run.day, desk.today),
+    day: words.full_day_name(run.day, clock.today),
     route: explain.route(book, run),
     hours: words.hours(book.places.boat.hours(run.way)),
     parties: words.listed(book.riders(run).map(id => book.name_of(id))),
@@ -82,7 +84,7 @@ pub view BoatRuns() {
 }
 
 fn whereabouts() -> Text {
-  is_at_lodge = desk.book.places.timetable().last_where(run => run.day < desk.today)?.way == :up
+  is_at_lodge = desk.book.places.timetable().last_where(run => run.day < clock.today)?.way == :up
   "The boat starts today {if is_at_lodge { "at the lodge" } else { "in {desk.book.terms.town}" }}."
 }
 
@@ -96,7 +98,7 @@ view Totals() {
         "{@sailings.sum(it => it.passengers.size)} of {@sailings.size * desk.book.places.boat.seats}"
       </dd>
     </div>
-    <div><dt>"Cost"</dt><dd>{desk.money(@sailings.size * desk.book.terms.run_cost)}</dd></div>
+    <div><dt>"Cost"</dt><dd>{money.amount(@sailings.size * desk.book.terms.run_cost)}</dd></div>
   </dl>
 }
 

@@ -1,18 +1,20 @@
 // Four weeks of the lodge at a glance, and below them everyone who has ever asked to stay.
 import ../chart_layout { Period }
-import ../desk
+import ../desk/clock
+import ../desk/desk
 import ../rules/days { date_of }
 import ../rules/tally { Tally, tally }
 import ../words
 import ./chart { Chart }
 import ./guest_table { GuestTable }
+import ./money
 
 const weeks_shown = 4
 
 pub view Calendar() {
   var weeks_ahead = 0
 
-  live monday = date_of(desk.today).monday().day_number()
+  live monday = date_of(clock.today).monday().day_number()
   live period = Period { first: @monday + 7 * @weeks_ahead, days: 7 * weeks_shown }
 
   <main class="flow calendar">
@@ -31,7 +33,7 @@ pub view Calendar() {
 }
 
 view Totals(period: Period) {
-  live total = tally(desk.book, period.first, period.end(), desk.today)
+  live total = tally(desk.book, period.first, period.end(), clock.today)
 
   <dl class="stats">
     <div>
@@ -46,7 +48,7 @@ view Totals(period: Period) {
     </div>
     <div>
       <dt>"The boat costs"</dt>
-      <dd>{desk.money(@total.runs * desk.book.terms.run_cost)}</dd>
+      <dd>{money.amount(@total.runs * desk.book.terms.run_cost)}</dd>
       <dd>{@total.runs.with_noun("run", "runs")}</dd>
     </div>
     <div>
@@ -60,5 +62,5 @@ view Totals(period: Period) {
 // This gives "R$7,200 and $450".
 fn with_other_takings(amount: Int, total: Tally) -> Text {
   others = total.other_takings.map((currency, sum) => words.money(sum, currency))
-  words.listed([desk.money(amount)] + others)
+  words.listed([money.amount(amount)] + others)
 }

@@ -1,7 +1,8 @@
 // Lets the owner weigh a change to an accepted stay. Nothing is saved until she confirms it.
 import time
 import ../chart_layout { Period }
-import ../desk
+import ../desk/clock
+import ../desk/desk
 import ../explain { Outcome }
 import ../rules/boat { Seats }
 import ../rules/days { Dates, date_of, max_nights }
@@ -29,7 +30,7 @@ pub view ChangeStay(who: Identity, name: Str, was: Stay, has_come_up: Bool, on.c
   live shown = quote_for(who.id, @guests, @dates)
   live tried = quote_for(who.id, @guests, @compared_with else @dates)
   live suggestions = if @tried is some(found) and not has_come_up {
-    suggest.other_changes(desk.book, found, desk.today, desk.now)
+    suggest.other_changes(desk.book, found, clock.today, clock.now)
   } else {
     []
   }
@@ -80,7 +81,7 @@ pub view ChangeStay(who: Identity, name: Str, was: Stay, has_come_up: Bool, on.c
     <Findings
       quote={found}
       cabin={@cabin}
-      at_worst={extra_runs_if_offers_lapse(desk.book, who.id, found.dates, desk.today, desk.now)}
+      at_worst={extra_runs_if_offers_lapse(desk.book, who.id, found.dates, clock.today, clock.now)}
       keeps_cabin={has_come_up}
       on.choose_cabin={@preferred_cabin = value}
     />
@@ -98,7 +99,7 @@ fn typed_dates(arrive: time.Date?, leave: time.Date?) -> Dates? {
 }
 
 fn quote_for(id: Id, guests: Seats, dates: Dates?) -> Quote? {
-  requote(desk.book, id, guests, try dates, desk.today, desk.now)
+  requote(desk.book, id, guests, try dates, clock.today, clock.now)
 }
 
 fn outcome_of(shown: Quote?, arrive: time.Date?, leave: time.Date?) -> Outcome {
@@ -116,7 +117,7 @@ fn outcome_of(shown: Quote?, arrive: time.Date?, leave: time.Date?) -> Outcome {
 fn period_for(booked: Dates, options: [Quote]) -> Period {
   var stays = options.map(it => it.dates)
   if (booked.arrive - stays[0].arrive).abs() <= 2 * suggest.days_either_way { stays.push(booked) }
-  Period.around(stays, desk.today)
+  Period.around(stays, clock.today)
 }
 
 view Guests(edit guests: Seats) {

@@ -1,6 +1,7 @@
 // The cabins night by night, with the river below them.
 import ../chart_layout { Period }
-import ../desk
+import ../desk/clock
+import ../desk/desk
 import ../rules/days { date_of }
 import ../rules/gaps
 import ../rules/places { Cabin, CabinId, Id, Stay }
@@ -63,7 +64,7 @@ pub view Chart(period: Period, proposal: Proposal? = none, highlighted: Id? = no
 
 // For a party that's at the lodge, it's the end of the stay that's in question.
 fn first_day_to_show(quote: Quote) -> Int {
-  is_here = quote.replaces is not none and quote.dates.arrive <= desk.today
+  is_here = quote.replaces is not none and quote.dates.arrive <= clock.today
   if is_here { max(quote.dates.arrive, quote.dates.leave - 5) } else { quote.dates.arrive }
 }
 
@@ -72,7 +73,7 @@ view Days(period: Period) {
   <div class="days">
     for day in period.first..period.end() {
       date = date_of(day)
-      <span class.today={day == desk.today} class.weekend={date.weekday() > 5}>
+      <span class.today={day == clock.today} class.weekend={date.weekday() > 5}>
         <small>
           if date.day == 1 { {words.month(day)} } else { {words.weekday(day)} }
         </small>
@@ -88,7 +89,7 @@ view CabinRow(id: CabinId, cabin: Cabin, period: Period, proposal: Proposal?, hi
 
   <span class="label">"{cabin.name} " <small>"{cabin.beds}"</small></span>
   <div class="lane" data-cabin={id}>
-    for night in gaps.unsellable_nights(desk.book, id, desk.today, without: @replaced) {
+    for night in gaps.unsellable_nights(desk.book, id, clock.today, without: @replaced) {
       is_vacated = proposal?.quote.replaces?.stay.cabin == id
         and proposal?.cabin?.vacated_nights.has(night) == true
       <Gap night={night} period={period} is_new={is_vacated}/>
@@ -117,7 +118,7 @@ view Bar(id: Id, stay: Stay, period: Period, is_highlighted: Bool) {
     class.held={entry.status is :offered(_, _)}
     class.highlighted={is_highlighted}
     href="/requests/{id}"
-    data-tip="{name}, {words.guests(stay.guests)}, {words.span(stay.dates, desk.today)}"
+    data-tip="{name}, {words.guests(stay.guests)}, {words.span(stay.dates, clock.today)}"
     style.left="{stretch.left}%"
     style.width="{stretch.width}%"
   >

@@ -1,10 +1,11 @@
 // The three things to know about a stay: the cabins free, the extra runs and the nights stranded.
 import icons { Icon }
-import ../desk
+import ../desk/desk
 import ../explain
 import ../rules/places { CabinId }
 import ../rules/quote { FreeCabin, Quote }
 import ../words
+import ./money
 
 // `at_worst` is the number of extra runs if the open offers fall through.
 pub view Findings(
@@ -67,7 +68,7 @@ view Runs(quote: Quote, at_worst: Int) {
             "{explain.run_name(change.run)} "
             <small>{explain.run_change(desk.book, quote, change)}</small>
           </span>
-          <span class="cost">{desk.signed_money(-change.effect.extra_runs * quote.run_cost)}</span>
+          <span class="cost">{money.signed(-change.effect.extra_runs * quote.run_cost)}</span>
         </li>
       }
     </ul>

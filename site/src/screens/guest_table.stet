@@ -3,10 +3,11 @@ import fields
 import locale
 import time
 import extra/data_table { DataTable, column }
-import ../desk
+import ../desk/desk
 import ../rules/days { date_of }
 import ../rules/places { Id }
 import ../rules/request { Entry, Status }
+import ./money
 
 data Row {
   id: Int,
@@ -70,7 +71,7 @@ pub view GuestTable() {
         "name" => <a class="row-link" href="/requests/{row.id}">{row.name}</a>
         "arrive" => "{locale.date(row.arrive)}"
         "leave" => "{locale.date(row.leave)}"
-        "price" => if row.price is some(price) { {desk.price_for(row.id, price)} }
+        "price" => if row.price is some(price) { {money.price_for(row.id, price)} }
         else => "{@table.cell_text(row, field)}"
       }
     }

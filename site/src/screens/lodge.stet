@@ -2,7 +2,8 @@
 import icons { Icon }
 import router
 import widgets/toasts
-import ../desk
+import ../desk/desk
+import ../desk/shelf
 import ../rules/terms { Currency }
 import ../settings { Settings, TypedCabin, TypedHours }
 import ./backup { Backup }
@@ -49,7 +50,7 @@ view SettingsForm(saved: Settings) {
     }
 
     start_from(Settings.of(desk.book))
-    if not desk.has_failed_to_save { toasts.show("The settings are saved.", kind: :success) }
+    if not shelf.has_failed_to_save { toasts.show("The settings are saved.", kind: :success) }
   }
 
   <form on.submit={save()} on.input={@advice = none} novalidate>

@@ -2,9 +2,10 @@
 import router
 import time
 import widgets/dialog
-import ../desk
+import ../desk/clock
+import ../desk/desk
+import ../desk/refusals
 import ../explain
-import ../refusals
 import ../rules/more_time { places_to_take_back }
 import ../rules/places { Id }
 import ../rules/quote { quote }
@@ -67,9 +68,9 @@ pub view MoreTimeForm(who: Identity, name: Str, opened_on: Offer, on.close) {
     <form on.submit={save()} on.input={@advice = none} novalidate>
       <h2>"More time for {name}"</h2>
       <p>
-        "The offer is for {explain.offer(desk.book, @offer, desk.today)}. "
+        "The offer is for {explain.offer(desk.book, @offer, clock.today)}. "
         "Its last day {if @has_expired { "was" } else { "is" }} "
-        "{words.full_day_name(@offer.until, desk.today)}."
+        "{words.full_day_name(@offer.until, clock.today)}."
       </p>
       if @prospect.places is some(text) { <p>{text}</p> }
       <label>"New last day" <input type="date" value={edit @last_day} autofocus/></label>
@@ -88,7 +89,7 @@ pub view MoreTimeForm(who: Identity, name: Str, opened_on: Offer, on.close) {
 data Prospect { places: Text? = none, refusal: Text? = none }
 
 fn prospect_of(id: Id, offer: Offer) -> Prospect {
-  (book, today) = (desk.book, desk.today)
+  (book, today) = (desk.book, clock.today)
   stay = places_to_take_back(book, id, offer, today) catch reason {
     return Prospect { refusal: explain.no_more_time(book, id, offer, reason, today) }
   }

@@ -3,7 +3,8 @@ import fields
 import icons { Icon }
 import extra/data_table { column }
 import widgets/dialog
-import ../desk
+import ../desk/clock
+import ../desk/desk
 import ../explain
 import ../manifest { Passenger, Sailing }
 import ../words
@@ -35,7 +36,7 @@ pub view PassengerList(sailing: Sailing, on.close) {
   <dialog.Dialog class="passenger-list" aria-label="Passenger list" on.close={on.close()}>
     <hgroup>
       <h2>
-        "{words.full_day_name(sailing.run.day, desk.today)}: {explain.route(desk.book, sailing.run)}"
+        "{words.full_day_name(sailing.run.day, clock.today)}: {explain.route(desk.book, sailing.run)}"
       </h2>
       <p>"{desk.book.terms.lodge} · {words.hours(desk.book.places.boat.hours(sailing.run.way))}"</p>
     </hgroup>

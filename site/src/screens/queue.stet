@@ -1,9 +1,11 @@
 // The requests that wait for a verdict, beside the one that's open.
-import ../desk
+import ../desk/clock
+import ../desk/desk
 import ../rules/places { Id }
 import ../rules/quote { Obstacle, Quote, quote }
 import ../rules/request { Entry }
 import ../words
+import ./money
 
 pub view Queue(open: Id?) {
   <section class="queue" aria-label="Queue">
@@ -19,13 +21,13 @@ pub view Queue(open: Id?) {
 }
 
 view Row(id: Id, entry: Entry, is_open: Bool) {
-  live asked = quote(desk.book, entry.request.guests, entry.request.wanted, desk.today)
+  live asked = quote(desk.book, entry.request.guests, entry.request.wanted, clock.today)
 
   <li>
     <a href="/requests/{id}" aria-current={if is_open { "true" }}>
       <strong>{entry.request.party.name}</strong>
       <Margin quote={@asked}/>
-      <small>"{words.guests(@asked.guests)} · {words.span(@asked.dates, desk.today)}"</small>
+      <small>"{words.guests(@asked.guests)} · {words.span(@asked.dates, clock.today)}"</small>
       <small class="runs">
         if entry.status is :lapsed(_) {
           "offer expired"
@@ -47,7 +49,7 @@ pub view Margin(quote: Quote) {
     </span>
   } else {
     <span class="badge" class.danger={quote.margin() < 0} class.success={quote.margin() >= 0}>
-      {desk.signed_money(quote.margin())}
+      {money.signed(quote.margin())}
     </span>
   }
 }

@@ -3,14 +3,15 @@
 import icons { Icon }
 import widgets/dialog
 import widgets/toasts
-import ../desk
+import ../desk/clock
+import ../desk/desk
 import ../letters/letter { Letter, reply_to }
 import ../rules/places { Id }
 import ../rules/request { Entry }
 
 pub view Replies() {
   // A letter with the boat's new details drops a run on the minute that it leaves.
-  task follow_the_time { await desk.follow_the_time() }
+  task follow_the_time { await clock.follow_the_time() }
 
   <main class="flow replies">
     <hgroup>
@@ -32,7 +33,7 @@ pub view Replies() {
 }
 
 pub view Reply(id: Id, entry: Entry) {
-  reply = reply_to(desk.book, id, desk.today, desk.now) else return
+  reply = reply_to(desk.book, id, clock.today, clock.now) else return
   (party, gist) = (entry.request.party, entry.gist(desk.book.schedule()))
 
   <article class="reply">

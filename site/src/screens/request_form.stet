@@ -4,9 +4,10 @@ import router
 import time
 import unicode
 import widgets/dialog
-import ../deeds { Deed }
-import ../desk
-import ../refusals
+import ../desk/clock
+import ../desk/deeds { Deed }
+import ../desk/desk
+import ../desk/refusals
 import ../rules/boat { Seats, max_seats }
 import ../rules/days { Dates, date_of, max_nights }
 import ../rules/places { Id, Name }
@@ -128,7 +129,7 @@ pub view RequestForm(editing: (Id, Entry)?, on.close) {
 
   fn save() {
     if @has_gone { return }
-    received = if editing is some((_, entry)) { entry.request.received } else { desk.today }
+    received = if editing is some((_, entry)) { entry.request.received } else { clock.today }
     request = @typed.request(received) catch mistake {
       @advice = mistake.advice
       return

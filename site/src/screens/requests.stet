@@ -1,6 +1,7 @@
 // The main screen: the queue, and beside it the request that's open.
 import icons { Icon }
-import ../desk
+import ../desk/clock
+import ../desk/desk
 import ../explain
 import ../rules/places { Id }
 import ../rules/request { Entry, Identity, Offer }
@@ -90,7 +91,7 @@ view Details(id: Id, entry: Entry, on.edit, on.more_time) {
       <div>
         <p>"Your offer expired after {words.day_name(until)}, and its places are free again."</p>
         if @offer is some(offer) {
-          <p>"It was for {explain.offer(desk.book, offer, desk.today)}."</p>
+          <p>"It was for {explain.offer(desk.book, offer, clock.today)}."</p>
         }
       </div>
       if @offer is not none { <button on.click={on.more_time()}>"More time"</button> }

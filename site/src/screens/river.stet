@@ -1,6 +1,6 @@
 // The boat's path through the days, drawn as a line between the lodge and the town.
 import ../chart_layout { Period, height_of }
-import ../desk
+import ../desk/desk
 import ../explain
 import ../rules/boat { Run }
 import ../rules/quote { Quote }

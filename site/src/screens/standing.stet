@@ -2,7 +2,8 @@
 import icons { Icon }
 import widgets/dialog
 import ../chart_layout { Period }
-import ../desk
+import ../desk/clock
+import ../desk/desk
 import ../rules/boat { Run }
 import ../rules/places { CabinId, Id, Stay }
 import ../rules/quote { free_cabins }
@@ -11,6 +12,7 @@ import ../rules/timetable { run_down, run_up }
 import ../words
 import ./change_stay { ChangeStay }
 import ./chart { Chart }
+import ./money
 import ./reply { Reply, is_sure_to_drop_letter }
 
 pub view Standing(id: Id, entry: Entry, on.more_time) {
@@ -38,7 +40,7 @@ pub view Standing(id: Id, entry: Entry, on.more_time) {
   }
 
   // What can be done about a stay changes on the minute that one of its runs leaves.
-  task follow_the_time { await desk.follow_the_time() }
+  task follow_the_time { await clock.follow_the_time() }
 
   <section
     class="standing"
@@ -84,16 +86,16 @@ pub view Standing(id: Id, entry: Entry, on.more_time) {
       </p>
     }
     <Reply id={id} entry={entry}/>
-    if @stay is some(booked) and desk.today < booked.dates.arrive {
+    if @stay is some(booked) and clock.today < booked.dates.arrive {
       <OtherCabins who={@who} stay={booked}/>
     }
     if @stay is some(booked) {
-      <Chart period={Period.around([booked.dates], desk.today)} highlighted={id}/>
+      <Chart period={Period.around([booked.dates], clock.today)} highlighted={id}/>
     }
   }
 }
 
-fn has_left(run: Run) -> Bool { desk.book.places.boat.has_left(run, desk.today, desk.now) }
+fn has_left(run: Run) -> Bool { desk.book.places.boat.has_left(run, clock.today, clock.now) }
 
 fn headline(status: Status) -> Text {
   match status {
@@ -106,18 +108,18 @@ fn headline(status: Status) -> Text {
 }
 
 fn summary(id: Id, entry: Entry, stay: Stay?) -> Text {
-  asked = words.span(entry.request.wanted, desk.today)
+  asked = words.span(entry.request.wanted, clock.today)
   match (entry.status, stay) {
     (:accepted(price), some(booked)) => describe(id, booked, price)
     (:offered(price, _), some(held)) => "{describe(id, held, price)} They had asked for {asked}."
-    (:canceled(dates), _) => "They were to stay {words.span(dates, desk.today)}."
+    (:canceled(dates), _) => "They were to stay {words.span(dates, clock.today)}."
     else => "They had asked for {asked}."
   }
 }
 
 fn describe(id: Id, stay: Stay, price: Int) -> Text {
   cabin = desk.book.places.cabin_name(stay.cabin)
-  "{words.span(stay.dates, desk.today)} in {cabin}, for {desk.price_for(id, price)}."
+  "{words.span(stay.dates, clock.today)} in {cabin}, for {money.price_for(id, price)}."
 }
 
 view Actions(who: Identity, entry: Entry, stay: Stay?, on.change_stay, on.more_time) {
@@ -129,7 +131,7 @@ view Actions(who: Identity, entry: Entry, stay: Stay?, on.change_stay, on.more_t
     }
     :accepted(_) => if stay is some(booked) and not has_left(run_down(booked.dates)) {
       <button on.click={on.change_stay()}>"Change stay"</button>
-      if desk.today < booked.dates.arrive {
+      if clock.today < booked.dates.arrive {
         <button on.click={ask_to_cancel(who, entry.request.party.name)}>"Cancel stay"</button>
       } else {
         <button on.click={ask_about_no_show(who, entry.request.party.name)}>"No-show"</button>
@@ -143,7 +145,7 @@ view Actions(who: Identity, entry: Entry, stay: Stay?, on.change_stay, on.more_t
 
 // Moving a party can close a gap, or make room for another. Its reply doesn't name its cabin.
 view OtherCabins(who: Identity, stay: Stay) {
-  live free = free_cabins(desk.book, stay.guests, stay.dates, desk.today)
+  live free = free_cabins(desk.book, stay.guests, stay.dates, clock.today)
 
   if @free.is_empty() { return }
   <div class="row other-cabins">

@@ -1,7 +1,8 @@
 // Lets the owner weigh a request: as it was asked, on the suggested dates, or on any others.
 import router
 import ../chart_layout { Period }
-import ../desk
+import ../desk/clock
+import ../desk/desk
 import ../explain { Outcome }
 import ../rules/book { Verdict }
 import ../rules/days { Dates }
@@ -18,14 +19,14 @@ pub view Weigh(id: Id, request: Request) {
   var dates = request.wanted
   var preferred_cabin: CabinId? = none
 
-  live asked = quote(desk.book, request.guests, request.wanted, desk.today)
-  live suggestions = suggest.suggestions(desk.book, @asked, desk.today)
-  live shown = quote(desk.book, request.guests, @dates, desk.today)
+  live asked = quote(desk.book, request.guests, request.wanted, clock.today)
+  live suggestions = suggest.suggestions(desk.book, @asked, clock.today)
+  live shown = quote(desk.book, request.guests, @dates, clock.today)
   live cabin = @shown.cabins.first_where(it => it.id == @preferred_cabin) else @shown.cabins.first()
 
   // The chart takes in all the options, so that it keeps still while she compares them.
   live period =
-    Period.around([request.wanted, @dates] + @suggestions.map(it => it.dates), desk.today)
+    Period.around([request.wanted, @dates] + @suggestions.map(it => it.dates), clock.today)
 
   // The best cabin depends on the dates, so an earlier choice isn't kept.
   fn show(other: Dates) { (@dates, @preferred_cabin) = (other, none) }
@@ -55,20 +56,20 @@ pub view Weigh(id: Id, request: Request) {
   />
   <VerdictBar outcome={explain.outcome(desk.book, @shown)}>
     if @dates == request.wanted and @cabin is some(free) and can_be_here(request, free.id) {
-      <button on.click={decide(:already_here(free.id, desk.read_the_time()))}>
+      <button on.click={decide(:already_here(free.id, clock.read_the_time()))}>
         "They're already here"
       </button>
     }
     <button on.click={decide(:decline)}>"Decline"</button>
     <button class="primary" disabled={@shown.obstacle is not none} on.click={give_places()}>
-      if @dates == request.wanted { "Accept" } else { "Offer {words.span(@dates, desk.today)}" }
+      if @dates == request.wanted { "Accept" } else { "Offer {words.span(@dates, clock.today)}" }
     </button>
   </VerdictBar>
 }
 
 fn can_be_here(request: Request, cabin: CabinId) -> Bool {
   stay = Stay { guests: request.guests, cabin, dates: request.wanted }
-  stay.dates.has_night(desk.today) and desk.book.places.shortage(stay) is none
+  stay.dates.has_night(clock.today) and desk.book.places.shortage(stay) is none
 }
 
 pub view Options(asked: Quote, suggestions: [Quote], shown: Dates, on.choose: Dates) {
@@ -98,7 +99,7 @@ pub view Options(asked: Quote, suggestions: [Quote], shown: Dates, on.choose: Da
 view Option(title: Str, quote: Quote, shown: Dates, on.choose: Dates) {
   <button class="option" aria-pressed={quote.dates == shown} on.click={on.choose(quote.dates)}>
     <small class="title">{title}</small>
-    <strong>{words.span(quote.dates, desk.today)}</strong>
+    <strong>{words.span(quote.dates, clock.today)}</strong>
     <Margin quote={quote}/>
     <small class="detail">
       if quote.obstacle is none {

@@ -1,11 +1,12 @@
 import json
 import random
 import test_tabs { BrowserTab, css, open_blank_tab, open_tab, role, wait }
-import ./rules/days { Dates }
-import ./rules/request { Party, Request }
-import ./screens/errands { Errand, open_for_errands, take_step }
-import ./screens/visits { open_at }
-import ./rules/book { Book }
+import ../rules/book { Book }
+import ../rules/days { Dates }
+import ../rules/request { Party, Request }
+import ../sample
+import ../screens/errands { Errand, open_for_errands, take_step }
+import ../screens/visits { open_at }
 
 with test_tabs
 

@@ -1,12 +1,12 @@
 // Everything that the owner can do to her book: what it does, and what Undo and Redo call it.
 import clock
-import ./rules/boat { Minute }
-import ./rules/book { Book, Verdict }
-import ./rules/days { Day }
-import ./rules/places { CabinId, Stay }
-import ./rules/request { Gist, Identity, Offer, Request }
-import ./sample
-import ./settings { Settings }
+import ../rules/boat { Minute }
+import ../rules/book { Book, Verdict }
+import ../rules/days { Day }
+import ../rules/places { CabinId, Stay }
+import ../rules/request { Gist, Identity, Offer, Request }
+import ../sample
+import ../settings { Settings }
 
 // `was` and `began_as` are what she was shown, so that she can't overwrite what she hasn't seen.
 pub type Deed =

@@ -1,15 +1,16 @@
 // What the owner is told when a deed, an Undo or a Redo is refused.
 import widgets/toasts
+import ../explain
+import ../rules/book { BoatElsewhere, Overtaken, Refusal, TooLateToRetime }
+import ../rules/history { Direction }
+import ../rules/made { RunHasLeft }
+import ../rules/more_time { NoMoreTime }
+import ../rules/places { Id, Lateness, Shortage, Stay }
+import ../rules/requote { requote }
+import ../settings { Mistake }
+import ./clock
 import ./deeds { Deed }
 import ./desk { Locked, UnsoundCopy }
-import ./explain
-import ./rules/book { BoatElsewhere, Overtaken, Refusal, TooLateToRetime }
-import ./rules/history { Direction }
-import ./rules/made { RunHasLeft }
-import ./rules/more_time { NoMoreTime }
-import ./rules/places { Id, Lateness, Shortage, Stay }
-import ./rules/requote { requote }
-import ./settings { Mistake }
 
 // A form puts the advice beside what was typed, and anything else shows it as a message.
 pub data Refused {
@@ -62,7 +63,7 @@ pub fn of_deed(
       Mistake(mistake) => Refused { advice: mistake.advice }
       BoatElsewhere(boat) => lengthy(explain.boat_elsewhere(boat.landing))
       NoMoreTime(reason) if deed is :more_time(who, offer, _) => Refused {
-        advice: explain.no_more_time(desk.book, who.id, offer, reason, desk.today),
+        advice: explain.no_more_time(desk.book, who.id, offer, reason, clock.today),
       }
       _ if deed is :change_stay(who, _, stay) => of_change(who.id, stay)
       else => out_of_date
@@ -71,7 +72,7 @@ pub fn of_deed(
 }
 
 fn of_change(id: Id, stay: Stay) -> Refused {
-  found = requote(desk.book, id, stay.guests, stay.dates, desk.today, desk.now)
+  found = requote(desk.book, id, stay.guests, stay.dates, clock.today, clock.now)
   if found is some(quote) and quote.obstacle is some(obstacle) {
     lengthy(explain.obstacle(desk.book, quote, obstacle))
   } else {
