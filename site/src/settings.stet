@@ -51,7 +51,15 @@ pub fn Settings.of(book: Book) -> Settings {
   }
 }
 
-pub fn Settings.apply(self, began_as: Settings, edit book: Book, today: Day, now: Minute) {
+// The form checks what's typed, so that only Lodge has to download the tables that compare names. A
+// mistake is kept for `apply` to report, since she's first told if the book can't be saved at all.
+pub type Checked = sound(Terms, Boat, Map<CabinId, Cabin>) | mistaken(Mistake)
+
+pub fn Settings.checked(self) -> Checked {
+  Checked.sound(@terms(), @boat(), @checked_cabins()) catch found { :mistaken(found) }
+}
+
+pub fn Checked.apply(self, began_as: Settings, edit book: Book, today: Day, now: Minute) {
   // This changes everything or nothing.
   claim if fails { identical(book, old book) } else { book.places.fitted_on == today }
 
@@ -61,16 +69,20 @@ pub fn Settings.apply(self, began_as: Settings, edit book: Book, today: Day, now
   // It writes to every party whose coming run it alters, and to nobody else.
   claim has_letters_for_new_schedule(old book, book, today, now)
 
-  (terms, boat, cabins) = (@terms(), @boat(), @checked_cabins())
-  if Settings.of(book) != began_as { fail Overtaken {} }
-  book.refit(boat, cabins, today, now) catch problem {
-    mistake(match problem {
-      Displaced(found) => explain.displaced(book, found, today)
-      TooLateToRetime(found) => explain.too_late_to_retime(book, found.run)
-    })
-  }
+  match self {
+    :mistaken(found) => fail found
+    :sound(terms, boat, cabins) => {
+      if Settings.of(book) != began_as { fail Overtaken {} }
+      book.refit(boat, cabins, today, now) catch problem {
+        mistake(match problem {
+          Displaced(found) => explain.displaced(book, found, today)
+          TooLateToRetime(found) => explain.too_late_to_retime(book, found.run)
+        })
+      }
 
-  book.set_terms(terms, today, now)
+      book.set_terms(terms, today, now)
+    }
+  }
 }
 
 fn mistake(advice: Str) -> never { fail Mistake { advice } }

@@ -14,7 +14,7 @@ test "settings that are shown and saved again are the same, to the minute" (
   cabins = sample.empty_lodge().places.cabins
   book = Book(Terms { ..terms, lodge: "Lodge", town: "Town" }, boat, cabins)
   var other = sample.empty_lodge()
-  Settings.of(book).apply(Settings.of(other), edit other, march_1, last_minute)
+  Settings.of(book).checked().apply(Settings.of(other), edit other, march_1, last_minute)
   expect (other.terms, other.places.boat, other.places.cabins) == (book.terms, boat, cabins)
 }
 
@@ -54,7 +54,9 @@ test "new settings write to those whose coming run they alter, and give no hour 
   }
 
   var after = copy before
-  settings_with(before, terms, novelty).apply(Settings.of(before), edit after, today, now) catch _ {
+  settings_with(before, terms, novelty)
+      .checked()
+      .apply(Settings.of(before), edit after, today, now) catch _ {
     expect 7 <= hour <= 17  // Today's run may be under way.
     return
   }

@@ -6,7 +6,7 @@ import ../rules/days { Day }
 import ../rules/places { CabinId, Stay }
 import ../rules/request { Gist, Identity, Offer, Request }
 import ../sample
-import ../settings { Settings }
+import ../settings { Checked, Settings }
 
 // `was` and `began_as` are what she was shown, so that she can't overwrite what she hasn't seen.
 pub type Deed =
@@ -19,7 +19,7 @@ pub type Deed =
   | add(Request)
   | correct(Identity, began_as: Request, request: Request)
   | remove(Identity, is_warned: Bool)
-  | settings(began_as: Settings, typed: Settings)
+  | settings(began_as: Settings, typed: Checked)
   | replace(Replacement)
 
 pub type Replacement = restore(Book) | clear_guests | load_sample

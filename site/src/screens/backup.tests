@@ -325,3 +325,12 @@ test "a saved book that has only been removed hasn't moved on" {
   tab.click("Mark as sent")
   expect tab.is_visible("Sent") and tab.count(css(".toast")) == 0
 }
+
+test "she's told that the saved book has moved on, even if her settings have a mistake too" {
+  (first, second) = fail_to_save_camila()
+  second.click("Accept")
+  first.click("Lodge")
+  first.type("Days to answer", "")
+  first.click("Save")
+  expect first.has_text(css("form .alert"), "The saved book has moved on")
+}

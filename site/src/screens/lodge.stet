@@ -43,7 +43,7 @@ view SettingsForm(saved: Settings) {
   }
 
   fn save() {
-    desk.carry_out(:settings(@began_as, @typed)) catch refused {
+    desk.carry_out(:settings(@began_as, @typed.checked())) catch refused {
       @advice = refused.advice
       if refused.is_overtaken { @began_as = Settings.of(desk.book) }
       return
