@@ -1,14 +1,14 @@
 // Puts the rules' findings into sentences for the owner.
 import ./rules/boat { Landing, Run }
-import ./rules/book { Book, TooLateToRetime }
+import ./rules/book { Book, NoMoreTime }
 import ./rules/days { Dates }
 import ./rules/made { RunHasLeft }
-import ./rules/more_time { NoMoreTime }
 import ./rules/places { Displaced, Id, Lateness }
 import ./rules/quote { Booking, Obstacle, Quote, RunChange, quote }
 import ./rules/request { Offer }
 import ./rules/terms { Currency }
 import ./rules/timetable { run_down, run_up }
+import ./rules/todays_runs { TooLateToRetime }
 import ./words
 
 // This gives "Fri 5 Mar, up".

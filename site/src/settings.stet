@@ -3,11 +3,12 @@ import time { TimeOfDay }
 import unicode
 import ./explain
 import ./rules/boat { BadHours, Boat, Hours, Minute, Seats, max_seats }
-import ./rules/book { Book, Overtaken, TooLateToRetime }
+import ./rules/book { Book, Overtaken }
 import ./rules/days { Day }
 import ./rules/places { Cabin, CabinId, Displaced, Name }
 import ./rules/promises { has_letters_for_new_schedule }
 import ./rules/terms { Amount, Currency, DayCount, Terms }
+import ./rules/todays_runs { TooLateToRetime }
 
 pub data Mistake { advice: Text }
 

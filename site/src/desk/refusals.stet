@@ -1,12 +1,12 @@
 // What the owner is told when a deed, an Undo or a Redo is refused.
 import widgets/toasts
 import ../explain
-import ../rules/book { BoatElsewhere, Overtaken, Refusal, TooLateToRetime }
+import ../rules/book { NoMoreTime, Overtaken, Refusal }
 import ../rules/history { Direction }
 import ../rules/made { RunHasLeft }
-import ../rules/more_time { NoMoreTime }
 import ../rules/places { Id, Lateness, Shortage, Stay }
 import ../rules/requote { requote }
+import ../rules/todays_runs { BoatElsewhere, TooLateToRetime }
 import ../settings { Mistake }
 import ./clock
 import ./deeds { Deed }

@@ -2,10 +2,11 @@
 // only come back through History.step.
 import extra/undo
 import ./boat { Boat, Minute, Run }
-import ./book { Book, check_new_hours, check_where_the_boat_is }
+import ./book { Book }
 import ./days { Day }
 import ./made { RunHasLeft, check_runs_made, same_runs_made }
 import ./places { Places, Stay }
+import ./todays_runs { check_new_hours, check_where_the_boat_is }
 
 pub table Direction | done: Str {
   undo              | "undone"

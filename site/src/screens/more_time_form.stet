@@ -6,7 +6,7 @@ import ../desk/clock
 import ../desk/desk
 import ../desk/refusals
 import ../explain
-import ../rules/more_time { places_to_take_back }
+import ../rules/book { places_to_take_back }
 import ../rules/places { Id }
 import ../rules/quote { quote }
 import ../rules/request { Identity, Offer }

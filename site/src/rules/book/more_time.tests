@@ -1,8 +1,4 @@
-import ./boat { Run }
-import ./book { Overtaken, Refusal }
-import ./fixtures { asking, boat_of, dates, empty_book, stay, today }
-import ./request { Status }
-import ./terms { Currency, Terms }
+import ../fixtures { asking, boat_of, dates, empty_book, stay, today }
 
 // Party 1 is offered days 10 to 12 in cabin 1, for $400, until day 3. The book is opened on `day`.
 fn offered(day: Int) -> Book {
