@@ -14,7 +14,7 @@ import ./terms { Currency, Terms }
 import ./timetable
 import ./todays_runs { check_new_hours, check_where_the_boat_is }
 
-part book/requests, book/verdicts, book/changes, book/more_time, book/expiry
+part book/requests, book/verdicts, book/verdict_claims, book/changes, book/more_time, book/expiry
 part book/settings, book/letters, book/lookups
 
 pub type Book {

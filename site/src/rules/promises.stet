@@ -112,7 +112,7 @@ pub spec fn is_told_again(was: Entry, entry: Entry, must_be_told: Bool) -> Bool 
 }
 
 // A guest who's given more time, whether or not the offer has expired meanwhile, is offered just
-// what they were before. Book.decide claims that they can then take it through its last day.
+// what they were before. verdict_claims.stet says that they can then take it through its last day.
 pub proof fn more_time_is_for_the_same_offer(
   saved: Book,
   id: Id,

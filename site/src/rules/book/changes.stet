@@ -8,10 +8,7 @@ pub fn Book.move(edit self, id: Id, cabin: CabinId, today: Day) {
   }
 
   claim if fails { identical(self, old self) }
-  claim every other: Id {
-    other == id or @places.stays.get(other) == (old @places).stays.get(other)
-  }
-
+  claim keeps_other_parties(old self, self, id)
   claim same_arrivals(old @places, @places, today)
   claim identical(@entries, old @entries)
 

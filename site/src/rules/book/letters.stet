@@ -35,9 +35,7 @@ pub fn Book.mark_reply_sent(edit self, id: Id, gist: Gist) {
   claim identical(@places, old @places)
   claim succeeds == ((old @entries).get(id)?.gist(@schedule()) == gist)
   claim if succeeds { @entries.get(id)?.letter.is_sent == true }
-  claim every other: Id {
-    other == id or @entries.get(other) == (old @entries).get(other)
-  }
+  claim keeps_other_parties(old self, self, id)
 
   if not @entries.has(id) or @gist_of(id) != gist { fail Refusal.out_of_date }
   @entries[id].letter.is_sent = true

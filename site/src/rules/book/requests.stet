@@ -17,9 +17,7 @@ pub fn Book.last_added(self) -> Int { @next_id - 1 }
 pub fn Book.correct(edit self, id: Id, began_as: Request, request: Request) {
   claim identical(@places, old @places)
   claim if fails { identical(self, old self) }
-  claim every other: Id {
-    other == id or @entries.get(other) == (old @entries).get(other)
-  }
+  claim keeps_other_parties(old self, self, id)
 
   // It only replaces what the owner has seen.
   claim if succeeds {
@@ -43,9 +41,7 @@ pub fn Book.remove(edit self, id: Id, is_warned: Bool) {
   claim succeeds
     == (not @places.stays.has(id) and (is_warned or not is_untold((old @entries).get(id))))
   claim if fails { identical(self, old self) } else { not @entries.has(id) }
-  claim every other: Id {
-    other == id or @entries.get(other) == (old @entries).get(other)
-  }
+  claim keeps_other_parties(old self, self, id)
 
   if @places.stays.has(id) { fail Refusal.out_of_date }
   if @has_unsent_cancellation(id) and not is_warned { fail Refusal.out_of_date }
