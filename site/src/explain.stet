@@ -43,22 +43,14 @@ pub fn obstacle(book: Book, found: Quote, reason: Obstacle) -> Text {
     :party_too_large =>
       "No one cabin and boat can take {found.guests}. Split them into two requests."
     :no_cabin_free => "No cabin for {found.guests} is free on all of these nights."
-    :too_late_to_change(lateness) => too_late_to_change(book, found, lateness)
-    :cannot_keep_cabin => cannot_keep_cabin(book, found)
+    :too_late_to_change(lateness, was) => too_late_to_change(book, found, lateness, was)
+    :cannot_keep_cabin(was) => cannot_keep_cabin(book, found, was)
     :boat_elsewhere(refusal) => run_has_left(book, refusal)
-    :no_seats(run) if found.replaces is not none => too_few_seats(book, found, run)
-    :no_seats(run) => {
-      left = max(0, book.places.boat.seats - book.places.seats_taken(run))
-      seats = if left == 0 { "is full" } else { "has only {left.with_noun("seat", "seats")} left" }
-      "The boat {run.way.name} on {words.day_name(run.day)} {seats}."
-    }
+    :no_seats(run) => too_few_seats(book, found, run)
   }
 }
 
-fn booking(found: Quote) -> Booking { found.replaces else panic("only a change is refused so") }
-
-fn too_late_to_change(book: Book, found: Quote, lateness: Lateness) -> Text {
-  was = booking(found).stay.dates
+fn too_late_to_change(book: Book, found: Quote, lateness: Lateness, was: Dates) -> Text {
   match lateness {
     :gone_down => "Their run down left {departure(book, run_down(was))}, so nothing can change."
     :come_up => only_leaving_can_change(book, was)
@@ -71,8 +63,7 @@ pub fn only_leaving_can_change(book: Book, dates: Dates) -> Text {
   "Their run up left {departure(book, run_up(dates))}, so only the day of leaving can change."
 }
 
-fn cannot_keep_cabin(book: Book, found: Quote) -> Text {
-  was = booking(found)
+fn cannot_keep_cabin(book: Book, found: Quote, was: Booking) -> Text {
   var next = List<(Int, Id)>()
   for id, stay in book.places.stays {
     if id != was.id and stay.cabin == was.stay.cabin and stay.dates.overlaps(found.dates) {
@@ -85,15 +76,24 @@ fn cannot_keep_cabin(book: Book, found: Quote) -> Text {
   "{book.name_of(id)} has {cabin} from {words.day_name(day)}, and it's too late to change cabins."
 }
 
+// For a change, the count takes in their own seats, and she's told of any that are only on offer.
 fn too_few_seats(book: Book, found: Quote, run: Run) -> Text {
-  others = other_riders(book, found, run)
-  left = max(0, book.places.boat.seats - others.sum(id => Int(book.places.stays[id].guests)))
-  seats = if left == 0 { "is full" } else { "has only {left.with_noun("seat", "seats")} for them" }
+  (others, is_change) = (other_riders(book, found, run), found.replaces is not none)
+  left = max(0, book.places.boat.seats - guests_in(book, others))
+  seats = if left == 0 {
+    "is full"
+  } else {
+    "has only {left.with_noun("seat", "seats")} {if is_change { "for them" } else { "left" }}"
+  }
+
   reason = "The boat {run.way.name} on {words.day_name(run.day)} {seats}."
   offered = others.filter(id => book.accepted_stay(id) is none)
-  if offered.is_empty() { return reason }
-  held = offered.sum(id => Int(book.places.stays[id].guests))
-  "{reason} It has {held} on offer to {names(book, offered)}."
+  if not is_change or offered.is_empty() { return reason }
+  "{reason} It has {guests_in(book, offered)} on offer to {names(book, offered)}."
+}
+
+fn guests_in(book: Book, parties: [Id]) -> Int {
+  parties.sum(id => Int(book.places.stays[id].guests))
 }
 
 // This gives "2 guests, 14–19 Mar in Arara, at $1,100".

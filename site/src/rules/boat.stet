@@ -1,7 +1,7 @@
 // The lodge has one boat, which can go down to town each morning and come up each afternoon. It
 // always leaves at the same times, so a new booking never changes what an earlier guest was told.
 import json { Json }
-import ./days { Day }
+import ./days { Dates, Day }
 
 pub const minutes_a_day = 24 * 60
 pub const max_seats = 99
@@ -54,6 +54,14 @@ pub data Run { day: Day, way: Way }
 // Numbers the mornings and afternoons, so that runs can be put in order.
 pub fn Run.half_day(self) -> Int {
   2 * @day + (if @way == :up { 1 } else { 0 })
+}
+
+// Whether a party that stays on these dates comes or goes on this run.
+pub fn Run.carries(self, dates: Dates) -> Bool {
+  @day == match @way {
+    :up => dates.arrive
+    :down => dates.leave
+  }
 }
 
 pub fn Boat.has_left(self, run: Run, today: Int, now: Minute) -> Bool {

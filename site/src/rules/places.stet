@@ -16,12 +16,7 @@ pub data Cabin { name: Name, beds: Seats }
 // A party has one cabin from its first night to its last, and a seat for each guest on both runs.
 pub data Stay { guests: Seats, cabin: CabinId, dates: Dates }
 
-pub fn Stay.rides(self, run: Run) -> Bool {
-  run.day == match run.way {
-    :up => @dates.arrive
-    :down => @dates.leave
-  }
-}
+pub fn Stay.rides(self, run: Run) -> Bool { run.carries(@dates) }
 
 pub type Shortage = too_few_beds | cabin_taken | no_seats(Run)
 
@@ -87,8 +82,9 @@ pub fn Places.unused_cabin_id(self) -> Int {
 
 pub fn Places.seats_taken(self, run: Run) -> Int { aboard(@stays, run) }
 
-pub fn Places.is_free(self, cabin: CabinId, dates: Dates) -> Bool {
-  not @stays.any((_, stay) => stay.cabin == cabin and stay.dates.overlaps(dates))
+// `without` is a party whose own nights count as free, since its stay is being changed.
+pub fn Places.is_free(self, cabin: CabinId, dates: Dates, without: Id? = none) -> Bool {
+  not @stays.any((id, stay) => stay.cabin == cabin and stay.dates.overlaps(dates) and id != without)
 }
 
 // What stops this stay from being added, if anything does.

@@ -1,11 +1,11 @@
 // What it would mean for the lodge to take a party on certain dates.
-import ./boat { Run, Seats }
+import ./boat { Minute, Run, Seats }
 import ./book { Book }
-import ./days { Dates }
+import ./days { Dates, Day }
 import ./gaps
 import ./made { RunHasLeft }
 import ./places { CabinId, Id, Lateness, Places, Stay }
-import ./timetable { run_down, run_up }
+import ./request { Price }
 
 // What becomes of a run if the party is taken.
 pub table Effect | extra_runs: Int {
@@ -27,7 +27,7 @@ pub data FreeCabin {
   key id: CabinId,
   stranded_nights: List<Int>,
   // A change can also leave unsellable nights where the party was going to be.
-  vacated_nights: List<Int> = [],
+  vacated_nights: List<Int>,
 }
 
 pub fn FreeCabin.unsellable_nights(self) -> List<Int> {
@@ -40,12 +40,18 @@ pub type Obstacle =
   | no_cabin_free
   | no_seats(Run)
   // The rest only stop a change.
-  | too_late_to_change(Lateness)
-  | cannot_keep_cabin
+  | too_late_to_change(Lateness, was: Dates)
+  | cannot_keep_cabin(Booking)
   | boat_elsewhere(RunHasLeft)
 
-// An accepted party's stay and price. The lodge may have changed its currency since.
-pub data Booking { id: Id, stay: Stay, price: Int, has_former_currency: Bool }
+// An accepted party's stay and price, as they stand when a change is weighed.
+pub data Booking {
+  id: Id,
+  stay: Stay,
+  price: Price,
+  has_former_currency: Bool,  // The lodge has changed its currency since they were quoted.
+  has_come_up: Bool,          // Their run up has left.
+}
 
 pub data Quote {
   guests: Seats,
@@ -75,13 +81,20 @@ pub fn quote(book: Book, guests: Seats, dates: Dates, today: Int) -> Quote {
     }
   }
 
+  (places, booked) = (book.places, book.places.booked_dates())
   cabins = free_cabins(book, guests, dates, today)
   Quote {
     guests,
     dates,
-    obstacle: obstacle(book, guests, dates, cabins, today),
+    obstacle: find_obstacle(places, guests, dates, cabins, today),
     cabins,
-    changes: runs_to_add(book.places, book.places.booked_dates(), dates),
+    changes: run_changes(
+      places.runs_for(booked),
+      places.runs_for(booked + [dates]),
+      booked,
+      none,
+      dates,
+    ),
     price: book.terms.price(guests, dates),
     run_cost: book.terms.run_cost,
   }
@@ -116,52 +129,108 @@ pub fn Quote.shares_a_trip(self) -> Bool {
 
 pub fn Quote.fewest_stranded(self) -> Int { @cabins.first()?.unsellable_nights().size else 0 }
 
-// A quote counts on the offers that are out. This is what the party would need without them.
-pub fn extra_runs_if_offers_lapse(book: Book, dates: Dates) -> Int {
-  runs_to_add(book.places, book.accepted_dates(), dates).sum(change => change.effect.extra_runs)
+// A quote counts on the offers that are out. These are its extra runs without them.
+pub fn Quote.extra_runs_if_offers_lapse(self, book: Book, today: Day, now: Minute) -> Int {
+  stays = book.accepted_dates(without: @replaces?.id) + [@dates]
+  after = if @replaces is none {
+    book.places.runs_for(stays)
+  } else {
+    book.places.runs_after_change(stays, today, now)
+  }
+
+  after.size - book.places.runs_for(book.accepted_dates()).size
 }
 
-// The best cabin strands the fewest nights, and then leaves the larger cabins for larger parties.
-pub fn free_cabins(book: Book, guests: Seats, dates: Dates, today: Int) -> List<FreeCabin> {
+// A party that's changing its stay can have its own places, and no other cabin once it has come up.
+spec fn suits(places: Places, stay: Stay, replaces: Booking?) -> Bool {
+  places.cabins.get(stay.cabin) is some(cabin) and stay.guests <= cabin.beds and match replaces {
+    none => places.is_free(stay.cabin, stay.dates)
+    some(was) => (stay.cabin == was.stay.cabin or not was.has_come_up)
+      and places.without(was.id).is_free(stay.cabin, stay.dates)
+  }
+}
+
+// The party's own cabin comes first, if it has one. Otherwise the best strands the fewest nights,
+// and then leaves the larger cabins for larger parties.
+pub fn free_cabins(
+  book: Book,
+  guests: Seats,
+  dates: Dates,
+  today: Int,
+  replaces: Booking? = none,
+) -> List<FreeCabin> {
   claim every found in result {
-    book.places.is_free(found.id, dates)
-      and book.places.cabins.get(found.id) is some(cabin)
-      and guests <= cabin.beds
+    suits(book.places, Stay { guests, cabin: found.id, dates }, replaces)
   }
 
-  claim every id, cabin in book.places.cabins {
-    if guests <= cabin.beds and book.places.is_free(id, dates) {
-      any found in result { found.id == id }
+  claim every cabin, _ in book.places.cabins {
+    if suits(book.places, Stay { guests, cabin, dates }, replaces) {
+      any found in result { found.id == cabin }
     }
   }
+
+  (party, own_cabin) = (replaces?.id, replaces?.stay.cabin)
+  can_move = replaces?.has_come_up != true
+  vacated = if party is some(id) { gaps.nights_vacated_by(book, id, today) } else { [] }
 
   var free = List<FreeCabin>()
   for id, cabin in book.places.cabins {
-    if guests <= cabin.beds and book.places.is_free(id, dates) {
-      free.push(FreeCabin { id, stranded_nights: gaps.nights_stranded_by(book, id, dates, today) })
+    invariant every found in free {
+      suits(book.places, Stay { guests, cabin: found.id, dates }, replaces)
+    }
+
+    invariant every done, _ in book.places.cabins {
+      if not _rest.has(done) and suits(book.places, Stay { guests, cabin: done, dates }, replaces) {
+        any found in free { found.id == done }
+      }
+    }
+
+    is_theirs = id == own_cabin
+    if (is_theirs or can_move)
+        and guests <= cabin.beds
+        and book.places.is_free(id, dates, without: party) {
+      free.push(FreeCabin {
+        id,
+        stranded_nights: gaps.nights_stranded_by(book, id, dates, today, without: party),
+        vacated_nights: vacated.filter(night => not (is_theirs and dates.has_night(night))),
+      })
     }
   }
 
-  free.sort_by(cabin => (cabin.stranded_nights.size, book.places.cabins[cabin.id].beds))
+  free.sort_by(it => (it.id != own_cabin, it.stranded_nights.size, book.places.cabins[it.id].beds))
   free
 }
 
-fn obstacle(book: Book, guests: Seats, dates: Dates, free: [FreeCabin], today: Int) -> Obstacle? {
-  (places, up, down) = (book.places, run_up(dates), run_down(dates))
-  if is_too_large(places, guests) { return :party_too_large }
-  if dates.arrive <= today { return :too_late }
-  if free.is_empty() { return :no_cabin_free }
-  if places.seats_taken(up) + guests > places.boat.seats { return :no_seats(up) }
-  if places.seats_taken(down) + guests > places.boat.seats { return :no_seats(down) }
-  none
+// What stops the party from having the best of these cabins, and its seats. A change has its own
+// rules about being in time, which requote.stet checks first.
+pub fn find_obstacle(
+  places: Places,
+  guests: Seats,
+  dates: Dates,
+  free: [FreeCabin],
+  today: Int,
+  replaces: Booking? = none,
+) -> Obstacle? {
+  if replaces is some(was) and was.has_come_up {
+    if free.is_empty() { return :cannot_keep_cabin(was) }
+  } else {
+    if is_too_large(places, guests) { return :party_too_large }
+    if replaces is none and dates.arrive <= today { return :too_late }
+    if free.is_empty() { return :no_cabin_free }
+  }
+
+  stay = Stay { guests, cabin: free[0].id, dates }
+  shortage = if replaces is some(was) {
+    places.shortage_for(was.id, stay)
+  } else {
+    places.shortage(stay)
+  }
+
+  if shortage is some(:no_seats(run)) { :no_seats(run) } else { none }
 }
 
-pub fn is_too_large(places: Places, guests: Seats) -> Bool {
+fn is_too_large(places: Places, guests: Seats) -> Bool {
   guests > places.boat.seats or places.cabins.all((_, cabin) => cabin.beds < guests)
-}
-
-fn runs_to_add(places: Places, booked: [Dates], dates: Dates) -> List<RunChange> {
-  run_changes(places.runs_for(booked), places.runs_for(booked + [dates]), booked, none, dates)
 }
 
 // Compares the timetables before and after a party is given these dates, in place of any that it
@@ -176,14 +245,14 @@ pub fn run_changes(
   (before, after) = (Set.of(old_runs), Set.of(new_runs))
   var changes = List<RunChange>()
   for run in after {
-    (is_theirs, was_theirs) = (is_ridden(run, dates), had is some(it) and is_ridden(run, it))
+    (is_theirs, was_theirs) = (run.carries(dates), had is some(it) and run.carries(it))
     if not before.has(run) {
       changes.push(RunChange { run, effect: if is_theirs { :added } else { :added_empty } })
     } else if is_theirs {
       alone: Effect = if was_theirs { :kept } else { :filled }
-      has_company = others.any(other => is_ridden(run, other))
+      has_company = others.any(other => run.carries(other))
       changes.push(RunChange { run, effect: if has_company { :shared } else { alone } })
-    } else if was_theirs and not others.any(other => is_ridden(run, other)) {
+    } else if was_theirs and not others.any(other => run.carries(other)) {
       changes.push(RunChange { run, effect: :emptied })
     }
   }
@@ -196,5 +265,3 @@ pub fn run_changes(
 
   changes.sorted_by(change => change.run.half_day())
 }
-
-fn is_ridden(run: Run, dates: Dates) -> Bool { run == run_up(dates) or run == run_down(dates) }

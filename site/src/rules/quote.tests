@@ -1,4 +1,5 @@
 import ./fixtures { asking, book_with, dates, stay, today }
+import ./timetable { run_down, run_up }
 
 fn changes_of(found: Quote) -> Text {
   found.changes.map(it => "{it.run.way.name} {it.run.day - today} {it.effect.name}").join(", ")
@@ -44,7 +45,7 @@ test "a boat that's shared with an offer may not stay shared" {
   var book = book_with([])
   book.decide(book.add(asking(2, 4, 7)), :offer(1, dates(5, 8)), today)
   expect quote(book, 2, dates(5, 8), today).extra_runs() == 0
-  expect extra_runs_if_offers_lapse(book, dates(5, 8)) == 2
+  expect quote(book, 2, dates(5, 8), today).extra_runs_if_offers_lapse(book, today, 0) == 2
 }
 
 type Small = Int where 1 <= it <= 4
@@ -67,7 +68,7 @@ test "a quote foretells its runs if every offer is turned down" (
   }
 
   wanted = dates(arrive, arrive + nights)
-  foretold = extra_runs_if_offers_lapse(book, wanted)
+  foretold = quote(book, 1, wanted, today).extra_runs_if_offers_lapse(book, today, 0)
   for id in offers { book.decide(id, :offer_refused, today) }
   expect quote(book, 1, wanted, today).extra_runs() == foretold
 }

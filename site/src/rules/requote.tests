@@ -118,7 +118,7 @@ test "a quote foretells what changing does, with the offers and without" (
     var lapsed = copy book
     lapsed.expire_offers(today + 9)
     expect requote(lapsed, id, found.guests, wanted, today, now)?.extra_runs()
-      == extra_runs_if_offers_lapse(book, id, wanted, today, now)
+      == found.extra_runs_if_offers_lapse(book, today, now)
 
     before = book.places.timetable()
     book.change_stay(

@@ -18,7 +18,7 @@ pub fn other_changes(book: Book, tried: Quote, today: Day, now: Minute) -> List<
   was = tried.replaces else return []
   best_nearby(book, tried, dates => {
     // This is tried after each nudge, and planning the runs is most of a quote's work.
-    if not has_places(book, was.id, tried.guests, dates, today, now) { return none }
+    if not has_places(book, was, tried.guests, dates, today, now) { return none }
     requote(book, was.id, tried.guests, dates, today, now)
   })
 }

@@ -9,7 +9,7 @@ import ../rules/days { Dates, date_of, max_nights }
 import ../rules/places { CabinId, Id, Stay }
 import ../rules/quote { Quote }
 import ../rules/request { Identity }
-import ../rules/requote { extra_runs_if_offers_lapse, requote }
+import ../rules/requote { requote }
 import ../rules/suggest
 import ../words
 import ./chart { Chart, Proposal }
@@ -78,13 +78,7 @@ pub view ChangeStay(who: Identity, name: Str, was: Stay, has_come_up: Bool, on.c
         on.choose={show(value, asked.dates)}
       />
     }
-    <Findings
-      quote={found}
-      cabin={@cabin}
-      at_worst={extra_runs_if_offers_lapse(desk.book, who.id, found.dates, clock.today, clock.now)}
-      keeps_cabin={has_come_up}
-      on.choose_cabin={@preferred_cabin = value}
-    />
+    <Findings quote={found} cabin={@cabin} on.choose_cabin={@preferred_cabin = value}/>
   }
   <VerdictBar outcome={outcome_of(@shown, @arrive, @leave)}>
     <button on.click={on.close()}>"Keep as it is"</button>

@@ -1,5 +1,6 @@
 // The three things to know about a stay: the cabins free, the extra runs and the nights stranded.
 import icons { Icon }
+import ../desk/clock
 import ../desk/desk
 import ../explain
 import ../rules/places { CabinId }
@@ -7,21 +8,14 @@ import ../rules/quote { FreeCabin, Quote }
 import ../words
 import ./money
 
-// `at_worst` is the number of extra runs if the open offers fall through.
-pub view Findings(
-  quote: Quote,
-  cabin: FreeCabin?,
-  at_worst: Int,
-  keeps_cabin: Bool = false,
-  on.choose_cabin: CabinId,
-) {
+pub view Findings(quote: Quote, cabin: FreeCabin?, on.choose_cabin: CabinId) {
   <div class="findings">
-    if keeps_cabin and quote.replaces is some(was) {
+    if quote.replaces is some(was) and was.has_come_up {
       <KeptCabin id={was.stay.cabin} is_free={cabin is not none}/>
     } else {
       <Cabins quote={quote} chosen={cabin?.id} on.choose={on.choose_cabin(value)}/>
     }
-    <Runs quote={quote} at_worst={at_worst}/>
+    <Runs quote={quote}/>
     <Stranded cabin={cabin}/>
   </div>
 }
@@ -54,8 +48,9 @@ view KeptCabin(id: CabinId, is_free: Bool) {
   </section>
 }
 
-view Runs(quote: Quote, at_worst: Int) {
+view Runs(quote: Quote) {
   live extra = quote.extra_runs()
+  live at_worst = quote.extra_runs_if_offers_lapse(desk.book, clock.today, clock.now)
 
   <section class="extra-runs" class.costly={@extra > 0}>
     <h2>
@@ -72,8 +67,8 @@ view Runs(quote: Quote, at_worst: Int) {
         </li>
       }
     </ul>
-    if at_worst > @extra {
-      <p class="caution">"If the open offers fall through, it's {words.extra_runs(at_worst)}."</p>
+    if @at_worst > @extra {
+      <p class="caution">"If the open offers fall through, it's {words.extra_runs(@at_worst)}."</p>
     }
   </section>
 }

@@ -55,9 +55,9 @@ pub view Margin(quote: Quote) {
 }
 
 table label(obstacle: Obstacle) -> Str {
-  :too_late or :too_late_to_change(_)  => "Too late"
-  :party_too_large                     => "Too many"
-  :no_cabin_free or :cannot_keep_cabin => "No cabin"
-  :boat_elsewhere(_)                   => "No boat"
-  :no_seats(_)                         => "No seats"
+  :too_late or :too_late_to_change(_, _)  => "Too late"
+  :party_too_large                        => "Too many"
+  :no_cabin_free or :cannot_keep_cabin(_) => "No cabin"
+  :boat_elsewhere(_)                      => "No boat"
+  :no_seats(_)                            => "No seats"
 }

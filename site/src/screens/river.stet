@@ -4,7 +4,6 @@ import ../desk/desk
 import ../explain
 import ../rules/boat { Run }
 import ../rules/quote { Quote }
-import ../rules/timetable { run_down, run_up }
 
 data Crossing { run: Run, aboard: Int, is_new: Bool, is_theirs: Bool }
 
@@ -32,7 +31,7 @@ pub view River(period: Period, quote: Quote?) {
 fn crossing(run: Run, quote: Quote?) -> Crossing {
   aboard = desk.book.places.seats_taken(run)
   found = quote else return Crossing { run, aboard, is_new: false, is_theirs: false }
-  is_theirs = run == run_up(found.dates) or run == run_down(found.dates)
+  is_theirs = run.carries(found.dates)
   given_up = if found.replaces is some(was) and was.stay.rides(run) { was.stay.guests } else { 0 }
   Crossing {
     run,

@@ -7,7 +7,7 @@ import ../explain { Outcome }
 import ../rules/book { Verdict }
 import ../rules/days { Dates }
 import ../rules/places { CabinId, Id, Stay }
-import ../rules/quote { Quote, extra_runs_if_offers_lapse, quote }
+import ../rules/quote { Quote, quote }
 import ../rules/request { Request }
 import ../rules/suggest
 import ../words
@@ -48,12 +48,7 @@ pub view Weigh(id: Id, request: Request) {
     period={@period}
     proposal={Proposal { name: request.party.name, quote: @shown, cabin: @cabin }}
   />
-  <Findings
-    quote={@shown}
-    cabin={@cabin}
-    at_worst={extra_runs_if_offers_lapse(desk.book, @dates)}
-    on.choose_cabin={@preferred_cabin = value}
-  />
+  <Findings quote={@shown} cabin={@cabin} on.choose_cabin={@preferred_cabin = value}/>
   <VerdictBar outcome={explain.outcome(desk.book, @shown)}>
     if @dates == request.wanted and @cabin is some(free) and can_be_here(request, free.id) {
       <button on.click={decide(:already_here(free.id, clock.read_the_time()))}>

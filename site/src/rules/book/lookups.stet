@@ -35,11 +35,11 @@ pub fn Book.accepted_stay(self, id: Id) -> Stay? {
   if @entries.get(id)?.status is some(:accepted(_)) { @places.stays.get(id) } else { none }
 }
 
-// The dates of the stays that don't depend on an offer.
-pub fn Book.accepted_dates(self) -> List<Dates> {
+// The dates of the stays that don't depend on an offer, apart from one that's being changed.
+pub fn Book.accepted_dates(self, without: Id? = none) -> List<Dates> {
   var accepted = List<Dates>()
   for id, stay in @places.stays {
-    if @entries[id].status is :accepted(_) { accepted.push(stay.dates) }
+    if @entries[id].status is :accepted(_) and id != without { accepted.push(stay.dates) }
   }
 
   accepted
