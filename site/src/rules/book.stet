@@ -8,7 +8,7 @@ import ./past { same_arrivals }
 import ./places { Cabin, CabinId, Id, Places, Stay }
 import ./promises { has_letters_for_new_schedule, is_told_again }
 import ./quote { Obstacle, quote }
-import ./request { Entry, Gist, Identity, Offer, Party, Price, Request, Status }
+import ./request { Card, Entry, Gist, Identity, Offer, Party, Price, Request, Status }
 import ./schedule { Altered, Schedule }
 import ./terms { Currency, Terms }
 import ./timetable

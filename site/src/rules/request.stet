@@ -85,6 +85,15 @@ pub fn Entry.with_status(
   Entry { request: @request, status, letter: new_letter, quoted_in, expired_offer }
 }
 
+// A request as every screen holds it: which one it is, and how it stood when it was looked up.
+pub type Card { pub readonly who: Identity, pub readonly entry: Entry }
+
+pub fn Card.new(id: Id, take entry: Entry) -> Card {
+  Card { who: entry.request.identity(id), entry }
+}
+
+pub fn Card.name(self) -> Str { @entry.request.party.name }
+
 // The gist of a letter is what it tells the guest, however that's worded.
 pub data Gist {
   status: Status,

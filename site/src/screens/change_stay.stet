@@ -8,7 +8,7 @@ import ../rules/boat { Seats }
 import ../rules/days { Dates, date_of, max_nights }
 import ../rules/places { CabinId, Id, Stay }
 import ../rules/quote { Quote }
-import ../rules/request { Identity }
+import ../rules/request { Card }
 import ../rules/requote { requote }
 import ../rules/suggest
 import ../words
@@ -17,7 +17,7 @@ import ./findings { Findings }
 import ./weigh { Nudges, Options, VerdictBar }
 
 // `has_come_up` says whether the party's run up has left.
-pub view ChangeStay(who: Identity, name: Str, was: Stay, has_come_up: Bool, on.close) {
+pub view ChangeStay(card: Card, was: Stay, has_come_up: Bool, on.close) {
   var arrive: time.Date? = date_of(was.dates.arrive)
   var leave: time.Date? = date_of(was.dates.leave)
   var guests = was.guests
@@ -27,8 +27,8 @@ pub view ChangeStay(who: Identity, name: Str, was: Stay, has_come_up: Bool, on.c
   var compared_with: Dates? = none
 
   live dates = typed_dates(@arrive, @leave)
-  live shown = quote_for(who.id, @guests, @dates)
-  live tried = quote_for(who.id, @guests, @compared_with else @dates)
+  live shown = quote_for(card.who.id, @guests, @dates)
+  live tried = quote_for(card.who.id, @guests, @compared_with else @dates)
   live suggestions = if @tried is some(found) and not has_come_up {
     suggest.other_changes(desk.book, found, clock.today, clock.now)
   } else {
@@ -48,7 +48,7 @@ pub view ChangeStay(who: Identity, name: Str, was: Stay, has_come_up: Bool, on.c
   }
 
   fn confirm() {
-    desk.carry_out(:change_stay(who, was, @stay else return)) catch refused {
+    desk.carry_out(:change_stay(card.who, was, @stay else return)) catch refused {
       return refused.show()
     }
 
@@ -68,7 +68,7 @@ pub view ChangeStay(who: Identity, name: Str, was: Stay, has_come_up: Bool, on.c
     <Nudges dates={found.dates} keeps_arrival={has_come_up} on.change={show(value, none)}/>
     <Chart
       period={period_for(was.dates, [asked] + @suggestions)}
-      proposal={Proposal { name, quote: found, cabin: @cabin }}
+      proposal={Proposal { name: card.name(), quote: found, cabin: @cabin }}
     />
     if not has_come_up {
       <Options

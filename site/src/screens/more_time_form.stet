@@ -9,30 +9,24 @@ import ../explain
 import ../rules/book { places_to_take_back }
 import ../rules/places { Id }
 import ../rules/quote { quote }
-import ../rules/request { Identity, Offer }
+import ../rules/request { Card, Offer }
 import ../words
 import ./request_form { is_sure_to_discard }
 
-pub view MoreTimeForm(who: Identity, name: Str, opened_on: Offer, on.close) {
+pub view MoreTimeForm(card: Card, opened_on: Offer, has_gone: Bool, on.close) {
   var offer = opened_on
   var last_day: time.Date? = none
   var advice: Text? = none
-  var has_gone = false
 
-  live current = if desk.book.has(who) and not @has_gone {
-    desk.book.offer_to(who.id)
+  live current = if desk.book.has(card.who) and not has_gone {
+    desk.book.offer_to(card.who.id)
   } else {
     none
   }
 
-  live has_expired = @current == @offer and not desk.book.places.stays.has(who.id)
-  live prospect = if @has_expired { prospect_of(who.id, @offer) } else { Prospect {} }
-  live alert = if @has_gone { some(refusals.gone.advice) } else { @prospect.refusal else @advice }
-
-  task notice_it_going {
-    await until not desk.book.has(who)
-    @has_gone = true
-  }
+  live has_expired = @current == @offer and not desk.book.places.stays.has(card.who.id)
+  live prospect = if @has_expired { prospect_of(card.who.id, @offer) } else { Prospect {} }
+  live alert = if has_gone { some(refusals.gone.advice) } else { @prospect.refusal else @advice }
 
   task guard_unsaved_changes {
     run while @last_day is not none
@@ -47,13 +41,13 @@ pub view MoreTimeForm(who: Identity, name: Str, opened_on: Offer, on.close) {
   }
 
   fn save() {
-    if @has_gone { return }
+    if has_gone { return }
     date = @last_day else {
       @advice = "Give the new last day in full."
       return
     }
 
-    desk.carry_out(:more_time(who, @offer, date.day_number())) catch refused {
+    desk.carry_out(:more_time(card.who, @offer, date.day_number())) catch refused {
       @advice = refused.advice
       if @current is some(current) { @offer = current }
       return
@@ -61,12 +55,12 @@ pub view MoreTimeForm(who: Identity, name: Str, opened_on: Offer, on.close) {
 
     // The request stays on the screen as it leaves the queue, so that she can send its letter.
     on.close()
-    router.replace("/requests/{who.id}")
+    router.replace("/requests/{card.who.id}")
   }
 
-  <dialog.AlertDialog aria-label="More time for {name}" on.close={ask_to_close()}>
+  <dialog.AlertDialog aria-label="More time for {card.name()}" on.close={ask_to_close()}>
     <form on.submit={save()} on.input={@advice = none} novalidate>
-      <h2>"More time for {name}"</h2>
+      <h2>"More time for {card.name()}"</h2>
       <p>
         "The offer is for {explain.offer(desk.book, @offer, clock.today)}. "
         "Its last day {if @has_expired { "was" } else { "is" }} "

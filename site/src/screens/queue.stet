@@ -3,7 +3,7 @@ import ../desk/clock
 import ../desk/desk
 import ../rules/places { Id }
 import ../rules/quote { Obstacle, Quote, quote }
-import ../rules/request { Entry }
+import ../rules/request { Card }
 import ../words
 import ./money
 
@@ -13,23 +13,23 @@ pub view Queue(open: Id?) {
     if desk.queue.is_empty() { <p class="muted">"No requests are waiting."</p> }
     <ul>
       for id in desk.queue {
-        entry = desk.book.entries.get(id) else continue
-        <Row id={id} entry={entry} is_open={id == open}/>
+        card = desk.book.card(id) else continue
+        <Row card={card} is_open={id == open}/>
       }
     </ul>
   </section>
 }
 
-view Row(id: Id, entry: Entry, is_open: Bool) {
-  live asked = quote(desk.book, entry.request.guests, entry.request.wanted, clock.today)
+view Row(card: Card, is_open: Bool) {
+  live asked = quote(desk.book, card.entry.request.guests, card.entry.request.wanted, clock.today)
 
   <li>
-    <a href="/requests/{id}" aria-current={if is_open { "true" }}>
-      <strong>{entry.request.party.name}</strong>
+    <a href="/requests/{card.who.id}" aria-current={if is_open { "true" }}>
+      <strong>{card.name()}</strong>
       <Margin quote={@asked}/>
       <small>"{words.guests(@asked.guests)} · {words.span(@asked.dates, clock.today)}"</small>
       <small class="runs">
-        if entry.status is :lapsed(_) {
+        if card.entry.status is :lapsed(_) {
           "offer expired"
         } else if @asked.obstacle is none {
           {words.extra_runs(@asked.extra_runs())}

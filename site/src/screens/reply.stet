@@ -7,7 +7,7 @@ import ../desk/clock
 import ../desk/desk
 import ../letters/letter { Letter, reply_to }
 import ../rules/places { Id }
-import ../rules/request { Entry }
+import ../rules/request { Card }
 
 pub view Replies() {
   // A letter with the boat's new details drops a run on the minute that it leaves.
@@ -26,19 +26,21 @@ pub view Replies() {
       </div>
     }
     for id in desk.unsent_replies {
-      entry = desk.book.entries.get(id) else continue
-      <Reply id={id} entry={entry}/>
+      card = desk.book.card(id) else continue
+      <Reply card={card}/>
     }
   </main>
 }
 
-pub view Reply(id: Id, entry: Entry) {
-  reply = reply_to(desk.book, id, clock.today, clock.now) else return
-  (party, gist) = (entry.request.party, entry.gist(desk.book.schedule()))
+pub view Reply(card: Card) {
+  reply = reply_to(desk.book, card.who.id, clock.today, clock.now) else return
+  (party, gist) = (card.entry.request.party, card.entry.gist(desk.book.schedule()))
 
   <article class="reply">
     <header>
-      <h2>"To " <a href="/requests/{id}">{party.name}</a> " " <small>{party.email}</small></h2>
+      <h2>
+        "To " <a href="/requests/{card.who.id}">{party.name}</a> " " <small>{party.email}</small>
+      </h2>
       <button class="small" on.click={copy_to_clipboard(reply)}>
         <Icon name={icons.copy_icon}/>"Copy"
       </button>
@@ -51,13 +53,10 @@ pub view Reply(id: Id, entry: Entry) {
           "Open in mail"
         </a>
       }
-      if entry.letter.is_sent {
+      if card.entry.letter.is_sent {
         <span class="badge success">"Sent"</span>
       } else {
-        <button
-          class="primary small"
-          on.click={desk.attempt(:mark_sent(entry.request.identity(id), gist))}
-        >
+        <button class="primary small" on.click={desk.attempt(:mark_sent(card.who, gist))}>
           "Mark as sent"
         </button>
       }

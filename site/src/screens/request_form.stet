@@ -10,8 +10,8 @@ import ../desk/desk
 import ../desk/refusals
 import ../rules/boat { Seats, max_seats }
 import ../rules/days { Dates, date_of, max_nights }
-import ../rules/places { Id, Name }
-import ../rules/request { Entry, Identity, Language, Party, Request }
+import ../rules/places { Name }
+import ../rules/request { Card, Language, Party, Request }
 import ./reply { is_sure_to_drop_letter }
 
 // What has been typed so far.
@@ -76,18 +76,17 @@ fn Typed.request(self, received: Int) -> Request {
   Request { party, guests, wanted: @dates(), received }
 }
 
-pub view RequestForm(editing: (Id, Entry)?, on.close) {
-  live untouched = if editing is some((_, entry)) { Typed.of(entry.request) } else { Typed {} }
+// With no card, it's for a new request.
+pub view RequestForm(card: Card? = none, has_gone: Bool = false, on.close) {
+  live untouched = if card is some(it) { Typed.of(it.entry.request) } else { Typed {} }
 
   var typed = @untouched
-  var began_as = editing.map(((_, entry)) => copy entry.request)
+  var began_as = copy card?.entry.request
   var advice: Text? = none
-  var has_gone = false
 
-  live who = editing.map(((id, entry)) => entry.request.identity(id))
-  live alert = if @has_gone { some(refusals.gone.advice) } else { @advice }
-  live title = if editing is none { "New request" } else { "Edit request" }
-  live is_decided = editing is some((_, entry)) and not entry.status.is_open()
+  live alert = if has_gone { some(refusals.gone.advice) } else { @advice }
+  live title = if card is none { "New request" } else { "Edit request" }
+  live is_decided = card is some(it) and not it.entry.status.is_open()
 
   task guard_unsaved_changes {
     run while @typed != @untouched
@@ -95,10 +94,8 @@ pub view RequestForm(editing: (Id, Entry)?, on.close) {
     await router.ask_before_leaving("Leave without saving this request?")
   }
 
-  // What she has typed stays, so that she can copy it, but the form can't change anything again.
-  task notice_it_going {
-    await until @who is some(who) and not desk.book.has(who)
-    @has_gone = true
+  task withdraw_question {
+    await until has_gone
     ask_to_delete.stop()
   }
 
@@ -108,13 +105,13 @@ pub view RequestForm(editing: (Id, Entry)?, on.close) {
     if @typed == @untouched or await is_sure_to_discard() { await on.close() }
   }
 
-  action ask_to_delete(shown: Identity, name: Text) {
+  action ask_to_delete(shown: Card) {
     skip if running
 
-    if @has_gone { return }
-    is_warned = desk.has_unsent_cancellation(shown)
-    if not await is_sure_to_delete(shown.id, name, is_warned) { return }
-    desk.carry_out(:remove(shown, is_warned)) catch refused { return refused.show() }
+    if has_gone { return }
+    is_warned = desk.has_unsent_cancellation(shown.who)
+    if not await is_sure_to_delete(shown, is_warned) { return }
+    desk.carry_out(:remove(shown.who, is_warned)) catch refused { return refused.show() }
     await on.close()
     router.replace("/")
   }
@@ -128,23 +125,23 @@ pub view RequestForm(editing: (Id, Entry)?, on.close) {
   }
 
   fn save() {
-    if @has_gone { return }
-    received = if editing is some((_, entry)) { entry.request.received } else { clock.today }
+    if has_gone { return }
+    received = card?.entry.request.received else clock.today
     request = @typed.request(received) catch mistake {
       @advice = mistake.advice
       return
     }
 
-    deed = if @who is some(who) and @began_as is some(began_as) {
-      Deed.correct(who, began_as, request)
+    deed = if card is some(it) and @began_as is some(began_as) {
+      Deed.correct(it.who, began_as, request)
     } else {
       deeds.adding(request)
     }
 
     desk.carry_out(deed) catch refused {
       @advice = refused.advice
-      if refused.is_overtaken and @who is some(who) {
-        go_on_from(desk.book.entries[who.id].request)
+      if refused.is_overtaken and card is some(it) {
+        go_on_from(desk.book.entries[it.who.id].request)
       }
 
       return
@@ -161,18 +158,12 @@ pub view RequestForm(editing: (Id, Entry)?, on.close) {
       <Fields typed={edit @typed} is_decided={@is_decided}/>
       if @alert is some(text) { <p class="alert danger" role="alert">{text}</p> }
       <footer>
-        if editing is some((id, entry)) and not entry.status.holds_places() {
-          <button
-            type="button"
-            class="ghost delete"
-            on.click={ask_to_delete(entry.request.identity(id), entry.request.party.name)}
-          >
-            "Delete"
-          </button>
+        if card is some(it) and not it.entry.status.holds_places() {
+          <button type="button" class="ghost delete" on.click={ask_to_delete(it)}>"Delete"</button>
         }
         <button type="button" on.click={on.close()}>"Cancel"</button>
         <button class="primary">
-          if editing is none { "Add to the queue" } else { "Save" }
+          if card is none { "Add to the queue" } else { "Save" }
         </button>
       </footer>
     </form>
@@ -225,10 +216,10 @@ pub fn is_sure_to_discard() -> Bool {
   )
 }
 
-fn is_sure_to_delete(id: Id, name: Str, has_warning: Bool) -> Bool {
-  (question, accept, decline) = ("Delete {name}'s request?", "Yes, delete it", "Keep it")
+fn is_sure_to_delete(card: Card, has_warning: Bool) -> Bool {
+  (question, accept, decline) = ("Delete {card.name()}'s request?", "Yes, delete it", "Keep it")
   if has_warning {
-    return await is_sure_to_drop_letter(id, question, accept, decline)
+    return await is_sure_to_drop_letter(card.who.id, question, accept, decline)
   }
 
   await dialog.confirm(question, accept: accept, decline: decline, is_destructive: true)

@@ -4,7 +4,7 @@ import ../desk/clock
 import ../desk/desk
 import ../explain
 import ../rules/places { Id }
-import ../rules/request { Entry, Identity, Offer }
+import ../rules/request { Card, Offer }
 import ../words
 import ./backup { SampleNotice }
 import ./more_time_form { MoreTimeForm }
@@ -13,30 +13,41 @@ import ./request_form { RequestForm }
 import ./standing { Standing }
 import ./weigh { Weigh }
 
+// A form has its own card, since the queue may move on while she types.
+type Form = new_request | correction(Card) | more_time(Card, Offer)
+
 // With nothing chosen, a wide screen opens the oldest request, and a phone shows just the queue.
 pub view Requests(chosen: Id?) {
-  var is_adding = false
+  var form: Form? = none
 
-  // Each form has its own copy, since the queue may move on while she types.
-  var editing: (Id, Entry)? = none
-  var extending: (Identity, Text, Offer)? = none
+  // The form's request has gone from the book. What she has typed stays, so that she can copy it,
+  // but the form can't change anything again, even if the request comes back.
+  var has_gone = false
+
   live open = chosen else desk.queue.first()
 
-  fn close_the_form() { (@is_adding, @editing, @extending) = (false, none, none) }
+  fn ask_for_last_day(card: Card) {
+    @form = desk.book.offer_to(card.who.id).map(offer => Form.more_time(card, offer))
+  }
 
-  fn ask_for_last_day(who: Identity) {
-    @extending = desk.book.offer_to(who.id).map(offer => (who, desk.book.name_of(who.id), offer))
+  task notice_it_going {
+    restart on @form
+
+    @has_gone = false
+    await until @form is some(:correction(card) | :more_time(card, _))
+      and not desk.book.has(card.who)
+    @has_gone = true
   }
 
   task close_on_leaving {
     restart on chosen
 
-    close_the_form()
+    @form = none
   }
 
   <main class="requests" class.has-choice={chosen is not none}>
     <div class="side">
-      <button class="add" on.click={@is_adding = true}>
+      <button class="add" on.click={@form = :new_request}>
         <Icon name={icons.plus}/>"New request"
       </button>
       <Queue open={@open}/>
@@ -44,14 +55,12 @@ pub view Requests(chosen: Id?) {
     </div>
     <article class="sheet" tabindex="-1">
       <a class="back" href="/"><Icon name={icons.arrow_left}/>"All requests"</a>
-      if @open is some(id) and desk.book.entries.get(id) is some(entry) {
-        who = entry.request.identity(id)
+      if @open is some(id) and desk.book.card(id) is some(card) {
         <Details
-          key={who}
-          id={id}
-          entry={entry}
-          on.edit={@editing = (id, copy entry)}
-          on.more_time={ask_for_last_day(who)}
+          key={card.who}
+          card={card}
+          on.edit={@form = :correction(card)}
+          on.more_time={ask_for_last_day(card)}
         />
       } else if chosen is none {
         <div class="empty">
@@ -63,18 +72,27 @@ pub view Requests(chosen: Id?) {
         <div class="empty"><h1>"That request isn't in the book"</h1></div>
       }
     </article>
-    if @is_adding or @editing is not none {
-      <RequestForm editing={@editing} on.close={close_the_form()}/>
-    }
-    if @extending is some((who, name, offer)) {
-      <MoreTimeForm who={who} name={name} opened_on={offer} on.close={close_the_form()}/>
+    match @form {
+      none => {}
+      some(:new_request) => <RequestForm on.close={@form = none}/>
+      some(:correction(card)) => <RequestForm
+        card={card}
+        has_gone={@has_gone}
+        on.close={@form = none}
+      />
+      some(:more_time(card, offer)) => <MoreTimeForm
+        card={card}
+        opened_on={offer}
+        has_gone={@has_gone}
+        on.close={@form = none}
+      />
     }
   </main>
 }
 
-view Details(id: Id, entry: Entry, on.edit, on.more_time) {
-  live request = entry.request
-  live offer = desk.book.offer_to(id)
+view Details(card: Card, on.edit, on.more_time) {
+  live request = card.entry.request
+  live offer = desk.book.offer_to(card.who.id)
 
   <header>
     <hgroup>
@@ -86,7 +104,7 @@ view Details(id: Id, entry: Entry, on.edit, on.more_time) {
       <Icon name={icons.pencil}/>"Edit"
     </button>
   </header>
-  if entry.status is :lapsed(until) {
+  if card.entry.status is :lapsed(until) {
     <div class="alert warning expired">
       <div>
         <p>"Your offer expired after {words.day_name(until)}, and its places are free again."</p>
@@ -97,9 +115,9 @@ view Details(id: Id, entry: Entry, on.edit, on.more_time) {
       if @offer is not none { <button on.click={on.more_time()}>"More time"</button> }
     </div>
   }
-  if entry.status.is_open() {
-    <Weigh key={@request.wanted} id={id} request={@request}/>
+  if card.entry.status.is_open() {
+    <Weigh key={@request.wanted} card={card}/>
   } else {
-    <Standing id={id} entry={entry} on.more_time={on.more_time()}/>
+    <Standing card={card} on.more_time={on.more_time()}/>
   }
 }

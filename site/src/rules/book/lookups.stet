@@ -14,6 +14,8 @@ pub fn Book.number_of(self, who: Identity) -> Id {
   who.id
 }
 
+pub fn Book.card(self, id: Id) -> Card? { Card(id, try @entries.get(id)) }
+
 pub fn Book.name_of(self, id: Id) -> Text { @entries[id].request.party.name }
 
 // The currency of a party's price.
