@@ -18,7 +18,8 @@ import ./screens/backup { SetAsideNotice, UnreadableNotice, UnsavedNotice }
 import ./screens/boat_runs { BoatRuns }
 import ./screens/calendar { Calendar }
 import ./screens/lodge { Lodge }
-import ./screens/reply { Replies, is_sure_to_drop_letter }
+import ./screens/questions { is_sure_to_drop_letter }
+import ./screens/reply { Replies }
 import ./screens/requests { Requests }
 
 // The day was read from the clock, and not from the screen, and the book has been brought to it.

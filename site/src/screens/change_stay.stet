@@ -14,7 +14,9 @@ import ../rules/suggest
 import ../words
 import ./chart { Chart, Proposal }
 import ./findings { Findings }
-import ./weigh { Nudges, Options, VerdictBar }
+import ./nudges { Nudges }
+import ./options { Options }
+import ./verdict_bar { VerdictBar }
 
 // `has_come_up` says whether the party's run up has left.
 pub view ChangeStay(card: Card, was: Stay, has_come_up: Bool, on.close) {

@@ -11,7 +11,7 @@ import ../rules/places { Id }
 import ../rules/quote { quote }
 import ../rules/request { Card, Offer }
 import ../words
-import ./request_form { is_sure_to_discard }
+import ./questions { is_sure_to_discard }
 
 pub view MoreTimeForm(card: Card, opened_on: Offer, has_gone: Bool, on.close) {
   var offer = opened_on

@@ -18,5 +18,4 @@ li a:hover { background: var(--card) }
 li a[aria-current] { border-color: var(--border); background: var(--card); box-shadow: inset 3px 0 var(--primary) }
 li strong { overflow: hidden; text-overflow: ellipsis; white-space: nowrap }
 li small { color: var(--muted-foreground) }
-.runs, .badge { justify-self: end }
-.badge { font-variant-numeric: tabular-nums }
+.runs { justify-self: end }

@@ -2,10 +2,10 @@
 import ../desk/clock
 import ../desk/desk
 import ../rules/places { Id }
-import ../rules/quote { Obstacle, Quote, quote }
+import ../rules/quote { quote }
 import ../rules/request { Card }
 import ../words
-import ./money
+import ./margin { Margin }
 
 pub view Queue(open: Id?) {
   <section class="queue" aria-label="Queue">
@@ -37,27 +37,4 @@ view Row(card: Card, is_open: Bool) {
       </small>
     </a>
   </li>
-}
-
-// What a stay would earn or lose, or why it can't be had.
-pub view Margin(quote: Quote) {
-  if quote.obstacle is some(obstacle) {
-    <span class="badge">{label(obstacle)}</span>
-  } else if quote.has_two_currencies() and quote.replaces is some(was) {
-    <span class="badge">
-      {words.signed_money(quote.extra_price(), desk.book.currency_of(was.id))}
-    </span>
-  } else {
-    <span class="badge" class.danger={quote.margin() < 0} class.success={quote.margin() >= 0}>
-      {money.signed(quote.margin())}
-    </span>
-  }
-}
-
-table label(obstacle: Obstacle) -> Str {
-  :too_late or :too_late_to_change(_, _)  => "Too late"
-  :party_too_large                        => "Too many"
-  :no_cabin_free or :cannot_keep_cabin(_) => "No cabin"
-  :boat_elsewhere(_)                      => "No boat"
-  :no_seats(_)                            => "No seats"
 }

@@ -1,12 +1,10 @@
 // The replies to send. The page can't send mail, so she copies each one or opens it in her mail
 // app.
 import icons { Icon }
-import widgets/dialog
 import widgets/toasts
 import ../desk/clock
 import ../desk/desk
 import ../letters/letter { Letter, reply_to }
-import ../rules/places { Id }
 import ../rules/request { Card }
 
 pub view Replies() {
@@ -73,18 +71,4 @@ action copy_to_clipboard(reply: Letter) {
   } else {
     toasts.show("This browser wouldn't copy it. Select the text instead.", kind: :error)
   }
-}
-
-// Asks a question whose yes would drop this request's unsent cancellation.
-pub fn is_sure_to_drop_letter(id: Id, question: Str, accept: Str, decline: Str) -> Bool {
-  claim if result { dialog.confirm returned true }
-
-  name = desk.book.name_of(id)
-  await dialog.confirm(
-    question,
-    detail: "{name} hasn't been told that their stay is canceled. The letter will be dropped.",
-    accept: accept,
-    decline: decline,
-    is_destructive: true,
-  )
 }

@@ -12,7 +12,7 @@ import ../rules/boat { Seats, max_seats }
 import ../rules/days { Dates, date_of, max_nights }
 import ../rules/places { Name }
 import ../rules/request { Card, Language, Party, Request }
-import ./reply { is_sure_to_drop_letter }
+import ./questions { is_sure_to_discard, is_sure_to_drop_letter }
 
 // What has been typed so far.
 data Typed {
@@ -205,15 +205,6 @@ view Fields(edit typed: Typed, is_decided: Bool) {
     </label>
     <label class="half">"Note" <textarea value={edit @typed.note}></textarea></label>
   </div>
-}
-
-pub fn is_sure_to_discard() -> Bool {
-  await dialog.confirm(
-    "Discard what you've typed?",
-    accept: "Yes, discard it",
-    decline: "Keep typing",
-    is_destructive: true,
-  )
 }
 
 fn is_sure_to_delete(card: Card, has_warning: Bool) -> Bool {

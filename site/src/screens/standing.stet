@@ -13,7 +13,8 @@ import ../words
 import ./change_stay { ChangeStay }
 import ./chart { Chart }
 import ./money
-import ./reply { Reply, is_sure_to_drop_letter }
+import ./questions { is_sure_to_drop_letter }
+import ./reply { Reply }
 
 pub view Standing(card: Card, on.more_time) {
   var is_changing = false

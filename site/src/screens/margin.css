@@ -1,0 +1,1 @@
+.badge { justify-self: end; font-variant-numeric: tabular-nums }
