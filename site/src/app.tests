@@ -1,5 +1,6 @@
 // The page's clock starts on Monday 1 March 2027, and a first visit opens on the sample lodge.
 import test_tabs { css, open_tab, wait }
+import ./screens/visits { open_at }
 
 with test_tabs
 
@@ -45,9 +46,7 @@ type Interruption = midnight | escape | back | reload | verdict | deletion | new
 test "whatever interrupts a form, what was typed stays or she's asked first" {
   set_time_limit(5m)
   (form, interruption) = (each(Form.all), each(Interruption.all))
-  open_tab("/").close()
-  wait(62h + 50m)
-  tab = open_tab("/replies")
+  tab = open_at(3, 23h + 50m, "/replies")
   tab.click(css("nav a[href='{form.address}']"))
   if form.opener is some(button) { tab.click(button) }
   tab.type(form.field, "Something new")

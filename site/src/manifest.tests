@@ -1,6 +1,4 @@
-import ./sample
-
-const march_1 = 20_878
+import ./sample { march_1 }
 
 test "each party is listed on its own two runs, with a seat for each guest and its cabin" {
   book = sample.busy_lodge(march_1)

@@ -2,9 +2,8 @@ import ./letters/letter { reply_to }
 import ./rules/boat { minutes_a_day }
 import ./rules/places { Id }
 import ./rules/request { Party, Request }
-import ./sample
+import ./sample { march_1 }
 
-const march_1 = 20_878
 const last_minute = minutes_a_day - 1
 
 test "settings that are shown and saved again are the same, to the minute" (

@@ -1,4 +1,4 @@
-const march_1 = 20_878  // This is a Monday in 2027.
+import ./sample { march_1 }
 
 expect day_name(march_1) == "Mon 1 Mar"
 expect day_name(march_1 - 1) == "Sun 28 Feb"

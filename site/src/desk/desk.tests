@@ -4,9 +4,9 @@ import test_tabs { BrowserTab, css, open_blank_tab, open_tab, role, wait }
 import ../rules/book { Book }
 import ../rules/days { Dates }
 import ../rules/request { Party, Request }
-import ../sample
+import ../sample { march_1 }
 import ../screens/errands { Errand, open_for_errands, take_step }
-import ../screens/visits { open_at }
+import ../screens/visits { open_at, queue }
 
 with test_tabs
 
@@ -33,10 +33,10 @@ test "Ctrl+Z on another request says whose verdict it took back, and so does Red
   tab = open_tab("/requests/11")
   for button in ["Accept", "Next request", "Later →"] { tab.click(button) }
   tab.press("ctrl+z")
-  expect tab.texts(css(".queue strong")).has("Camila Souza")
+  expect queue(tab).has("Camila Souza")
   expect messages(tab)[0] == "Camila Souza's acceptance was undone."
   tab.click("Redo")
-  expect not tab.texts(css(".queue strong")).has("Camila Souza")
+  expect not queue(tab).has("Camila Souza")
   expect messages(tab)[0] == "Camila Souza's acceptance was redone."
 }
 
@@ -162,7 +162,7 @@ test "Undo doesn't erase another tab's work, even before it has been heard of" {
   first.close()
   second.store(:local, "book", newer.replace("Ingrid Haugen", "Ingrid Berg"), is_heard: false)
   second.click("Undo")
-  expect second.texts(css(".queue strong")) == ["Rosa Quispe", "Ingrid Berg", "Piet de Vries"]
+  expect queue(second) == ["Rosa Quispe", "Ingrid Berg", "Piet de Vries"]
 }
 
 // The book that this tab shows, whether or not it's saved.
@@ -382,7 +382,7 @@ test "Redo doesn't record a party as here once it's too late to fetch the boat" 
   tab.click("Undo")
   wait(1h)
   tab.click("Redo")
-  expect tab.texts(css(".queue strong")).has("Nora Bell") and tab.is_enabled("Redo")
+  expect queue(tab).has("Nora Bell") and tab.is_enabled("Redo")
   expect tab.has_text(css(".toast"), "That can't be redone now. The boat is in town,")
   tab.click("Boat")
   expect tab.texts(css("tbody tr"))
@@ -397,7 +397,7 @@ test "Redo records that party until the boat would have to leave, and Undo works
   expect tab.is_visible("Accepted") and tab.is_visible("17–20 Mar in Arara, for $660.")
   wait(31m)
   tab.click("Undo")
-  expect tab.texts(css(".queue strong")).has("Nora Bell")
+  expect queue(tab).has("Nora Bell")
 }
 
 test "a verdict can be undone and redone while the boat is on the river" {
@@ -405,7 +405,7 @@ test "a verdict can be undone and redone while the boat is on the river" {
   tab.click("Accept")
   wait(2h + 30m)
   tab.click("Undo")
-  expect tab.texts(css(".queue strong")).has("Ingrid Haugen")
+  expect queue(tab).has("Ingrid Haugen")
   tab.click("Redo")
   expect tab.is_visible("Accepted")
   expect messages(tab)
@@ -419,7 +419,7 @@ test "a whole book comes and goes at any hour, but the step before it still has 
   tab.click("Lodge")
   match each("Clear all guests", "Load the sample", "Restore a copy") {
     "Restore a copy" => {
-      tab.add_file("copy.json", "application/json", json.encode(sample.busy_lodge(20_878)).bytes)
+      tab.add_file("copy.json", "application/json", json.encode(sample.busy_lodge(march_1)).bytes)
       tab.click("Restore a copy")
       tab.type("Restore a copy", "copy.json")
     }
@@ -516,7 +516,7 @@ fn four_busy_years() -> Book {
   var busy = sample.empty_lodge()
   for turn in -219..73 {
     for cabin in 1..=5 {
-      arrive = 20_878 + 5 * turn + cabin % 3
+      arrive = march_1 + 5 * turn + cabin % 3
       wanted = Dates { arrive, leave: arrive + 3 }
       id = busy.add(Request { party: Party { name: "Guest" }, guests: 2, wanted, received: 19_000 })
       if turn < 67 {

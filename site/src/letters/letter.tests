@@ -2,9 +2,7 @@ import json
 import ../rules/boat { Boat, Hours, Minute }
 import ../rules/places { Stay }
 import ../rules/terms { Terms }
-import ../sample
-
-const march_1 = 20_878
+import ../sample { march_1 }
 
 fn body(book: Book, id: Id) -> Text { reply_to(book, id, march_1, 0)?.body else "" }
 

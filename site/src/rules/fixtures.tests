@@ -3,6 +3,7 @@ import ./boat { Boat, Hours, Seats }
 import ./book { Book }
 import ./days { Dates }
 import ./places { Cabin, CabinId, Id, Places, Stay }
+import ./quote { Quote }
 import ./request { Party, Request }
 import ./terms { Terms }
 
@@ -72,4 +73,9 @@ pub fn book_with(stays: [Stay]) -> Book {
   }
 
   book
+}
+
+// This gives "up 1 shared, down 4 added".
+pub fn changes_of(found: Quote) -> Text {
+  found.changes.map(it => "{it.run.way.name} {it.run.day - today} {it.effect.name}").join(", ")
 }

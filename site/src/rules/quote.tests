@@ -1,9 +1,5 @@
-import ./fixtures { asking, book_with, dates, stay, today }
+import ./fixtures { asking, book_with, changes_of, dates, stay, today }
 import ./timetable { run_down, run_up }
-
-fn changes_of(found: Quote) -> Text {
-  found.changes.map(it => "{it.run.way.name} {it.run.day - today} {it.effect.name}").join(", ")
-}
 
 test "two people on the wrong days cost more than they pay" {
   found = quote(book_with([stay(2, 1, 1, 9)]), 2, dates(3, 6), today)

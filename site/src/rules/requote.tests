@@ -1,14 +1,10 @@
 import ./book { Verdict }
-import ./fixtures { asking, book_with, dates, stay, today }
+import ./fixtures { asking, book_with, changes_of, dates, stay, today }
 import ./suggest
 import ./terms { Terms }
 
 fn tried(book: Book, id: Id, guests: Seats, arrive: Int, leave: Int, now: Minute = 0) -> Quote {
   requote(book, id, guests, dates(arrive, leave), today, now) else panic("the party is accepted")
-}
-
-fn changes_of(found: Quote) -> Text {
-  found.changes.map(it => "{it.run.way.name} {it.run.day - today} {it.effect.name}").join(", ")
 }
 
 test "a party's own places count as free, and its cabin comes first while it suits" {

@@ -1,4 +1,5 @@
 import test_tabs { BrowserTab, css, open_blank_tab, open_tab, wait }
+import ./visits { queue }
 
 with test_tabs
 
@@ -301,7 +302,7 @@ test "once another tab has saved, a tab with unsaved work changes nothing until 
   for tab in [first, second] {
     tab.visit("/requests/10")
     expect tab.is_visible("5–8 Mar in Tucano, for $660.") and tab.is_visible("Sent")
-    expect tab.texts(css(".queue strong")).has("Camila Souza") and not has_moved_on(tab)
+    expect queue(tab).has("Camila Souza") and not has_moved_on(tab)
   }
 
   first.visit("/requests/13")

@@ -2,7 +2,8 @@ import json
 import test_tabs { css, open_blank_tab, open_tab, wait }
 import ../rules/days { Dates }
 import ../rules/request { Party, Request }
-import ../sample
+import ../sample { march_1 }
+import ./visits { open_at }
 
 with test_tabs
 
@@ -59,10 +60,7 @@ test "a passenger list has a line for each seat, even for a guest who wasn't nam
 }
 
 test "today's runs are listed until the day is over" {
-  tab = open_tab("/boat")
-  tab.close()
-  wait(18 * 24h)
-  later = open_tab("/boat")
+  later = open_at(19, 9h, "/boat")
   expect later.texts(css("tbody tr"))
     == ["Fri 19 Mar Down to Tefé 07:00–11:00 4 of 8 Grace Whitfield List"]
   wait(24h)
@@ -111,7 +109,7 @@ test "a printed list has nothing of the timetable, and a printed timetable has a
 
 test "the whole printed page fits one sheet, however many runs are ahead" {
   set_time_limit(120s)
-  (march_1, runs) = (20_878, each(9, 37, 301))
+  runs = each(9, 37, 301)
   var book = sample.busy_lodge(march_1)
   for i in 0..(runs - 9) / 2 {
     wanted = Dates { arrive: march_1 + 20 + 4 * i, leave: march_1 + 22 + 4 * i }

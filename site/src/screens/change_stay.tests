@@ -1,6 +1,6 @@
 // The sample's parties are Maja 1, Rui 2, Yuki 5, Giulia 7, Luc 9 and Nora 10.
 import test_tabs { BrowserTab, css, open_tab, wait }
-import ./visits { letters_to, open_at, standing, timetable }
+import ./visits { letter_to, open_at, standing, timetable, written_to }
 
 with test_tabs
 
@@ -39,12 +39,12 @@ test "another guest pays the rate that the party was booked at, and Undo takes i
   expect standing(tab) == "Accepted 7–10 Mar in Tucano, for $990."
   expect timetable(tab)[4]
     == "Wed 10 Mar Down to Tefé 07:00–11:00 6 of 8 June Hartley and Yuki Tanaka List"
-  [letter] = letters_to(tab, "Yuki") else panic("there's one letter")
+  letter = letter_to(tab, "Yuki")
   expect letter.contains("Your stay has changed,")
     and letter.contains("for 3 guests and 3 nights, come to $990.")
 
   tab.click("Undo")
-  expect letters_to(tab, "Yuki").is_empty()
+  expect written_to(tab) == ["Luc Dubois"]
   tab.visit("/requests/5")
   expect standing(tab) == "Accepted 7–10 Mar in Arara, for $660."
 }
@@ -68,7 +68,7 @@ test "new dates can save runs, and their letter takes the place of an unsent one
   expect outcome(tab)
     == "You'd gain $1,260 They'd pay $880, $220 more. The runs would cost $1,040 less."
   tab.click("Confirm change")
-  [letter] = letters_to(tab, "Nora") else panic("she has one letter")
+  letter = letter_to(tab, "Nora")
   expect letter.contains("Your stay has changed, and is now from 3 March to 7 March 2027.")
 }
 
@@ -168,7 +168,7 @@ fn try_maja_after_rui_has_left(time_of_day: Duration) -> BrowserTab {
     == ["2 extra runs", "Tue 2 Mar, down just for them −$260", "Tue 2 Mar, up empty −$260"]
   expect outcome(first).starts_with("You'd lose $960 They'd pay $1,320,")
   first.click("Confirm change")
-  expect letters_to(first, "Rui")[0].contains("A sua estadia foi alterada")
+  expect letter_to(first, "Rui").contains("A sua estadia foi alterada")
   first.close()
 
   tab = open_at(2, time_of_day, "/requests/1")

@@ -1,5 +1,5 @@
 import test_tabs { BrowserTab, css, open_blank_tab, open_tab, wait }
-import ./visits { letters_to, open_at }
+import ./visits { leave_the_sample_until, letter_to, open_at, written_to }
 
 with test_tabs
 
@@ -66,9 +66,7 @@ test "settings that would break a rule are refused, with the reason" {
 }
 
 test "a cabin can't shrink under tonight's guests, or the boat under today's passengers" {
-  open_tab("/").close()
-  wait(12 * 24h)
-  tab = open_tab("/lodge")
+  tab = open_at(13, 9h, "/lodge")
   expect advice_on(tab, "Beds in cabin 5", "4")
     == "Jonas Weber needs 5 beds in Samaúma until Sun 14 Mar."
 
@@ -96,9 +94,7 @@ test "a new cabin can be given to the next party" {
 }
 
 test "a new cabin doesn't take over the past stays of one that was removed" {
-  open_tab("/").close()
-  wait(13 * 24h)
-  tab = open_tab("/lodge")
+  tab = open_at(14, 9h, "/lodge")
   tab.click("Remove cabin 5")
   tab.click("Save")
   tab.click("Add a cabin")
@@ -149,17 +145,14 @@ test "a new town means a new reply to everyone who has yet to ride" {
 
 // On Wednesday 3 March the boat goes down from 07:00 to 11:00, and up from 12:00 to 17:00.
 test "new hours can't have the boat leave town while it's still on its way there" {
-  open_tab("/").close()
-  wait(48h)
-  tab = open_tab("/lodge")
+  tab = open_at(3, 9h, "/lodge")
   tab.type("Reaches town", "09:30")
   expect advice_on(tab, "Leaves town", "10:00")
     == "Today's run down is at 07:00–11:00, and it's too late to move it to those hours. Save them once the old hours and the new are both over."
 }
 
 test "today's run can't be moved to a time that has passed, by the owner's own clock" {
-  open_tab("/").close()
-  wait(48h + 6h + 45m)
+  leave_the_sample_until(3, 15h + 45m)
   tab = open_blank_tab()
   tab.set_time_zone("America/Manaus")  // It's 11:45 there.
   tab.visit("/lodge")
@@ -212,34 +205,31 @@ fn save_new(tab: BrowserTab, field: Str, value: Str) {
   tab.click("Save")
 }
 
-// The first names of those who have a letter on Replies.
-fn written_to(tab: BrowserTab) -> Text {
-  tab.click(css("nav a[href='/replies']"))
-  tab.texts(css(".reply h2 a")).map(name => Text(name.cut(' ').0)).join(" ")
-}
+// The sample's parties that have places, by when they ride.
+const down_on_3_march: List<Text> = ["Maja Lindqvist", "Rui Ferreira"]
 
-fn letter_to(tab: BrowserTab, name: Str) -> Text {
-  [letter] = letters_to(tab, name) else panic("they have one letter")
-  letter
-}
+const down_after_3_march: List<Text> = [
+  "Ada Okafor", "June Hartley", "Yuki Tanaka", "Jonas Weber", "Giulia Rossi", "Grace Whitfield",
+  "Luc Dubois",
+]
 
 test "new hours in the evening don't write to those who went home that morning" {
   tab = open_at(3, 18h, "/")
   save_new(tab, "Leaves the lodge", "08:00")
-  expect written_to(tab) == "Ada June Yuki Jonas Giulia Grace Luc"
+  expect written_to(tab) == down_after_3_march
   (ada, luc) = (letter_to(tab, "Ada"), letter_to(tab, "Luc"))
   expect ada.starts_with("Dear Ada Okafor, The boat's details have changed.")
   expect ada.contains("7 March: the boat leaves the lodge at 08:00") and not ada.contains("3 March")
   expect luc.starts_with("Dear Luc Dubois, Thank you for asking") and not luc.contains("changed")
   expect luc.contains("19 March: the boat leaves the lodge at 08:00")
   tab.click("Undo")
-  expect written_to(tab) == "Luc"
+  expect written_to(tab) == ["Luc Dubois"]
 }
 
 test "the same hours at dawn do write to them, and a letter drops a run as it leaves" {
   tab = open_at(3, 6h + 30m, "/")
   save_new(tab, "Leaves the lodge", "08:00")
-  expect written_to(tab) == "Maja Rui Ada June Yuki Jonas Giulia Grace Luc"
+  expect written_to(tab) == down_on_3_march + down_after_3_march
   expect letter_to(tab, "Maja").contains("3 March: the boat leaves the lodge at 08:00")
   wait(5h + 29m)
   expect letter_to(tab, "Ada").contains("3 March: the boat leaves Tefé at 12:00")
@@ -250,7 +240,7 @@ test "the same hours at dawn do write to them, and a letter drops a run as it le
 test "a new hour for the run up doesn't write to those who have come up" {
   tab = open_at(5, 9h, "/")
   save_new(tab, "Leaves town", "11:00")
-  expect written_to(tab) == "Yuki Jonas Giulia Grace"
+  expect written_to(tab) == ["Yuki Tanaka", "Jonas Weber", "Giulia Rossi", "Grace Whitfield"]
   new_hour = "14 March: the boat leaves Tefé at 11:00"
   first = letter_to(tab, "Grace")
   expect first.starts_with("Dear Grace Whitfield, The boat's details have changed.")
@@ -281,7 +271,7 @@ test "a new town's letters are in the guest's language, and an offer's has its l
   tab = open_tab("/requests/9")
   tab.click("Mark as sent")
   save_new(tab, "Town", "Alvarães")
-  expect written_to(tab) == "Maja Rui Ada June Yuki Jonas Giulia Grace Luc"
+  expect written_to(tab) == down_on_3_march + down_after_3_march
   (rui, luc) = (letter_to(tab, "Rui"), letter_to(tab, "Luc"))
   expect rui.starts_with("Olá, Rui Ferreira! Os detalhes do barco mudaram.")
   expect rui.contains("3 de março: o barco sai da pousada às 07:00 e chega a Alvarães às 11:00.")
@@ -297,9 +287,9 @@ test "a Redo of new hours doesn't write to those who have gone home since" {
   for button in ["Requests 5", "Decline", "Undo", "Undo"] { tab.click(button) }
   wait(11h + 30m)
   tab.click("Redo")
-  expect written_to(tab) == "Ada June Yuki Jonas Giulia Grace Luc"
+  expect written_to(tab) == down_after_3_march
   tab.click("Redo")
-  expect written_to(tab) == "Ada June Yuki Jonas Giulia Grace Luc Nora"
+  expect written_to(tab) == down_after_3_march + ["Nora Bell"]
   tab.visit("/requests/1")
   expect tab.is_visible("Sent") and not tab.has_text(css(".letter"), "08:00")
 }
@@ -317,7 +307,7 @@ test "a late Redo of new hours leaves an earlier letter about the boat as it was
   tab.click("Undo")
   wait(11h + 30m)
   tab.click("Redo")
-  expect written_to(tab) == "Rui Ada June Yuki Jonas Giulia Grace Luc"
+  expect written_to(tab) == ["Rui Ferreira"] + down_after_3_march
   expect letter_to(tab, "Rui")
     == "Olá, Rui Ferreira!"
       + " Os detalhes do barco mudaram. Por favor, considere esta mensagem no lugar da anterior."
@@ -340,5 +330,5 @@ test "sending a letter doesn't tick off new hours or a new town that it didn't h
   newer = (tab.stored(:local, "book") else "").replace(was, other)
   tab.store(:local, "book", newer, is_heard: false)
   tab.click("Mark as sent")
-  expect tab.stored(:local, "book") == newer and written_to(tab) == "Luc"
+  expect tab.stored(:local, "book") == newer and written_to(tab) == ["Luc Dubois"]
 }

@@ -1,6 +1,6 @@
 // Luc Dubois is request 9. He has an offer of 14–19 March in Arara, for $1,100, until 3 March.
 import test_tabs { BrowserTab, css, open_tab, wait }
-import ./visits { letters_to, open_at, standing, timetable }
+import ./visits { letter_to, open_at, queue, standing, timetable }
 
 with test_tabs
 
@@ -15,14 +15,9 @@ fn give_until(tab: BrowserTab, day_of_march: Int) {
 }
 
 fn refusal(tab: BrowserTab) -> Text { tab.texts(css("dialog .alert")).join("") }
-fn is_in_queue(tab: BrowserTab) -> Bool { tab.texts(css(".queue strong")).has("Luc Dubois") }
 
 fn on_offer_until(day: Str, cabin: Str = "Arara") -> Text {
   "On offer until the end of {day} 14–19 Mar in {cabin}, for $1,100. They had asked for 15–20 Mar."
-}
-
-fn has_one_letter(tab: BrowserTab, name: Str, sentence: Str) -> Bool {
-  letters_to(tab, name) is [letter] and letter.contains(sentence)
 }
 
 test "more time keeps the offer and writes its letter again, and can be undone and redone" {
@@ -30,14 +25,14 @@ test "more time keeps the offer and writes its letter again, and can be undone a
   tab.click("Mark as sent")
   give_until(tab, 8)
   expect standing(tab) == on_offer_until("Mon 8 Mar") and tab.count(css("dialog")) == 0
-  expect has_one_letter(tab, "Luc", "until the end of 8 March.")
+  expect letter_to(tab, "Luc").contains("until the end of 8 March.")
   tab.click("Undo")
   expect tab.is_visible("Everyone with a verdict has been told.")
   tab.back()
   expect standing(tab) == on_offer_until("Wed 3 Mar")
   tab.click("Redo")
   expect standing(tab) == on_offer_until("Mon 8 Mar")
-  expect has_one_letter(tab, "Luc", "until the end of 8 March.")
+  expect letter_to(tab, "Luc").contains("until the end of 8 March.")
   expect tab.browser_messages().is_empty()
 }
 
@@ -45,7 +40,7 @@ test "it can be given twice, and the offer lasts until the end of the later day"
   set_time_limit(120s)
   first = open_tab("/requests/9")
   for day in [5, 8] { give_until(first, day) }
-  expect has_one_letter(first, "Luc", "until the end of 8 March.")
+  expect letter_to(first, "Luc").contains("until the end of 8 March.")
   first.close()
 
   tab = open_at(8, 23h + 59m, "/requests/9")
@@ -54,7 +49,7 @@ test "it can be given twice, and the offer lasts until the end of the later day"
     expect standing(tab) == "Accepted 14–19 Mar in Arara, for $1,100."
   } else {
     wait(2m)
-    expect is_in_queue(tab)
+    expect queue(tab).has("Luc Dubois")
     expect tab.is_visible("Your offer expired after Mon 8 Mar, and its places are free again.")
   }
 }
@@ -107,8 +102,8 @@ test "an expired offer opens again at its own price and currency, and Undo expir
   tab.click("More time")
   expect tab.is_visible("They'd have Arara again. That means no extra runs.")
   try_day(tab, "2027-03-09")
-  expect standing(tab) == on_offer_until("Tue 9 Mar") and not is_in_queue(tab)
-  expect has_one_letter(tab, "Luc", "come to $1,100.")
+  expect standing(tab) == on_offer_until("Tue 9 Mar") and not queue(tab).has("Luc Dubois")
+  expect letter_to(tab, "Luc").contains("come to $1,100.")
   expect run_up_on_14_march(tab)
     == "Sun 14 Mar Up to the lodge 12:00–17:00 6 of 8 Grace Whitfield and Luc Dubois 2 on offer List"
 
@@ -116,7 +111,7 @@ test "an expired offer opens again at its own price and currency, and Undo expir
   expect run_up_on_14_march(tab)
     == "Sun 14 Mar Up to the lodge 12:00–17:00 4 of 8 Grace Whitfield List"
   tab.visit("/requests/9")
-  expect is_in_queue(tab)
+  expect queue(tab).has("Luc Dubois")
   expect tab.is_visible("Your offer expired after Wed 3 Mar, and its places are free again.")
   expect tab.browser_messages().is_empty()
 }
@@ -154,7 +149,7 @@ test "the new last day is in the guest's language" {
   expect standing(tab)
     .starts_with("On offer until the end of Thu 4 Mar 7–10 Mar in Tucano, for $990.")
   give_until(tab, 5)
-  expect has_one_letter(tab, "Camila", "até o fim do dia 5 de março.")
+  expect letter_to(tab, "Camila").contains("até o fim do dia 5 de março.")
 }
 
 test "there's no more time without an offer, or after a verdict" {
@@ -229,14 +224,14 @@ test "an expired offer whose seats have gone is refused" {
   )
 }
 
-test "so is one whose first day has come" {
+test "an expired offer whose first day has come is refused" {
   expect_refused_whatever_the_day(
     open_at(14, 1h, "/requests/9"),
     "It's too late for these dates. Tomorrow's boat is the first that can be booked.",
   )
 }
 
-test "so is one whose request is now for more guests" {
+test "an expired offer whose request is now for more guests is refused" {
   tab = open_at(5, 9h, "/requests/9")
   tab.click("Edit")
   tab.type("Guests", "3")

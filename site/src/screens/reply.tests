@@ -1,4 +1,5 @@
 import test_tabs { BrowserTab, css, open_tab }
+import ./visits { queue, written_to }
 
 with test_tabs
 
@@ -13,9 +14,9 @@ test "a verdict's reply can be copied or mailed, and waits until it's ticked off
   expect link.contains("&body=Dear%20Nora%20Bell")
 
   tab.click("Replies 2")
-  expect tab.texts(css(".reply h2 a")) == ["Luc Dubois", "Nora Bell"]
+  expect written_to(tab) == ["Luc Dubois", "Nora Bell"]
   tab.double_click(css(".reply:first-of-type button", text: "Mark as sent"))
-  expect tab.texts(css(".reply h2 a")) == ["Nora Bell"]
+  expect written_to(tab) == ["Nora Bell"]
   tab.click("Mark as sent")
   expect tab.is_visible("Everyone with a verdict has been told.")
 }
@@ -35,16 +36,7 @@ fn cancel_stay(address: Str) -> BrowserTab {
   tab
 }
 
-fn replies() -> List<Text> {
-  tab = open_tab("/replies")
-  names = tab.texts(css(".reply h2 a"))
-  tab.close()
-  names
-}
-
 fn question(tab: BrowserTab) -> Text { tab.texts(css("dialog:not(:has(input))")).join("") }
-
-fn is_in_the_queue(tab: BrowserTab, name: Str) -> Bool { tab.texts(css(".queue strong")).has(name) }
 
 test "a request only goes back to the queue with its cancellation unsent if she says yes" {
   tab = cancel_stay("/requests/6")
@@ -54,18 +46,18 @@ test "a request only goes back to the queue with its cancellation unsent if she 
     == "Put Jonas Weber back in the queue? Jonas Weber hasn't been told that their stay is canceled. The letter will be dropped. Keep the letter Yes, drop the letter"
   tab.click("Keep the letter")
   expect tab.is_visible("Canceled") and tab.stored(:local, "book") == before
-  expect replies() == ["Jonas Weber", "Luc Dubois"]
+  expect written_to(open_tab("/")) == ["Jonas Weber", "Luc Dubois"]
 
   tab.click("Back to the queue")
   tab.click("Yes, drop the letter")
-  expect is_in_the_queue(tab, "Jonas Weber") and replies() == ["Luc Dubois"]
+  expect queue(tab).has("Jonas Weber") and written_to(open_tab("/")) == ["Luc Dubois"]
 }
 
 test "once a cancellation has been sent, its request goes back with no question" {
   tab = cancel_stay("/requests/6")
   tab.click("Mark as sent")
   tab.click("Back to the queue")
-  expect question(tab) == "" and is_in_the_queue(tab, "Jonas Weber")
+  expect question(tab) == "" and queue(tab).has("Jonas Weber")
 }
 
 test "Delete's question warns of a cancellation until it has been sent" {
@@ -75,7 +67,7 @@ test "Delete's question warns of a cancellation until it has been sent" {
   expect question(tab)
     == "Delete Giulia Rossi's request? Giulia Rossi hasn't been told that their stay is canceled. The letter will be dropped. Keep it Yes, delete it"
   tab.click("Keep it")
-  expect replies() == ["Giulia Rossi", "Luc Dubois"]
+  expect written_to(open_tab("/")) == ["Giulia Rossi", "Luc Dubois"]
 
   tab.click("Cancel")
   for button in ["Mark as sent", "Edit", "Delete"] { tab.click(button) }
@@ -85,7 +77,7 @@ test "Delete's question warns of a cancellation until it has been sent" {
 test "one yes deletes a request whose cancellation is unsent" {
   tab = cancel_stay("/requests/7")
   for button in ["Edit", "Delete", "Yes, delete it"] { tab.click(button) }
-  expect tab.count(css("dialog")) == 0 and replies() == ["Luc Dubois"]
+  expect tab.count(css("dialog")) == 0 and written_to(open_tab("/")) == ["Luc Dubois"]
   tab.visit("/requests/7")
   expect tab.is_visible("That request isn't in the book")
 }
@@ -95,7 +87,7 @@ test "a declined request gets no warning, though its reply is unsent" {
   for button in ["Decline", "Edit", "Delete"] { tab.click(button) }
   expect question(tab) == "Delete Nora Bell's request? Keep it Yes, delete it"
   for button in ["Keep it", "Cancel", "Back to the queue"] { tab.click(button) }
-  expect question(tab) == "" and is_in_the_queue(tab, "Nora Bell")
+  expect question(tab) == "" and queue(tab).has("Nora Bell")
 }
 
 test "the warning about a cancellation closes when another tab deletes its request" {

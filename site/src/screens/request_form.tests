@@ -1,4 +1,5 @@
 import test_tabs { BrowserTab, css, open_tab, role, wait }
+import ./visits { open_at }
 
 with test_tabs
 
@@ -87,9 +88,7 @@ test "a form that was open doesn't erase what another tab has saved, unless she 
 }
 
 test "a form stays on its request when an expired offer takes the head of the queue" {
-  open_tab("/").close()
-  wait(62h + 58m)
-  tab = open_tab("/")
+  tab = open_at(3, 23h + 58m, "/")
   tab.click("Edit")
   tab.type("Note", "Nora has a nut allergy.")
   wait(3m)

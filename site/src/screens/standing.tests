@@ -1,9 +1,7 @@
 import test_tabs { BrowserTab, css, open_tab, wait }
-import ./visits { letters_to, open_at, standing, timetable }
+import ./visits { letter_to, open_at, queue, standing, timetable }
 
 with test_tabs
-
-fn queue(tab: BrowserTab) -> List<Text> { tab.texts(css(".queue strong")) }
 
 test "an accepted party gets the chosen cabin, leaves the queue and is remembered" {
   tab = open_tab("/")
@@ -45,9 +43,7 @@ test "an offer becomes a stay if they say yes, and frees its places if they say 
 }
 
 test "an offer expires at midnight while the page is open" {
-  open_tab("/").close()
-  wait(62h + 58m)
-  tab = open_tab("/requests/9")
+  tab = open_at(3, 23h + 58m, "/requests/9")
   expect tab.is_visible("They said yes")
   wait(3m)
   expect tab.is_visible("Your offer expired after Wed 3 Mar, and its places are free again.")
@@ -91,34 +87,32 @@ test "guests who are already at the lodge can be entered, so that they get a boa
   expect tab.name_of(css(".load.down", text: "8")) == "Wed 3 Mar, down: 8 of 8 seats"
 }
 
-fn record_as_here(arrive: Str, leave: Str) -> BrowserTab {
-  tab = open_tab("/requests/10")
+fn record_as_here(tab: BrowserTab, arrive: Str, leave: Str) {
   tab.click("Edit")
   tab.type("Arrive", arrive)
   tab.type("Leave", leave)
   tab.click("Save")
   tab.click("They're already here")
-  tab
 }
 
 // The boat takes the last party down on the morning of 19 March, and stays in town.
 test "a party that's here isn't promised tomorrow's boat once it's too late to fetch it" {
-  open_tab("/").close()
-  wait(18 * 24h + 3h)
-  tab = record_as_here("2027-03-17", "2027-03-20")
+  tab = open_at(19, 12h, "/requests/10")
+  record_as_here(tab, "2027-03-17", "2027-03-20")
   expect queue(tab).has("Nora Bell")
   expect tab.has_text(css(".toast"), "The boat is in town, and can't be back for tomorrow morning.")
 }
 
 test "that party can be recorded while the boat can still come up for it" {
-  open_tab("/").close()
-  wait(18 * 24h + 2h + 59m)
-  expect standing(record_as_here("2027-03-17", "2027-03-20")).starts_with("Accepted 17–20 Mar")
+  tab = open_at(19, 11h + 59m, "/requests/10")
+  record_as_here(tab, "2027-03-17", "2027-03-20")
+  expect standing(tab).starts_with("Accepted 17–20 Mar")
 }
 
 // It's 09:00, and the boat is at the lodge.
 test "a party isn't put on today's boat from town once it's too late to send it there" {
-  tab = record_as_here("2027-03-01", "2027-03-03")
+  tab = open_tab("/requests/10")
+  record_as_here(tab, "2027-03-01", "2027-03-03")
   expect queue(tab).has("Nora Bell")
   expect tab.has_text(css(".toast"), "The boat is at the lodge, and it's too late to send it")
 }
@@ -170,7 +164,7 @@ test "a no-show pays nothing, and its run up stays if it has left" {
   tab = mark_grace_as_no_show(if has_left { 13h } else { 11h })
   expect timetable(tab)[1..]
     == if has_left { ["Sun 14 Mar Up to the lodge 12:00–17:00 0 of 8 Went empty"] } else { [] }
-  [letter] = letters_to(tab, "Grace") else panic("she has one letter")
+  letter = letter_to(tab, "Grace")
   expect letter.contains("Your stay from 14 March to 19 March 2027 has been canceled.")
   tab.click("Calendar")
   expect tab.texts(css(".stats div"))[1..3] == [
