@@ -1,5 +1,5 @@
 // Every way in which the owner can change the book, for the tests that have to hold of them all.
-import test_tabs { BrowserTab, css }
+import test_tabs { BrowserTab, css, wait }
 import ./visits { open_at }
 
 // A step is a button, or a field and what's typed in it. One with no request begins on Lodge.
@@ -53,6 +53,9 @@ pub fn Errand.begin(self, tab: BrowserTab) -> Text {
 }
 
 pub fn Errand.run(self, tab: BrowserTab) { tab.click(@begin(tab)) }
+
+// A message stays for up to 15 seconds, and the next check mustn't take it for a new one.
+pub fn let_messages_go() { wait(20s) }
 
 pub fn take_step(tab: BrowserTab, step: Str) {
   match step.cut('=') {
