@@ -1,6 +1,6 @@
 // The page's clock starts on Monday 1 March 2027, and a first visit opens on the sample lodge.
 import test_tabs { css, open_tab, wait }
-import ./screens/visits { open_at }
+import ./screens/visits { letter_to, open_at, standing, timetable }
 
 with test_tabs
 
@@ -13,6 +13,27 @@ test "the queue shows what each request would earn or lose" {
     "Ingrid Haugen −$190 1 guest · 11–14 Mar 2 extra runs",
     "Piet de Vries +$280 4 guests · 15–18 Mar 4 extra runs",
   ]
+}
+
+// Some of these days are late on the last of a month or a year, or just before a leap day.
+test "the README's example runs as shown, on whatever day the sample is first opened" {
+  set_time_limit(120s)
+  wait(each(0h, 5 * 24h - 8h, 30 * 24h + 14h, 305 * 24h + 14h, 360 * 24h))
+  tab = open_tab("/")
+  expect tab.texts(css("h1")) == ["Nora Bell"]
+  expect tab.texts(css(".outcome"))
+    == ["You'd lose $380 They pay $660, and 4 extra runs cost $1,040."]
+
+  tab.click(css(".option", showing: "2 days later"))
+  expect tab.count(css(".extra-runs li"), showing: "Yuki Tanaka") == 2
+  expect tab.texts(css(".outcome strong")) == ["You'd keep $660"]
+
+  tab.click(css(".verdict button", showing: "Offer"))
+  expect standing(tab).contains("in Boto, for $660.")
+  for button in ["Copy", "Mark as sent", "They said yes"] { tab.click(button) }
+  expect standing(tab).starts_with("Accepted") and standing(tab).ends_with("for $660.")
+  expect letter_to(tab, "Nora").contains("We're delighted to confirm")
+  expect timetable(tab).count(run => run.contains("Yuki Tanaka and Nora Bell")) == 2
 }
 
 test "every screen fits a phone, with the verdict in reach and the request in view" {
