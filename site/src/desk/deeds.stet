@@ -26,12 +26,16 @@ pub type Replacement = restore(Book) | clear_guests | load_sample
 
 // A new request gets a random tag, so that no other can be taken for it.
 pub fn adding(request: Request) -> Deed {
+  // So the claims about other deeds, in app.stet, ask nothing of this one.
   claim result is :add(_)
 
   :add(Request { ..request, tag: "{clock.random_id(Int.max_value())}" })
 }
 
 pub fn Deed.apply(self, edit book: Book, today: Day, now: Minute) {
+  // The desk brings the book to today first, and no deed can make an offer expire any earlier.
+  claim never uses Book.expire_offers
+
   match self {
     :verdict(who, verdict) => book.decide(book.number_of(who), verdict, today)
     :move(who, cabin) => book.move(book.number_of(who), cabin, today)

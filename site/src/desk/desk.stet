@@ -82,7 +82,7 @@ fn change(deed: Deed) {
 
 // This works even while the book is set aside, or can't be read.
 fn replace_book(deed: Deed) {
-  require deed is :replace(_)
+  proved require deed is :replace(_)
 
   day = prepare_to_save()
   var next = copy @kept
